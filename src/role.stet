@@ -1,0 +1,22 @@
+// The roles, and what each may do. An account has at most one, so staff never act as players.
+import json { Json }
+import ./names { PlayerId }
+
+pub table Seniority | level: Int {
+  lead              | 1
+  manager           | 2
+  director          | 3
+}
+
+pub Seniority is Json
+
+// `game` is the game's own backend.
+pub type Role = player(PlayerId) | game | support | engineer | approver(Seniority)
+pub Role is Json
+
+pub type Action = link_player
+
+pub table may(role: Role, action: Action) -> Bool {
+  :game | :link_player => true
+  _     | _            => false
+}

@@ -4,6 +4,8 @@
 pub type Name = Text where is_name(it), "must be 1 to 64 letters, digits, hyphens or underscores"
 
 pub type PlayerId = Name
+pub type SeasonId = Name
+pub type MatchId = Name
 
 fn is_name(text: Str) -> Bool {
   1 <= text.size <= 64 and text.bytes.all(c => c.is_letter() or c.is_digit() or c is '-' | '_')

@@ -1,0 +1,32 @@
+// A season's terms, which turn ratings into divisions and prize places.
+import json { Json }
+import ./names { Name }
+import ./rating { Standing }
+
+pub type PrizeCount = Int where 0 <= it <= 1_000
+pub type Hours = Int where 1 <= it <= 365 * 24
+
+// `from` is the lowest rating in the division.
+pub data Division { name: Name, from: Int }
+
+pub type Divisions = List<Division>
+  where it.size <= 100 and are_ordered(it),
+    "must be at most 100, lowest first, with different names"
+
+fn are_ordered(divisions: [Division]) -> Bool {
+  every at, higher in divisions {
+    divisions[..at].all(lower => lower.from < higher.from and lower.name != higher.name)
+  }
+}
+
+pub data Season is Json { divisions: Divisions, prize_places: PrizeCount, objection_hours: Hours }
+
+// Returns none for a rating that's below the lowest division.
+pub fn Season.division(self, rating: Int) -> Name? {
+  @divisions.last_where(division => division.from <= rating)?.name
+}
+
+// Sorts the best player first. No two players tie.
+pub fn rank_key(player: Str, standing: Standing) -> (Int, Int, Str) {
+  (-standing.rating, -standing.wins, player)
+}

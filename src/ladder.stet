@@ -62,6 +62,8 @@ pub type Ladder {
 
 pub Ladder is store.Tables { may edit }
 
+pub fn Ladder.new() -> Ladder { Ladder {} }
+
 pub type Recorded = added | repeated | id_taken | season_full
 
 // Adds a match to the end of the season, and rates it.

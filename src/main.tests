@@ -1,7 +1,9 @@
 // These tests run the real server on a simulated network, disk and clock.
 import json
 import server/scenarios { Reply, TestClient, anonymous, as_user, kill, start }
+import ./ladder { Match }
 import ./role { Role }
+import ./samples { played }
 
 with scenarios
 
@@ -42,5 +44,66 @@ test "the admin gives out roles, and the game only links new accounts to players
 
     expect admin.delete("/members/{game.id}/role").status() == 204
     expect grant(game.client, sign_up("bo").id, :player("bo")).status() == 403
+  })
+}
+
+fn member(name: Str, held: Role) -> TestClient {
+  account = sign_up(name)
+  expect grant(log_in("root"), account.id, held).status() == 200
+  account.client
+}
+
+fn report(game: TestClient, matches: List<Match>, season_id: Str = "s1") -> Reply {
+  game.post("/seasons/{season_id}/matches", json.object().put("matches", matches).finish())
+}
+
+// Leaves Ann first at 1531, in gold and with the only prize, and Cy second at 1516. Returns the
+// game.
+fn start_season(id: Str = "s1") -> TestClient {
+  game = member("{id}-game", :game)
+  expect log_in("root").put("/seasons/{id}", json.encode(samples.terms)).status() == 201
+  matches = [played(0, "ann", "bo"), played(1, "ann", "ed"), played(2, "cy", "di")]
+  expect report(game, matches, id).int_at("added") == 3
+  game
+}
+
+fn rating_of(client: TestClient, player: Str) -> Int {
+  client.get("/seasons/s1/standings/{player}").int_at("rating")
+}
+
+test "reported matches make the standings, best first" {
+  with_server(() => {
+    game = start_season()
+    top = game.get("/seasons/s1/standings?limit=1")
+    expect top.json_at("items.0")
+      == `{"player":"ann","place":1,"rating":1531,"wins":2,"division":"gold","has_prize":true}`
+
+    rest = game.get("/seasons/s1/standings?from={top.text_at("next")}")
+    expect rest.int_at("items.size") == 4
+    expect rest.json_at("items.0")
+      == `{"player":"cy","place":2,"rating":1516,"wins":1,"division":"silver","has_prize":false}`
+
+    expect game.get("/seasons").text_at("items.0.id") == "s1"
+    expect game.get("/seasons/s1/matches/m2").int_at("number") == 2
+    expect sign_up("stranger").client.get("/seasons/s1/standings").status() == 403
+    expect log_in("root").put("/seasons/s1", json.encode(samples.terms)).status() == 409
+  })
+}
+
+test "a batch is saved whole or not at all, and may be sent again" {
+  with_server(() => {
+    game = start_season()
+    expect report(game, [played(3, "ann", "cy"), played(0, "bo", "ann")]).text_at("error")
+      == "id_taken"
+    expect report(game, [played(0, "ann", "bo")]).int_at("repeated") == 1
+    expect report(game, [played(3, "ann", "cy")], "unknown").status() == 404
+    expect report(member("ann", :player("ann")), [played(3, "ann", "cy")]).status() == 403
+
+    sound = json.object().put("matches", [played(3, "ann", "cy")]).finish()
+    for unsound in [sound.replace(`"cy"`, `"ann"`), sound.replace("00:04:00", "00:03:00")] {
+      expect game.post("/seasons/s1/matches", unsound).status() == 400
+    }
+
+    expect rating_of(game, "ann") == 1531
   })
 }

@@ -14,9 +14,10 @@ pub Seniority is Json
 pub type Role = player(PlayerId) | game | support | engineer | approver(Seniority)
 pub Role is Json
 
-pub type Action = link_player
+pub type Action = see_ladder | link_player | report_matches
 
 pub table may(role: Role, action: Action) -> Bool {
-  :game | :link_player => true
-  _     | _            => false
+  _     | :see_ladder                     => true
+  :game | :link_player or :report_matches => true
+  _     | _                               => false
 }

@@ -2,13 +2,17 @@
 // synced to a log on disk before its response is sent.
 import server/saved_state { Tx }
 import server/store
+import ./ladder { Ladder }
 import ./role { Action, Role, may }
+import ./season { Season }
 
 // The admin's role in server/members. Every other role is in `State.roles`.
 pub const admin_role = 1
 
 pub type State {
   pub roles: store.Table<Text, Role> = store.Table(),  // by member id
+  pub seasons: store.Table<Text, Season> = store.Table(),
+  pub ladder: Ladder = Ladder.new(),
 }
 
 pub State is store.Tables
@@ -25,7 +29,7 @@ pub State is saved_state.Stored {
   // This runs after every change, whichever route made it. If a rule is broken, nothing is saved.
   fn rules(before: State, after: State, edit tx: Tx) {
     // A new table won't compile until it's listed here.
-    State { roles } = after
+    State { roles, seasons, ladder } = after
 
     granted_properly = roles.all_changes(before.roles, (_, was, now) => {
       tx.role >= admin_role
@@ -33,5 +37,19 @@ pub State is saved_state.Stored {
     })
 
     tx.guard_rule("the admin sets roles, and the game only links new players", granted_properly)
+
+    terms_are_fixed = seasons.all_old_rows(before.seasons, _ => false)
+    tx.guard_rule("a season's terms never change", terms_are_fixed)
+
+    history_is_kept = ladder.history.all_changes(before.ladder.history, (_, was, now) => {
+      match (was, now) {
+        (none, _) => true
+        (some(_), none) => false
+        (some(earlier), some(later)) =>
+          earlier.annulled_by is none and later.played == earlier.played
+      }
+    })
+
+    tx.guard_rule("a recorded match only changes by being annulled", history_is_kept)
   }
 }

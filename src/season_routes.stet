@@ -1,0 +1,148 @@
+// Seasons, their matches and their standings.
+import error
+import json { Json }
+import server/http { Created, Reply, Request, Response, SignedIn, Staff }
+import server/verbs { Verbs }
+import ./access
+import ./ladder { Match }
+import ./names { MatchId, PlayerId, SeasonId }
+import ./paging { Page, Wanted }
+import ./rating { Standing }
+import ./season { Season }
+import ./state { State, database }
+
+pub fn add_routes(edit router: http.Router<Text>) {
+  router.write("PUT /seasons/:id", create)
+  router.read("GET /seasons", list)
+  router.read("GET /seasons/:id/standings", list_standings)
+  router.read("GET /seasons/:id/standings/:player", show_standing)
+  router.read("GET /seasons/:id/matches/:match_id", show_match)
+  router.with(http.Options { max_body: 1 << 20 }, group => {
+    group.write("POST /seasons/:id/matches", report_matches)
+  })
+}
+
+data SeasonView is Json { id: Text, terms: Season }
+
+fn create(admin: Staff<Text>, request: Request, id: SeasonId, terms: Season) -> Response {
+  database.write(request, admin, (state, _) => {
+    if state.seasons.has(id) {
+      fail error.conflict("That season exists, and its terms can't change.", code: "season_exists")
+    }
+
+    state.seasons.insert(id, terms)
+    Created(SeasonView { id, terms }).respond()
+  })
+}
+
+fn list(caller: SignedIn<Text>, request: Request, wanted: Wanted) -> Page<SeasonView> {
+  database.read(request, state => {
+    access.permit(state, caller.id, :see_ladder)
+    Page(state.seasons.all()
+      .page(wanted.from, wanted.limit, (id, terms) => SeasonView { id, terms }))
+  })
+}
+
+type Batch = List<Match> where 1 <= it.size <= 1_000
+data Report is Json { matches: Batch }
+data Receipt is Json { added: Int = 0, repeated: Int = 0 }
+
+fn report_matches(
+  caller: SignedIn<Text>,
+  request: Request,
+  id: SeasonId,
+  report: Report,
+) -> Response {
+  database.write(request, caller, (state, tx) => {
+    access.permit(state, tx.user_id, :report_matches)
+    _ = error.found(state.seasons.get(id))
+    var receipt = Receipt {}
+    for at, played in report.matches {
+      match state.ladder.record(id, played) {
+        :added => receipt.added += 1
+        :repeated => receipt.repeated += 1
+        :id_taken =>
+          fail error.conflict("matches[{at}] has a different match's id.", code: "id_taken")
+        :season_full =>
+          fail error.conflict("The season has no room for matches[{at}].", code: "season_full")
+      }
+    }
+
+    http.json_of(200, receipt)
+  })
+}
+
+data MatchView { number: Int, played: Match, annulled_by: Text? }
+MatchView is Json { writes_null = true }
+
+fn show_match(
+  caller: SignedIn<Text>,
+  request: Request,
+  id: SeasonId,
+  match_id: MatchId,
+) -> MatchView {
+  database.read(request, state => {
+    access.permit(state, caller.id, :see_ladder)
+    (number, entry) = error.found(state.ladder.find(id, match_id))
+    MatchView { number, played: entry.played, annulled_by: entry.annulled_by }
+  })
+}
+
+data StandingView {
+  player: Text,
+  place: Int,
+  rating: Int,
+  wins: Int,
+  division: Text?,
+  has_prize: Bool,
+}
+
+StandingView is Json { writes_null = true }
+
+fn standing_view(
+  state: State,
+  id: Str,
+  terms: Season,
+  player: Str,
+  standing: Standing,
+) -> StandingView {
+  place = state.ladder.place(id, player, standing)
+  StandingView {
+    player,
+    place,
+    rating: standing.rating,
+    wins: standing.wins,
+    division: terms.division(standing.rating),
+    has_prize: place <= terms.prize_places,
+  }
+}
+
+fn list_standings(
+  caller: SignedIn<Text>,
+  request: Request,
+  id: SeasonId,
+  wanted: Wanted,
+) -> Page<StandingView> {
+  database.read(request, state => {
+    access.permit(state, caller.id, :see_ladder)
+    terms = error.found(state.seasons.get(id))
+    ranked = state.ladder.standings.all_by(it => it.rank).under(id)
+    Page(ranked.page(wanted.from, wanted.limit, ((_, player), standing) => {
+      standing_view(state, id, terms, player, standing)
+    }))
+  })
+}
+
+fn show_standing(
+  caller: SignedIn<Text>,
+  request: Request,
+  id: SeasonId,
+  player: PlayerId,
+) -> StandingView {
+  database.read(request, state => {
+    access.permit(state, caller.id, :see_ladder)
+    terms = error.found(state.seasons.get(id))
+    standing = error.found(state.ladder.standings.get((id, player)))
+    standing_view(state, id, terms, player, standing)
+  })
+}

@@ -1,0 +1,45 @@
+// These tests break each rule in `State.rules` on purpose. The routes never do, so nothing else
+// would notice if a rule were weakened or removed.
+import ./samples { minute, played }
+
+fn sample_state() -> State {
+  var state = State {}
+  state.roles.put("game", :game)
+  state.seasons.put("s1", samples.terms)
+  _ = state.ladder.record("s1", played(0, "ann", "bo"))
+  _ = state.ladder.record("s1", played(1, "cy", "di"))
+  state
+}
+
+// Returns the first rule that's broken if `member` makes this edit.
+fn broken_rule(before: State, member: Str, make_edit: fn(edit State)) -> Text? {
+  var after = copy before, tx = saved_state.fake_tx(member, minute(100))
+  make_edit(edit after)
+  saved_state.run_rules(before, after, edit tx)
+  tx.broken_rule.map(broken => "{broken}")
+}
+
+test "the game can only link new players" {
+  (before, rule) = (sample_state(), "the admin sets roles, and the game only links new players")
+  expect broken_rule(before, "game", state => state.roles.put("ann", :player("ann"))) is none
+  expect broken_rule(before, "ann", state => state.roles.put("ann", :player("ann"))) == rule
+  expect broken_rule(before, "game", state => state.roles.put("ann", :engineer)) == rule
+  expect broken_rule(before, "game", state => state.roles.put("game", :player("ann"))) == rule
+}
+
+test "a season's terms can't change" {
+  other = Season { ..samples.terms, prize_places: 2 }
+  expect broken_rule(sample_state(), "game", state => state.seasons.put("s1", other))
+    == "a season's terms never change"
+}
+
+test "a match can't be removed or rewritten" {
+  var other = Ladder()
+  if each(false, true) {
+    _ = other.record("s1", played(0, "bo", "ann"))
+    _ = other.record("s1", played(1, "cy", "di"))
+  }
+
+  expect broken_rule(sample_state(), "game", state => state.ladder = copy other)
+    == "a recorded match only changes by being annulled"
+}

@@ -1,0 +1,72 @@
+// What an annulment would change, and who has to approve that.
+import json { Json }
+import ./rating { Standing }
+import ./role { Seniority }
+import ./season { Season }
+
+// The most players whose ratings a lead may change.
+const lead_limit = 100
+
+// None means that the player has no rating, division or prize place on that side.
+pub data Move<T> { player: Text, before: T?, after: T? }
+pub Move<T: Json> is Json { writes_null = true }
+
+// Between two prize places, of which 1 is the best.
+pub type PrizeMove = Move<Int>
+
+// Each list is in the order of the players' ids.
+pub data Effect { prizes: List<PrizeMove>, divisions: List<Move<Text>>, ratings: List<Move<Int>> }
+
+pub fn between(terms: Season, before: Map<Text, Standing>, after: Map<Text, Standing>) -> Effect {
+  Effect {
+    prizes: moves(prize_places(terms, before), prize_places(terms, after), place => some(place)),
+    divisions: moves<Standing, Text>(before, after, standing => terms.division(standing.rating)),
+    ratings: moves(before, after, standing => some(standing.rating)),
+  }
+}
+
+fn prize_places(terms: Season, standings: Map<Text, Standing>) -> Map<Text, Int> {
+  var ranked = standings.entry_list(), places = Map<Text, Int>()
+  ranked.sort_by(entry => season.rank_key(entry.key, entry.value))
+  for at, entry in ranked.first_items(terms.prize_places) { places[entry.key] = at + 1 }
+  places
+}
+
+// Lists the players for whom `aspect` differs.
+fn moves<V, T: Equal + Copy + Owned>(
+  before: Map<Text, V>,
+  after: Map<Text, V>,
+  aspect: pure fn(V) -> T?,
+) -> List<Move<T>> {
+  var found = List<Move<T>>()
+  for player, value in before {
+    (was, now) =
+      (aspect(value), if after.get(player) is some(later) { aspect(later) } else { none })
+    if was != now { found.push(Move { player, before: was, after: now }) }
+  }
+
+  for player, value in after {
+    if not before.has(player) and aspect(value) is some(now) {
+      found.push(Move { player, before: none, after: now })
+    }
+  }
+
+  found.sort_by(move => move.player[..])
+  found
+}
+
+pub fn loses_prize(move: PrizeMove) -> Bool {
+  match (move.before, move.after) {
+    (none, _) => false
+    (some(_), none) => true
+    (some(was), some(now)) => now > was
+  }
+}
+
+pub fn Effect.needs(self) -> Seniority {
+  claim (result is :director) == (@prizes.size > 0)
+  claim (result is :lead) == (@prizes.size + @divisions.size == 0 and @ratings.size <= 100)
+
+  if not @prizes.is_empty() { return :director }
+  if not @divisions.is_empty() or @ratings.size > lead_limit { :manager } else { :lead }
+}

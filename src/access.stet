@@ -1,7 +1,9 @@
 // Who may do what. Handlers ask here, and don't test the caller's role themselves.
 import error
+import server/private_rows { Private }
 import server/saved_state { Tx }
-import ./role { Action, Role }
+import ./names { PlayerId, Remark }
+import ./role { Action, Role, may }
 import ./state { State, admin_role }
 
 pub fn permit(state: State, member: Str, action: Action) {
@@ -17,6 +19,36 @@ pub fn permit_grant(state: State, tx: Tx, member: Str, granted: Role) {
   if granted is not :player(_) or state.roles.has(member) { fail not_allowed() }
 }
 
-fn not_allowed() -> error.Error {
+// A caller who has a role.
+pub check Viewer { role: Role }
+
+pub fn viewer(state: State, member: Str) -> Viewer {
+  claim if succeeds { state.roles.row(member) == result.role }
+
+  Viewer { role: state.roles.get(member) else fail not_allowed() }
+}
+
+pub fn Viewer.player(self) -> PlayerId? {
+  if @role is :player(id) { id } else { none }
+}
+
+// Whose rows a list shows.
+pub type Scope = everyone | own(PlayerId)
+
+// `see_all` is the action that lets someone see every player's rows.
+pub fn Viewer.scope(self, see_all: Action) -> Scope {
+  if may(@role, see_all) { :everyone } else { :own(@player() else fail not_allowed()) }
+}
+
+// What a player wrote is only for them and for the staff who review it.
+pub fn Viewer.read(self, written: Private<Remark>) -> Remark? {
+  claim if result is not none and @role is :player(id) { id == written.owner }
+  claim if @role is :game { result is none }
+
+  if not may(@role, :review) and @player() != written.owner { return none }
+  written.read(private_rows.read_as(written.owner))
+}
+
+pub fn not_allowed() -> error.Error {
   error.forbidden("Your role can't do that.", code: "not_allowed")
 }

@@ -25,6 +25,8 @@ pub data Match {
 
 pub Match is Json
 
+pub fn Match.involves(self, player: Str) -> Bool { player == @player or player == @opponent }
+
 // `annulled_by` is an incident's id.
 pub data Entry { played: Match, annulled_by: Text? = none }
 
@@ -132,6 +134,10 @@ pub fn Ladder.annul(edit self, season_id: Str, numbers: Set<Int>, incident_id: S
 pub fn Ladder.find(self, season_id: Str, match_id: Str) -> (Int, Entry)? {
   ((_, number), entry) = try @history.find(it => it.id, (season_id, match_id))
   (number, entry)
+}
+
+pub fn Ladder.entry(self, season_id: Str, number: Int) -> Entry {
+  @history.get((season_id, number)) else panic("a stored number names a match, and none is removed")
 }
 
 pub fn Ladder.current(self, season_id: Str) -> Map<Text, Standing> {

@@ -8,14 +8,21 @@ import server/auth
 import server/config
 import server/http
 import server/members
+import server/private_rows
 import server/saved_state
+import ./access
 import ./accounts
+import ./request_routes
 import ./season_routes
 import ./state { admin_role, database }
+
+// This is the only way to what a player wrote, so its claims cover every route.
+claim never uses private_rows.read_as except [access.Viewer.read]
 
 fn add_routes(edit router: http.Router<Text>) {
   accounts.add_routes(edit router)
   season_routes.add_routes(edit router)
+  request_routes.add_routes(edit router)
   router.health("/healthz", () => true)
 }
 

@@ -107,3 +107,25 @@ test "a batch is saved whole or not at all, and may be sent again" {
     expect rating_of(game, "ann") == 1531
   })
 }
+
+fn ask(player: TestClient, match_id: Str, season_id: Str = "s1") -> Reply {
+  body = json.object().put("season", season_id).put("match_id", match_id)
+  player.post("/requests", body.put("reason", "{player.name} lagged").finish())
+}
+
+test "a player asks once about a match of their own, and only they and staff see that" {
+  with_server(() => {
+    game = start_season()
+    (ann, bo) = (member("ann", :player("ann")), member("bo", :player("bo")))
+    expect ask(bo, "m0").status() == 201
+    expect ask(bo, "m0").text_at("error") == "already_requested"
+    expect ask(bo, "m1").text_at("error") == "not_your_match"
+    expect ask(bo, "m9").status() == 404
+    expect ask(game, "m0").status() == 403
+
+    expect bo.get("/requests").text_at("items.0.reason") == "bo lagged"
+    expect member("sam", :support).get("/requests").text_at("items.0.reason") == "bo lagged"
+    expect ann.get("/requests").int_at("items.size") == 0
+    expect game.get("/requests").status() == 403
+  })
+}

@@ -7,6 +7,11 @@ pub type PlayerId = Name
 pub type SeasonId = Name
 pub type MatchId = Name
 
+// A reason or a statement that a person writes.
+pub type Remark = Text
+  where not it.is_blank() and it.char_count() <= 2_000,
+    "must be 1 to 2,000 characters, and not blank"
+
 fn is_name(text: Str) -> Bool {
   1 <= text.size <= 64 and text.bytes.all(c => c.is_letter() or c.is_digit() or c is '-' | '_')
 }

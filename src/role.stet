@@ -14,10 +14,15 @@ pub Seniority is Json
 pub type Role = player(PlayerId) | game | support | engineer | approver(Seniority)
 pub Role is Json
 
-pub type Action = see_ladder | link_player | report_matches
+pub type Action =
+  | see_ladder
+  | link_player
+  | report_matches
+  | review  // see every request and incident
 
 pub table may(role: Role, action: Action) -> Bool {
-  _     | :see_ladder                     => true
-  :game | :link_player or :report_matches => true
-  _     | _                               => false
+  _                                     | :see_ladder                     => true
+  :game                                 | :link_player or :report_matches => true
+  :support or :engineer or :approver(_) | :review                         => true
+  _                                     | _                               => false
 }

@@ -12,6 +12,7 @@ import ./season { Season }
 import ./state { State, database }
 
 pub fn add_routes(edit router: http.Router<Text>) {
+  // allow(mass-assignment): the admin sets all of a season's terms.
   router.write("PUT /seasons/:id", create)
   router.read("GET /seasons", list)
   router.read("GET /seasons/:id/standings", list_standings)

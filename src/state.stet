@@ -1,18 +1,41 @@
 // The stored data, and the rules that it follows. Rows are kept in memory, and each change is
 // synced to a log on disk before its response is sent.
+import server/private_rows { Private }
 import server/saved_state { Tx }
 import server/store
 import ./ladder { Ladder }
+import ./names { PlayerId, Remark, SeasonId }
 import ./role { Action, Role, may }
 import ./season { Season }
 
 // The admin's role in server/members. Every other role is in `State.roles`.
 pub const admin_role = 1
 
+// A player's request to have one of their matches thrown out.
+pub data MatchRequest {
+  season: SeasonId,
+  match_number: Int,
+  player: PlayerId,
+  filed: Moment,
+  reason: Private<Remark>,
+}
+
+pub data RequestIndexes { player: store.Index<Text>, subject: store.Index<(Text, Int, Text)> }
+
+pub RequestIndexes is store.Indexes<Text, MatchRequest> {
+  fn add_keys(edit self, _id: Text, asked: MatchRequest) {
+    @player.add(asked.player)
+
+    // One request for each match that a player has played is also their quota.
+    @subject.add_unique((asked.season, asked.match_number, asked.player))
+  }
+}
+
 pub type State {
   pub roles: store.Table<Text, Role> = store.Table(),  // by member id
   pub seasons: store.Table<Text, Season> = store.Table(),
   pub ladder: Ladder = Ladder.new(),
+  pub requests: store.Table<Text, MatchRequest, store.InMemory, RequestIndexes> = store.Table(),
 }
 
 pub State is store.Tables
@@ -29,7 +52,7 @@ pub State is saved_state.Stored {
   // This runs after every change, whichever route made it. If a rule is broken, nothing is saved.
   fn rules(before: State, after: State, edit tx: Tx) {
     // A new table won't compile until it's listed here.
-    State { roles, seasons, ladder } = after
+    State { roles, seasons, ladder, requests: _ } = after
 
     granted_properly = roles.all_changes(before.roles, (_, was, now) => {
       tx.role >= admin_role

@@ -1,0 +1,78 @@
+// Players' requests to have a match thrown out.
+import error
+import json { Json }
+import server/http { Created, Reply, Request, Response, SignedIn }
+import server/private_rows { Private }
+import server/verbs { Verbs }
+import ./access { Viewer }
+import ./names { MatchId, Remark, SeasonId }
+import ./paging { Page, Wanted }
+import ./state { MatchRequest, State, database }
+
+pub fn add_routes(edit router: http.Router<Text>) {
+  router.write("POST /requests", create)
+  router.read("GET /requests", list)
+}
+
+data RequestView {
+  id: Text,
+  season: Text,
+  match_id: Text,
+  player: Text,
+  filed: Moment,
+  reason: Text?,
+}
+
+RequestView is Json { writes_null = true }
+
+fn view(state: State, viewer: Viewer, id: Str, asked: MatchRequest) -> RequestView {
+  entry = state.ladder.entry(asked.season, asked.match_number)
+  RequestView {
+    id,
+    season: asked.season,
+    match_id: entry.played.id,
+    player: asked.player,
+    filed: asked.filed,
+    reason: viewer.read(asked.reason),
+  }
+}
+
+data NewRequest is Json { season: SeasonId, match_id: MatchId, reason: Remark }
+
+fn create(caller: SignedIn<Text>, request: Request, new: NewRequest) -> Response {
+  database.write(request, caller, (state, tx) => {
+    viewer = access.viewer(state, tx.user_id)
+    player = viewer.player() else fail access.not_allowed()
+    (match_number, entry) = error.found(state.ladder.find(new.season, new.match_id))
+    if not entry.played.involves(player) {
+      fail error.forbidden("You didn't play in that match.", code: "not_your_match")
+    }
+
+    if entry.annulled_by is not none {
+      fail error.conflict("That match has been annulled.", code: "already_annulled")
+    }
+
+    id = tx.new_id()
+    reason = Private<Remark>(player, new.reason)
+    asked = MatchRequest { season: new.season, match_number, player, filed: tx.now, reason }
+    if state.requests.has_conflict(id, asked) {
+      fail error.conflict("You've already asked about that match.", code: "already_requested")
+    }
+
+    state.requests.insert(id, asked)
+    Created(view(state, viewer, id, asked)).respond()
+  })
+}
+
+fn list(caller: SignedIn<Text>, request: Request, wanted: Wanted) -> Page<RequestView> {
+  database.read(request, state => {
+    viewer = access.viewer(state, caller.id)
+    Page(match viewer.scope(:review) {
+      :own(player) => state.requests
+        .all_with_key(it => it.player, player)
+        .page(wanted.from, wanted.limit, (id, asked) => view(state, viewer, id, asked))
+      :everyone => state.requests.all()
+        .page(wanted.from, wanted.limit, (id, asked) => view(state, viewer, id, asked))
+    })
+  })
+}

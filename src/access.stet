@@ -2,6 +2,7 @@
 import error
 import server/private_rows { Private }
 import server/saved_state { Tx }
+import ./incident { Signature }
 import ./names { PlayerId, Remark }
 import ./role { Action, Role, may }
 import ./state { State, admin_role }
@@ -11,6 +12,8 @@ pub fn permit(state: State, member: Str, action: Action) {
 
   if not state.allows(member, action) { fail not_allowed() }
 }
+
+pub fn signature(tx: Tx) -> Signature { Signature { member: tx.user_id, at: tx.now } }
 
 // The game knows who its players are, so it may say which of them a new account belongs to.
 pub fn permit_grant(state: State, tx: Tx, member: Str, granted: Role) {

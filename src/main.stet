@@ -12,6 +12,7 @@ import server/private_rows
 import server/saved_state
 import ./access
 import ./accounts
+import ./incident_routes
 import ./request_routes
 import ./season_routes
 import ./state { admin_role, database }
@@ -23,6 +24,7 @@ fn add_routes(edit router: http.Router<Text>) {
   accounts.add_routes(edit router)
   season_routes.add_routes(edit router)
   request_routes.add_routes(edit router)
+  incident_routes.add_routes(edit router)
   router.health("/healthz", () => true)
 }
 

@@ -129,3 +129,43 @@ test "a player asks once about a match of their own, and only they and staff see
     expect game.get("/requests").status() == 403
   })
 }
+
+// Returns the incident's path.
+fn open_incident(support: TestClient, season_id: Str = "s1") -> Text {
+  body = json.object().put("season", season_id).put("summary", "Packet loss").finish()
+  "/incidents/{support.post("/incidents", body).text_at("id")}"
+}
+
+fn group(support: TestClient, incident: Str, asked: [Reply]) -> Reply {
+  ids = asked.map(reply => reply.text_at("id"))
+  support.post("{incident}/requests", json.object().put("requests", ids).finish())
+}
+
+fn reject(staff: TestClient, incident: Str) -> Reply {
+  staff.post("{incident}/rejection", `{"reason":"The server was sound"}`)
+}
+
+fn request_status(player: TestClient) -> Text { player.get("/requests").text_at("items.0.status") }
+
+test "support groups requests by incident, and may regroup one that was declined" {
+  with_server(() => {
+    _ = (start_season(), start_season("s2"))
+    (sam, bo) = (member("sam", :support), member("bo", :player("bo")))
+    (asked, first) = (ask(bo, "m0"), open_incident(sam))
+    expect sam.get("/requests?status=waiting").int_at("items.size") == 1
+    expect group(bo, first, [asked]).status() == 403
+    expect group(sam, open_incident(sam, "s2"), [asked]).text_at("error") == "other_season"
+
+    grouped = group(sam, first, [asked])
+    expect grouped.int_at("requests") == 1 and request_status(bo) == "in_review"
+    expect sam.get("/requests?status=waiting").int_at("items.size") == 0
+    expect sam.get("/requests?incident={grouped.text_at("id")}").int_at("items.size") == 1
+    expect sam.get("/requests?incident=other").int_at("items.size") == 0
+
+    expect reject(sam, first).text_at("status") == "rejected" and request_status(bo) == "declined"
+    expect group(sam, first, [asked]).text_at("error") == "closed"
+    expect group(sam, open_incident(sam), [asked]).status() == 200
+    expect request_status(bo) == "in_review" and sam.get(first).int_at("requests") == 0
+    expect sam.get("/incidents").int_at("items.size") == 3 and bo.get(first).status() == 403
+  })
+}

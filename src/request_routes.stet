@@ -5,13 +5,23 @@ import server/http { Created, Reply, Request, Response, SignedIn }
 import server/private_rows { Private }
 import server/verbs { Verbs }
 import ./access { Viewer }
+import ./ladder { Entry }
 import ./names { MatchId, Remark, SeasonId }
-import ./paging { Page, Wanted }
+import ./paging { Page, PageSize }
 import ./state { MatchRequest, State, database }
 
 pub fn add_routes(edit router: http.Router<Text>) {
   router.write("POST /requests", create)
   router.read("GET /requests", list)
+}
+
+type Status = waiting | in_review | granted | declined
+
+fn status_of(state: State, asked: MatchRequest, entry: Entry) -> Status {
+  if entry.annulled_by is not none { return :granted }
+  id = asked.incident else return :waiting
+  grouped_under = state.incidents.get(id) else panic("no incident is ever removed")
+  if grouped_under.ending is none { :in_review } else { :declined }
 }
 
 data RequestView {
@@ -21,6 +31,8 @@ data RequestView {
   player: Text,
   filed: Moment,
   reason: Text?,
+  incident: Text?,
+  status: Status,
 }
 
 RequestView is Json { writes_null = true }
@@ -34,6 +46,8 @@ fn view(state: State, viewer: Viewer, id: Str, asked: MatchRequest) -> RequestVi
     player: asked.player,
     filed: asked.filed,
     reason: viewer.read(asked.reason),
+    incident: asked.incident,
+    status: status_of(state, asked, entry),
   }
 }
 
@@ -64,15 +78,31 @@ fn create(caller: SignedIn<Text>, request: Request, new: NewRequest) -> Response
   })
 }
 
-fn list(caller: SignedIn<Text>, request: Request, wanted: Wanted) -> Page<RequestView> {
+data Search is http.Query {
+  status: Status? = none,
+  incident: Text? = none,
+  from: Text = "",
+  limit: PageSize = paging.usual_size,
+}
+
+fn list(caller: SignedIn<Text>, request: Request, search: Search) -> Page<RequestView> {
   database.read(request, state => {
     viewer = access.viewer(state, caller.id)
     Page(match viewer.scope(:review) {
-      :own(player) => state.requests
-        .all_with_key(it => it.player, player)
-        .page(wanted.from, wanted.limit, (id, asked) => view(state, viewer, id, asked))
-      :everyone => state.requests.all()
-        .page(wanted.from, wanted.limit, (id, asked) => view(state, viewer, id, asked))
+      :own(player) => {
+        rows = state.requests.all_with_key(it => it.player, player)
+        rows.page(search.from, search.limit, (id, row) => search.keep(view(state, viewer, id, row)))
+      }
+      :everyone => {
+        rows = state.requests.all()
+        rows.page(search.from, search.limit, (id, row) => search.keep(view(state, viewer, id, row)))
+      }
     })
   })
+}
+
+fn Search.keep(self, take found: RequestView) -> RequestView? {
+  if @status is some(status) and found.status != status { return none }
+  if @incident is not none and found.incident != @incident { return none }
+  found
 }

@@ -19,10 +19,13 @@ pub type Action =
   | link_player
   | report_matches
   | review  // see every request and incident
+  | group_requests
+  | reject
 
 pub table may(role: Role, action: Action) -> Bool {
   _                                     | :see_ladder                     => true
   :game                                 | :link_player or :report_matches => true
-  :support or :engineer or :approver(_) | :review                         => true
+  :support or :engineer or :approver(_) | :review or :reject              => true
+  :support                              | :group_requests                 => true
   _                                     | _                               => false
 }

@@ -3,6 +3,7 @@
 import server/private_rows { Private }
 import server/saved_state { Tx }
 import server/store
+import ./incident { Incident }
 import ./ladder { Ladder }
 import ./names { PlayerId, Remark, SeasonId }
 import ./role { Action, Role, may }
@@ -18,13 +19,19 @@ pub data MatchRequest {
   player: PlayerId,
   filed: Moment,
   reason: Private<Remark>,
+  incident: Text? = none,
 }
 
-pub data RequestIndexes { player: store.Index<Text>, subject: store.Index<(Text, Int, Text)> }
+pub data RequestIndexes {
+  player: store.Index<Text>,
+  incident: store.Index<Text>,
+  subject: store.Index<(Text, Int, Text)>,
+}
 
 pub RequestIndexes is store.Indexes<Text, MatchRequest> {
   fn add_keys(edit self, _id: Text, asked: MatchRequest) {
     @player.add(asked.player)
+    if asked.incident is some(id) { @incident.add(id) }
 
     // One request for each match that a player has played is also their quota.
     @subject.add_unique((asked.season, asked.match_number, asked.player))
@@ -36,6 +43,7 @@ pub type State {
   pub seasons: store.Table<Text, Season> = store.Table(),
   pub ladder: Ladder = Ladder.new(),
   pub requests: store.Table<Text, MatchRequest, store.InMemory, RequestIndexes> = store.Table(),
+  pub incidents: store.Table<Text, Incident> = store.Table(),
 }
 
 pub State is store.Tables
@@ -52,7 +60,7 @@ pub State is saved_state.Stored {
   // This runs after every change, whichever route made it. If a rule is broken, nothing is saved.
   fn rules(before: State, after: State, edit tx: Tx) {
     // A new table won't compile until it's listed here.
-    State { roles, seasons, ladder, requests: _ } = after
+    State { roles, seasons, ladder, requests: _, incidents } = after
 
     granted_properly = roles.all_changes(before.roles, (_, was, now) => {
       tx.role >= admin_role
@@ -74,5 +82,8 @@ pub State is saved_state.Stored {
     })
 
     tx.guard_rule("a recorded match only changes by being annulled", history_is_kept)
+
+    endings_are_final = incidents.all_old_rows(before.incidents, was => was.ending is none)
+    tx.guard_rule("a closed incident never changes", endings_are_final)
   }
 }

@@ -1,13 +1,19 @@
 // These tests break each rule in `State.rules` on purpose. The routes never do, so nothing else
 // would notice if a rule were weakened or removed.
+import ./incident { Signature }
+import ./review
 import ./samples { minute, played }
+
+fn signed_by(member: Str) -> Signature { Signature { member, at: minute(100) } }
 
 fn sample_state() -> State {
   var state = State {}
   state.roles.put("game", :game)
+  state.roles.put("sam", :support)
   state.seasons.put("s1", samples.terms)
   _ = state.ladder.record("s1", played(0, "ann", "bo"))
   _ = state.ladder.record("s1", played(1, "cy", "di"))
+  review.open(edit state, signed_by("sam"), "lag", "s1", "Lag")
   state
 }
 
@@ -42,4 +48,14 @@ test "a match can't be removed or rewritten" {
 
   expect broken_rule(sample_state(), "game", state => state.ladder = copy other)
     == "a recorded match only changes by being annulled"
+}
+
+test "a closed incident can't be reopened" {
+  var before = sample_state()
+  review.reject(edit before, signed_by("sam"), "lag", "No fault")
+  expect broken_rule(
+    before,
+    "sam",
+    state => _ = state.incidents.update("lag", it => it.ending = none),
+  ) == "a closed incident never changes"
 }

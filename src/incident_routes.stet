@@ -1,0 +1,94 @@
+// The routes by which staff review an incident. review.stet has the steps themselves.
+import error
+import json { Json }
+import server/http { Request, Response, SignedIn }
+import server/verbs { Verbs }
+import ./access { signature }
+import ./incident { Incident, Signature, Status }
+import ./names { Remark, SeasonId }
+import ./paging { Page, Wanted }
+import ./review
+import ./state { State, database }
+
+pub fn add_routes(edit router: http.Router<Text>) {
+  router.write("POST /incidents", open)
+  router.read("GET /incidents", list)
+  router.read("GET /incidents/:id", show)
+  router.write("POST /incidents/:id/requests", group_requests)
+  router.write("POST /incidents/:id/rejection", reject)
+}
+
+data Heading is Json { id: Text, season: Text, summary: Text, status: Status }
+
+fn list(caller: SignedIn<Text>, request: Request, wanted: Wanted) -> Page<Heading> {
+  database.read(request, state => {
+    access.permit(state, caller.id, :review)
+    Page(state.incidents.all().page(wanted.from, wanted.limit, (id, found) => {
+      Heading { id, season: found.season, summary: found.summary, status: found.status() }
+    }))
+  })
+}
+
+data IncidentView is Json {
+  id: Text,
+  season: Text,
+  summary: Text,
+  status: Status,
+  opened: Signature,
+  requests: Int,
+  closed: Closing?,
+}
+
+data Closing { signed: Signature, reason: Text? }
+
+fn view(state: State, id: Str) -> IncidentView {
+  found = error.found(state.incidents.get(id))
+  IncidentView {
+    id,
+    season: found.season,
+    summary: found.summary,
+    status: found.status(),
+    opened: found.opened,
+    requests: state.requests.count_by(it => it.incident, id),
+    closed: match found.ending {
+      some(:rejected(signed, reason)) => Closing { signed, reason }
+      none => none
+    },
+  }
+}
+
+fn show(caller: SignedIn<Text>, request: Request, id: Str) -> IncidentView {
+  database.read(request, state => {
+    access.permit(state, caller.id, :review)
+    view(state, id)
+  })
+}
+
+data NewIncident is Json { season: SeasonId, summary: Remark }
+
+fn open(caller: SignedIn<Text>, request: Request, new: NewIncident) -> Response {
+  database.write(request, caller, (state, tx) => {
+    id = tx.new_id()
+    review.open(edit state, signature(tx), id, new.season, new.summary)
+    http.json_of(201, view(state, id))
+  })
+}
+
+type RequestIds = List<Text> where 1 <= it.size <= 1_000
+data Grouping is Json { requests: RequestIds }
+
+fn group_requests(caller: SignedIn<Text>, request: Request, id: Str, sent: Grouping) -> Response {
+  database.write(request, caller, (state, tx) => {
+    for request_id in sent.requests { review.group(edit state, signature(tx), id, request_id) }
+    http.json_of(200, view(state, id))
+  })
+}
+
+data Rejection is Json { reason: Remark }
+
+fn reject(caller: SignedIn<Text>, request: Request, id: Str, sent: Rejection) -> Response {
+  database.write(request, caller, (state, tx) => {
+    review.reject(edit state, signature(tx), id, sent.reason)
+    http.json_of(200, view(state, id))
+  })
+}

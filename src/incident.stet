@@ -1,20 +1,50 @@
 // The record of an incident's review.
 import json { Json }
-import ./names { Remark, SeasonId }
+import ./ladder { Match }
+import ./names { Name, Remark, SeasonId }
 
 // Who took a step, and when. `member` is their account's id.
 pub data Signature is Json { member: Text, at: Moment }
 
+pub data Fault { server: Name, began: Moment, ended: Moment }
+  where began < ended, "must begin before it ends"
+
+pub Fault is Json
+
+// A match that ended just as the fault began, or began just as it ended, wasn't touched by it.
+pub fn Fault.overlaps(self, played: Match) -> Bool {
+  claim result
+    == (@server == played.server and max(@began, played.began) < min(@ended, played.ended))
+
+  @server == played.server and played.began < @ended and @began < played.ended
+}
+
+// `matches` are numbers in the season's history.
+pub data Confirmation { signed: Signature, fault: Fault, matches: Set<Int> }
+
 pub type Ending = rejected(signed: Signature, reason: Remark)
 
-pub data Incident { season: SeasonId, summary: Remark, opened: Signature, ending: Ending? = none }
+pub data Incident {
+  season: SeasonId,
+  summary: Remark,
+  opened: Signature,
+  confirmation: Confirmation? = none,
+  ending: Ending? = none,
+}
 
-pub type Status = open | rejected
+pub type Status = open | confirmed | rejected
 pub Status is Json
 
 pub fn Incident.status(self) -> Status {
   match @ending {
     some(:rejected(_, _)) => :rejected
-    none => :open
+    none => if @confirmation is none { :open } else { :confirmed }
   }
+}
+
+// Whether this incident could still lead to that match's annulment.
+pub fn Incident.may_annul(self, match_number: Int) -> Bool {
+  if @ending is not none { return false }
+  confirmation = @confirmation else return true
+  confirmation.matches.has(match_number)
 }

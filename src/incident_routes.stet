@@ -4,10 +4,12 @@ import json { Json }
 import server/http { Request, Response, SignedIn }
 import server/verbs { Verbs }
 import ./access { signature }
-import ./incident { Incident, Signature, Status }
-import ./names { Remark, SeasonId }
+import ./effect { Effect }
+import ./incident { Fault, Incident, Signature, Status }
+import ./names { MatchId, Remark, SeasonId }
 import ./paging { Page, Wanted }
 import ./review
+import ./role { Seniority }
 import ./state { State, database }
 
 pub fn add_routes(edit router: http.Router<Text>) {
@@ -16,6 +18,12 @@ pub fn add_routes(edit router: http.Router<Text>) {
   router.read("GET /incidents/:id", show)
   router.write("POST /incidents/:id/requests", group_requests)
   router.write("POST /incidents/:id/rejection", reject)
+
+  // These take long lists, or replay a season.
+  router.with(http.Options { max_body: 1 << 20, cpu: 10s }, group => {
+    group.write("POST /incidents/:id/confirmation", confirm)
+    group.read("GET /incidents/:id/effect", show_effect)
+  })
 }
 
 data Heading is Json { id: Text, season: Text, summary: Text, status: Status }
@@ -36,9 +44,11 @@ data IncidentView is Json {
   status: Status,
   opened: Signature,
   requests: Int,
+  confirmation: ConfirmationView?,
   closed: Closing?,
 }
 
+data ConfirmationView { signed: Signature, fault: Fault, matches: List<MatchId> }
 data Closing { signed: Signature, reason: Text? }
 
 fn view(state: State, id: Str) -> IncidentView {
@@ -50,6 +60,11 @@ fn view(state: State, id: Str) -> IncidentView {
     status: found.status(),
     opened: found.opened,
     requests: state.requests.count_by(it => it.incident, id),
+    confirmation: found.confirmation.map(it => ConfirmationView {
+      signed: it.signed,
+      fault: it.fault,
+      matches: it.matches.map(number => state.ladder.entry(found.season, number).played.id),
+    }),
     closed: match found.ending {
       some(:rejected(signed, reason)) => Closing { signed, reason }
       none => none
@@ -81,6 +96,26 @@ fn group_requests(caller: SignedIn<Text>, request: Request, id: Str, sent: Group
   database.write(request, caller, (state, tx) => {
     for request_id in sent.requests { review.group(edit state, signature(tx), id, request_id) }
     http.json_of(200, view(state, id))
+  })
+}
+
+type MatchIds = List<MatchId> where 1 <= it.size <= 10_000
+data Findings is Json { fault: Fault, matches: MatchIds }
+
+fn confirm(caller: SignedIn<Text>, request: Request, id: Str, sent: Findings) -> Response {
+  database.write(request, caller, (state, tx) => {
+    review.confirm(edit state, signature(tx), id, sent.fault, sent.matches)
+    http.json_of(200, view(state, id))
+  })
+}
+
+data EffectView is Json { needs: Seniority, changes: Effect }
+
+fn show_effect(caller: SignedIn<Text>, request: Request, id: Str) -> EffectView {
+  database.read(request, state => {
+    access.permit(state, caller.id, :review)
+    changes = review.preview(state, error.found(state.incidents.get(id)))
+    EffectView { needs: changes.needs(), changes }
   })
 }
 

@@ -1,6 +1,7 @@
 // These tests run the real server on a simulated network, disk and clock.
 import json
 import server/scenarios { Reply, TestClient, anonymous, as_user, kill, start }
+import ./incident { Fault }
 import ./ladder { Match }
 import ./role { Role }
 import ./samples { played }
@@ -167,5 +168,51 @@ test "support groups requests by incident, and may regroup one that was declined
     expect group(sam, open_incident(sam), [asked]).status() == 200
     expect request_status(bo) == "in_review" and sam.get(first).int_at("requests") == 0
     expect sam.get("/incidents").int_at("items.size") == 3 and bo.get(first).status() == 403
+  })
+}
+
+fn confirm(engineer: TestClient, incident: Str, fault: Fault, matches: List<Text>) -> Reply {
+  body = json.object().put("fault", fault).put("matches", matches).finish()
+  engineer.post("{incident}/confirmation", body)
+}
+
+test "an engineer can only confirm matches that overlapped the fault" {
+  with_server(() => {
+    _ = start_season()
+    (sam, eve, di) =
+      (member("sam", :support), member("eve", :engineer), member("di", :player("di")))
+    (incident, fault) = (open_incident(sam), samples.fault(1, 1))
+    _ = group(sam, incident, [ask(di, "m2")])
+    found = eve.get("/seasons/s1/matches?server=eu&began={fault.began}&ended={fault.ended}")
+    expect found.int_at("items.size") == 1 and found.text_at("items.0.played.id") == "m1"
+
+    expect confirm(sam, incident, fault, ["m1"]).status() == 403
+    expect confirm(eve, incident, fault, ["m1", "m0"]).text_at("error") == "no_overlap"
+    expect confirm(eve, incident, fault, ["m2"]).text_at("error") == "no_overlap"
+    expect confirm(eve, incident, Fault { ..fault, server: "us" }, ["m1"]).status() == 409
+    expect confirm(eve, incident, fault, ["m9"]).text_at("error") == "unknown_match"
+    expect confirm(eve, incident, fault, ["m1", "m1"]).json_at("confirmation.matches") == `["m1"]`
+    expect confirm(eve, incident, fault, ["m1"]).text_at("error") == "already_confirmed"
+    expect request_status(di) == "declined"
+  })
+}
+
+test "the effect shows every rating, division and prize that would change" {
+  with_server(() => {
+    _ = start_season()
+    (sam, eve) = (member("sam", :support), member("eve", :engineer))
+    incident = open_incident(sam)
+    expect sam.get("{incident}/effect").text_at("error") == "unconfirmed"
+
+    // Ed wasn't in this match, but went on to lose to its winner.
+    _ = confirm(eve, incident, samples.fault(0, 0), ["m0"])
+    shown = sam.get("{incident}/effect")
+    expect shown.text_at("needs") == "manager" and shown.json_at("changes.prizes") == "[]"
+    expect shown.int_at("changes.ratings.size") == 3 and shown.int_at("changes.divisions.size") == 2
+    expect shown.json_at("changes.ratings.2") == `{"player":"ed","before":1485,"after":1484}`
+    expect shown.json_at("changes.divisions.0")
+      == `{"player":"ann","before":"gold","after":"silver"}`
+    expect shown.json_at("changes.divisions.1") == `{"player":"bo","before":"silver","after":null}`
+    expect rating_of(sam, "ann") == 1531
   })
 }

@@ -21,7 +21,7 @@ fn status_of(state: State, asked: MatchRequest, entry: Entry) -> Status {
   if entry.annulled_by is not none { return :granted }
   id = asked.incident else return :waiting
   grouped_under = state.incidents.get(id) else panic("no incident is ever removed")
-  if grouped_under.ending is none { :in_review } else { :declined }
+  if grouped_under.may_annul(asked.match_number) { :in_review } else { :declined }
 }
 
 data RequestView {

@@ -1,8 +1,10 @@
 // The steps that staff take with an incident. Each checks the role of whoever signs it.
 import error
 import ./access
-import ./incident { Incident, Signature }
-import ./names { Remark, SeasonId }
+import ./effect { Effect }
+import ./incident { Confirmation, Fault, Incident, Signature }
+import ./ladder
+import ./names { MatchId, Remark, SeasonId }
 import ./state { State }
 
 pub fn open(edit state: State, signed: Signature, id: Str, season: SeasonId, summary: Remark) {
@@ -22,6 +24,38 @@ pub fn group(edit state: State, signed: Signature, id: Str, request_id: Str) {
 
   asked.incident = id
   state.requests.put(request_id, asked)
+}
+
+pub fn confirm(edit state: State, signed: Signature, id: Str, fault: Fault, match_ids: [MatchId]) {
+  access.permit(state, signed.member, :confirm)
+  var confirmed = undecided(state, id), matches = Set<Int>()
+  if confirmed.confirmation is not none {
+    fail error.conflict("That incident's matches are already confirmed.", code: "already_confirmed")
+  }
+
+  for at, match_id in match_ids {
+    (number, entry) = state.ladder.find(confirmed.season, match_id)
+      else fail error.conflict("matches[{at}] isn't in this season.", code: "unknown_match")
+
+    if not fault.overlaps(entry.played) {
+      fail error.conflict("matches[{at}] didn't overlap the fault.", code: "no_overlap")
+    }
+
+    matches.add(number)
+  }
+
+  confirmed.confirmation = Confirmation { signed, fault, matches }
+  state.incidents.put(id, confirmed)
+}
+
+// What annulling the incident's matches would do to the ladder as it is now.
+pub fn preview(state: State, under_review: Incident) -> Effect {
+  confirmation = under_review.confirmation
+    else fail error.conflict("An engineer has to confirm the matches first.", code: "unconfirmed")
+
+  season = under_review.season
+  replayed = ladder.replay(state.ladder.history, season, confirmation.matches)
+  effect.between(state.terms(season), state.ladder.current(season), replayed)
 }
 
 pub fn reject(edit state: State, signed: Signature, id: Str, reason: Remark) {

@@ -20,6 +20,7 @@ pub type Action =
   | report_matches
   | review  // see every request and incident
   | group_requests
+  | confirm
   | reject
 
 pub table may(role: Role, action: Action) -> Bool {
@@ -27,5 +28,6 @@ pub table may(role: Role, action: Action) -> Bool {
   :game                                 | :link_player or :report_matches => true
   :support or :engineer or :approver(_) | :review or :reject              => true
   :support                              | :group_requests                 => true
+  :engineer                             | :confirm                        => true
   _                                     | _                               => false
 }

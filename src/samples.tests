@@ -1,4 +1,5 @@
 // Values that several modules' tests share, and a plain model of the ratings.
+import ./incident { Fault }
 import ./ladder { Match }
 import ./rating { Outcome, Standing }
 import ./season { Division, Season }
@@ -22,6 +23,11 @@ pub fn played(number: Int, player: Str, opponent: Str, outcome: Outcome = :win) 
     opponent,
     outcome,
   }
+}
+
+// A fault that overlaps just the matches from `first` to `last`.
+pub fn fault(first: Int, last: Int) -> Fault {
+  Fault { server: "eu", began: minute(first), ended: minute(last + 1) }
 }
 
 // With so few, generated matches often share their players.

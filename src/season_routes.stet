@@ -4,9 +4,10 @@ import json { Json }
 import server/http { Created, Reply, Request, Response, SignedIn, Staff }
 import server/verbs { Verbs }
 import ./access
+import ./incident { Fault }
 import ./ladder { Match }
-import ./names { MatchId, PlayerId, SeasonId }
-import ./paging { Page, Wanted }
+import ./names { MatchId, Name, PlayerId, SeasonId }
+import ./paging { Page, PageSize, Wanted }
 import ./rating { Standing }
 import ./season { Season }
 import ./state { State, database }
@@ -17,6 +18,7 @@ pub fn add_routes(edit router: http.Router<Text>) {
   router.read("GET /seasons", list)
   router.read("GET /seasons/:id/standings", list_standings)
   router.read("GET /seasons/:id/standings/:player", show_standing)
+  router.read("GET /seasons/:id/matches", list_overlapping)
   router.read("GET /seasons/:id/matches/:match_id", show_match)
   router.with(http.Options { max_body: 1 << 20 }, group => {
     group.write("POST /seasons/:id/matches", report_matches)
@@ -86,6 +88,35 @@ fn show_match(
     access.permit(state, caller.id, :see_ladder)
     (number, entry) = error.found(state.ladder.find(id, match_id))
     MatchView { number, played: entry.played, annulled_by: entry.annulled_by }
+  })
+}
+
+data During is http.Query {
+  server: Name,
+  began: Moment,
+  ended: Moment,
+  from: Text = "",
+  limit: PageSize = paging.usual_size,
+}
+
+// The matches that an engineer could confirm for a fault.
+fn list_overlapping(
+  caller: SignedIn<Text>,
+  request: Request,
+  id: SeasonId,
+  during: During,
+) -> Page<MatchView> {
+  database.read(request, state => {
+    access.permit(state, caller.id, :review)
+    _ = error.found(state.seasons.get(id))
+    if during.began >= during.ended { fail error.bad_request("began must be before ended.") }
+    fault = Fault { server: during.server, began: during.began, ended: during.ended }
+    Page(
+      state.ladder.history.all().under(id).page(during.from, during.limit, ((_, number), entry) => {
+        if not fault.overlaps(entry.played) { return none }
+        MatchView { number, played: entry.played, annulled_by: entry.annulled_by }
+      })
+    )
   })
 }
 

@@ -54,6 +54,10 @@ pub fn State.allows(self, member: Str, action: Action) -> Bool {
   @roles.get(member) is some(held) and may(held, action)
 }
 
+pub fn State.terms(self, season_id: Str) -> Season {
+  @seasons.get(season_id) else panic("a stored id names a season, and none is removed")
+}
+
 pub State is saved_state.Stored {
   keeps_members = true
 
@@ -85,5 +89,15 @@ pub State is saved_state.Stored {
 
     endings_are_final = incidents.all_old_rows(before.incidents, was => was.ending is none)
     tx.guard_rule("a closed incident never changes", endings_are_final)
+
+    confirmed_by_engineer = incidents.all_changes(before.incidents, (_, was, now) => {
+      match (was?.confirmation, now?.confirmation) {
+        (none, some(added)) =>
+          added.signed.member == tx.user_id and before.allows(tx.user_id, :confirm)
+        (earlier, later) => earlier == later
+      }
+    })
+
+    tx.guard_rule("only an engineer confirms an incident, and only once", confirmed_by_engineer)
   }
 }

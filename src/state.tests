@@ -1,5 +1,6 @@
 // These tests break each rule in `State.rules` on purpose. The routes never do, so nothing else
 // would notice if a rule were weakened or removed.
+import error
 import ./incident { Signature }
 import ./review
 import ./samples { minute, played }
@@ -10,6 +11,7 @@ fn sample_state() -> State {
   var state = State {}
   state.roles.put("game", :game)
   state.roles.put("sam", :support)
+  state.roles.put("eve", :engineer)
   state.seasons.put("s1", samples.terms)
   _ = state.ladder.record("s1", played(0, "ann", "bo"))
   _ = state.ladder.record("s1", played(1, "cy", "di"))
@@ -18,7 +20,7 @@ fn sample_state() -> State {
 }
 
 // Returns the first rule that's broken if `member` makes this edit.
-fn broken_rule(before: State, member: Str, make_edit: fn(edit State)) -> Text? {
+fn broken_rule(before: State, member: Str, make_edit: fn(edit State) fails error.Error) -> Text? {
   var after = copy before, tx = saved_state.fake_tx(member, minute(100))
   make_edit(edit after)
   saved_state.run_rules(before, after, edit tx)
@@ -58,4 +60,18 @@ test "a closed incident can't be reopened" {
     "sam",
     state => _ = state.incidents.update("lag", it => it.ending = none),
   ) == "a closed incident never changes"
+}
+
+fn confirm(edit state: State) {
+  review.confirm(edit state, signed_by("eve"), "lag", samples.fault(0, 0), ["m0"])
+}
+
+test "only an engineer confirms, and that can't be undone" {
+  rule = "only an engineer confirms an incident, and only once"
+  var before = sample_state()
+  expect broken_rule(before, "eve", confirm) is none
+  expect broken_rule(before, "sam", confirm) == rule
+
+  confirm(edit before)
+  expect broken_rule(before, "eve", state => state.incidents = sample_state().incidents) == rule
 }

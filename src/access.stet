@@ -4,13 +4,18 @@ import server/private_rows { Private }
 import server/saved_state { Tx }
 import ./incident { Signature }
 import ./names { PlayerId, Remark }
-import ./role { Action, Role, may }
+import ./role { Action, Role, Seniority, may }
 import ./state { State, admin_role }
 
 pub fn permit(state: State, member: Str, action: Action) {
   claim succeeds == state.allows(member, action)
 
   if not state.allows(member, action) { fail not_allowed() }
+}
+
+pub fn seniority(state: State, member: Str) -> Seniority {
+  some(:approver(held)) = state.roles.get(member) else fail not_allowed()
+  held
 }
 
 pub fn signature(tx: Tx) -> Signature { Signature { member: tx.user_id, at: tx.now } }

@@ -1,7 +1,9 @@
 // The record of an incident's review.
 import json { Json }
+import ./effect { PrizeMove }
 import ./ladder { Match }
 import ./names { Name, Remark, SeasonId }
+import ./role { Seniority }
 
 // Who took a step, and when. `member` is their account's id.
 pub data Signature is Json { member: Text, at: Moment }
@@ -22,6 +24,9 @@ pub fn Fault.overlaps(self, played: Match) -> Bool {
 // `matches` are numbers in the season's history.
 pub data Confirmation { signed: Signature, fault: Fault, matches: Set<Int> }
 
+// It only covers an annulment that makes exactly these prize moves.
+pub data Approval is Json { signed: Signature, seniority: Seniority, prizes: List<PrizeMove> }
+
 pub type Ending = rejected(signed: Signature, reason: Remark)
 
 pub data Incident {
@@ -29,6 +34,7 @@ pub data Incident {
   summary: Remark,
   opened: Signature,
   confirmation: Confirmation? = none,
+  approvals: List<Approval> = [],
   ending: Ending? = none,
 }
 

@@ -4,10 +4,11 @@ import json { Json }
 import server/http { Request, Response, SignedIn }
 import server/verbs { Verbs }
 import ./access { signature }
-import ./effect { Effect }
-import ./incident { Fault, Incident, Signature, Status }
+import ./effect { Effect, PrizeMove }
+import ./incident { Approval, Fault, Incident, Signature, Status }
 import ./names { MatchId, Remark, SeasonId }
 import ./paging { Page, Wanted }
+import ./readiness { Obstacle }
 import ./review
 import ./role { Seniority }
 import ./state { State, database }
@@ -23,6 +24,7 @@ pub fn add_routes(edit router: http.Router<Text>) {
   router.with(http.Options { max_body: 1 << 20, cpu: 10s }, group => {
     group.write("POST /incidents/:id/confirmation", confirm)
     group.read("GET /incidents/:id/effect", show_effect)
+    group.write("POST /incidents/:id/approvals", approve)
   })
 }
 
@@ -45,6 +47,7 @@ data IncidentView is Json {
   opened: Signature,
   requests: Int,
   confirmation: ConfirmationView?,
+  approvals: List<Approval>,
   closed: Closing?,
 }
 
@@ -65,6 +68,7 @@ fn view(state: State, id: Str) -> IncidentView {
       fault: it.fault,
       matches: it.matches.map(number => state.ladder.entry(found.season, number).played.id),
     }),
+    approvals: found.approvals,
     closed: match found.ending {
       some(:rejected(signed, reason)) => Closing { signed, reason }
       none => none
@@ -109,13 +113,25 @@ fn confirm(caller: SignedIn<Text>, request: Request, id: Str, sent: Findings) ->
   })
 }
 
-data EffectView is Json { needs: Seniority, changes: Effect }
+data EffectView { needs: Seniority, obstacle: Obstacle?, changes: Effect }
+EffectView is Json { writes_null = true }
 
 fn show_effect(caller: SignedIn<Text>, request: Request, id: Str) -> EffectView {
   database.read(request, state => {
     access.permit(state, caller.id, :review)
-    changes = review.preview(state, error.found(state.incidents.get(id)))
-    EffectView { needs: changes.needs(), changes }
+    under_review = review.undecided(state, id)
+    changes = review.preview(state, under_review)
+    obstacle = readiness.approval_obstacle(state, under_review, changes)
+    EffectView { needs: changes.needs(), obstacle, changes }
+  })
+}
+
+data Agreement is Json { prizes: List<PrizeMove> }
+
+fn approve(caller: SignedIn<Text>, request: Request, id: Str, sent: Agreement) -> Response {
+  database.write(request, caller, (state, tx) => {
+    review.approve(edit state, signature(tx), id, sent.prizes)
+    http.json_of(200, view(state, id))
   })
 }
 

@@ -216,3 +216,38 @@ test "the effect shows every rating, division and prize that would change" {
     expect rating_of(sam, "ann") == 1531
   })
 }
+
+// Starts a season, and confirms an incident over its first matches. Without m0 Ann drops to silver,
+// and without m1 too she loses her prize to Cy.
+fn confirmed_incident(matches: List<Text>) -> Text {
+  _ = start_season()
+  incident = open_incident(member("sam", :support))
+  expect confirm(member("eve", :engineer), incident, samples.fault(0, 1), matches).status() == 200
+  incident
+}
+
+// Reads the effect, and agrees to its prize moves.
+fn approve(approver: TestClient, incident: Str) -> Reply {
+  prizes = approver.get("{incident}/effect").json_at("changes.prizes")
+  approver.post("{incident}/approvals", `{"prizes":` + prizes + "}")
+}
+
+fn obstacle(staff: TestClient, incident: Str) -> Text {
+  staff.get("{incident}/effect").text_at("obstacle")
+}
+
+test "an approver has to be senior enough, and to have seen the prize moves" {
+  with_server(() => {
+    incident = confirmed_incident(["m0", "m1"])
+    (mo, dee) = (member("mo", :approver(:manager)), member("dee", :approver(:director)))
+    expect obstacle(mo, incident) == "unapproved"
+    expect approve(log_in("sam"), incident).text_at("error") == "not_allowed"
+    expect approve(mo, incident).text_at("error") == "too_junior"
+    expect dee.post("{incident}/approvals", `{"prizes":[]}`).text_at("error") == "prizes_differ"
+    expect approve(dee, incident).json_at("approvals.0.prizes")
+      == `[{"player":"ann","before":1,"after":null},{"player":"cy","before":null,"after":1}]`
+
+    expect approve(dee, incident).text_at("error") == "already_approved"
+    expect reject(mo, incident).status() == 403 and reject(dee, incident).status() == 200
+  })
+}

@@ -1,10 +1,11 @@
 // The steps that staff take with an incident. Each checks the role of whoever signs it.
 import error
 import ./access
-import ./effect { Effect }
-import ./incident { Confirmation, Fault, Incident, Signature }
+import ./effect { Effect, PrizeMove }
+import ./incident { Approval, Confirmation, Fault, Incident, Signature }
 import ./ladder
 import ./names { MatchId, Remark, SeasonId }
+import ./readiness
 import ./state { State }
 
 pub fn open(edit state: State, signed: Signature, id: Str, season: SeasonId, summary: Remark) {
@@ -58,14 +59,48 @@ pub fn preview(state: State, under_review: Incident) -> Effect {
   effect.between(state.terms(season), state.ladder.current(season), replayed)
 }
 
+// `agreed` are the prize moves that the approver was shown, since a match may have come in since.
+pub fn approve(edit state: State, signed: Signature, id: Str, agreed: [PrizeMove]) {
+  seniority = access.seniority(state, signed.member)
+  var approved = undecided(state, id)
+  if approved.confirmation?.signed.member == signed.member {
+    fail error.forbidden(
+      "You confirmed it, so someone else must approve.",
+      code: "own_confirmation",
+    )
+  }
+
+  changes = preview(state, approved)
+  if not state.allows(signed.member, :approve(changes.needs())) {
+    fail error.forbidden("This needs a {changes.needs()}'s approval.", code: "too_junior")
+  }
+
+  if agreed.sorted_by(move => move.player[..]) != changes.prizes {
+    fail error.conflict("Those aren't the prize moves that it would make.", code: "prizes_differ")
+  }
+
+  if readiness.approval_obstacle(state, approved, changes) is none {
+    fail error.conflict("Its approval still stands.", code: "already_approved")
+  }
+
+  approved.approvals.push(Approval { signed, seniority, prizes: changes.prizes })
+  state.incidents.put(id, approved)
+}
+
 pub fn reject(edit state: State, signed: Signature, id: Str, reason: Remark) {
   access.permit(state, signed.member, :reject)
   var rejected = undecided(state, id)
+
+  // Nobody overturns the approval of someone who's senior to them.
+  if rejected.approvals.last() is some(approval) {
+    access.permit(state, signed.member, :approve(approval.seniority))
+  }
+
   rejected.ending = :rejected(signed, reason)
   state.incidents.put(id, rejected)
 }
 
-fn undecided(state: State, id: Str) -> Incident {
+pub fn undecided(state: State, id: Str) -> Incident {
   found = error.found(state.incidents.get(id))
   if found.ending is not none {
     fail error.conflict("That incident is closed.", code: "closed")

@@ -21,6 +21,7 @@ pub type Action =
   | review  // see every request and incident
   | group_requests
   | confirm
+  | approve(Seniority)
   | reject
 
 pub table may(role: Role, action: Action) -> Bool {
@@ -29,5 +30,6 @@ pub table may(role: Role, action: Action) -> Bool {
   :support or :engineer or :approver(_) | :review or :reject              => true
   :support                              | :group_requests                 => true
   :engineer                             | :confirm                        => true
+  :approver(held)                       | :approve(needed)                => held.level >= needed.level
   _                                     | _                               => false
 }

@@ -99,5 +99,15 @@ pub State is saved_state.Stored {
     })
 
     tx.guard_rule("only an engineer confirms an incident, and only once", confirmed_by_engineer)
+
+    signed_by_approver = incidents.all_new_values(
+      before.incidents,
+      it => it.approvals,
+      approvals => {
+        latest = approvals.last() else return true
+        latest.signed.member == tx.user_id and before.allows(tx.user_id, :approve(latest.seniority))
+      },
+    )
+    tx.guard_rule("an approval comes from someone with its seniority", signed_by_approver)
   }
 }

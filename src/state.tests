@@ -12,6 +12,7 @@ fn sample_state() -> State {
   state.roles.put("game", :game)
   state.roles.put("sam", :support)
   state.roles.put("eve", :engineer)
+  state.roles.put("dee", :approver(:director))
   state.seasons.put("s1", samples.terms)
   _ = state.ladder.record("s1", played(0, "ann", "bo"))
   _ = state.ladder.record("s1", played(1, "cy", "di"))
@@ -74,4 +75,16 @@ test "only an engineer confirms, and that can't be undone" {
 
   confirm(edit before)
   expect broken_rule(before, "eve", state => state.incidents = sample_state().incidents) == rule
+}
+
+fn approve(edit state: State) {
+  changes = review.preview(state, review.undecided(state, "lag"))
+  review.approve(edit state, signed_by("dee"), "lag", changes.prizes)
+}
+
+test "nobody approves in another's name" {
+  var before = sample_state()
+  confirm(edit before)
+  expect broken_rule(before, "dee", approve) is none
+  expect broken_rule(before, "sam", approve) == "an approval comes from someone with its seniority"
 }

@@ -119,7 +119,7 @@ EffectView is Json { writes_null = true }
 fn show_effect(caller: SignedIn<Text>, request: Request, id: Str) -> EffectView {
   database.read(request, state => {
     access.permit(state, caller.id, :review)
-    under_review = review.undecided(state, id)
+    under_review = state.undecided(id)
     changes = review.preview(state, under_review)
     obstacle = readiness.approval_obstacle(state, under_review, changes)
     EffectView { needs: changes.needs(), obstacle, changes }
@@ -130,7 +130,7 @@ data Agreement is Json { prizes: List<PrizeMove> }
 
 fn approve(caller: SignedIn<Text>, request: Request, id: Str, sent: Agreement) -> Response {
   database.write(request, caller, (state, tx) => {
-    review.approve(edit state, signature(tx), id, sent.prizes)
+    review.approve(edit state, edit tx, id, sent.prizes)
     http.json_of(200, view(state, id))
   })
 }

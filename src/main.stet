@@ -13,6 +13,7 @@ import server/saved_state
 import ./access
 import ./accounts
 import ./incident_routes
+import ./notice_routes
 import ./request_routes
 import ./season_routes
 import ./state { admin_role, database }
@@ -25,6 +26,7 @@ fn add_routes(edit router: http.Router<Text>) {
   season_routes.add_routes(edit router)
   request_routes.add_routes(edit router)
   incident_routes.add_routes(edit router)
+  notice_routes.add_routes(edit router)
   router.health("/healthz", () => true)
 }
 

@@ -1,6 +1,6 @@
 // These tests run the real server on a simulated network, disk and clock.
 import json
-import server/scenarios { Reply, TestClient, anonymous, as_user, kill, start }
+import server/scenarios { Reply, TestClient, anonymous, as_user, kill, start, wait }
 import ./incident { Fault }
 import ./ladder { Match }
 import ./role { Role }
@@ -249,5 +249,60 @@ test "an approver has to be senior enough, and to have seen the prize moves" {
 
     expect approve(dee, incident).text_at("error") == "already_approved"
     expect reject(mo, incident).status() == 403 and reject(dee, incident).status() == 200
+  })
+}
+
+// Returns the path of the player's latest notice.
+fn latest_notice(player: TestClient) -> Text {
+  listed = player.get("/notices")
+  "/notices/{listed.text_at("items.{listed.int_at("items.size") - 1}.id")}"
+}
+
+fn object(player: TestClient, notice: Str) -> Reply {
+  player.post(
+    "{notice}/objection",
+    json.object().put("statement", "{player.name} won fairly").finish(),
+  )
+}
+
+fn rule_on(approver: TestClient, notice: Str, verdict: Str) -> Reply {
+  body = json.object().put("verdict", verdict).put("reason", "I read the logs").finish()
+  approver.post("{notice}/ruling", body)
+}
+
+test "an approval gives notice to those who'd lose a prize, who may object until the deadline" {
+  with_server(() => {
+    incident = confirmed_incident(["m0", "m1"])
+    (ann, cy) = (member("ann", :player("ann")), member("cy", :player("cy")))
+    _ = approve(member("dee", :approver(:director)), incident)
+    expect ann.get("/notices").json_at("items.0.loss") == `{"player":"ann","before":1,"after":null}`
+    expect ann.get("/notices?incident=other").int_at("items.size") == 0
+    expect cy.get("/notices").int_at("items.size") == 0
+    expect object(cy, latest_notice(ann)).status() == 404
+
+    (delay, status) = each((48h - 1m, 200), (48h, 409))
+    wait(delay)
+    expect object(ann, latest_notice(ann)).status() == status
+  })
+}
+
+test "a director rules once on an objection, and upholding it rejects the incident" {
+  with_server(() => {
+    incident = confirmed_incident(["m0", "m1"])
+    (ann, dee) = (member("ann", :player("ann")), member("dee", :approver(:director)))
+    _ = approve(dee, incident)
+    notice = latest_notice(ann)
+    expect rule_on(dee, notice, "overruled").text_at("error") == "no_objection"
+    expect object(ann, notice).status() == 200
+    expect dee.get("/notices").text_at("items.0.objection.statement") == "ann won fairly"
+
+    for_game = log_in("s1-game").get("/notices")
+    expect for_game.int_at("items.size") == 1 and not for_game.contains("objection")
+
+    (verdict, status) = each(("upheld", "rejected"), ("overruled", "confirmed"))
+    expect rule_on(member("mo", :approver(:manager)), notice, verdict).status() == 403
+    expect rule_on(dee, notice, verdict).text_at("incident_status") == status
+    expect rule_on(dee, notice, "upheld").status() == 409 and object(ann, notice).status() == 409
+    expect ann.get("/notices").text_at("items.0.objection.ruling.verdict") == verdict
   })
 }

@@ -20,8 +20,7 @@ type Status = waiting | in_review | granted | declined
 fn status_of(state: State, asked: MatchRequest, entry: Entry) -> Status {
   if entry.annulled_by is not none { return :granted }
   id = asked.incident else return :waiting
-  grouped_under = state.incidents.get(id) else panic("no incident is ever removed")
-  if grouped_under.may_annul(asked.match_number) { :in_review } else { :declined }
+  if state.incident(id).may_annul(asked.match_number) { :in_review } else { :declined }
 }
 
 data RequestView {

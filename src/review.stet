@@ -1,10 +1,12 @@
 // The steps that staff take with an incident. Each checks the role of whoever signs it.
 import error
+import server/saved_state { Tx }
 import ./access
 import ./effect { Effect, PrizeMove }
 import ./incident { Approval, Confirmation, Fault, Incident, Signature }
 import ./ladder
 import ./names { MatchId, Remark, SeasonId }
+import ./objections
 import ./readiness
 import ./state { State }
 
@@ -17,7 +19,7 @@ pub fn open(edit state: State, signed: Signature, id: Str, season: SeasonId, sum
 // Puts a request under an incident, and takes it out of any other.
 pub fn group(edit state: State, signed: Signature, id: Str, request_id: Str) {
   access.permit(state, signed.member, :group_requests)
-  under_review = undecided(state, id)
+  under_review = state.undecided(id)
   var asked = error.found(state.requests.get(request_id))
   if asked.season != under_review.season {
     fail error.conflict("That request is about another season.", code: "other_season")
@@ -29,7 +31,7 @@ pub fn group(edit state: State, signed: Signature, id: Str, request_id: Str) {
 
 pub fn confirm(edit state: State, signed: Signature, id: Str, fault: Fault, match_ids: [MatchId]) {
   access.permit(state, signed.member, :confirm)
-  var confirmed = undecided(state, id), matches = Set<Int>()
+  var confirmed = state.undecided(id), matches = Set<Int>()
   if confirmed.confirmation is not none {
     fail error.conflict("That incident's matches are already confirmed.", code: "already_confirmed")
   }
@@ -60,9 +62,10 @@ pub fn preview(state: State, under_review: Incident) -> Effect {
 }
 
 // `agreed` are the prize moves that the approver was shown, since a match may have come in since.
-pub fn approve(edit state: State, signed: Signature, id: Str, agreed: [PrizeMove]) {
+pub fn approve(edit state: State, edit tx: Tx, id: Str, agreed: [PrizeMove]) {
+  signed = access.signature(tx)
   seniority = access.seniority(state, signed.member)
-  var approved = undecided(state, id)
+  var approved = state.undecided(id)
   if approved.confirmation?.signed.member == signed.member {
     fail error.forbidden(
       "You confirmed it, so someone else must approve.",
@@ -85,11 +88,12 @@ pub fn approve(edit state: State, signed: Signature, id: Str, agreed: [PrizeMove
 
   approved.approvals.push(Approval { signed, seniority, prizes: changes.prizes })
   state.incidents.put(id, approved)
+  objections.give_notice(edit state, edit tx, id, changes.prizes)
 }
 
 pub fn reject(edit state: State, signed: Signature, id: Str, reason: Remark) {
   access.permit(state, signed.member, :reject)
-  var rejected = undecided(state, id)
+  var rejected = state.undecided(id)
 
   // Nobody overturns the approval of someone who's senior to them.
   if rejected.approvals.last() is some(approval) {
@@ -98,13 +102,4 @@ pub fn reject(edit state: State, signed: Signature, id: Str, reason: Remark) {
 
   rejected.ending = :rejected(signed, reason)
   state.incidents.put(id, rejected)
-}
-
-pub fn undecided(state: State, id: Str) -> Incident {
-  found = error.found(state.incidents.get(id))
-  if found.ending is not none {
-    fail error.conflict("That incident is closed.", code: "closed")
-  }
-
-  found
 }

@@ -23,13 +23,16 @@ pub type Action =
   | confirm
   | approve(Seniority)
   | reject
+  | see_notices  // every player's, which the game passes on to them
+  | rule_on_objection
 
 pub table may(role: Role, action: Action) -> Bool {
-  _                                     | :see_ladder                     => true
-  :game                                 | :link_player or :report_matches => true
-  :support or :engineer or :approver(_) | :review or :reject              => true
-  :support                              | :group_requests                 => true
-  :engineer                             | :confirm                        => true
-  :approver(held)                       | :approve(needed)                => held.level >= needed.level
-  _                                     | _                               => false
+  _                                     | :see_ladder                        => true
+  :game                                 | :link_player or :report_matches or :see_notices => true
+  :support or :engineer or :approver(_) | :review or :reject or :see_notices => true
+  :support                              | :group_requests                    => true
+  :engineer                             | :confirm                           => true
+  :approver(held)                       | :approve(needed)                   => held.level >= needed.level
+  :approver(:director)                  | :rule_on_objection                 => true
+  _                                     | _                                  => false
 }

@@ -1,11 +1,13 @@
 // The stored data, and the rules that it follows. Rows are kept in memory, and each change is
 // synced to a log on disk before its response is sent.
+import error
 import server/private_rows { Private }
 import server/saved_state { Tx }
 import server/store
 import ./incident { Incident }
 import ./ladder { Ladder }
 import ./names { PlayerId, Remark, SeasonId }
+import ./notice { Notice }
 import ./role { Action, Role, may }
 import ./season { Season }
 
@@ -38,12 +40,22 @@ pub RequestIndexes is store.Indexes<Text, MatchRequest> {
   }
 }
 
+pub data NoticeIndexes { player: store.Index<Text>, incident: store.Index<Text> }
+
+pub NoticeIndexes is store.Indexes<Text, Notice> {
+  fn add_keys(edit self, _id: Text, given: Notice) {
+    @player.add(given.loss.player)
+    @incident.add(given.incident)
+  }
+}
+
 pub type State {
   pub roles: store.Table<Text, Role> = store.Table(),  // by member id
   pub seasons: store.Table<Text, Season> = store.Table(),
   pub ladder: Ladder = Ladder.new(),
   pub requests: store.Table<Text, MatchRequest, store.InMemory, RequestIndexes> = store.Table(),
   pub incidents: store.Table<Text, Incident> = store.Table(),
+  pub notices: store.Table<Text, Notice, store.InMemory, NoticeIndexes> = store.Table(),
 }
 
 pub State is store.Tables
@@ -58,13 +70,31 @@ pub fn State.terms(self, season_id: Str) -> Season {
   @seasons.get(season_id) else panic("a stored id names a season, and none is removed")
 }
 
+pub fn State.incident(self, id: Str) -> Incident {
+  @incidents.get(id) else panic("a stored id names an incident, and none is removed")
+}
+
+// Looks up an incident that a caller wants to act on.
+pub fn State.undecided(self, id: Str) -> Incident {
+  found = error.found(@incidents.get(id))
+  if found.ending is not none {
+    fail error.conflict("That incident is closed.", code: "closed")
+  }
+
+  found
+}
+
+pub fn State.notices_of(self, incident_id: Str) -> List<Notice> {
+  @notices.all_with_key(it => it.incident, incident_id).values()
+}
+
 pub State is saved_state.Stored {
   keeps_members = true
 
   // This runs after every change, whichever route made it. If a rule is broken, nothing is saved.
   fn rules(before: State, after: State, edit tx: Tx) {
     // A new table won't compile until it's listed here.
-    State { roles, seasons, ladder, requests: _, incidents } = after
+    State { roles, seasons, ladder, requests: _, incidents, notices } = after
 
     granted_properly = roles.all_changes(before.roles, (_, was, now) => {
       tx.role >= admin_role
@@ -109,5 +139,16 @@ pub State is saved_state.Stored {
       },
     )
     tx.guard_rule("an approval comes from someone with its seniority", signed_by_approver)
+
+    has_full_time = notices.all_changes(before.notices, (_, was, now) => match (was, now) {
+      (_, none) => false
+      (none, some(given)) => incidents.get(given.incident) is some(cause)
+        and seasons.get(cause.season) is some(terms)
+        and given.deadline == tx.now + 1h * terms.objection_hours
+      (some(earlier), some(later)) => later == Notice { ..earlier, objection: later.objection }
+        and (earlier.objection is none or later.objection is not none)
+    })
+
+    tx.guard_rule("a notice gives the full time to object, and keeps its objection", has_full_time)
   }
 }

@@ -1,7 +1,7 @@
 // These tests break each rule in `State.rules` on purpose. The routes never do, so nothing else
 // would notice if a rule were weakened or removed.
-import error
 import ./incident { Signature }
+import ./notice { Objection }
 import ./review
 import ./samples { minute, played }
 
@@ -78,8 +78,9 @@ test "only an engineer confirms, and that can't be undone" {
 }
 
 fn approve(edit state: State) {
-  changes = review.preview(state, review.undecided(state, "lag"))
-  review.approve(edit state, signed_by("dee"), "lag", changes.prizes)
+  changes = review.preview(state, state.undecided("lag"))
+  var tx = saved_state.fake_tx("dee", minute(100))
+  review.approve(edit state, edit tx, "lag", changes.prizes)
 }
 
 test "nobody approves in another's name" {
@@ -87,4 +88,30 @@ test "nobody approves in another's name" {
   confirm(edit before)
   expect broken_rule(before, "dee", approve) is none
   expect broken_rule(before, "sam", approve) == "an approval comes from someone with its seniority"
+}
+
+fn edit_notices(edit state: State, change: fn(edit Notice)) {
+  for id in state.notices.all().keys() { _ = state.notices.update(id, change) }
+}
+
+test "a notice can't be cut short, removed or stripped of its objection" {
+  rule = "a notice gives the full time to object, and keeps its objection"
+  var before = sample_state()
+  confirm(edit before)
+  expect broken_rule(before, "dee", state => {
+    approve(edit state)
+    edit_notices(edit state, given => given.deadline = minute(101))
+  }) == rule
+
+  approve(edit before)
+  objection = Objection { at: minute(100), statement: Private<Remark>("ann", "I won fairly") }
+  edit_notices(edit before, given => given.objection = objection)
+  expect broken_rule(before, "dee", state => state.notices.clear()) == rule
+  expect broken_rule(before, "dee", state => edit_notices(edit state, it => it.objection = none))
+    == rule
+  expect broken_rule(
+    before,
+    "dee",
+    state => edit_notices(edit state, it => it.deadline = minute(101)),
+  ) == rule
 }

@@ -1,0 +1,58 @@
+// Giving notice to the players who would lose a prize, and hearing their objections.
+import error
+import server/private_rows { Private }
+import server/saved_state { Tx }
+import ./access { Viewer }
+import ./effect { PrizeMove, loses_prize }
+import ./names { Remark }
+import ./notice { Notice, Objection, Ruling }
+import ./state { State }
+
+// A player who has already had notice of just this loss keeps their deadline.
+pub fn give_notice(edit state: State, edit tx: Tx, incident: Str, moves: [PrizeMove]) {
+  deadline = tx.now + 1h * state.terms(state.undecided(incident).season).objection_hours
+  told = state.notices_of(incident).map(given => given.loss)
+  for loss in moves {
+    if not loses_prize(loss) or told.has(loss) { continue }
+    state.notices.insert(tx.new_id(), Notice { incident, loss, issued: tx.now, deadline })
+  }
+}
+
+// Someone else's notice gets 404, as if it didn't exist.
+pub fn object(edit state: State, viewer: Viewer, now: Moment, id: Str, statement: Remark) {
+  player = viewer.player() else fail access.not_allowed()
+  var given = error.found(state.notices.get(id))
+  if given.loss.player != player { fail error.not_found() }
+  _ = state.undecided(given.incident)
+  if given.objection is not none {
+    fail error.conflict("You've already objected.", code: "already_objected")
+  }
+
+  if not given.is_open(now) {
+    fail error.conflict("The deadline has passed.", code: "too_late")
+  }
+
+  given.objection = Objection { at: now, statement: Private<Remark>(player, statement) }
+  state.notices.put(id, given)
+}
+
+// Upholding an objection rejects the incident.
+pub fn rule_on(edit state: State, id: Str, ruling: Ruling) {
+  access.permit(state, ruling.signed.member, :rule_on_objection)
+  var given = error.found(state.notices.get(id))
+  var contested = state.undecided(given.incident)
+  edit objection =
+    given.objection else fail error.conflict("That player hasn't objected.", code: "no_objection")
+
+  if objection.ruling is not none {
+    fail error.conflict("That objection has a ruling.", code: "already_ruled")
+  }
+
+  objection.ruling = ruling
+  if ruling.verdict is :upheld {
+    contested.ending = :rejected(ruling.signed, ruling.reason)
+    state.incidents.put(given.incident, contested)
+  }
+
+  state.notices.put(id, given)
+}

@@ -16,6 +16,7 @@ pub type PrizeMove = Move<Int>
 
 // Each list is in the order of the players' ids.
 pub data Effect { prizes: List<PrizeMove>, divisions: List<Move<Text>>, ratings: List<Move<Int>> }
+pub Effect is Json
 
 pub fn between(terms: Season, before: Map<Text, Standing>, after: Map<Text, Standing>) -> Effect {
   Effect {

@@ -27,7 +27,7 @@ pub data Confirmation { signed: Signature, fault: Fault, matches: Set<Int> }
 // It only covers an annulment that makes exactly these prize moves.
 pub data Approval is Json { signed: Signature, seniority: Seniority, prizes: List<PrizeMove> }
 
-pub type Ending = rejected(signed: Signature, reason: Remark)
+pub type Ending = annulled(Signature) | rejected(signed: Signature, reason: Remark)
 
 pub data Incident {
   season: SeasonId,
@@ -38,11 +38,12 @@ pub data Incident {
   ending: Ending? = none,
 }
 
-pub type Status = open | confirmed | rejected
+pub type Status = open | confirmed | annulled | rejected
 pub Status is Json
 
 pub fn Incident.status(self) -> Status {
   match @ending {
+    some(:annulled(_)) => :annulled
     some(:rejected(_, _)) => :rejected
     none => if @confirmation is none { :open } else { :confirmed }
   }

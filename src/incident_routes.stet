@@ -25,6 +25,7 @@ pub fn add_routes(edit router: http.Router<Text>) {
     group.write("POST /incidents/:id/confirmation", confirm)
     group.read("GET /incidents/:id/effect", show_effect)
     group.write("POST /incidents/:id/approvals", approve)
+    group.write("POST /incidents/:id/annulment", annul)
   })
 }
 
@@ -70,6 +71,7 @@ fn view(state: State, id: Str) -> IncidentView {
     }),
     approvals: found.approvals,
     closed: match found.ending {
+      some(:annulled(signed)) => Closing { signed, reason: none }
       some(:rejected(signed, reason)) => Closing { signed, reason }
       none => none
     },
@@ -116,12 +118,17 @@ fn confirm(caller: SignedIn<Text>, request: Request, id: Str, sent: Findings) ->
 data EffectView { needs: Seniority, obstacle: Obstacle?, changes: Effect }
 EffectView is Json { writes_null = true }
 
+// Shows what the annulment would do now, or what it did.
 fn show_effect(caller: SignedIn<Text>, request: Request, id: Str) -> EffectView {
+  now = Clock.now()
   database.read(request, state => {
     access.permit(state, caller.id, :review)
-    under_review = state.undecided(id)
-    changes = review.preview(state, under_review)
-    obstacle = readiness.approval_obstacle(state, under_review, changes)
+    if state.effects.get(id) is some(done) {
+      return EffectView { needs: done.needs(), obstacle: none, changes: done }
+    }
+
+    changes = review.preview(state, state.undecided(id))
+    obstacle = readiness.obstacle(state, id, changes, now)
     EffectView { needs: changes.needs(), obstacle, changes }
   })
 }
@@ -131,6 +138,13 @@ data Agreement is Json { prizes: List<PrizeMove> }
 fn approve(caller: SignedIn<Text>, request: Request, id: Str, sent: Agreement) -> Response {
   database.write(request, caller, (state, tx) => {
     review.approve(edit state, edit tx, id, sent.prizes)
+    http.json_of(200, view(state, id))
+  })
+}
+
+fn annul(caller: SignedIn<Text>, request: Request, id: Str) -> Response {
+  database.write(request, caller, (state, tx) => {
+    review.annul(edit state, signature(tx), id)
     http.json_of(200, view(state, id))
   })
 }

@@ -306,3 +306,113 @@ test "a director rules once on an objection, and upholding it rejects the incide
     expect ann.get("/notices").text_at("items.0.objection.ruling.verdict") == verdict
   })
 }
+
+fn annul(staff: TestClient, incident: Str) -> Reply { staff.post("{incident}/annulment", "") }
+
+test "an approved annulment does what was shown, once, and grants the requests" {
+  with_server(() => {
+    incident = confirmed_incident(["m0"])
+    (sam, bo) = (log_in("sam"), member("bo", :player("bo")))
+    _ = ask(bo, "m0")
+    shown = sam.get("{incident}/effect").json_at("changes")
+    expect annul(sam, incident).text_at("error") == "unapproved"
+    _ = approve(member("mo", :approver(:manager)), incident)
+    expect annul(bo, incident).status() == 403
+    expect annul(sam, incident).text_at("status") == "annulled"
+
+    kill()
+    start([])
+    expect rating_of(sam, "ann") == 1516 and rating_of(sam, "ed") == 1484
+    expect sam.get("/seasons/s1/standings/bo").status() == 404
+    expect sam.get("{incident}/effect").json_at("changes") == shown
+    expect request_status(bo) == "granted"
+    expect annul(sam, incident).text_at("error") == "closed"
+    expect ask(member("ann", :player("ann")), "m0").text_at("error") == "already_annulled"
+
+    // The game's retry doesn't bring the match back.
+    expect report(log_in("s1-game"), [played(0, "ann", "bo")]).int_at("repeated") == 1
+    expect rating_of(sam, "ann") == 1516
+  })
+}
+
+test "a prize isn't lost until the deadline has passed and any objection is overruled" {
+  with_server(() => {
+    incident = confirmed_incident(["m0", "m1"])
+    (ann, dee) = (member("ann", :player("ann")), member("dee", :approver(:director)))
+    _ = approve(dee, incident)
+    wait(48h - 1m)
+    expect annul(dee, incident).text_at("error") == "objection_period"
+    _ = object(ann, latest_notice(ann))
+    wait(2m)
+    expect annul(dee, incident).text_at("error") == "objection_unanswered"
+
+    (verdict, status, winner) = each(("overruled", 200, "cy"), ("upheld", 409, "ann"))
+    _ = rule_on(dee, latest_notice(ann), verdict)
+    expect annul(dee, incident).status() == status
+    expect ann.get("/seasons/s1/standings").text_at("items.0.player") == winner
+  })
+}
+
+test "new matches void an approval only if they change who gains or loses a prize" {
+  with_server(() => {
+    incident = confirmed_incident(["m0", "m1"])
+    (game, dee) = (log_in("s1-game"), member("dee", :approver(:director)))
+    _ = approve(dee, incident)
+    wait(48h)
+    _ = report(game, [played(3, "flo", "gus", :draw)])
+    expect dee.get("{incident}/effect").json_at("obstacle") == "null"
+
+    // Flo would now gain the prize in Cy's place. Ann's loss is the same, so there's no new wait.
+    _ = report(game, [played(4, "flo", "gus"), played(5, "flo", "di")])
+    _ = report(game, [played(6, "flo", "gus", :draw)])
+    expect annul(dee, incident).text_at("error") == "prizes_changed"
+    expect approve(dee, incident).text_at("approvals.1.prizes.1.player") == "flo"
+    expect annul(dee, incident).status() == 200
+  })
+}
+
+test "a player whom new matches put in line to lose a prize gets the full time to object" {
+  with_server(() => {
+    incident = confirmed_incident(["m0"])
+    (game, dee) = (log_in("s1-game"), member("dee", :approver(:director)))
+    expect approve(dee, incident).json_at("approvals.0.prizes") == "[]"
+    wait(48h)
+    _ = report(game, [played(3, "cy", "di")])
+    expect annul(dee, incident).text_at("error") == "prizes_changed"
+    _ = approve(dee, incident)
+    expect annul(dee, incident).text_at("error") == "objection_period"
+    wait(48h)
+    expect annul(dee, incident).status() == 200
+  })
+}
+
+test "a lead's approval lapses when new matches bring a division into it" {
+  with_server(() => {
+    (game, lee) = (start_season(), member("lee", :approver(:lead)))
+    _ = report(game, [played(3, "bo", "di")])
+    incident = open_incident(member("sam", :support))
+    _ = confirm(member("eve", :engineer), incident, samples.fault(3, 3), ["m3"])
+    expect approve(lee, incident).status() == 200
+
+    _ = report(game, [played(4, "bo", "ed"), played(5, "bo", "ed")])
+    expect annul(lee, incident).text_at("error") == "effect_widened"
+    _ = approve(member("mo", :approver(:manager)), incident)
+    expect annul(lee, incident).status() == 200
+  })
+}
+
+test "a promoted engineer can't approve their own findings, and a demotion voids an approval" {
+  with_server(() => {
+    _ = start_season()
+    (admin, sam, eve, mo) = (log_in("root"), member("sam", :support), sign_up("eve"), sign_up("mo"))
+    incident = open_incident(sam)
+    _ = grant(admin, eve.id, :engineer)
+    _ = confirm(eve.client, incident, samples.fault(0, 0), ["m0"])
+    for promoted in [eve, mo] { _ = grant(admin, promoted.id, :approver(:manager)) }
+    expect approve(eve.client, incident).text_at("error") == "own_confirmation"
+    expect approve(mo.client, incident).status() == 200
+
+    _ = grant(admin, mo.id, :approver(:lead))
+    expect annul(sam, incident).text_at("error") == "approver_demoted"
+  })
+}

@@ -1,15 +1,18 @@
 // Whether an annulment may take effect now, and if not, what it's waiting for.
 import error
 import json { Json }
-import ./effect { Effect }
+import ./effect { Effect, PrizeMove, loses_prize }
 import ./incident { Incident }
+import ./notice { Notice }
 import ./state { State }
 
-pub table Obstacle | message: Literal {
-  unapproved       | "Nobody has approved it."
-  prizes_changed   | "Who gains or loses a prize has changed, so it must be approved again."
-  effect_widened   | "Its effect has widened, so it needs more senior approval."
-  approver_demoted | "Its approver no longer has the role, so it must be approved again."
+pub table Obstacle     | message: Literal {
+  unapproved           | "Nobody has approved it."
+  prizes_changed       | "Who gains or loses a prize has changed, so it must be approved again."
+  effect_widened       | "Its effect has widened, so it needs more senior approval."
+  approver_demoted     | "Its approver no longer has the role, so it must be approved again."
+  objection_unanswered | "A player's objection is waiting for a ruling."
+  objection_period     | "A player who would lose a prize still has time to object."
 }
 
 pub Obstacle is Json
@@ -26,4 +29,19 @@ pub fn approval_obstacle(state: State, under_review: Incident, changes: Effect) 
   }
 
   none
+}
+
+// An objection has to be answered even if new matches have since changed that player's loss.
+fn notice_obstacle(notices: [Notice], moves: [PrizeMove], now: Moment) -> Obstacle? {
+  if notices.any(given => given.is_contested()) { return :objection_unanswered }
+  has_had_time = moves.all(move => {
+    not loses_prize(move) or notices.any(given => given.loss == move and not given.is_open(now))
+  })
+
+  if has_had_time { none } else { :objection_period }
+}
+
+pub fn obstacle(state: State, id: Str, changes: Effect, now: Moment) -> Obstacle? {
+  approval_obstacle(state, state.incident(id), changes)
+    else notice_obstacle(state.notices_of(id), changes.prizes, now)
 }

@@ -53,11 +53,8 @@ pub fn confirm(edit state: State, signed: Signature, id: Str, fault: Fault, matc
 
 // What annulling the incident's matches would do to the ladder as it is now.
 pub fn preview(state: State, under_review: Incident) -> Effect {
-  confirmation = under_review.confirmation
-    else fail error.conflict("An engineer has to confirm the matches first.", code: "unconfirmed")
-
   season = under_review.season
-  replayed = ladder.replay(state.ladder.history, season, confirmation.matches)
+  replayed = ladder.replay(state.ladder.history, season, confirmed_matches(under_review))
   effect.between(state.terms(season), state.ladder.current(season), replayed)
 }
 
@@ -102,4 +99,22 @@ pub fn reject(edit state: State, signed: Signature, id: Str, reason: Remark) {
 
   rejected.ending = :rejected(signed, reason)
   state.incidents.put(id, rejected)
+}
+
+// The effect is worked out in the same change that applies it, so no match can come in between.
+pub fn annul(edit state: State, signed: Signature, id: Str) {
+  access.permit(state, signed.member, :annul)
+  var annulled = state.undecided(id)
+  changes = preview(state, annulled)
+  if readiness.obstacle(state, id, changes, signed.at) is some(obstacle) { fail obstacle.refusal() }
+
+  state.ladder.annul(annulled.season, confirmed_matches(annulled), id)
+  annulled.ending = :annulled(signed)
+  state.incidents.put(id, annulled)
+  state.effects.put(id, changes)
+}
+
+fn confirmed_matches(under_review: Incident) -> Set<Int> {
+  under_review.confirmation?.matches
+    else fail error.conflict("An engineer has to confirm the matches first.", code: "unconfirmed")
 }

@@ -22,6 +22,7 @@ pub type Action =
   | group_requests
   | confirm
   | approve(Seniority)
+  | annul  // carry out what has been approved
   | reject
   | see_notices  // every player's, which the game passes on to them
   | rule_on_objection
@@ -31,6 +32,7 @@ pub table may(role: Role, action: Action) -> Bool {
   :game                                 | :link_player or :report_matches or :see_notices => true
   :support or :engineer or :approver(_) | :review or :reject or :see_notices => true
   :support                              | :group_requests                    => true
+  :support or :approver(_)              | :annul                             => true
   :engineer                             | :confirm                           => true
   :approver(held)                       | :approve(needed)                   => held.level >= needed.level
   :approver(:director)                  | :rule_on_objection                 => true

@@ -4,10 +4,12 @@ import error
 import server/private_rows { Private }
 import server/saved_state { Tx }
 import server/store
+import ./effect { Effect }
 import ./incident { Incident }
 import ./ladder { Ladder }
 import ./names { PlayerId, Remark, SeasonId }
 import ./notice { Notice }
+import ./readiness
 import ./role { Action, Role, may }
 import ./season { Season }
 
@@ -56,6 +58,7 @@ pub type State {
   pub requests: store.Table<Text, MatchRequest, store.InMemory, RequestIndexes> = store.Table(),
   pub incidents: store.Table<Text, Incident> = store.Table(),
   pub notices: store.Table<Text, Notice, store.InMemory, NoticeIndexes> = store.Table(),
+  pub effects: store.Table<Text, Effect> = store.Table(),  // what each annulment did, by incident
 }
 
 pub State is store.Tables
@@ -94,7 +97,7 @@ pub State is saved_state.Stored {
   // This runs after every change, whichever route made it. If a rule is broken, nothing is saved.
   fn rules(before: State, after: State, edit tx: Tx) {
     // A new table won't compile until it's listed here.
-    State { roles, seasons, ladder, requests: _, incidents, notices } = after
+    State { roles, seasons, ladder, requests: _, incidents, notices, effects } = after
 
     granted_properly = roles.all_changes(before.roles, (_, was, now) => {
       tx.role >= admin_role
@@ -150,5 +153,27 @@ pub State is saved_state.Stored {
     })
 
     tx.guard_rule("a notice gives the full time to object, and keeps its objection", has_full_time)
+
+    only_confirmed = ladder.history.all_changes(
+      before.ladder.history,
+      ((season, number), _, now) => {
+        entry = now else return true
+        id = entry.annulled_by else return true
+        incidents.get(id) is some(cause)
+          and cause.status() is :annulled
+          and cause.season == season
+          and cause.confirmation is some(confirmed)
+          and confirmed.matches.has(number)
+          and confirmed.fault.overlaps(entry.played)
+      },
+    )
+    tx.guard_rule("an annulled match was confirmed to overlap a fault", only_confirmed)
+
+    only_when_ready = incidents.all_changes(before.incidents, (id, _, now) => {
+      if now?.ending is not some(:annulled(_)) { return true }
+      effects.get(id) is some(changes) and readiness.obstacle(before, id, changes, tx.now) is none
+    })
+
+    tx.guard_rule("an annulment waits for its approval and for objections", only_when_ready)
   }
 }

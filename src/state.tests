@@ -115,3 +115,21 @@ test "a notice can't be cut short, removed or stripped of its objection" {
     state => edit_notices(edit state, it => it.deadline = minute(101)),
   ) == rule
 }
+
+// Annuls without asking whether it may.
+fn force_annulment(edit state: State, number: Int) {
+  state.effects.put("lag", review.preview(state, state.incident("lag")))
+  state.ladder.annul("s1", Set.of([number]), "lag")
+  _ = state.incidents.update("lag", it => it.ending = :annulled(signed_by("sam")))
+}
+
+test "no route can annul an unconfirmed match, or annul early" {
+  var before = sample_state()
+  confirm(edit before)
+  if each(false, true) { approve(edit before) }
+  expect broken_rule(before, "sam", state => force_annulment(edit state, 1))
+    == "an annulled match was confirmed to overlap a fault"
+
+  expect broken_rule(before, "sam", state => force_annulment(edit state, 0))
+    == "an annulment waits for its approval and for objections"
+}

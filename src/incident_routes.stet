@@ -21,7 +21,7 @@ pub fn add_routes(edit router: http.Router<Text>) {
   router.write("POST /incidents/:id/rejection", reject)
 
   // These take long lists, or replay a season.
-  router.with(http.Options { max_body: 1 << 20, cpu: 10s }, group => {
+  router.with(http.Options { max_body: 1 << 20, cpu: 30s }, group => {
     group.write("POST /incidents/:id/confirmation", confirm)
     group.read("GET /incidents/:id/effect", show_effect)
     group.write("POST /incidents/:id/approvals", approve)

@@ -6,7 +6,8 @@ import ./names { MatchId, Name, PlayerId }
 import ./rating { Outcome, Standing, newcomer }
 import ./season
 
-// An annulment replays a whole season in one change to the store, which gets about a second.
+// An annulment replays a whole season in one change to the store, and other writers wait for it.
+// These quotas keep that wait to a few seconds.
 pub const max_matches = 500_000
 pub const max_players = 50_000
 

@@ -1,0 +1,150 @@
+#!/usr/bin/env python3
+"""Takes the largest season through a whole review on the built server, and then kills it."""
+import concurrent.futures
+import contextlib
+import json
+import os
+import random
+import subprocess
+import time
+import urllib.error
+import urllib.request
+
+MATCHES, PLAYERS, ANNULLED, PRIZES, BATCH = 500_000, 50_000, 10_000, 1_000, 1_000
+FAULT = {"server": "s" * 64, "began": "2027-01-01T10:00:00Z", "ended": "2027-01-01T10:30:00Z"}
+PASSWORD = "a long password"
+slowest = {}
+
+
+@contextlib.contextmanager
+def running_server():
+    env = {**os.environ, "ADMIN_NAME": "root", "ADMIN_PASSWORD": PASSWORD}
+    with subprocess.Popen([os.environ["PROGRAM"]], env=env, stdout=subprocess.PIPE) as server:
+        try:
+            assert server.stdout.readline(), "the server didn't start"
+            yield
+        finally:
+            server.kill()
+
+
+def call(token, method, path, body=None):
+    headers = {"Content-Type": "application/json"}
+    if token:
+        headers["Authorization"] = f"Bearer {token}"
+    data = None if body is None else json.dumps(body).encode()
+    request = urllib.request.Request(os.environ["URL"] + path, data, headers, method=method)
+    began = time.monotonic()
+    try:
+        reply = urllib.request.urlopen(request, timeout=60).read()
+    except urllib.error.HTTPError as refusal:
+        raise Refused(json.load(refusal)["error"]) from None
+    route = method + " " + path.split("?")[0].split("/")[-1]
+    slowest[route] = max(slowest.get(route, 0), time.monotonic() - began)
+    return json.loads(reply)
+
+
+class Refused(Exception):
+    pass
+
+
+def refusal(*request):
+    try:
+        call(*request)
+    except Refused as refused:
+        return str(refused)
+
+
+def member(admin, name, role):
+    joined = call(None, "POST", "/join", {"name": name, "password": PASSWORD})
+    call(admin, "PUT", f"/members/{joined['id']}/role", {"role": role})
+    return joined["token"]
+
+
+def long_id(number):
+    return f"{number:064}"
+
+
+def make_match(number, player, opponent, outcome):
+    sides = {"player": long_id(player), "opponent": long_id(opponent)}
+    return {"id": long_id(number), **FAULT, **sides, "outcome": outcome}
+
+
+def fresh_replay(matches):
+    ratings = {}
+    for match in matches:
+        first, second = ratings.get(match["player"], 1500), ratings.get(match["opponent"], 1500)
+        score = {"win": 1, "draw": 0.5, "loss": 0}[match["outcome"]]
+        gain = round(32 * (score - 1 / (1 + 10 ** ((second - first) / 400))))
+        ratings[match["player"]], ratings[match["opponent"]] = first + gain, second - gain
+    return ratings
+
+
+def served_ratings(token, season):
+    ratings, cursor = {}, ""
+    while cursor is not None:
+        page = call(token, "GET", f"/seasons/{season}/standings?limit=1000&from={cursor}")
+        ratings.update((row["player"], row["rating"]) for row in page["items"])
+        cursor = page["next"]
+    return ratings
+
+
+def approved_incident(staff, season, prizes, matches):
+    """Makes a season of these matches, and returns the path of an incident over the first ones."""
+    divisions = [{"name": long_id(n), "from": 1450 + n} for n in range(100)]
+    terms = {"divisions": divisions, "prize_places": prizes, "objection_hours": 1}
+    call(staff["admin"], "PUT", f"/seasons/{season}", terms)
+    for at in range(0, len(matches), BATCH):
+        call(staff["game"], "POST", f"/seasons/{season}/matches", {"matches": matches[at:at + BATCH]})
+
+    opened = call(staff["support"], "POST", "/incidents", {"season": season, "summary": "é" * 2000})
+    path = f"/incidents/{opened['id']}"
+    findings = {"fault": FAULT, "matches": [match["id"] for match in matches[:ANNULLED]]}
+    call(staff["engineer"], "POST", f"{path}/confirmation", findings)
+    changes = call(staff["director"], "GET", f"{path}/effect")["changes"]
+    call(staff["director"], "POST", f"{path}/approvals", {"prizes": changes["prizes"]})
+    return path
+
+
+def main():
+    rng = random.Random(1)
+    pairs = [(n % PLAYERS, (n + rng.randrange(1, PLAYERS)) % PLAYERS) for n in range(MATCHES)]
+    matches = [make_match(n, *pair, rng.choice(["win", "draw", "loss"])) for n, pair in enumerate(pairs)]
+
+    with running_server():
+        admin = call(None, "POST", "/login", {"name": "root", "password": PASSWORD})["token"]
+        staff = {role: member(admin, role, role) for role in ["game", "support", "engineer"]}
+        staff.update(admin=admin, director=member(admin, "director", {"approver": "director"}))
+        game, support = staff["game"], staff["support"]
+
+        # A script can't wait out an objection period, so the prizes have a season of their own.
+        contested = approved_incident(staff, "prizes", PRIZES, matches[:PLAYERS])
+        assert refusal(support, "POST", f"{contested}/annulment") == "objection_period"
+        assert call(game, "GET", "/notices?limit=1000")["items"]
+        one_more_player = {"matches": [make_match(MATCHES, 0, PLAYERS, "win")]}
+        assert refusal(game, "POST", "/seasons/prizes/matches", one_more_player) == "season_full"
+
+        incident = approved_incident(staff, "full", 0, matches)
+        one_more_match = {"matches": [make_match(MATCHES, 0, 1, "win")]}
+        assert refusal(game, "POST", "/seasons/full/matches", one_more_match) == "season_full"
+        elsewhere = f"server=other&began={FAULT['began']}&ended={FAULT['ended']}"
+        assert call(support, "GET", f"/seasons/full/matches?{elsewhere}")["items"] == []
+
+        # Other writers have to wait for the annulment, but neither they nor it may be refused.
+        prize_matches = matches[:PLAYERS]
+        with concurrent.futures.ThreadPoolExecutor() as pool:
+            annulment = pool.submit(call, support, "POST", f"{incident}/annulment")
+            while not annulment.done():
+                prize_matches.append(matches[len(prize_matches)])
+                call(game, "POST", "/seasons/prizes/matches", {"matches": prize_matches[-1:]})
+        assert annulment.result()["status"] == "annulled"
+
+    with running_server():
+        assert served_ratings(game, "full") == fresh_replay(matches[ANNULLED:])
+        assert served_ratings(game, "prizes") == fresh_replay(prize_matches)
+        assert call(support, "GET", f"{incident}/effect")["changes"]["divisions"]
+
+    for route, seconds in slowest.items():
+        print(f"{seconds:6.3f} s  {route}")
+
+
+main()

@@ -3,8 +3,10 @@
 import json { Json }
 import server/store
 import ./names { MatchId, Name, PlayerId }
-import ./rating { Outcome, Standing, newcomer }
+import ./rating { Exact, Outcome, Standing, exact, exact_after, newcomer }
 import ./season
+
+part ladder_spec
 
 // An annulment replays a whole season in one change to the store, and other writers wait for it.
 // These quotas keep that wait to a few seconds.
@@ -71,6 +73,8 @@ pub type Recorded = added | repeated | id_taken | season_full
 
 // Adds a match to the end of the season, and rates it.
 pub fn Ladder.record(edit self, season_id: Str, played: Match) -> Recorded {
+  claim if (old self).is_fresh() { @is_fresh() }
+
   if @find(season_id, played.id) is some((_, earlier)) {
     return if earlier.played == played { :repeated } else { :id_taken }
   }
@@ -88,22 +92,57 @@ pub fn Ladder.record(edit self, season_id: Str, played: Match) -> Recorded {
   @history.insert((season_id, number), Entry { played })
   @standings.put((season_id, played.player), player)
   @standings.put((season_id, played.opponent), opponent)
+  prove every id: Text, who: Text {
+    standing_after(@history, id, Set(), season_size(old @history, id), who)
+      == fresh_standing(old @history, id, Set(), who)
+  } by {
+    replays_agree(old @history, Set(), @history, Set(), id, season_size(old @history, id))
+  }
+
+  prove season_size(@history, season_id) == number + 1
+  prove every id: Text {
+    id == season_id or season_size(@history, id) == season_size(old @history, id)
+  }
+
+  prove remaining(@history, season_id, Set(), number) == played
   :added
 }
 
 // Returns both players' standings after the match.
 fn Match.rate(self, player: Standing?, opponent: Standing?) -> (Standing, Standing) {
+  claim exact(result.0) == exact_after(exact(player), exact(opponent), @outcome)
+  claim exact(result.1) == exact_after(exact(opponent), exact(player), @outcome.for_opponent())
+
   (first, second) = (player else newcomer, opponent else newcomer)
   (first.after(second, @outcome), second.after(first, @outcome.for_opponent()))
 }
 
 // Returns the standings that the season would have without the matches that have these numbers.
 pub fn replay(history: History, season_id: Str, without: Set<Int>) -> Map<Text, Standing> {
+  claim every player: Text {
+    exact(result.get(player)) == fresh_standing(history, season_id, without, player)
+  }
+
   var standings = Map<Text, Standing>()
-  for row in history.all().under(season_id) {
+  count = history.count_under(season_id)
+  for number, row in history.all().under(season_id) {
+    invariant every id: Text {
+      exact(standings.get(id)) == standing_after(history, season_id, without, number, id)
+    }
+
+    invariant number + _rest.rows_left().size() == count
+
+    prove 0 <= number < count
+    if row.key().1 != number { panic("a season's matches are numbered without gaps") }
     Entry { played, annulled_by } = row.value()
-    if annulled_by is not none or without.has(row.key().1) { continue }
+    prove row.key().0 == season_id
+    prove history.row((season_id, number)) == row.value()
+    if annulled_by is not none or without.has(number) { continue }
     (player, opponent) = played.rate(standings.get(played.player), standings.get(played.opponent))
+    prove remaining(history, season_id, without, number) == played
+    prove exact(player) == standing_after(history, season_id, without, number + 1, played.player)
+    prove exact(opponent)
+      == standing_after(history, season_id, without, number + 1, played.opponent)
     standings[played.player] = player
     standings[played.opponent] = opponent
   }
@@ -113,20 +152,81 @@ pub fn replay(history: History, season_id: Str, without: Set<Int>) -> Map<Text, 
 
 // Throws out the matches that have these numbers. One that's already out keeps its first incident.
 pub fn Ladder.annul(edit self, season_id: Str, numbers: Set<Int>, incident_id: Str) {
-  replayed = replay(@history, season_id, numbers)
+  claim if (old self).is_fresh() { @is_fresh() }
+
+  // It does just what a `replay` without them foretold.
+  claim every player: Text {
+    exact(@standings.row((season_id, player)))
+      == fresh_standing(old @history, season_id, numbers, player)
+  }
+
+  replace_standings(edit @standings, season_id, replay(@history, season_id, numbers))
+  mark_annulled(edit @history, season_id, numbers, incident_id)
+  proof replays_agree(
+    old @history,
+    numbers,
+    @history,
+    Set(),
+    season_id,
+    season_size(@history, season_id),
+  )
+  prove every id: Text, who: Text {
+    if id != season_id {
+      fresh_standing(@history, id, Set(), who) == fresh_standing(old @history, id, Set(), who)
+    }
+  } by {
+    replays_agree(old @history, Set(), @history, Set(), id, season_size(@history, id))
+  }
+}
+
+fn mark_annulled(edit history: History, season_id: Str, numbers: Set<Int>, incident_id: Str) {
+  claim every id: Text { season_size(history, id) == season_size(old history, id) }
+  claim every id: Text, n: Int {
+    remaining(history, id, Set(), n)
+      == remaining(old history, id, if id == season_id { numbers } else { Set() }, n)
+  }
+
   for number in numbers {
-    _ = @history.update((season_id, number), entry => {
-      if entry.annulled_by is none { entry.annulled_by = incident_id }
-    })
+    invariant every id: Text { season_size(history, id) == season_size(old history, id) }
+    invariant every id: Text, n: Int {
+      is_done = id == season_id and numbers.has(n) and not _rest.has(n)
+      remaining(history, id, Set(), n)
+        == if is_done { none } else { remaining(old history, id, Set(), n) }
+    }
+
+    var entry = history.get((season_id, number)) else panic("only a recorded match is annulled")
+    if entry.annulled_by is not none { continue }
+    entry.annulled_by = incident_id
+    history.put((season_id, number), entry)
+  }
+}
+
+// Writes only the rows that differ.
+fn replace_standings(edit standings: Standings, season_id: Str, replayed: Map<Text, Standing>) {
+  claim every id: Text, player: Text {
+    standings.row((id, player))
+      == if id == season_id { replayed.get(player) } else { (old standings).row((id, player)) }
   }
 
-  for key in @standings.all().under(season_id).keys() {
-    if not replayed.has(key.1) { @standings.remove(key) }
+  keys = standings.all().under(season_id).keys()
+  for at, key in keys {
+    invariant every id: Text, player: Text {
+      is_gone = keys[..at].has((id, player)) and not replayed.has(player)
+      standings.row((id, player)) == if is_gone { none } else { (old standings).row((id, player)) }
+    }
+
+    if not replayed.has(key.1) { standings.remove(key) }
   }
 
+  spec trimmed = standings
   for player, standing in replayed {
-    if @standings.get((season_id, player)) != standing {
-      @standings.put((season_id, player), standing)
+    invariant every id: Text, who: Text {
+      is_done = id == season_id and replayed.has(who) and not _rest.has(who)
+      standings.row((id, who)) == if is_done { replayed.get(who) } else { trimmed.row((id, who)) }
+    }
+
+    if standings.get((season_id, player)) != standing {
+      standings.put((season_id, player), standing)
     }
   }
 }

@@ -35,7 +35,29 @@ fn expected_points(lead: Int) -> Int {
   Outcome.draw.points + if lead < 0 { -steps } else { steps }
 }
 
+// A Standing for claims, whose numbers can't overflow however long a history is.
+pub spec data Exact { rating: Int, wins: Int }
+
+pub spec fn exact(standing: Standing?) -> Exact? {
+  known = try standing
+  Exact { rating: known.rating, wins: known.wins }
+}
+
+// Elo's rule, for claims. A player who has no standing yet starts at 1500.
+pub spec fn exact_after(own: Exact?, opponent: Exact?, outcome: Outcome) -> Exact {
+  opaque
+  (rating, wins) = (own?.rating else 1500, own?.wins else 0)
+  lead = rating - (opponent?.rating else 1500)
+  steps = lead_steps.count(step => step <= lead.abs())
+  expected = if lead < 0 { 16 - steps } else { 16 + steps }
+  Exact {
+    rating: rating + outcome.points - expected,
+    wins: if outcome is :win { wins + 1 } else { wins },
+  }
+}
+
 pub fn Standing.after(self, opponent: Standing, outcome: Outcome) -> Standing {
+  claim exact(result) == exact_after(exact(self), exact(opponent), outcome)
   claim if outcome is :win { @rating <= result.rating <= @rating + 32 }
   claim if outcome is :loss { @rating - 32 <= result.rating <= @rating }
 

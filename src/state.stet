@@ -175,5 +175,12 @@ pub State is saved_state.Stored {
     })
 
     tx.guard_rule("an annulment waits for its approval and for objections", only_when_ready)
+
+    // Testing this would replay every season, so it's proved of every route instead.
+    if not tx.skips_proof {
+      proved require if before.ladder.is_fresh() { ladder.is_fresh() }
+    }
   }
 }
+
+pub proof fn a_new_ladder_is_fresh() { claim State {}.ladder.is_fresh() }

@@ -181,17 +181,18 @@ pub fn Ladder.annul(edit self, season_id: Str, numbers: Set<Int>, incident_id: S
 
 fn mark_annulled(edit history: History, season_id: Str, numbers: Set<Int>, incident_id: Str) {
   claim every id: Text { season_size(history, id) == season_size(old history, id) }
-  claim every id: Text, n: Int {
-    remaining(history, id, Set(), n)
-      == remaining(old history, id, if id == season_id { numbers } else { Set() }, n)
+  claim every key: (Text, Int) {
+    was = (old history).row(key)
+    history.row(key)
+      == if key.0 == season_id and numbers.has(key.1) { marked(was, incident_id) } else { was }
   }
 
   for number in numbers {
     invariant every id: Text { season_size(history, id) == season_size(old history, id) }
-    invariant every id: Text, n: Int {
-      is_done = id == season_id and numbers.has(n) and not _rest.has(n)
-      remaining(history, id, Set(), n)
-        == if is_done { none } else { remaining(old history, id, Set(), n) }
+    invariant every key: (Text, Int) {
+      was = (old history).row(key)
+      is_done = key.0 == season_id and numbers.has(key.1) and not _rest.has(key.1)
+      history.row(key) == if is_done { marked(was, incident_id) } else { was }
     }
 
     var entry = history.get((season_id, number)) else panic("only a recorded match is annulled")

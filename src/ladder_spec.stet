@@ -50,6 +50,11 @@ spec fn remaining(history: History, season_id: Text, without: Set<Int>, number: 
   if entry.annulled_by is none and not without.has(number) { entry.played } else { none }
 }
 
+spec fn marked(entry: Entry?, incident_id: Text) -> Entry? {
+  was = try entry
+  Entry { played: was.played, annulled_by: was.annulled_by else incident_id }
+}
+
 // A replay depends only on the matches that remain.
 proof fn replays_agree(
   a: History,

@@ -42,6 +42,34 @@ fn notice_obstacle(notices: [Notice], moves: [PrizeMove], now: Moment) -> Obstac
 }
 
 pub fn obstacle(state: State, id: Str, changes: Effect, now: Moment) -> Obstacle? {
+  // The latest approval is for just these prize moves, and its giver was and is senior enough.
+  claim if result is none {
+    state.incidents.row(id) is some(cleared)
+      and cleared.approvals.last() is some(approval)
+      and approval.prizes == changes.prizes
+      and approval.seniority.level >= changes.needs().level
+      and state.roles.row(approval.signed.member) is some(:approver(held))
+      and held.level >= changes.needs().level
+  }
+
+  // Whoever ends up without as good a prize as they had was told, and their time has run out.
+  claim if result is none {
+    every move in changes.prizes {
+      if move.before is some(had) and not (move.after is some(has) and has <= had) {
+        any given in state.notices_of(id) { given.loss == move and given.deadline <= now }
+      }
+    }
+  }
+
+  // No objection is passed over.
+  claim if result is none {
+    every given in state.notices_of(id) {
+      if given.objection is some(objection) {
+        objection.ruling is some(ruling) and ruling.verdict is :overruled
+      }
+    }
+  }
+
   approval_obstacle(state, state.incident(id), changes)
     else notice_obstacle(state.notices_of(id), changes.prizes, now)
 }

@@ -103,6 +103,11 @@ pub fn reject(edit state: State, signed: Signature, id: Str, reason: Remark) {
 
 // The effect is worked out in the same change that applies it, so no match can come in between.
 pub fn annul(edit state: State, signed: Signature, id: Str) {
+  // The effect that's judged and recorded is the one that it has now, and not an earlier one.
+  claim if succeeds {
+    state.effects.row(id) == preview(old state, (old state).incident(id))
+  }
+
   access.permit(state, signed.member, :annul)
   var annulled = state.undecided(id)
   changes = preview(state, annulled)

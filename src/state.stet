@@ -4,12 +4,12 @@ import error
 import server/private_rows { Private }
 import server/saved_state { Tx }
 import server/store
+import ./change_rules
 import ./effect { Effect }
 import ./incident { Incident }
 import ./ladder { Ladder }
 import ./names { PlayerId, Remark, SeasonId }
 import ./notice { Notice }
-import ./readiness
 import ./role { Action, Role, may }
 import ./season { Season }
 
@@ -96,85 +96,66 @@ pub State is saved_state.Stored {
 
   // This runs after every change, whichever route made it. If a rule is broken, nothing is saved.
   fn rules(before: State, after: State, edit tx: Tx) {
-    // A new table won't compile until it's listed here.
-    State { roles, seasons, ladder, requests: _, incidents, notices, effects } = after
+    // A new table won't compile until it's listed here, so that its rules aren't forgotten.
+    State { roles: _, seasons: _, ladder, requests: _, incidents: _, notices: _, effects: _ } =
+      after
 
-    granted_properly = roles.all_changes(before.roles, (_, was, now) => {
-      tx.role >= admin_role
-        or (was is none and now is some(:player(_)) and before.allows(tx.user_id, :link_player))
-    })
-
-    tx.guard_rule("the admin sets roles, and the game only links new players", granted_properly)
-
-    terms_are_fixed = seasons.all_old_rows(before.seasons, _ => false)
-    tx.guard_rule("a season's terms never change", terms_are_fixed)
-
-    history_is_kept = ladder.history.all_changes(before.ladder.history, (_, was, now) => {
-      match (was, now) {
-        (none, _) => true
-        (some(_), none) => false
-        (some(earlier), some(later)) =>
-          earlier.annulled_by is none and later.played == earlier.played
-      }
-    })
-
-    tx.guard_rule("a recorded match only changes by being annulled", history_is_kept)
-
-    endings_are_final = incidents.all_old_rows(before.incidents, was => was.ending is none)
-    tx.guard_rule("a closed incident never changes", endings_are_final)
-
-    confirmed_by_engineer = incidents.all_changes(before.incidents, (_, was, now) => {
-      match (was?.confirmation, now?.confirmation) {
-        (none, some(added)) =>
-          added.signed.member == tx.user_id and before.allows(tx.user_id, :confirm)
-        (earlier, later) => earlier == later
-      }
-    })
-
-    tx.guard_rule("only an engineer confirms an incident, and only once", confirmed_by_engineer)
-
-    signed_by_approver = incidents.all_new_values(
-      before.incidents,
-      it => it.approvals,
-      approvals => {
-        latest = approvals.last() else return true
-        latest.signed.member == tx.user_id and before.allows(tx.user_id, :approve(latest.seniority))
-      },
+    kept_roles = tx.keeps_rule(
+      "the admin sets roles, and the game only links new players",
+      change_rules.roles_are_granted_properly(before, after, tx),
     )
-    tx.guard_rule("an approval comes from someone with its seniority", signed_by_approver)
+    proved require kept_roles
 
-    has_full_time = notices.all_changes(before.notices, (_, was, now) => match (was, now) {
-      (_, none) => false
-      (none, some(given)) => incidents.get(given.incident) is some(cause)
-        and seasons.get(cause.season) is some(terms)
-        and given.deadline == tx.now + 1h * terms.objection_hours
-      (some(earlier), some(later)) => later == Notice { ..earlier, objection: later.objection }
-        and (earlier.objection is none or later.objection is not none)
-    })
+    kept_terms =
+      tx.keeps_rule("a season's terms never change", change_rules.terms_are_fixed(before, after))
+    proved require kept_terms
 
-    tx.guard_rule("a notice gives the full time to object, and keeps its objection", has_full_time)
-
-    only_confirmed = ladder.history.all_changes(
-      before.ladder.history,
-      ((season, number), _, now) => {
-        entry = now else return true
-        id = entry.annulled_by else return true
-        incidents.get(id) is some(cause)
-          and cause.status() is :annulled
-          and cause.season == season
-          and cause.confirmation is some(confirmed)
-          and confirmed.matches.has(number)
-          and confirmed.fault.overlaps(entry.played)
-      },
+    kept_history = tx.keeps_rule(
+      "a recorded match only changes by being annulled",
+      change_rules.history_is_kept(before, after),
     )
-    tx.guard_rule("an annulled match was confirmed to overlap a fault", only_confirmed)
+    proved require kept_history
 
-    only_when_ready = incidents.all_changes(before.incidents, (id, _, now) => {
-      if now?.ending is not some(:annulled(_)) { return true }
-      effects.get(id) is some(changes) and readiness.obstacle(before, id, changes, tx.now) is none
-    })
+    kept_endings = tx.keeps_rule(
+      "a closed incident never changes",
+      change_rules.endings_are_final(before, after),
+    )
+    proved require kept_endings
 
-    tx.guard_rule("an annulment waits for its approval and for objections", only_when_ready)
+    kept_confirmations = tx.keeps_rule(
+      "only an engineer confirms an incident, and only once",
+      change_rules.engineers_confirm(before, after, tx),
+    )
+    proved require kept_confirmations
+
+    kept_approvals = tx.keeps_rule(
+      "an approver has the seniority, and didn't confirm it",
+      change_rules.approvers_approve(before, after, tx),
+    )
+    proved require kept_approvals
+
+    kept_notices = tx.keeps_rule(
+      "a notice gives the full time to object, and keeps its objection",
+      change_rules.notices_are_honored(before, after, tx),
+    )
+    proved require kept_notices
+
+    kept_matches = tx.keeps_rule(
+      "an annulled match was confirmed",
+      change_rules.annuls_only_confirmed(before, after),
+    )
+    proved require kept_matches
+
+    tx.guard_rule(
+      "an annulled match overlapped its fault",
+      change_rules.annuls_only_overlapping(before, after),
+    )
+
+    kept_waiting = tx.keeps_rule(
+      "an annulment waits for its approval and for objections",
+      change_rules.annuls_only_when_ready(before, after, tx),
+    )
+    proved require kept_waiting
 
     // Testing this would replay every season, so it's proved of every route instead.
     if not tx.skips_proof {

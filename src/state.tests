@@ -1,6 +1,6 @@
 // These tests break each rule in `State.rules` on purpose. The routes never do, so nothing else
 // would notice if a rule were weakened or removed.
-import ./incident { Signature }
+import ./incident { Confirmation, Signature }
 import ./notice { Objection }
 import ./review
 import ./samples { minute, played }
@@ -87,7 +87,8 @@ test "nobody approves in another's name" {
   var before = sample_state()
   confirm(edit before)
   expect broken_rule(before, "dee", approve) is none
-  expect broken_rule(before, "sam", approve) == "an approval comes from someone with its seniority"
+  expect broken_rule(before, "sam", approve)
+    == "an approver has the seniority, and didn't confirm it"
 }
 
 fn edit_notices(edit state: State, change: fn(edit Notice)) {
@@ -128,8 +129,21 @@ test "no route can annul an unconfirmed match, or annul early" {
   confirm(edit before)
   if each(false, true) { approve(edit before) }
   expect broken_rule(before, "sam", state => force_annulment(edit state, 1))
-    == "an annulled match was confirmed to overlap a fault"
+    == "an annulled match was confirmed"
 
   expect broken_rule(before, "sam", state => force_annulment(edit state, 0))
     == "an annulment waits for its approval and for objections"
+}
+
+test "no route can annul a match that was wrongly confirmed" {
+  var before = sample_state()
+  wrong = Confirmation {
+    signed: signed_by("eve"),
+    fault: samples.fault(1, 1),
+    matches: Set.of([0]),
+  }
+
+  _ = before.incidents.update("lag", it => it.confirmation = wrong)
+  expect broken_rule(before, "sam", state => force_annulment(edit state, 0))
+    == "an annulled match overlapped its fault"
 }

@@ -1,0 +1,91 @@
+// The rules that every change to the store has to pass. Each looks only at the rows that changed.
+import server/saved_state { Tx }
+import ./notice { Notice }
+import ./readiness
+import ./state { State, admin_role }
+
+pub fn roles_are_granted_properly(before: State, after: State, tx: Tx) -> Bool {
+  after.roles.all_changes(before.roles, (_, was, now) => {
+    tx.role >= admin_role
+      or (was is none and now is some(:player(_)) and before.allows(tx.user_id, :link_player))
+  })
+}
+
+pub fn terms_are_fixed(before: State, after: State) -> Bool {
+  after.seasons.all_old_rows(before.seasons, _ => false)
+}
+
+pub fn history_is_kept(before: State, after: State) -> Bool {
+  after.ladder.history.all_changes(before.ladder.history, (_, was, now) => {
+    earlier = was else return true
+    now is some(later) and earlier.annulled_by is none and later.played == earlier.played
+  })
+}
+
+pub fn endings_are_final(before: State, after: State) -> Bool {
+  after.incidents.all_old_rows(before.incidents, was => was.ending is none)
+}
+
+pub fn engineers_confirm(before: State, after: State, tx: Tx) -> Bool {
+  after.incidents.all_changes(before.incidents, (_, was, now) => {
+    match (was?.confirmation, now?.confirmation) {
+      (none, some(added)) =>
+        added.signed.member == tx.user_id and before.allows(tx.user_id, :confirm)
+      (earlier, later) => earlier == later
+    }
+  })
+}
+
+pub fn approvers_approve(before: State, after: State, tx: Tx) -> Bool {
+  after.incidents.all_changes(before.incidents, (_, was, now) => {
+    approved = now else return true
+    latest = approved.approvals.last() else return true
+    if was is some(earlier) and earlier.approvals == approved.approvals { return true }
+    latest.signed.member == tx.user_id
+      and before.allows(tx.user_id, :approve(latest.seniority))
+      and approved.confirmation is some(confirmed)
+      and confirmed.signed.member != tx.user_id
+  })
+}
+
+pub fn notices_are_honored(before: State, after: State, tx: Tx) -> Bool {
+  after.notices.all_changes(before.notices, (_, was, now) => match (was, now) {
+    (_, none) => false
+    (none, some(given)) => after.incidents.get(given.incident) is some(cause)
+      and after.seasons.get(cause.season) is some(terms)
+      and given.deadline == tx.now + 1h * terms.objection_hours
+    (some(earlier), some(later)) => later == Notice { ..earlier, objection: later.objection }
+      and (earlier.objection is none or later.objection is not none)
+  })
+}
+
+// This and the next use `read`, since `get` would copy a large incident for each of its matches.
+pub fn annuls_only_confirmed(before: State, after: State) -> Bool {
+  after.ladder.history.all_changes(before.ladder.history, ((season, number), _, now) => {
+    id = now?.annulled_by else return true
+    after.incidents.read(id, cause => {
+      cause.status() is :annulled
+        and cause.season == season
+        and cause.confirmation is some(confirmed)
+        and confirmed.matches.has(number)
+    }) == true
+  })
+}
+
+pub fn annuls_only_overlapping(before: State, after: State) -> Bool {
+  after.ladder.history.all_changes(before.ladder.history, (_, _, now) => {
+    entry = now else return true
+    id = entry.annulled_by else return true
+    after.incidents.read(id, cause => {
+      cause.confirmation is some(confirmed) and confirmed.fault.overlaps(entry.played)
+    }) == true
+  })
+}
+
+pub fn annuls_only_when_ready(before: State, after: State, tx: Tx) -> Bool {
+  after.incidents.all_changes(before.incidents, (id, _, now) => {
+    if now?.ending is not some(:annulled(_)) { return true }
+    changes = after.effects.get(id) else return false
+    readiness.obstacle(before, id, changes, tx.now) is none
+  })
+}

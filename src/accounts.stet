@@ -5,11 +5,13 @@ import server/http { Anyone, NoLimit, Request, Response, SignedIn, Staff }
 import server/members
 import server/verbs { Verbs }
 import ./access
+import ./paging { Page, Wanted }
 import ./role { Role }
 import ./state { database }
 
 pub fn add_routes(edit router: http.Router<Text>) {
   router.write("POST /logout", log_out)
+  router.read("GET /members", list)
   router.write("PUT /members/:id/role", grant_role)
   router.write("DELETE /members/:id/role", revoke_role)
 
@@ -31,6 +33,15 @@ fn log_in(_: Anyone<NoLimit>, request: Request) -> Response {
 
 fn log_out(caller: SignedIn<Text>, request: Request) -> Response {
   members.log_out(request, caller, database)
+}
+
+data MemberView is Json { id: Text, name: Text, role: Role? }
+
+fn list(_: Staff<Text>, wanted: Wanted) -> Page<MemberView> {
+  (state, page) = (database.state(), database.members().list(wanted.from, wanted.limit))
+  items =
+    page.items.map(it => MemberView { id: it.id, name: it.name, role: state.roles.get(it.id) })
+  Page { items, next: page.next }
 }
 
 data Grant is Json { role: Role }

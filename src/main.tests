@@ -48,6 +48,16 @@ test "the admin gives out roles, and the game only links new accounts to players
   })
 }
 
+test "the admin can see who has which role" {
+  with_server(() => {
+    (admin, sam) = (log_in("root"), member("sam", :support))
+    first = admin.get("/members?limit=1")
+    expect first.text_at("items.0.name") == "root"
+    expect admin.get("/members?from={first.text_at("next")}").text_at("items.0.role") == "support"
+    expect sam.get("/members").status() == 403
+  })
+}
+
 fn member(name: Str, held: Role) -> TestClient {
   account = sign_up(name)
   expect grant(log_in("root"), account.id, held).status() == 200

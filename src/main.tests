@@ -1,6 +1,10 @@
 // These tests run the real server on a simulated network, disk and clock.
 import json
+import tasks
+import server/access_test { Customer }
+import server/request_search
 import server/scenarios { Reply, TestClient, anonymous, as_user, kill, start, wait }
+import server/two_worlds
 import ./incident { Fault }
 import ./ladder { Match }
 import ./role { Role }
@@ -424,5 +428,117 @@ test "a promoted engineer can't approve their own findings, and a demotion voids
 
     _ = grant(admin, mo.id, :approver(:lead))
     expect annul(sam, incident).text_at("error") == "approver_demoted"
+  })
+}
+
+test "when a match races two annulments, just the approved prize moves can happen, once" {
+  with_server(() => {
+    incident = confirmed_incident(["m0"])
+    (game, dee) = (log_in("s1-game"), member("dee", :approver(:director)))
+    _ = approve(dee, incident)
+    statuses = simulate(only: [], () => tasks.map_index(3, task => {
+      if task == 1 {
+        report(game, [played(3, "cy", "di")]).status()
+      } else {
+        annul(dee, incident).status()
+      }
+    }))
+
+    shown = dee.get("{incident}/effect")
+    if dee.get(incident).text_at("status") == "annulled" {
+      expect statuses.sorted() == [200, 200, 409] and shown.json_at("changes.prizes") == "[]"
+      expect rating_of(dee, "ann") == 1516
+    } else {
+      expect statuses == [409, 200, 409] and shown.text_at("obstacle") == "prizes_changed"
+      expect rating_of(dee, "ann") == 1531
+    }
+
+    expect rating_of(dee, "cy") == 1531
+  })
+}
+
+test "whatever fails, an annulment is saved whole or not at all" {
+  with_server(() => {
+    incident = confirmed_incident(["m0"])
+    dee = member("dee", :approver(:director))
+    _ = approve(dee, incident)
+    reply = simulate(() => annul(dee, incident))
+
+    is_annulled = dee.get(incident).text_at("status") == "annulled"
+    if reply.end is :status(200) { expect is_annulled }
+    expect (dee.get("/seasons/s1/matches/m0").json_at("annulled_by") != "null") == is_annulled
+    expect rating_of(dee, "ann") == if is_annulled { 1516 } else { 1531 }
+    expect annul(dee, incident).status() == if is_annulled { 409 } else { 200 }
+  })
+}
+
+// A customer is a player, whose season has an incident at each stage. The next two tests find every
+// route by themselves, and start from these requests.
+fn set_up_customer(name: Str) -> Customer {
+  (admin, game, player) =
+    (log_in("root"), member("{name}-game", :game), member(name, :player(name)))
+  (support, engineer) = (member("{name}-support", :support), member("{name}-engineer", :engineer))
+  director = member("{name}-director", :approver(:director))
+  _ = admin.put("/seasons/{name}", json.encode(samples.terms))
+  _ = report(game, [played(0, name, "rival"), played(1, "third", "fourth", :draw)], name)
+
+  (harmless, contested, baseless) =
+    (open_incident(support, name), open_incident(support, name), open_incident(support, name))
+  _ = confirm(engineer, harmless, samples.fault(1, 1), ["m1"])
+  _ = approve(director, harmless)
+  _ = annul(support, harmless)
+  _ = reject(support, baseless)
+  _ = group(support, contested, [ask(player, "m0", name)])
+  _ = confirm(engineer, contested, samples.fault(0, 0), ["m0"])
+  _ = approve(director, contested)
+  _ = object(player, latest_notice(player))
+  _ = rule_on(director, latest_notice(player), "overruled")
+
+  // This leaves a notice that's still open.
+  pending = open_incident(support, name)
+  _ = confirm(engineer, pending, samples.fault(0, 0), ["m0"])
+  _ = approve(director, pending)
+  _ = latest_notice(player)
+
+  spare = sign_up("{name}-spare")
+  _ = grant(game, spare.id, :player(name))
+  Customer {
+    people: [player],
+    staff: [director, engineer, support, game, admin],
+    staff_only: [
+      "/incidents/*", "/members/*", "/notices/:id/ruling", "PUT /seasons/:id",
+      "/seasons/:id/matches",
+    ],
+    leavers: [(spare.client, admin.new_request("DELETE", "/members/{spare.id}/role", ""))],
+  }
+}
+
+test "each route keeps players apart, and out of the staff's work" {
+  set_time_limit(5m)
+
+  // The ladder is for every player to see.
+  access_test.run(with_server, set_up_customer, [
+    :shared("GET /seasons"),
+    :shared("GET /seasons/:id/standings/*"),
+    :shared("GET /seasons/:id/matches/:match_id"),
+  ])
+}
+
+test "no sequence of requests breaks a rule" (seed: request_search.Seed) {
+  set_time_limit(5m)
+  request_search.run(with_server, seed, set_up_customer)
+}
+
+test "no other player can tell that Ann has asked or objected" {
+  set_time_limit(5m)
+  two_worlds.run(with_server, worlds => {
+    incident = confirmed_incident(["m0", "m1"])
+    (ann, bo) = (member("ann", :player("ann")), member("bo", :player("bo")))
+    _ = approve(member("dee", :approver(:director)), incident)
+    notice = latest_notice(ann)
+    _ = worlds.secretly(owner: ann, outsiders: [bo, anonymous()], () => {
+      _ = ask(ann, "m0")
+      object(ann, notice)
+    })
   })
 }

@@ -20,7 +20,12 @@ type Status = waiting | in_review | granted | declined
 fn status_of(state: State, asked: MatchRequest, entry: Entry) -> Status {
   if entry.annulled_by is not none { return :granted }
   id = asked.incident else return :waiting
-  if state.incident(id).may_annul(asked.match_number) { :in_review } else { :declined }
+
+  // A search calls this for every request, so it doesn't copy the incident.
+  is_pending = state.incidents.read(id, it => it.may_annul(asked.match_number))
+    else panic("a stored id names an incident, and none is removed")
+
+  if is_pending { :in_review } else { :declined }
 }
 
 data RequestView {

@@ -79,13 +79,17 @@ def fresh_replay(matches):
     return ratings
 
 
-def served_ratings(token, season):
-    ratings, cursor = {}, ""
+def every_item(token, path):
+    cursor = ""
     while cursor is not None:
-        page = call(token, "GET", f"/seasons/{season}/standings?limit=1000&from={cursor}")
-        ratings.update((row["player"], row["rating"]) for row in page["items"])
+        page = call(token, "GET", f"{path}?limit=1000&from={cursor}")
+        yield from page["items"]
         cursor = page["next"]
-    return ratings
+
+
+def served_ratings(token, season):
+    rows = every_item(token, f"/seasons/{season}/standings")
+    return {row["player"]: row["rating"] for row in rows}
 
 
 def approved_incident(staff, season, prizes, matches):
@@ -105,6 +109,22 @@ def approved_incident(staff, season, prizes, matches):
     return path
 
 
+def group_many_requests(staff):
+    matches = [make_match(n, 0, 1, "win") for n in range(BATCH)]
+    incident = approved_incident(staff, "busy", 1, matches)
+    player, longest = member(staff["admin"], "player", {"player": long_id(0)}), "🎮" * 2000
+    asked = [{"season": "busy", "match_id": match["id"], "reason": longest} for match in matches]
+    ids = [call(player, "POST", "/requests", body)["id"] for body in asked]
+    grouped = call(staff["support"], "POST", f"{incident}/requests", {"requests": ids})
+    assert grouped["requests"] == BATCH
+    assert [row["id"] for row in every_item(player, "/requests")] == ids
+
+    [notice] = every_item(player, "/notices")
+    call(player, "POST", f"/notices/{notice['id']}/objection", {"statement": longest})
+    ruling = {"verdict": "upheld", "reason": longest}
+    call(staff["director"], "POST", f"/notices/{notice['id']}/ruling", ruling)
+
+
 def main():
     rng = random.Random(1)
     pairs = [(n % PLAYERS, (n + rng.randrange(1, PLAYERS)) % PLAYERS) for n in range(MATCHES)]
@@ -115,6 +135,7 @@ def main():
         staff = {role: member(admin, role, role) for role in ["game", "support", "engineer"]}
         staff.update(admin=admin, director=member(admin, "director", {"approver": "director"}))
         game, support = staff["game"], staff["support"]
+        group_many_requests(staff)
 
         # A script can't wait out an objection period, so the prizes have a season of their own.
         contested = approved_incident(staff, "prizes", PRIZES, matches[:PLAYERS])

@@ -74,6 +74,9 @@ pub type Recorded = added | repeated | id_taken | season_full
 // Adds a match to the end of the season, and rates it.
 pub fn Ladder.record(edit self, season_id: Str, played: Match) -> Recorded {
   claim if (old self).is_fresh() { @is_fresh() }
+  claim if result is :added {
+    remaining(@history, season_id, Set(), season_size(old @history, season_id)) == played
+  }
 
   if @find(season_id, played.id) is some((_, earlier)) {
     return if earlier.played == played { :repeated } else { :id_taken }
@@ -188,7 +191,6 @@ fn mark_annulled(edit history: History, season_id: Str, numbers: Set<Int>, incid
   }
 
   for number in numbers {
-    invariant every id: Text { season_size(history, id) == season_size(old history, id) }
     invariant every key: (Text, Int) {
       was = (old history).row(key)
       is_done = key.0 == season_id and numbers.has(key.1) and not _rest.has(key.1)

@@ -1,16 +1,22 @@
 #!/usr/bin/env python3
-"""Takes the largest season through a whole review on the built server, and then kills it."""
+"""Takes a large season through a whole review on the built server, and then kills it.
+
+Every size is at its limit, apart from the number of matches. With --full, that is too.
+"""
 import concurrent.futures
 import contextlib
 import json
 import os
 import random
 import subprocess
+import sys
 import time
 import urllib.error
 import urllib.request
 
-MATCHES, PLAYERS, ANNULLED, PRIZES, BATCH = 500_000, 50_000, 10_000, 1_000, 1_000
+IS_FULL = "--full" in sys.argv
+MATCHES = 500_000 if IS_FULL else 60_000
+PLAYERS, ANNULLED, PRIZES, BATCH = 50_000, 10_000, 1_000, 1_000
 FAULT = {"server": "s" * 64, "began": "2027-01-01T10:00:00Z", "ended": "2027-01-01T10:30:00Z"}
 PASSWORD = "a long password"
 slowest = {}
@@ -145,8 +151,9 @@ def main():
         assert refusal(game, "POST", "/seasons/prizes/matches", one_more_player) == "season_full"
 
         incident = approved_incident(staff, "full", 0, matches)
-        one_more_match = {"matches": [make_match(MATCHES, 0, 1, "win")]}
-        assert refusal(game, "POST", "/seasons/full/matches", one_more_match) == "season_full"
+        if IS_FULL:
+            one_more_match = {"matches": [make_match(MATCHES, 0, 1, "win")]}
+            assert refusal(game, "POST", "/seasons/full/matches", one_more_match) == "season_full"
         elsewhere = f"server=other&began={FAULT['began']}&ended={FAULT['ended']}"
         assert call(support, "GET", f"/seasons/full/matches?{elsewhere}")["items"] == []
 

@@ -10,6 +10,9 @@
 - **Is dropping from first prize to second "losing a prize"?** Here it is, so that player may object.
 - **What if new matches change the prize moves, and later ones change them back?** An approval is
   compared with the moves at the moment of annulment, so it counts again then.
+- **How does a player hear of a notice?** The service sends nothing. The game is expected to read
+  `GET /notices` and tell them. The deadline runs whether or not they've seen it or have an account.
+- **Are there team matches?** Here every match has two players.
 - **Does a season ever end?** The spec doesn't say, so matches can be reported and annulled at any
   time. The service doesn't know whether prizes have been paid.
 
@@ -24,3 +27,34 @@
 5. An annulment never costs me a prize place until I've been given notice of that loss, my time to
    object has run out, and any objection of mine has been overruled.
 6. No other player can read my requests or objections.
+
+## Other rules
+- An account has one role. A player may have several accounts. Accounts aren't deleted, since the
+  record of each review names them.
+- A season's terms never change. It has up to 100 divisions and 1,000 prize places, and allows from
+  an hour to a year for objections. A rating below the lowest division has no division.
+- Ids are 1 to 64 letters, digits, hyphens or underscores, and their case matters. A reason, summary
+  or statement has up to 2,000 characters.
+- A report has up to 1,000 matches, and is saved whole or not at all. A match that's reported again
+  is ignored, even once it's annulled. A different match with the same id is refused.
+- A player with no remaining match leaves the standings, which counts as leaving their division.
+- A player asks once about each match. Support may move a request, even a declined one, to another
+  undecided incident of its season, and groups up to 1,000 at a time.
+- A request is granted once its match is annulled, by any incident. It's declined if its incident is
+  rejected, or confirmed without that match.
+- An engineer confirms up to 10,000 matches, whether or not anyone asked about them. A match that only
+  touches the fault's start or end doesn't overlap it.
+- A confirmation can't be edited. To correct one, reject the incident and open another.
+- Two incidents may confirm the same match, and the first to be annulled is the one that it names.
+  One annulment can void another's approval, just as new matches can.
+- Only the latest approval counts, and another is refused while it stands. It lapses if any prize
+  move changes, even between the same players, if the effect outgrows its seniority, or if its
+  approver is no longer senior enough.
+- Once an incident has been approved, only an approver who is at least as senior may reject it.
+- Notices are issued on approval. A new approval gives a new notice, with the full time, for each loss
+  that the incident hasn't given notice of before. An unchanged loss keeps its deadline.
+- A player objects once to each notice, before its deadline. An objection blocks the annulment until
+  a director rules on it, even if that player no longer stands to lose. The director who approved may
+  rule. Upholding an objection rejects the incident.
+- The game sees notices, but not objections or requests.
+- An annulment or a rejection is final.

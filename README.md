@@ -1,3 +1,108 @@
 # Annulling Ranked Matches
 
-An HTTP service that reviews requests to void ranked matches after a server fault.
+An HTTP service that reviews requests to void ranked matches after a server fault. Players ask,
+support groups their requests by incident, and an engineer confirms which matches overlapped the
+fault. The service replays the season without those matches, and shows every rating, division and
+prize place that would change. Once it's approved, and any objections are settled, staff annul them.
+
+| If the annulment would change | It needs at least |
+|-|-|
+| Only ratings, of up to 100 players | a lead |
+| More ratings, or anyone's division | a manager |
+| Any prize place | a director, and those who'd lose one get time to object |
+
+## Running it
+
+    stet build
+    ADMIN_NAME=root ADMIN_PASSWORD='a long password' tmp/main
+
+It listens on `HOST` and `PORT` (127.0.0.1:8080), and keeps its data in the folder `DATA` (data/).
+Here is a whole review, with curl and jq:
+
+```sh
+call() { curl -s -X "$2" "127.0.0.1:8080$3" -H "Authorization: Bearer $1" ${4:+--json} ${4:+"$4"}; echo; }
+enter() { curl -s "127.0.0.1:8080/$1" --json '{"name":"'$2'","password":"a long password"}'; }
+member() {  # signs someone up, gives them a role and prints their token
+  joined=$(enter join $1)
+  call $admin PUT /members/$(echo "$joined" | jq -r .id)/role '{"role":'"$2"'}' >/dev/null
+  echo "$joined" | jq -r .token
+}
+
+admin=$(enter login root | jq -r .token)
+game=$(member game '"game"') sam=$(member sam '"support"') eve=$(member eve '"engineer"')
+dee=$(member dee '{"approver":"director"}') bob=$(member bob '{"player":"bob"}')
+
+call $admin PUT /seasons/winter '{"prize_places":1,"objection_hours":48,
+  "divisions":[{"name":"silver","from":0},{"name":"gold","from":1520}]}'
+call $game POST /seasons/winter/matches '{"matches":[
+  {"id":"m1","server":"eu","began":"2027-01-05T10:00:00Z","ended":"2027-01-05T10:20:00Z",
+   "player":"ann","opponent":"bob","outcome":"win"},
+  {"id":"m2","server":"eu","began":"2027-01-05T11:00:00Z","ended":"2027-01-05T11:20:00Z",
+   "player":"ann","opponent":"cy","outcome":"win"}]}'
+
+asked=$(call $bob POST /requests '{"season":"winter","match_id":"m1","reason":"It froze"}' | jq .id)
+incident=/incidents/$(call $sam POST /incidents '{"season":"winter","summary":"Lag"}' | jq -r .id)
+call $sam POST $incident/requests '{"requests":['$asked']}'
+call $eve POST $incident/confirmation '{"matches":["m1"],
+  "fault":{"server":"eu","began":"2027-01-05T10:10:00Z","ended":"2027-01-05T10:15:00Z"}}'
+call $dee GET $incident/effect  # Ann drops to silver, and Cy, who played her later, loses a point.
+call $dee POST $incident/approvals '{"prizes":[]}'
+call $sam POST $incident/annulment
+call $bob GET /seasons/winter/standings
+```
+
+## Routes
+An account can do nothing until it has a role. *Staff* are support, engineers and approvers.
+
+| Route | Who | What it does |
+|-|-|-|
+| `POST /join`, `/login`, `/logout` | anyone | Accounts, with `name` and `password` |
+| `GET /members` | admin | Lists accounts and their roles |
+| `PUT`, `DELETE /members/:id/role` | admin | Sets or removes a role. The game may also make an account that has none a player |
+| `PUT /seasons/:id` | admin | Creates a season |
+| `GET /seasons`, `/seasons/:id/standings`, `…/standings/:player`, `…/matches/:match_id` | any role | Shows the ladder |
+| `POST /seasons/:id/matches` | game | Rates matches, in order. `outcome` is `win`, `draw` or `loss`, for `player` |
+| `GET /seasons/:id/matches?server=&began=&ended=` | staff | Finds the matches that overlap a fault |
+| `POST /requests` | player | Asks to void one of their matches |
+| `GET /requests?status=&incident=` | staff, or a player for their own | Each is `waiting`, `in_review`, `granted` or `declined` |
+| `POST /incidents`, `/incidents/:id/requests` | support | Opens an incident, and groups requests under it |
+| `GET /incidents`, `/incidents/:id` | staff | Shows who took each step, and when |
+| `POST /incidents/:id/confirmation` | engineer | Names the fault and its matches |
+| `GET /incidents/:id/effect` | staff | Shows the `changes`, whose approval it `needs`, and any `obstacle` to annulling now. Afterward, shows what the annulment did |
+| `POST /incidents/:id/approvals` | approver | Approves. `prizes` must repeat the effect's `changes.prizes` |
+| `GET /notices?incident=` | staff, game, or a player for their own | Lists who would lose a prize, and their deadlines |
+| `POST /notices/:id/objection` | its player | Objects, with a `statement` |
+| `POST /notices/:id/ruling` | director | Gives a `verdict`, `upheld` or `overruled`, and a `reason` |
+| `POST /incidents/:id/annulment` | support, approver | Annuls the matches, or answers 409 with the obstacle |
+| `POST /incidents/:id/rejection` | staff | Closes the incident, with a `reason` |
+| `GET /healthz` | anyone | Says whether it's ready |
+
+A list is `{"items": […], "next": …}`, and takes `?limit=` (up to 1,000) and `?from=`, which is the
+last page's `next`. An error is `{"error": code, "message": …}`.
+
+A season holds up to 500,000 matches and 50,000 players. At that size an effect takes about a second,
+and an annulment two to three, during which other writes wait.
+
+## What's proved, and what isn't
+Proved, assuming that the server library and its store work as documented:
+- After any request, every stored rating equals a fresh replay of the season's remaining matches in
+  their original order. A recorded match is never removed or rewritten.
+- A match is only annulled by an incident for which an engineer confirmed it.
+- An annulment is judged by the effect that's worked out as it's applied. Its latest approval must be
+  for exactly that effect's prize moves, from someone who was and still is senior enough for it, and
+  who didn't confirm the incident.
+- Everyone whom that effect shows losing a prize place has a notice of that loss whose deadline has
+  passed, and every objection to the incident has been overruled. A notice allows the season's full
+  time, and is never shortened or removed.
+- A player's reason or statement is only handed out for that player's role or a staff role.
+
+Checked on every change, before it's saved: that an annulled match overlapped its fault.
+
+Only tested:
+- That an effect lists the right ratings, divisions and prize places, given the two sets of
+  standings. The proofs about approvals and notices rely on that. It's compared with a plain model.
+- That the rating table matches Elo's formula.
+- That a sound request, objection or annulment is accepted, and who may call each other route,
+  including who may object and rule.
+- That each route acts for its own caller, and what its reply shows.
+- Races, crashes and the largest sizes. slow/largest_season.sh fills a whole season.

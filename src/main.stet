@@ -1,5 +1,13 @@
-// A service that reviews requests to annul ranked matches after a server fault. state.stet has the
-// data, and access.stet says who may do what.
+// A service that reviews requests to annul ranked matches after a server fault. review.stet and
+// objections.stet have the steps of a review, state.stet has the data, and role.stet says who may
+// do what.
+//
+// What must never happen, and what stops it:
+// - A rating differs from a fresh replay. `Ladder.is_fresh` is proved of every route.
+// - A match is thrown out that wasn't confirmed to overlap a fault. `State.rules` refuses that.
+// - An annulment takes effect on a stale or too junior approval, or over a player's right to
+//   object. `readiness.obstacle` claims otherwise, and `State.rules` holds every route to it.
+// - A player reads what another wrote. `Viewer.read` is the only way to it.
 
 import cores
 import settings

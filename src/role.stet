@@ -38,3 +38,12 @@ pub table may(role: Role, action: Action) -> Bool {
   :approver(:director)                  | :rule_on_objection                 => true
   _                                     | _                                  => false
 }
+
+// The store's rules ask `may` too, so these guard against a slip in the table.
+claim every role: Role { may(role, :confirm) == (role is :engineer) }
+
+claim every role: Role, needed: Seniority {
+  may(role, :approve(needed)) == (role is :approver(held) and held.level >= needed.level)
+}
+
+claim Seniority.lead.level < Seniority.manager.level < Seniority.director.level

@@ -88,6 +88,11 @@ pub fn State.undecided(self, id: Str) -> Incident {
 }
 
 pub fn State.notices_of(self, incident_id: Str) -> List<Notice> {
+  claim every given in result { given.incident == incident_id }
+  claim every id: Text {
+    if @notices.row(id) is some(given) and given.incident == incident_id { result.has(given) }
+  }
+
   @notices.all_with_key(it => it.incident, incident_id).values()
 }
 

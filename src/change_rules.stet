@@ -1,8 +1,14 @@
 // The rules that every change to the store has to pass. Each looks only at the rows that changed.
 import server/saved_state { Tx }
-import ./notice { Notice }
+import ./incident { Signature }
+import ./notice { Notice, Objection }
 import ./readiness
 import ./state { State, admin_role }
+
+// Nobody signs in another's name, or for another time.
+fn is_genuine(signed: Signature, tx: Tx) -> Bool {
+  signed.member == tx.user_id and signed.at == tx.now
+}
 
 pub fn roles_are_granted_properly(before: State, after: State, tx: Tx) -> Bool {
   after.roles.all_changes(before.roles, (_, was, now) => {
@@ -56,6 +62,34 @@ pub fn notices_are_honored(before: State, after: State, tx: Tx) -> Bool {
       and given.deadline == tx.now + 1h * terms.objection_hours
     (some(earlier), some(later)) => later == Notice { ..earlier, objection: later.objection }
       and (earlier.objection is none or later.objection is not none)
+  })
+}
+
+pub fn players_object(before: State, after: State, tx: Tx) -> Bool {
+  after.notices.all_changes(before.notices, (_, was, now) => {
+    given = now else return true
+    objection = given.objection else return true
+    if was?.objection is some(earlier) {
+      return objection == Objection { ..earlier, ruling: objection.ruling }
+    }
+
+    before.roles.get(tx.user_id) is some(:player(player))
+      and player == given.loss.player
+      and player == objection.statement.owner
+      and objection.at == tx.now
+      and tx.now < given.deadline
+  })
+}
+
+pub fn directors_rule(before: State, after: State, tx: Tx) -> Bool {
+  after.notices.all_changes(before.notices, (_, was, now) => {
+    given = now else return true
+    if was?.objection?.ruling is some(earlier) { return given.objection?.ruling == earlier }
+    added = given.objection?.ruling else return true
+    is_rejected = after.incidents.get(given.incident)?.ending is some(:rejected(_, _))
+    is_genuine(added.signed, tx)
+      and before.roles.get(tx.user_id) is some(:approver(:director))
+      and (added.verdict is :overruled or is_rejected)
   })
 }
 

@@ -13,6 +13,11 @@ pub fn give_notice(edit state: State, edit tx: Tx, incident: Str, moves: [PrizeM
   deadline = tx.now + 1h * state.terms(state.undecided(incident).season).objection_hours
   told = state.notices_of(incident).map(given => given.loss)
   for loss in moves {
+    invariant every id: Text {
+      (was, now) = ((old state).notices.row(id), state.notices.row(id))
+      if was is none { now?.objection is none } else { identical(now, was) }
+    }
+
     if not loses_prize(loss) or told.has(loss) { continue }
     state.notices.insert(tx.new_id(), Notice { incident, loss, issued: tx.now, deadline })
   }

@@ -145,6 +145,18 @@ pub State is saved_state.Stored {
     )
     proved require kept_notices
 
+    kept_objections = tx.keeps_rule(
+      "only its player objects to a notice, in time and once",
+      change_rules.players_object(before, after, tx),
+    )
+    proved require kept_objections
+
+    kept_rulings = tx.keeps_rule(
+      "a director rules once on an objection, and upholding it rejects the incident",
+      change_rules.directors_rule(before, after, tx),
+    )
+    proved require kept_rulings
+
     kept_matches = tx.keeps_rule(
       "an annulled match was confirmed",
       change_rules.annuls_only_confirmed(before, after),

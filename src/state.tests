@@ -1,7 +1,8 @@
 // These tests break each rule in `State.rules` on purpose. The routes never do, so nothing else
 // would notice if a rule were weakened or removed.
 import ./incident { Confirmation, Signature }
-import ./notice { Objection }
+import ./notice { Objection, Ruling, Verdict }
+import ./objections
 import ./review
 import ./samples { minute, played }
 
@@ -13,6 +14,9 @@ fn sample_state() -> State {
   state.roles.put("sam", :support)
   state.roles.put("eve", :engineer)
   state.roles.put("dee", :approver(:director))
+  state.roles.put("mo", :approver(:manager))
+  state.roles.put("ann's account", :player("ann"))
+  state.roles.put("bo's account", :player("bo"))
   state.seasons.put("s1", samples.terms)
   _ = state.ladder.record("s1", played(0, "ann", "bo"))
   _ = state.ladder.record("s1", played(1, "cy", "di"))
@@ -95,6 +99,14 @@ fn edit_notices(edit state: State, change: fn(edit Notice)) {
   for id in state.notices.all().keys() { _ = state.notices.update(id, change) }
 }
 
+fn anns_objection() -> Objection {
+  Objection { at: minute(100), statement: Private<Remark>("ann", "I won fairly") }
+}
+
+fn set_objection(edit state: State, objection: Objection) {
+  edit_notices(edit state, given => given.objection = objection)
+}
+
 test "a notice can't be cut short, removed or stripped of its objection" {
   rule = "a notice gives the full time to object, and keeps its objection"
   var before = sample_state()
@@ -105,8 +117,7 @@ test "a notice can't be cut short, removed or stripped of its objection" {
   }) == rule
 
   approve(edit before)
-  objection = Objection { at: minute(100), statement: Private<Remark>("ann", "I won fairly") }
-  edit_notices(edit before, given => given.objection = objection)
+  set_objection(edit before, anns_objection())
   expect broken_rule(before, "dee", state => state.notices.clear()) == rule
   expect broken_rule(before, "dee", state => edit_notices(edit state, it => it.objection = none))
     == rule
@@ -115,6 +126,63 @@ test "a notice can't be cut short, removed or stripped of its objection" {
     "dee",
     state => edit_notices(edit state, it => it.deadline = minute(101)),
   ) == rule
+}
+
+// Ann has notice that she would lose her prize.
+fn approved_state() -> State {
+  var state = sample_state()
+  confirm(edit state)
+  approve(edit state)
+  state
+}
+
+fn broken_by_objection(before: State, member: Str, objection: Objection) -> Text? {
+  broken_rule(before, member, state => set_objection(edit state, objection))
+}
+
+test "an objection can't be forged, late or replaced" {
+  (rule, sound) = ("only its player objects to a notice, in time and once", anns_objection())
+  var before = approved_state(), expired = approved_state()
+  bos = Objection { ..sound, statement: Private<Remark>("bo", "I won fairly") }
+  expect broken_by_objection(before, "ann's account", sound) is none
+  expect broken_by_objection(before, "dee", sound) == rule
+  expect broken_by_objection(before, "bo's account", bos) == rule
+  expect broken_by_objection(before, "ann's account", bos) == rule
+  expect broken_by_objection(before, "ann's account", Objection { ..sound, at: minute(99) }) == rule
+
+  edit_notices(edit expired, given => given.deadline = minute(100))
+  expect broken_by_objection(expired, "ann's account", sound) == rule
+
+  set_objection(edit before, sound)
+  reworded = Objection { ..sound, statement: Private<Remark>("ann", "I don't mind") }
+  expect broken_by_objection(before, each("ann's account", "dee"), reworded) == rule
+}
+
+fn ruling_by(member: Str, verdict: Verdict) -> Ruling {
+  Ruling { signed: signed_by(member), verdict, reason: "I read the logs" }
+}
+
+fn broken_by_ruling(before: State, member: Str, ruling: Ruling?) -> Text? {
+  broken_by_objection(before, member, Objection { ..anns_objection(), ruling })
+}
+
+test "a ruling can't be forged, ignored or altered" {
+  rule = "a director rules once on an objection, and upholding it rejects the incident"
+  (overruled, upheld) = (ruling_by("dee", :overruled), ruling_by("dee", :upheld))
+  var before = approved_state()
+  expect broken_by_ruling(before, "ann's account", overruled) == rule
+
+  set_objection(edit before, anns_objection())
+  expect broken_by_ruling(before, "dee", overruled) is none
+  expect broken_by_ruling(before, each("dee", "mo"), ruling_by("mo", :overruled)) == rule
+  expect broken_by_ruling(before, "dee", upheld) == rule
+  expect broken_rule(before, "dee", state => {
+    objections.rule_on(edit state, before.notices.all().keys()[0], upheld)
+  }) is none
+
+  set_objection(edit before, Objection { ..anns_objection(), ruling: upheld })
+  expect broken_by_ruling(before, "dee", overruled) == rule
+  expect broken_by_ruling(before, "dee", none) == rule
 }
 
 // Annuls without asking whether it may.

@@ -3,11 +3,16 @@ import server/saved_state { Tx }
 import ./incident { Signature }
 import ./notice { Notice, Objection }
 import ./readiness
-import ./state { State, admin_role }
+import ./role { Action }
+import ./state { MatchRequest, State, admin_role }
 
 // Nobody signs in another's name, or for another time.
 fn is_genuine(signed: Signature, tx: Tx) -> Bool {
   signed.member == tx.user_id and signed.at == tx.now
+}
+
+fn acts_as_player(state: State, tx: Tx, player: Str) -> Bool {
+  state.roles.get(tx.user_id) is some(:player(id)) and id == player
 }
 
 pub fn roles_are_granted_properly(before: State, after: State, tx: Tx) -> Bool {
@@ -28,6 +33,18 @@ pub fn history_is_kept(before: State, after: State) -> Bool {
   })
 }
 
+pub fn requests_are_kept(before: State, after: State, tx: Tx) -> Bool {
+  after.requests.all_changes(before.requests, (_, was, now) => match (was, now) {
+    (_, none) => false
+    (none, some(asked)) => acts_as_player(before, tx, asked.player)
+      and asked.reason.owner == asked.player
+      and asked.filed == tx.now
+      and asked.incident is none
+    (some(earlier), some(later)) => later == MatchRequest { ..earlier, incident: later.incident }
+      and before.allows(tx.user_id, :group_requests)
+  })
+}
+
 pub fn endings_are_final(before: State, after: State) -> Bool {
   after.incidents.all_old_rows(before.incidents, was => was.ending is none)
 }
@@ -35,8 +52,7 @@ pub fn endings_are_final(before: State, after: State) -> Bool {
 pub fn engineers_confirm(before: State, after: State, tx: Tx) -> Bool {
   after.incidents.all_changes(before.incidents, (_, was, now) => {
     match (was?.confirmation, now?.confirmation) {
-      (none, some(added)) =>
-        added.signed.member == tx.user_id and before.allows(tx.user_id, :confirm)
+      (none, some(added)) => is_genuine(added.signed, tx) and before.allows(tx.user_id, :confirm)
       (earlier, later) => earlier == later
     }
   })
@@ -47,10 +63,44 @@ pub fn approvers_approve(before: State, after: State, tx: Tx) -> Bool {
     approved = now else return true
     latest = approved.approvals.last() else return true
     if was is some(earlier) and earlier.approvals == approved.approvals { return true }
-    latest.signed.member == tx.user_id
+    is_genuine(latest.signed, tx)
       and before.allows(tx.user_id, :approve(latest.seniority))
       and approved.confirmation is some(confirmed)
       and confirmed.signed.member != tx.user_id
+  })
+}
+
+// A change adds at most one approval, so `approvers_approve` sees each of them.
+pub fn incidents_are_kept(before: State, after: State, tx: Tx) -> Bool {
+  after.incidents.all_changes(before.incidents, (_, was, now) => match (was, now) {
+    (_, none) => false
+    (none, some(added)) => is_genuine(added.opened, tx)
+      and before.allows(tx.user_id, :group_requests)
+      and added.approvals.is_empty()
+    (some(earlier), some(later)) => later.season == earlier.season
+      and later.summary == earlier.summary
+      and later.opened == earlier.opened
+      and later.approvals.first_items(earlier.approvals.size) == earlier.approvals
+      and later.approvals.size <= earlier.approvals.size + 1
+  })
+}
+
+pub fn staff_close(before: State, after: State, tx: Tx) -> Bool {
+  after.incidents.all_changes(before.incidents, (_, _, now) => {
+    closed = now else return true
+    match closed.ending {
+      none => true
+      some(:annulled(signed)) => is_genuine(signed, tx) and before.allows(tx.user_id, :annul)
+      some(:rejected(signed, _)) => {
+        needed: Action = if closed.approvals.last() is some(latest) {
+          :approve(latest.seniority)
+        } else {
+          :reject
+        }
+
+        is_genuine(signed, tx) and before.allows(tx.user_id, needed)
+      }
+    }
   })
 }
 
@@ -73,9 +123,8 @@ pub fn players_object(before: State, after: State, tx: Tx) -> Bool {
       return objection == Objection { ..earlier, ruling: objection.ruling }
     }
 
-    before.roles.get(tx.user_id) is some(:player(player))
-      and player == given.loss.player
-      and player == objection.statement.owner
+    acts_as_player(before, tx, given.loss.player)
+      and objection.statement.owner == given.loss.player
       and objection.at == tx.now
       and tx.now < given.deadline
   })

@@ -100,7 +100,7 @@ data Grouping is Json { requests: RequestIds }
 
 fn group_requests(caller: SignedIn<Text>, request: Request, id: Str, sent: Grouping) -> Response {
   database.write(request, caller, (state, tx) => {
-    for request_id in sent.requests { review.group(edit state, signature(tx), id, request_id) }
+    review.group(edit state, signature(tx), id, sent.requests)
     http.json_of(200, view(state, id))
   })
 }

@@ -8,7 +8,7 @@ import ./ladder
 import ./names { MatchId, Remark, SeasonId }
 import ./objections
 import ./readiness
-import ./state { State }
+import ./state { MatchRequest, State }
 
 pub fn open(edit state: State, signed: Signature, id: Str, season: SeasonId, summary: Remark) {
   access.permit(state, signed.member, :group_requests)
@@ -16,17 +16,26 @@ pub fn open(edit state: State, signed: Signature, id: Str, season: SeasonId, sum
   state.incidents.insert(id, Incident { season, summary, opened: signed })
 }
 
-// Puts a request under an incident, and takes it out of any other.
-pub fn group(edit state: State, signed: Signature, id: Str, request_id: Str) {
+// Puts requests under an incident, and takes them out of any other.
+pub fn group(edit state: State, signed: Signature, id: Str, request_ids: [Text]) {
   access.permit(state, signed.member, :group_requests)
   under_review = state.undecided(id)
-  var asked = error.found(state.requests.get(request_id))
-  if asked.season != under_review.season {
-    fail error.conflict("That request is about another season.", code: "other_season")
-  }
+  for request_id in request_ids {
+    invariant every key: Text {
+      match ((old state).requests.row(key), state.requests.row(key)) {
+        (some(was), some(now)) => now == MatchRequest { ..was, incident: now.incident }
+        (was, now) => was is none and now is none
+      }
+    }
 
-  asked.incident = id
-  state.requests.put(request_id, asked)
+    var asked = error.found(state.requests.get(request_id))
+    if asked.season != under_review.season {
+      fail error.conflict("That request is about another season.", code: "other_season")
+    }
+
+    asked.incident = id
+    state.requests.put(request_id, asked)
+  }
 }
 
 pub fn confirm(edit state: State, signed: Signature, id: Str, fault: Fault, match_ids: [MatchId]) {

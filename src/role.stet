@@ -41,6 +41,10 @@ pub table may(role: Role, action: Action) -> Bool {
 
 // The store's rules ask `may` too, so these guard against a slip in the table.
 claim every role: Role { may(role, :confirm) == (role is :engineer) }
+claim every role: Role { may(role, :link_player) == (role is :game) }
+claim every role: Role { may(role, :group_requests) == (role is :support) }
+claim every role: Role { may(role, :annul) == (role is :support | :approver(_)) }
+claim every role: Role { may(role, :reject) == (role is not :player(_) | :game) }
 
 claim every role: Role, needed: Seniority {
   may(role, :approve(needed)) == (role is :approver(held) and held.level >= needed.level)

@@ -121,6 +121,12 @@ pub State is saved_state.Stored {
     )
     proved require kept_history
 
+    kept_requests = tx.keeps_rule(
+      "a request stays as its player filed it, and only support groups it",
+      change_rules.requests_are_kept(before, after, tx),
+    )
+    proved require kept_requests
+
     kept_endings = tx.keeps_rule(
       "a closed incident never changes",
       change_rules.endings_are_final(before, after),
@@ -138,6 +144,18 @@ pub State is saved_state.Stored {
       change_rules.approvers_approve(before, after, tx),
     )
     proved require kept_approvals
+
+    kept_incidents = tx.keeps_rule(
+      "support opens an incident, and its record only grows",
+      change_rules.incidents_are_kept(before, after, tx),
+    )
+    proved require kept_incidents
+
+    kept_closings = tx.keeps_rule(
+      "whoever closes an incident has the role to",
+      change_rules.staff_close(before, after, tx),
+    )
+    proved require kept_closings
 
     kept_notices = tx.keeps_rule(
       "a notice gives the full time to object, and keeps its objection",

@@ -1,6 +1,6 @@
 // These tests break each rule in `State.rules` on purpose. The routes never do, so nothing else
 // would notice if a rule were weakened or removed.
-import ./incident { Confirmation, Signature }
+import ./incident { Approval, Confirmation, Ending, Signature }
 import ./notice { Objection, Ruling, Verdict }
 import ./objections
 import ./review
@@ -55,6 +55,35 @@ test "a match can't be removed or rewritten" {
 
   expect broken_rule(sample_state(), "game", state => state.ladder = copy other)
     == "a recorded match only changes by being annulled"
+}
+
+fn broken_by_request(before: State, member: Str, asked: MatchRequest) -> Text? {
+  broken_rule(before, member, state => state.requests.put("r1", asked))
+}
+
+test "a request can't be forged, removed or rewritten" {
+  rule = "a request stays as its player filed it, and only support groups it"
+  var before = sample_state()
+  reason = Private<Remark>("bo", "It froze")
+  asked = MatchRequest { season: "s1", match_number: 0, player: "bo", filed: minute(100), reason }
+  grouped = MatchRequest { ..asked, incident: "lag" }
+  backdated = MatchRequest { ..asked, filed: minute(99) }
+  shown_to_ann = MatchRequest { ..asked, reason: Private<Remark>("ann", "It froze") }
+  expect broken_by_request(before, "bo's account", asked) is none
+  for forger in ["sam", "ann's account"] { expect broken_by_request(before, forger, asked) == rule }
+  for unsound in [grouped, backdated, shown_to_ann] {
+    expect broken_by_request(before, "bo's account", unsound) == rule
+  }
+
+  before.requests.put("r1", asked)
+  expect broken_by_request(before, "sam", grouped) is none
+  expect broken_by_request(before, "bo's account", grouped) == rule
+  expect broken_rule(before, "sam", state => state.requests.remove("r1")) == rule
+
+  reworded = MatchRequest { ..asked, reason: Private<Remark>("bo", "It was fine") }
+  for rewritten in [backdated, reworded, MatchRequest { ..asked, match_number: 1 }] {
+    expect broken_by_request(before, "sam", rewritten) == rule
+  }
 }
 
 test "a closed incident can't be reopened" {
@@ -134,6 +163,46 @@ fn approved_state() -> State {
   confirm(edit state)
   approve(edit state)
   state
+}
+
+fn broken_by_editing(before: State, member: Str, change: fn(edit Incident)) -> Text? {
+  broken_rule(before, member, state => _ = state.incidents.update("lag", change))
+}
+
+test "nothing is dropped from an incident's record, or slipped into it" {
+  (before, rule) = (approved_state(), "support opens an incident, and its record only grows")
+  approval = before.incident("lag").approvals[0]
+  forged = Approval { ..approval, signed: signed_by("mo") }
+  expect broken_by_editing(before, "dee", it => it.approvals.push(approval)) is none
+  expect broken_by_editing(before, "dee", it => it.approvals.clear()) == rule
+  expect broken_by_editing(before, "dee", it => it.approvals[0].prizes.clear()) == rule
+  expect broken_by_editing(before, "dee", it => it.approvals.extend([forged, approval])) == rule
+  expect broken_by_editing(before, "sam", it => it.season = "s2") == rule
+  expect broken_by_editing(before, "sam", it => it.summary = "No lag") == rule
+  expect broken_by_editing(before, "sam", it => it.opened.at = minute(99)) == rule
+  expect broken_rule(sample_state(), "sam", state => state.incidents.remove("lag")) == rule
+
+  (member, signer) = each(("sam", "sam"), ("eve", "eve"), ("sam", "eve"))
+  added = Incident { season: "s1", summary: "Lag", opened: signed_by(signer) }
+  broken = broken_rule(before, member, state => state.incidents.put("new", added))
+  if signer == "sam" { expect broken is none } else { expect broken == rule }
+}
+
+fn broken_by_ending(before: State, member: Str, ending: Ending) -> Text? {
+  broken_by_editing(before, member, it => it.ending = ending)
+}
+
+fn rejection_by(member: Str) -> Ending { :rejected(signed_by(member), "No fault") }
+
+test "only staff close an incident, and none overturns a more senior approval" {
+  (open, approved) = (sample_state(), approved_state())
+  rule = "whoever closes an incident has the role to"
+  expect broken_by_ending(open, "eve", rejection_by("eve")) is none
+  expect broken_by_ending(open, "eve", rejection_by("sam")) == rule
+  expect broken_by_ending(open, "game", rejection_by("game")) == rule
+  expect broken_by_ending(approved, "dee", rejection_by("dee")) is none
+  expect broken_by_ending(approved, "mo", rejection_by("mo")) == rule
+  expect broken_by_ending(approved, each("eve", "sam"), :annulled(signed_by("eve"))) == rule
 }
 
 fn broken_by_objection(before: State, member: Str, objection: Objection) -> Text? {

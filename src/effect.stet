@@ -4,6 +4,8 @@ import ./rating { Standing }
 import ./role { Seniority }
 import ./season { Season }
 
+part effect_spec
+
 // The most players whose ratings a lead may change.
 const lead_limit = 100
 
@@ -19,6 +21,22 @@ pub data Effect { prizes: List<PrizeMove>, divisions: List<Move<Text>>, ratings:
 pub Effect is Json
 
 pub fn between(terms: Season, before: Map<Text, Standing>, after: Map<Text, Standing>) -> Effect {
+  claim lists_moves(
+    result.prizes,
+    player => prize_of(terms, before, player),
+    player => prize_of(terms, after, player),
+  )
+  claim lists_moves(
+    result.divisions,
+    player => division_of(terms, before.get(player)),
+    player => division_of(terms, after.get(player)),
+  )
+  claim lists_moves(
+    result.ratings,
+    player => before.get(player)?.rating,
+    player => after.get(player)?.rating,
+  )
+
   Effect {
     prizes: moves(prize_places(terms, before), prize_places(terms, after), place => some(place)),
     divisions: moves<Standing, Text>(before, after, standing => terms.division(standing.rating)),
@@ -27,9 +45,38 @@ pub fn between(terms: Season, before: Map<Text, Standing>, after: Map<Text, Stan
 }
 
 fn prize_places(terms: Season, standings: Map<Text, Standing>) -> Map<Text, Int> {
+  claim every player: Text { result.get(player) == prize_of(terms, standings, player) }
+
   var ranked = standings.entry_list(), places = Map<Text, Int>()
   ranked.sort_by(entry => season.rank_key(entry.key, entry.value))
-  for at, entry in ranked.first_items(terms.prize_places) { places[entry.key] = at + 1 }
+  prove ranked.all_distinct(entry => entry.key)
+  prove is_ranked(ranked)
+  prove every entry in ranked { standings.get(entry.key) == entry.value }
+  prove every at, entry in ranked {
+    season.count_ahead(standings, entry.key, entry.value) == at
+  } by {
+    position_counts_those_ahead(ranked, at)
+  }
+
+  prove every player: Text {
+    if standings.has(player) {
+      any entry in ranked { entry.key == player }
+    }
+  }
+
+  for at, entry in ranked.first_items(terms.prize_places) {
+    invariant every player: Text {
+      places.get(player)
+        == if prize_of(terms, standings, player) is some(place) and place <= at {
+          place
+        } else {
+          none
+        }
+    }
+
+    places[entry.key] = at + 1
+  }
+
   places
 }
 
@@ -39,14 +86,50 @@ fn moves<V, T: Equal + Copy + Owned>(
   after: Map<Text, V>,
   aspect: pure fn(V) -> T?,
 ) -> List<Move<T>> {
+  claim lists_moves(
+    result,
+    player => aspect_of(before, player, aspect),
+    player => aspect_of(after, player, aspect),
+  )
+
   var found = List<Move<T>>()
   for player, value in before {
+    invariant every move in found {
+      is_move(move, aspect_of(before, move.player, aspect), aspect_of(after, move.player, aspect))
+        and before.has(move.player)
+        and not _rest.has(move.player)
+    }
+
+    invariant every id: Text {
+      if before.has(id)
+          and not _rest.has(id)
+          and aspect_of(before, id, aspect) != aspect_of(after, id, aspect) {
+        names(found, id)
+      }
+    }
+
+    invariant found.all_distinct(move => move.player)
+
     (was, now) =
       (aspect(value), if after.get(player) is some(later) { aspect(later) } else { none })
     if was != now { found.push(Move { player, before: was, after: now }) }
   }
 
   for player, value in after {
+    invariant every move in found {
+      is_move(move, aspect_of(before, move.player, aspect), aspect_of(after, move.player, aspect))
+        and (before.has(move.player) or not _rest.has(move.player))
+    }
+
+    invariant every id: Text {
+      if (before.has(id) or not _rest.has(id))
+          and aspect_of(before, id, aspect) != aspect_of(after, id, aspect) {
+        names(found, id)
+      }
+    }
+
+    invariant found.all_distinct(move => move.player)
+
     if not before.has(player) and aspect(value) is some(now) {
       found.push(Move { player, before: none, after: now })
     }

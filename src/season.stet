@@ -23,10 +23,31 @@ pub data Season is Json { divisions: Divisions, prize_places: PrizeCount, object
 
 // Returns none for a rating that's below the lowest division.
 pub fn Season.division(self, rating: Int) -> Name? {
+  claim (result is none) == every division in @divisions { rating < division.from }
+
+  // It's the highest division that the rating reaches.
+  claim if result is some(name) {
+    any own in @divisions {
+      own.name == name
+        and own.from <= rating
+        and every other in @divisions { other.from <= own.from or rating < other.from }
+    }
+  }
+
   @divisions.last_where(division => division.from <= rating)?.name
 }
 
 // Sorts the best player first. No two players tie.
 pub fn rank_key(player: Str, standing: Standing) -> (Int, Int, Str) {
   (-standing.rating, -standing.wins, player)
+}
+
+// The ranking, for claims: by rating, then by wins, and then by the lower id.
+pub spec fn is_ahead(rival: Text, theirs: Standing, player: Text, own: Standing) -> Bool {
+  if theirs.rating != own.rating { return theirs.rating > own.rating }
+  if theirs.wins != own.wins { theirs.wins > own.wins } else { rival < player }
+}
+
+pub spec fn count_ahead(standings: Map<Text, Standing>, player: Text, own: Standing) -> Int {
+  standings.entry_list().count(rival => is_ahead(rival.key, rival.value, player, own))
 }

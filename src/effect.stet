@@ -2,7 +2,7 @@
 import json { Json }
 import ./rating { Standing }
 import ./role { Seniority }
-import ./season { Season }
+import ./season { Placed, Season, placed_in }
 
 part effect_spec
 
@@ -21,21 +21,7 @@ pub data Effect { prizes: List<PrizeMove>, divisions: List<Move<Text>>, ratings:
 pub Effect is Json
 
 pub fn between(terms: Season, before: Map<Text, Standing>, after: Map<Text, Standing>) -> Effect {
-  claim lists_moves(
-    result.prizes,
-    player => prize_of(terms, before, player),
-    player => prize_of(terms, after, player),
-  )
-  claim lists_moves(
-    result.divisions,
-    player => division_of(terms, before.get(player)),
-    player => division_of(terms, after.get(player)),
-  )
-  claim lists_moves(
-    result.ratings,
-    player => before.get(player)?.rating,
-    player => after.get(player)?.rating,
-  )
+  claim result.describes(terms, id => placed_in(before, id), id => placed_in(after, id))
 
   Effect {
     prizes: moves(prize_places(terms, before), prize_places(terms, after), place => some(place)),
@@ -45,7 +31,9 @@ pub fn between(terms: Season, before: Map<Text, Standing>, after: Map<Text, Stan
 }
 
 fn prize_places(terms: Season, standings: Map<Text, Standing>) -> Map<Text, Int> {
-  claim every player: Text { result.get(player) == prize_of(terms, standings, player) }
+  claim every player: Text {
+    result.get(player) == terms.prize_of(placed_in(standings, player))
+  }
 
   var ranked = standings.entry_list(), places = Map<Text, Int>()
   ranked.sort_by(entry => season.rank_key(entry.key, entry.value))
@@ -67,7 +55,7 @@ fn prize_places(terms: Season, standings: Map<Text, Standing>) -> Map<Text, Int>
   for at, entry in ranked.first_items(terms.prize_places) {
     invariant every player: Text {
       places.get(player)
-        == if prize_of(terms, standings, player) is some(place) and place <= at {
+        == if terms.prize_of(placed_in(standings, player)) is some(place) and place <= at {
           place
         } else {
           none

@@ -1,9 +1,25 @@
 // What an effect has to list, for effect.stet's claims. None of this runs.
 part of effect
 
+// It lists every difference between these two sets of standings, and nothing else.
+pub spec fn Effect.describes(
+  self,
+  terms: Season,
+  before: fn(Text) -> Placed?,
+  after: fn(Text) -> Placed?,
+) -> Bool {
+  lists_moves(@prizes, id => terms.prize_of(before(id)), id => terms.prize_of(after(id)))
+    and lists_moves(
+      @divisions,
+      id => terms.division_of(before(id)),
+      id => terms.division_of(after(id)),
+    )
+    and lists_moves(@ratings, id => before(id)?.standing.rating, id => after(id)?.standing.rating)
+}
+
 // There's a move for each player whose `before` and `after` differ, and for nobody else. They're in
 // the order of the players' ids.
-pub spec fn lists_moves<T: Equal + Copy + Owned>(
+spec fn lists_moves<T: Equal + Copy + Owned>(
   listed: [Move<T>],
   before: fn(Text) -> T?,
   after: fn(Text) -> T?,
@@ -15,15 +31,6 @@ pub spec fn lists_moves<T: Equal + Copy + Owned>(
   are_true
     and are_complete
     and every at in 1..listed.size { listed[at - 1].player < listed[at].player }
-}
-
-pub spec fn prize_of(terms: Season, standings: Map<Text, Standing>, player: Text) -> Int? {
-  ahead = season.count_ahead(standings, player, try standings.get(player))
-  if ahead < terms.prize_places { ahead + 1 } else { none }
-}
-
-pub spec fn division_of(terms: Season, standing: Standing?) -> Text? {
-  terms.division(try standing?.rating)
 }
 
 spec fn is_move<T: Equal + Copy + Owned>(move: Move<T>, before: T?, after: T?) -> Bool {

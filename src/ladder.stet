@@ -4,7 +4,7 @@ import json { Json }
 import server/store
 import ./names { MatchId, Name, PlayerId }
 import ./rating { Exact, Outcome, Standing, exact, exact_after, newcomer }
-import ./season
+import ./season { Placed, is_ahead, placed_in }
 
 part ladder_spec
 
@@ -59,6 +59,9 @@ pub type History = store.Table<(Text, Int), Entry, store.InMemory, EntryIndexes>
 
 // By season and player. A player with no remaining match has no row.
 pub type Standings = store.Table<(Text, Text), Standing, store.InMemory, StandingIndexes>
+
+pub type Ranking =
+  store.Iter<(Text, Text), Standing, store.InMemory, store.ByIndex<(Text, Int, Int, Text)>>
 
 pub type Ladder {
   pub readonly history: History = store.Table(),
@@ -245,13 +248,32 @@ pub fn Ladder.entry(self, season_id: Str, number: Int) -> Entry {
 }
 
 pub fn Ladder.current(self, season_id: Str) -> Map<Text, Standing> {
+  claim @has_standings(season_id, result)
+
   var standings = Map<Text, Standing>()
-  for row in @standings.all().under(season_id) { standings[row.key().1] = row.value() }
+  for row in @standings.all().under(season_id) {
+    invariant every player: Text {
+      is_done = not _rest.rows_left().has((season_id, player))
+      standings.get(player) == if is_done { @standings.row((season_id, player)) } else { none }
+    }
+
+    standings[row.key().1] = row.value()
+  }
+
   standings
+}
+
+// The season's standings, best first.
+pub inline fn Ladder.ranking(self, season_id: Str) -> Ranking {
+  @standings.all_by(it => it.rank).under(season_id)
 }
 
 // The best player's place is 1.
 pub fn Ladder.place(self, season_id: Str, player: Str, standing: Standing) -> Int {
-  ranked = @standings.all_by(it => it.rank).under(season_id)
-  ranked.through(rank_in(season_id, player, standing)).count()
+  // A proof knows an index's order (`ranking_is_in_order`), but not what its `count` returns.
+  tested claim if @standings.row((season_id, player)) == standing {
+    result == @placed(season_id, player)?.place
+  }
+
+  @ranking(season_id).through(rank_in(season_id, player, standing)).count()
 }

@@ -77,3 +77,81 @@ proof fn replays_agree(
     replays_agree(a, without_a, b, without_b, season_id, count - 1)
   }
 }
+
+// The player's stored standing, and their place among the season's others.
+pub spec fn Ladder.placed(self, season_id: Text, player: Text) -> Placed? {
+  standing = try @standings.row((season_id, player))
+  Placed { standing, place: rows_ahead(@standings, season_id, player, standing).size + 1 }
+}
+
+spec fn rows_ahead(
+  standings: Standings,
+  season_id: Text,
+  player: Text,
+  own: Standing,
+) -> [((Text, Text), Standing)] {
+  standings.entries()
+    .filter(((key, theirs)) => key.0 == season_id and is_ahead(key.1, theirs, player, own))
+}
+
+// The season's stored standings are just these.
+pub spec fn Ladder.has_standings(self, season_id: Text, standings: Map<Text, Standing>) -> Bool {
+  every player: Text { standings.get(player) == @standings.row((season_id, player)) }
+}
+
+// The index that the standings are read from has every player, ranked as prize places are.
+pub fn ranking_is_in_order(ladder: Ladder, season_id: Str) -> List<(Text, Text)> {
+  claim every key: (Text, Text) {
+    result.has(key) == (key.0 == season_id and ladder.standings.row(key) is not none)
+  }
+
+  claim every later in 0..result.size {
+    every earlier in 0..later {
+      ladder.standings.row(result[earlier]) is some(own)
+        and ladder.standings.row(result[later]) is some(theirs)
+        and not is_ahead(result[later].1, theirs, result[earlier].1, own)
+    }
+  }
+
+  ladder.ranking(season_id).keys()
+}
+
+pub proof fn places_agree(ladder: Ladder, season_id: Text, standings: Map<Text, Standing>) {
+  require ladder.has_standings(season_id, standings)
+  claim every player: Text {
+    placed_in(standings, player) == ladder.placed(season_id, player)
+  } by {
+    if standings.get(player) is some(own) {
+      counts_agree(ladder, season_id, standings, player, own)
+    }
+  }
+}
+
+// Each side's players are all different, and all on the other side too.
+proof fn counts_agree(
+  ladder: Ladder,
+  season_id: Text,
+  standings: Map<Text, Standing>,
+  player: Text,
+  own: Standing,
+) {
+  require ladder.has_standings(season_id, standings)
+  claim season.count_ahead(standings, player, own)
+    == rows_ahead(ladder.standings, season_id, player, own).size
+
+  rows = rows_ahead(ladder.standings, season_id, player, own)
+  entries = standings.entry_list().filter(rival => is_ahead(rival.key, rival.value, player, own))
+  prove ladder.standings.entries().all_distinct(row => row.0)
+  prove rows.all_distinct(row => row.0)
+  prove every row in rows { row.0.0 == season_id }
+  prove entries.all_distinct(entry => entry.key)
+  prove every row in rows { entries.has(MapEntry { key: row.0.1, value: row.1 }) }
+  prove every entry in entries { ladder.standings.row((season_id, entry.key)) == entry.value }
+  prove every entry in entries {
+    ladder.standings.entries().has(((season_id, entry.key), entry.value))
+  }
+
+  prove every entry in entries { rows.has(((season_id, entry.key), entry.value)) }
+  pigeonhole(rows, row => row.0.1, entries.map(entry => entry.key))
+  pigeonhole(entries, entry => entry.key, rows.map(row => row.0.1))
+}

@@ -51,3 +51,20 @@ pub spec fn is_ahead(rival: Text, theirs: Standing, player: Text, own: Standing)
 pub spec fn count_ahead(standings: Map<Text, Standing>, player: Text, own: Standing) -> Int {
   standings.entry_list().count(rival => is_ahead(rival.key, rival.value, player, own))
 }
+
+// A player's line in the standings, for claims. The best place is 1.
+pub spec data Placed { standing: Standing, place: Int }
+
+pub spec fn placed_in(standings: Map<Text, Standing>, player: Text) -> Placed? {
+  standing = try standings.get(player)
+  Placed { standing, place: count_ahead(standings, player, standing) + 1 }
+}
+
+pub spec fn Season.prize_of(self, placed: Placed?) -> Int? {
+  place = try placed?.place
+  if place <= @prize_places { place } else { none }
+}
+
+pub spec fn Season.division_of(self, placed: Placed?) -> Text? {
+  @division(try placed?.standing.rating)
+}

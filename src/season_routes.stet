@@ -138,6 +138,18 @@ fn standing_view(
   player: Str,
   standing: Standing,
 ) -> StandingView {
+  // It shows the rating, division and prize place that an effect goes by, if `place` counts right.
+  spec placed = state.ladder.placed(id, player)
+  claim if placed?.standing == standing {
+    result.player == player
+      and result.rating == standing.rating
+      and result.division == terms.division_of(placed)
+  }
+
+  claim if placed?.place == state.ladder.place(id, player, standing) {
+    terms.prize_of(placed) == if result.has_prize { result.place } else { none }
+  }
+
   place = state.ladder.place(id, player, standing)
   StandingView {
     player,
@@ -158,7 +170,7 @@ fn list_standings(
   database.read(request, state => {
     access.permit(state, caller.id, :see_ladder)
     terms = error.found(state.seasons.get(id))
-    ranked = state.ladder.standings.all_by(it => it.rank).under(id)
+    ranked = state.ladder.ranking(id)
     Page(ranked.page(wanted.from, wanted.limit, ((_, player), standing) => {
       standing_view(state, id, terms, player, standing)
     }))

@@ -146,12 +146,12 @@ pub fn directors_rule(before: State, after: State, tx: Tx) -> Bool {
 pub fn annuls_only_confirmed(before: State, after: State) -> Bool {
   after.ladder.history.all_changes(before.ladder.history, ((season, number), _, now) => {
     id = now?.annulled_by else return true
-    after.incidents.read(id, cause => {
-      cause.status() is :annulled
-        and cause.season == season
-        and cause.confirmation is some(confirmed)
-        and confirmed.matches.has(number)
-    }) == true
+    annuls(before, after, id)
+      and after.incidents.read(id, cause => {
+        cause.season == season
+          and cause.confirmation is some(confirmed)
+          and confirmed.matches.has(number)
+      }) == true
   })
 }
 
@@ -171,4 +171,27 @@ pub fn annuls_only_when_ready(before: State, after: State, tx: Tx) -> Bool {
     changes = after.effects.get(id) else return false
     readiness.obstacle(before, id, changes, tx.now) is none
   })
+}
+
+pub fn annuls_all_confirmed(before: State, after: State) -> Bool {
+  after.incidents.all_changes(before.incidents, (_, _, now) => {
+    annulled = now else return true
+    if annulled.status() is not :annulled { return true }
+    annulled.confirmation is some(confirmed) and confirmed.matches.all(number => {
+      after.ladder.history.get((annulled.season, number))?.annulled_by is not none
+    })
+  })
+}
+
+pub fn effects_are_final(before: State, after: State) -> Bool {
+  after.effects.all_changes(
+    before.effects,
+    (id, was, _) => was is none and annuls(before, after, id),
+  )
+}
+
+// Whether this is the change that annuls that incident.
+fn annuls(before: State, after: State, id: Str) -> Bool {
+  after.incidents.read(id, it => it.status()) == :annulled
+    and before.incidents.read(id, it => it.status()) != :annulled
 }

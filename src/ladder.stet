@@ -187,6 +187,7 @@ pub fn Ladder.annul(edit self, season_id: Str, numbers: Set<Int>, incident_id: S
 
 fn mark_annulled(edit history: History, season_id: Str, numbers: Set<Int>, incident_id: Str) {
   claim every id: Text { season_size(history, id) == season_size(old history, id) }
+  claim every number in numbers { history.row((season_id, number))?.annulled_by is not none }
   claim every key: (Text, Int) {
     was = (old history).row(key)
     history.row(key)
@@ -194,6 +195,10 @@ fn mark_annulled(edit history: History, season_id: Str, numbers: Set<Int>, incid
   }
 
   for number in numbers {
+    invariant every done in numbers {
+      _rest.has(done) or (old history).row((season_id, done)) is not none
+    }
+
     invariant every key: (Text, Int) {
       was = (old history).row(key)
       is_done = key.0 == season_id and numbers.has(key.1) and not _rest.has(key.1)

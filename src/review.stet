@@ -125,7 +125,7 @@ pub fn annul(edit state: State, signed: Signature, id: Str) {
   state.ladder.annul(annulled.season, confirmed_matches(annulled), id)
   annulled.ending = :annulled(signed)
   state.incidents.put(id, annulled)
-  state.effects.put(id, changes)
+  state.effects.insert(id, changes)
 }
 
 fn confirmed_matches(under_review: Incident) -> Set<Int> {

@@ -192,6 +192,18 @@ pub State is saved_state.Stored {
     )
     proved require kept_waiting
 
+    kept_whole = tx.keeps_rule(
+      "an annulment throws out every match that was confirmed",
+      change_rules.annuls_all_confirmed(before, after),
+    )
+    proved require kept_whole
+
+    kept_effects = tx.keeps_rule(
+      "an effect is recorded by its annulment, and never changes",
+      change_rules.effects_are_final(before, after),
+    )
+    proved require kept_effects
+
     // Testing this would replay every season, so it's proved of every route instead.
     if not tx.skips_proof {
       proved require if before.ladder.is_fresh() { ladder.is_fresh() }

@@ -284,3 +284,36 @@ test "no route can annul a match that was wrongly confirmed" {
   expect broken_rule(before, "sam", state => force_annulment(edit state, 0))
     == "an annulled match overlapped its fault"
 }
+
+// Both matches are confirmed, and nothing is in the way of annulling them.
+fn ready_state() -> State {
+  var state = sample_state()
+  review.confirm(edit state, signed_by("eve"), "lag", samples.fault(0, 1), ["m0", "m1"])
+  approve(edit state)
+  edit_notices(edit state, given => given.deadline = minute(100))
+  state
+}
+
+fn annul(edit state: State) { review.annul(edit state, signed_by("sam"), "lag") }
+
+test "an annulment can't spare a confirmed match, or come back for it later" {
+  var before = ready_state()
+  expect broken_rule(before, "sam", annul) is none
+  expect broken_rule(before, "sam", state => force_annulment(edit state, 0))
+    == "an annulment throws out every match that was confirmed"
+
+  force_annulment(edit before, 0)
+  expect broken_rule(before, "sam", state => state.ladder.annul("s1", Set.of([1]), "lag"))
+    == "an annulled match was confirmed"
+}
+
+test "an effect can't be recorded early, rewritten or removed" {
+  rule = "an effect is recorded by its annulment, and never changes"
+  harmless = Effect { prizes: [], divisions: [], ratings: [] }
+  var before = ready_state()
+  expect broken_rule(before, "sam", state => state.effects.put("lag", harmless)) == rule
+
+  annul(edit before)
+  expect broken_rule(before, "sam", state => state.effects.put("lag", harmless)) == rule
+  expect broken_rule(before, "sam", state => state.effects.remove("lag")) == rule
+}

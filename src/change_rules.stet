@@ -195,3 +195,16 @@ fn annuls(before: State, after: State, id: Str) -> Bool {
   after.incidents.read(id, it => it.status()) == :annulled
     and before.incidents.read(id, it => it.status()) != :annulled
 }
+
+// The effect that `annuls_only_when_ready` judges is just what the change does to the standings.
+pub spec fn effects_are_true(before: State, after: State) -> Bool {
+  every id: Text {
+    if before.incidents.row(id)?.ending is none
+        and after.incidents.row(id) is some(cause)
+        and cause.ending is some(:annulled(_)) {
+      before.seasons.row(cause.season) is some(terms)
+        and after.effects.row(id) is some(recorded)
+        and recorded.is_change(terms, cause.season, before.ladder, after.ladder)
+    }
+  }
+}

@@ -1,5 +1,6 @@
 // What an annulment would change, and who has to approve that.
 import json { Json }
+import ./ladder { Ladder }
 import ./rating { Standing }
 import ./role { Seniority }
 import ./season { Placed, Season, placed_in }

@@ -17,6 +17,18 @@ pub spec fn Effect.describes(
     and lists_moves(@ratings, id => before(id)?.standing.rating, id => after(id)?.standing.rating)
 }
 
+// The same, for a season's stored standings.
+pub spec fn Effect.is_change(
+  self,
+  terms: Season,
+  season_id: Text,
+  before: Ladder,
+  after: Ladder,
+) -> Bool {
+  opaque
+  @describes(terms, id => before.placed(season_id, id), id => after.placed(season_id, id))
+}
+
 // There's a move for each player whose `before` and `after` differ, and for nobody else. They're in
 // the order of the players' ids.
 spec fn lists_moves<T: Equal + Copy + Owned>(

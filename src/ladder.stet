@@ -161,10 +161,7 @@ pub fn Ladder.annul(edit self, season_id: Str, numbers: Set<Int>, incident_id: S
   claim if (old self).is_fresh() { @is_fresh() }
 
   // It does just what a `replay` without them foretold.
-  claim every player: Text {
-    exact(@standings.row((season_id, player)))
-      == fresh_standing(old @history, season_id, numbers, player)
-  }
+  claim @is_replay(old @history, season_id, numbers)
 
   replace_standings(edit @standings, season_id, replay(@history, season_id, numbers))
   mark_annulled(edit @history, season_id, numbers, incident_id)

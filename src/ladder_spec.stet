@@ -8,6 +8,14 @@ pub spec fn Ladder.is_fresh(self) -> Bool {
   }
 }
 
+// The season's standings are what a fresh replay of `history` gives, without those numbers.
+pub spec fn Ladder.is_replay(self, history: History, season_id: Text, without: Set<Int>) -> Bool {
+  every player: Text {
+    exact(@standings.row((season_id, player)))
+      == fresh_standing(history, season_id, without, player)
+  }
+}
+
 // What a fresh replay of the season gives the player, if it also leaves out the numbers in
 // `without`.
 pub spec fn fresh_standing(

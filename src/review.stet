@@ -4,7 +4,7 @@ import server/saved_state { Tx }
 import ./access
 import ./effect { Effect, PrizeMove }
 import ./incident { Approval, Confirmation, Fault, Incident, Signature }
-import ./ladder
+import ./ladder { Ladder }
 import ./names { MatchId, Remark, SeasonId }
 import ./objections
 import ./readiness
@@ -62,9 +62,33 @@ pub fn confirm(edit state: State, signed: Signature, id: Str, fault: Fault, matc
 
 // What annulling the incident's matches would do to the ladder as it is now.
 pub fn preview(state: State, under_review: Incident) -> Effect {
+  claim succeeds == (under_review.confirmation is not none)
+
+  // It's the change from the stored standings to those of a fresh replay without the matches.
+  claim every later: Ladder {
+    season = under_review.season
+    if succeeds
+        and under_review.confirmation is some(confirmed)
+        and later.is_replay(state.ladder.history, season, confirmed.matches) {
+      state.seasons.row(season) is some(terms)
+        and result.is_change(terms, season, state.ladder, later)
+    }
+  }
+
   season = under_review.season
   replayed = ladder.replay(state.ladder.history, season, confirmed_matches(under_review))
-  effect.between(state.terms(season), state.ladder.current(season), replayed)
+  (terms, current) = (state.terms(season), state.ladder.current(season))
+  changes = effect.between(terms, current, replayed)
+  prove every later: Ladder {
+    if later.has_standings(season, replayed) {
+      changes.is_change(terms, season, state.ladder, later)
+    }
+  } by {
+    ladder.places_agree(state.ladder, season, current)
+    ladder.places_agree(later, season, replayed)
+  }
+
+  changes
 }
 
 // `agreed` are the prize moves that the approver was shown, since a match may have come in since.

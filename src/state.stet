@@ -204,9 +204,10 @@ pub State is saved_state.Stored {
     )
     proved require kept_effects
 
-    // Testing this would replay every season, so it's proved of every route instead.
+    // Testing these would replay and rank whole seasons, so they're proved of every route instead.
     if not tx.skips_proof {
       proved require if before.ladder.is_fresh() { ladder.is_fresh() }
+      proved require change_rules.effects_are_true(before, after)
     }
   }
 }

@@ -241,6 +241,10 @@ fn replace_standings(edit standings: Standings, season_id: Str, replayed: Map<Te
 
 // Returns the match's number too.
 pub fn Ladder.find(self, season_id: Str, match_id: Str) -> (Int, Entry)? {
+  claim if result is some((at, found)) {
+    @history.row((season_id, at)) == found and found.played.id == match_id
+  }
+
   ((_, number), entry) = try @history.find(it => it.id, (season_id, match_id))
   (number, entry)
 }

@@ -46,6 +46,11 @@ pub fn confirm(edit state: State, signed: Signature, id: Str, fault: Fault, matc
   }
 
   for at, match_id in match_ids {
+    invariant every added in matches {
+      state.ladder.history.row((confirmed.season, added)) is some(found)
+        and fault.overlaps(found.played)
+    }
+
     (number, entry) = state.ladder.find(confirmed.season, match_id)
       else fail error.conflict("matches[{at}] isn't in this season.", code: "unknown_match")
 

@@ -96,6 +96,18 @@ pub fn State.notices_of(self, incident_id: Str) -> List<Notice> {
   @notices.all_with_key(it => it.incident, incident_id).values()
 }
 
+// Every match that an engineer has confirmed is in the history, and overlapped the fault.
+pub spec fn State.confirmations_overlap(self) -> Bool {
+  every id: Text, number: Int {
+    if @incidents.row(id) is some(cause)
+        and cause.confirmation is some(confirmed)
+        and confirmed.matches.has(number) {
+      @ladder.history.row((cause.season, number)) is some(entry)
+        and confirmed.fault.overlaps(entry.played)
+    }
+  }
+}
+
 pub State is saved_state.Stored {
   keeps_members = true
 
@@ -181,10 +193,13 @@ pub State is saved_state.Stored {
     )
     proved require kept_matches
 
-    tx.guard_rule(
-      "an annulled match overlapped its fault",
-      change_rules.annuls_only_overlapping(before, after),
-    )
+    // This one's proof rests on what earlier changes confirmed.
+    overlapped = change_rules.annuls_only_overlapping(before, after)
+    tx.guard_rule("an annulled match overlapped its fault", overlapped)
+    if not tx.skips_proof {
+      proved require if before.confirmations_overlap() { after.confirmations_overlap() }
+      proved require if before.confirmations_overlap() { overlapped }
+    }
 
     kept_waiting = tx.keeps_rule(
       "an annulment waits for its approval and for objections",
@@ -213,3 +228,4 @@ pub State is saved_state.Stored {
 }
 
 pub proof fn a_new_ladder_is_fresh() { claim State {}.ladder.is_fresh() }
+pub proof fn a_new_state_has_no_wrong_confirmation() { claim State {}.confirmations_overlap() }

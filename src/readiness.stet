@@ -1,9 +1,11 @@
 // Whether an annulment may take effect now, and if not, what it's waiting for.
 import error
 import json { Json }
-import ./effect { Effect, PrizeMove, loses_prize }
+import ./effect { Effect, Move, PrizeMove, loses_prize }
 import ./incident { Incident }
+import ./ladder { Ladder }
 import ./notice { Notice }
+import ./season { Season }
 import ./state { State }
 
 pub table Obstacle     | message: Literal {
@@ -72,4 +74,48 @@ pub fn obstacle(state: State, id: Str, changes: Effect, now: Moment) -> Obstacle
 
   approval_obstacle(state, state.incident(id), changes)
     else notice_obstacle(state.notices_of(id), changes.prizes, now)
+}
+
+// What the rules add up to for one player, in terms of the standings and not of an effect's lists.
+// `State.rules` gives every annulment such `changes`, with no obstacle.
+pub proof fn nobody_is_moved_unheard(
+  state: State,
+  later: Ladder,
+  id: Str,
+  cause: Incident,
+  terms: Season,
+  changes: Effect,
+  now: Moment,
+  player: Text,
+) {
+  require identical(state.incidents.row(id), some(cause))
+  require changes.is_change(terms, cause.season, state.ladder, later)
+  require obstacle(state, id, changes, now) is none
+
+  spec before = state.ladder.placed(cause.season, player)
+  spec after = later.placed(cause.season, player)
+  spec move = Move { player, before: terms.prize_of(before), after: terms.prize_of(after) }
+
+  // My division doesn't change on a lead's word.
+  claim if terms.division_of(before) != terms.division_of(after) {
+    cause.approvals.last()?.seniority is some(:manager | :director)
+  }
+
+  // My prize place only changes in the way that a director agreed to.
+  claim if move.before != move.after {
+    cause.approvals.last() is some(approval)
+      and approval.seniority is :director
+      and approval.prizes.has(move)
+  }
+
+  // I don't fall from a prize place until I've had my time to object, and been answered.
+  claim if move.before is some(had) and not (after is some(placed) and placed.place <= had) {
+    any key: Text {
+      state.notices.row(key) is some(given)
+        and given.incident == id
+        and given.loss == move
+        and given.deadline <= now
+        and (given.objection is none or given.objection?.ruling?.verdict == :overruled)
+    }
+  }
 }

@@ -98,6 +98,13 @@ pub fn preview(state: State, under_review: Incident) -> Effect {
 
 // `agreed` are the prize moves that the approver was shown, since a match may have come in since.
 pub fn approve(edit state: State, edit tx: Tx, id: Str, agreed: [PrizeMove]) {
+  // What's recorded is what the approver sent.
+  claim if succeeds {
+    state.incidents.row(id) is some(saved)
+      and saved.approvals.last() is some(latest)
+      and is_permutation(latest.prizes, agreed)
+  }
+
   signed = access.signature(tx)
   seniority = access.seniority(state, signed.member)
   var approved = state.undecided(id)

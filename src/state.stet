@@ -89,6 +89,10 @@ pub fn State.undecided(self, id: Str) -> Incident {
 
 pub fn State.notices_of(self, incident_id: Str) -> List<Notice> {
   claim every given in result { given.incident == incident_id }
+  claim every given in result {
+    any id: Text { @notices.row(id) == given }
+  }
+
   claim every id: Text {
     if @notices.row(id) is some(given) and given.incident == incident_id { result.has(given) }
   }

@@ -10,9 +10,15 @@ import ./state { State }
 
 // A player who has already had notice of just this loss keeps their deadline.
 pub fn give_notice(edit state: State, edit tx: Tx, incident: Str, moves: [PrizeMove]) {
+  // Nobody is left without the notice that an annulment will wait for.
+  claim if succeeds {
+    every move in moves { not loses_prize(move) or is_told(state, incident, move) }
+  }
+
   deadline = tx.now + 1h * state.terms(state.undecided(incident).season).objection_hours
   told = state.notices_of(incident).map(given => given.loss)
-  for loss in moves {
+  for at, loss in moves {
+    invariant every move in moves[..at] { not loses_prize(move) or is_told(state, incident, move) }
     invariant every id: Text {
       (was, now) = ((old state).notices.row(id), state.notices.row(id))
       if was is none { now?.objection is none } else { identical(now, was) }
@@ -23,8 +29,27 @@ pub fn give_notice(edit state: State, edit tx: Tx, incident: Str, moves: [PrizeM
   }
 }
 
+pub spec fn is_told(state: State, incident: Text, loss: PrizeMove) -> Bool {
+  any id: Text {
+    state.notices.row(id) is some(given) and given.incident == incident and given.loss == loss
+  }
+}
+
 // Someone else's notice gets 404, as if it didn't exist.
 pub fn object(edit state: State, viewer: Viewer, now: Moment, id: Str, statement: Remark) {
+  // A player who's in time is never turned away, and what they wrote is saved.
+  claim succeeds
+    == ((old state).notices.row(id) is some(was)
+      and viewer.player() == was.loss.player
+      and (old state).is_undecided(was.incident)
+      and was.objection is none
+      and now < was.deadline)
+
+  claim if succeeds {
+    state.notices.row(id) is some(saved)
+      and saved.objection?.statement == Private<Remark>(saved.loss.player, statement)
+  }
+
   player = viewer.player() else fail access.not_allowed()
   var given = error.found(state.notices.get(id))
   if given.loss.player != player { fail error.not_found() }
@@ -43,6 +68,16 @@ pub fn object(edit state: State, viewer: Viewer, now: Moment, id: Str, statement
 
 // Upholding an objection rejects the incident.
 pub fn rule_on(edit state: State, id: Str, ruling: Ruling) {
+  // A director can always answer an objection that's waiting.
+  claim succeeds
+    == ((old state).roles.row(ruling.signed.member) is some(:approver(:director))
+      and (old state).notices.row(id) is some(was)
+      and (old state).is_undecided(was.incident)
+      and was.objection is some(waiting)
+      and waiting.ruling is none)
+
+  claim if succeeds { state.notices.row(id)?.objection?.ruling == ruling }
+
   access.permit(state, ruling.signed.member, :rule_on_objection)
   var given = error.found(state.notices.get(id))
   var contested = state.undecided(given.incident)

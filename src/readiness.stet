@@ -72,6 +72,20 @@ pub fn obstacle(state: State, id: Str, changes: Effect, now: Moment) -> Obstacle
     }
   }
 
+  // It waits for nothing else.
+  claim if state.incidents.row(id) is some(cleared)
+      and cleared.approvals.last() is some(approval)
+      and approval.prizes == changes.prizes
+      and approval.seniority.level >= changes.needs().level
+      and state.allows(approval.signed.member, :approve(changes.needs()))
+      and not state.notices_of(id).any(given => given.is_contested())
+      and changes.prizes.all(
+        move => not loses_prize(move)
+          or state.notices_of(id).any(given => given.loss == move and given.deadline <= now)
+      ) {
+    result is none
+  }
+
   approval_obstacle(state, state.incident(id), changes)
     else notice_obstacle(state.notices_of(id), changes.prizes, now)
 }

@@ -2,7 +2,7 @@
 import error
 import server/saved_state { Tx }
 import ./access
-import ./effect { Effect, PrizeMove }
+import ./effect { Effect, PrizeMove, loses_prize }
 import ./incident { Approval, Confirmation, Fault, Incident, Signature }
 import ./ladder { Ladder }
 import ./names { MatchId, Remark, SeasonId }
@@ -105,6 +105,10 @@ pub fn approve(edit state: State, edit tx: Tx, id: Str, agreed: [PrizeMove]) {
       and is_permutation(latest.prizes, agreed)
   }
 
+  claim if succeeds {
+    every move in agreed { not loses_prize(move) or objections.is_told(state, id, move) }
+  }
+
   signed = access.signature(tx)
   seniority = access.seniority(state, signed.member)
   var approved = state.undecided(id)
@@ -151,6 +155,14 @@ pub fn annul(edit state: State, signed: Signature, id: Str) {
   // The effect that's judged and recorded is the one that it has now, and not an earlier one.
   claim if succeeds {
     state.effects.row(id) == preview(old state, (old state).incident(id))
+  }
+
+  // It isn't refused if nothing is in its way.
+  claim if (old state).allows(signed.member, :annul)
+      and (old state).incidents.row(id) is some(ready)
+      and ready.status() is :confirmed
+      and readiness.obstacle(old state, id, preview(old state, ready), signed.at) is none {
+    succeeds
   }
 
   access.permit(state, signed.member, :annul)

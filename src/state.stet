@@ -77,6 +77,10 @@ pub fn State.incident(self, id: Str) -> Incident {
   @incidents.get(id) else panic("a stored id names an incident, and none is removed")
 }
 
+pub spec fn State.is_undecided(self, id: Text) -> Bool {
+  @incidents.row(id) is some(found) and found.ending is none
+}
+
 // Looks up an incident that a caller wants to act on.
 pub fn State.undecided(self, id: Str) -> Incident {
   found = error.found(@incidents.get(id))

@@ -502,6 +502,13 @@ fn set_up_customer(name: Str) -> Customer {
 
   spare = sign_up("{name}-spare")
   _ = grant(game, spare.id, :player(name))
+
+  // These show the access test which ids work for a player, so that it tries them on the others.
+  for list in ["requests", "notices"] {
+    path = "/{list}?incident={contested.trim_prefix("/incidents/")}"
+    for client in [player, spare.client] { expect client.get(path).int_at("items.size") == 1 }
+  }
+
   Customer {
     people: [player],
     staff: [director, engineer, support, game, admin],
@@ -540,5 +547,54 @@ test "no other player can tell that Ann has asked or objected" {
       _ = ask(ann, "m0")
       object(ann, notice)
     })
+  })
+}
+
+test "the game can't tell who has asked or objected, or been overruled" {
+  set_time_limit(5m)
+  two_worlds.run(with_server, worlds => {
+    incident = confirmed_incident(["m0", "m1"])
+    (ann, dee) = (member("ann", :player("ann")), member("dee", :approver(:director)))
+    (sam, outsiders) = (log_in("sam"), [log_in("s1-game"), sign_up("stranger").client])
+    _ = approve(dee, incident)
+    notice = latest_notice(ann)
+    _ = worlds.secretly(owner: ann, outsiders: outsiders, () => {
+      expect group(sam, incident, [ask(ann, "m0")]).status() == 200
+      expect object(ann, notice).status() == 200
+      rule_on(dee, notice, "overruled")
+    })
+  })
+}
+
+test "an account that's no longer Ann's can't reach her records, even by repeating a write" {
+  with_server(() => {
+    incident = confirmed_incident(["m0", "m1"])
+    (admin, former) = (log_in("root"), sign_up("former"))
+    _ = grant(admin, former.id, :player("ann"))
+    _ = approve(member("dee", :approver(:director)), incident)
+    (notice, repeating) =
+      (latest_notice(former.client), former.client.with_header("idempotency-key", "asked-once"))
+    for _ in 0..2 {
+      expect ask(repeating, "m0").text_at("reason") == "former lagged"
+    }
+
+    is_relinked = each(false, true)
+    if is_relinked {
+      expect grant(admin, former.id, :player("cy")).status() == 200
+    } else {
+      expect admin.delete("/members/{former.id}/role").status() == 204
+    }
+
+    expect ask(repeating, "m0").text_at("error") == "already_done"
+    expect ask(former.client, "m1").status() == 403
+    expect object(former.client, notice).status() == if is_relinked { 404 } else { 403 }
+    for list in ["/requests", "/notices"] {
+      listed = former.client.get(list)
+      if is_relinked {
+        expect listed.json_at("items") == "[]"
+      } else {
+        expect listed.status() == 403
+      }
+    }
   })
 }

@@ -37,8 +37,15 @@ pub fn viewer(state: State, member: Str) -> Viewer {
 }
 
 pub fn Viewer.player(self) -> PlayerId? {
+  claim every id: PlayerId { (result == id) == (@role == :player(id)) }
+
   if @role is :player(id) { id } else { none }
 }
+
+// Whether the viewer is some other player.
+pub fn Viewer.is_rival_of(self, player: Str) -> Bool { @role is :player(id) and id != player }
+
+pub spec fn Viewer.is_game(self) -> Bool { @role is :game }
 
 // Whose rows a list shows.
 pub type Scope = everyone | own(PlayerId)

@@ -31,8 +31,7 @@ data NoticeView is Json {
 
 data ObjectionView { at: Moment, statement: Text, ruling: Ruling? }
 
-fn view(state: State, viewer: Viewer, id: Str) -> NoticeView {
-  given = error.found(state.notices.get(id))
+fn view(state: State, viewer: Viewer, id: Str, given: Notice) -> NoticeView {
   cause = state.incident(given.incident)
   NoticeView {
     id,
@@ -58,24 +57,46 @@ data Search is http.Query {
   limit: PageSize = paging.usual_size,
 }
 
-fn Search.keep(self, take found: NoticeView) -> NoticeView? {
-  if @incident is some(id) and found.incident != id { none } else { found }
+// Returns none for a notice that's another player's, or that the search leaves out.
+fn Search.show(self, state: State, viewer: Viewer, id: Str, given: Notice) -> NoticeView? {
+  claim if result is some(shown) and viewer.player() is some(own) { shown.loss.player == own }
+  claim if viewer.is_game() { result?.objection is none }
+
+  if viewer.is_rival_of(given.loss.player) { return none }
+  if @incident is some(wanted) and given.incident != wanted { return none }
+  view(state, viewer, id, given)
 }
 
 fn list(caller: SignedIn<Text>, request: Request, search: Search) -> Page<NoticeView> {
-  database.read(request, state => {
-    viewer = access.viewer(state, caller.id)
-    Page(match viewer.scope(:see_notices) {
-      :own(player) => {
-        rows = state.notices.all_with_key(it => it.player, player)
-        rows.page(search.from, search.limit, (id, _) => search.keep(view(state, viewer, id)))
-      }
-      :everyone => {
-        rows = state.notices.all()
-        rows.page(search.from, search.limit, (id, _) => search.keep(view(state, viewer, id)))
-      }
-    })
+  database.read(request, state => page_for(state, caller.id, search))
+}
+
+fn page_for(state: State, member: Str, search: Search) -> Page<NoticeView> {
+  // A player is only shown their own, and the game is shown no objection.
+  claim fails == (state.roles.row(member) is none)
+  claim if succeeds and state.roles.row(member) is some(:player(own)) {
+    every item in result.items { item.loss.player == own }
+  }
+
+  claim if succeeds and state.roles.row(member) is some(:game) {
+    every item in result.items { item.objection is none }
+  }
+
+  viewer = access.viewer(state, member)
+  Page(match viewer.scope(:see_notices) {
+    :own(player) => {
+      rows = state.notices.all_with_key(it => it.player, player)
+      rows.page(search.from, search.limit, (id, row) => search.show(state, viewer, id, row))
+    }
+    :everyone => {
+      rows = state.notices.all()
+      rows.page(search.from, search.limit, (id, row) => search.show(state, viewer, id, row))
+    }
   })
+}
+
+fn reply_with(state: State, viewer: Viewer, id: Str) -> Response {
+  http.json_of(200, view(state, viewer, id, error.found(state.notices.get(id))))
 }
 
 data NewObjection is Json { statement: Remark }
@@ -84,7 +105,7 @@ fn object(caller: SignedIn<Text>, request: Request, id: Str, new: NewObjection) 
   database.write(request, caller, (state, tx) => {
     viewer = access.viewer(state, tx.user_id)
     objections.object(edit state, viewer, tx.now, id, new.statement)
-    http.json_of(200, view(state, viewer, id))
+    reply_with(state, viewer, id)
   })
 }
 
@@ -94,6 +115,6 @@ fn rule_on(caller: SignedIn<Text>, request: Request, id: Str, new: NewRuling) ->
   database.write(request, caller, (state, tx) => {
     ruling = Ruling { signed: access.signature(tx), verdict: new.verdict, reason: new.reason }
     objections.rule_on(edit state, id, ruling)
-    http.json_of(200, view(state, access.viewer(state, tx.user_id), id))
+    reply_with(state, access.viewer(state, tx.user_id), id)
   })
 }

@@ -66,6 +66,31 @@ pub fn object(edit state: State, viewer: Viewer, now: Moment, id: Str, statement
   state.notices.put(id, given)
 }
 
+// Changing the objection on someone else's notice makes no difference to how `object` refuses the
+// viewer. Nothing calls this.
+pub fn refusal_hides_objection(
+  edit state: State,
+  viewer: Viewer,
+  now: Moment,
+  id: Str,
+  statement: Remark,
+  other: Objection?,
+) -> ProofOnly<Bool> fails nothing {
+  claim result
+
+  given = state.notices.get(id) else return proof_only(true)
+  if viewer.player() == given.loss.player { return proof_only(true) }
+  first = refusal_of(() => object(edit state, viewer, now, id, statement))
+  state.notices.put(id, Notice { ..given, objection: other })
+  second = refusal_of(() => object(edit state, viewer, now, id, statement))
+  proof_only(first is not none and identical(first, second))
+}
+
+fn refusal_of(attempt: fn() fails error.Error) -> error.Error? {
+  attempt() catch refusal { return refusal }
+  none
+}
+
 // Upholding an objection rejects the incident.
 pub fn rule_on(edit state: State, id: Str, ruling: Ruling) {
   // A director can always answer an objection that's waiting.

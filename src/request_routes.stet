@@ -90,22 +90,35 @@ data Search is http.Query {
 }
 
 fn list(caller: SignedIn<Text>, request: Request, search: Search) -> Page<RequestView> {
-  database.read(request, state => {
-    viewer = access.viewer(state, caller.id)
-    Page(match viewer.scope(:review) {
-      :own(player) => {
-        rows = state.requests.all_with_key(it => it.player, player)
-        rows.page(search.from, search.limit, (id, row) => search.keep(view(state, viewer, id, row)))
-      }
-      :everyone => {
-        rows = state.requests.all()
-        rows.page(search.from, search.limit, (id, row) => search.keep(view(state, viewer, id, row)))
-      }
-    })
+  database.read(request, state => page_for(state, caller.id, search))
+}
+
+fn page_for(state: State, member: Str, search: Search) -> Page<RequestView> {
+  // A player is only shown their own, and nobody else but staff is shown any.
+  claim fails == (state.roles.row(member) is none | some(:game))
+  claim if succeeds and state.roles.row(member) is some(:player(own)) {
+    every item in result.items { item.player == own }
+  }
+
+  viewer = access.viewer(state, member)
+  Page(match viewer.scope(:review) {
+    :own(player) => {
+      rows = state.requests.all_with_key(it => it.player, player)
+      rows.page(search.from, search.limit, (id, row) => search.show(state, viewer, id, row))
+    }
+    :everyone => {
+      rows = state.requests.all()
+      rows.page(search.from, search.limit, (id, row) => search.show(state, viewer, id, row))
+    }
   })
 }
 
-fn Search.keep(self, take found: RequestView) -> RequestView? {
+// Returns none for a request that's another player's, or that the search leaves out.
+fn Search.show(self, state: State, viewer: Viewer, id: Str, asked: MatchRequest) -> RequestView? {
+  claim if result is some(shown) and viewer.player() is some(own) { shown.player == own }
+
+  if viewer.is_rival_of(asked.player) { return none }
+  found = view(state, viewer, id, asked)
   if @status is some(status) and found.status != status { return none }
   if @incident is not none and found.incident != @incident { return none }
   found

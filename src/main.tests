@@ -502,13 +502,6 @@ fn set_up_customer(name: Str) -> Customer {
 
   spare = sign_up("{name}-spare")
   _ = grant(game, spare.id, :player(name))
-
-  // These show the access test which ids work for a player, so that it tries them on the others.
-  for list in ["requests", "notices"] {
-    path = "/{list}?incident={contested.trim_prefix("/incidents/")}"
-    for client in [player, spare.client] { expect client.get(path).int_at("items.size") == 1 }
-  }
-
   Customer {
     people: [player],
     staff: [director, engineer, support, game, admin],
@@ -520,11 +513,26 @@ fn set_up_customer(name: Str) -> Customer {
   }
 }
 
+// The access test has to be shown which ids work for a player, before it will try them on one whose
+// role is removed.
+fn set_up_searching_customer(name: Str) -> Customer {
+  customer = set_up_customer(name)
+  (player, spare) = (customer.people[0], customer.leavers[0].0)
+  contested = player.get("/requests").text_at("items.0.incident")
+  for list in ["/requests", "/notices"] {
+    for client in [player, spare] {
+      expect client.get("{list}?incident={contested}").int_at("items.size") == 1
+    }
+  }
+
+  customer
+}
+
 test "each route keeps players apart, and out of the staff's work" {
   set_time_limit(5m)
 
   // The ladder is for every player to see.
-  access_test.run(with_server, set_up_customer, [
+  access_test.run(with_server, set_up_searching_customer, [
     :shared("GET /seasons"),
     :shared("GET /seasons/:id/standings/*"),
     :shared("GET /seasons/:id/matches/:match_id"),

@@ -457,6 +457,31 @@ test "when a match races two annulments, just the approved prize moves can happe
   })
 }
 
+test "when opposite rulings race an annulment, one stands, and an upheld objection saves the prize" {
+  with_server(() => {
+    incident = confirmed_incident(["m0", "m1"])
+    (ann, dee) = (member("ann", :player("ann")), member("dee", :approver(:director)))
+    _ = approve(dee, incident)
+    notice = latest_notice(ann)
+    _ = object(ann, notice)
+    wait(48h)
+    statuses = simulate(only: [], () => tasks.map_index(3, task => match task {
+      0 => rule_on(dee, notice, "upheld").status()
+      1 => rule_on(dee, notice, "overruled").status()
+      else => annul(dee, incident).status()
+    }))
+
+    if ann.get("/notices").text_at("items.0.objection.ruling.verdict") == "upheld" {
+      expect statuses == [200, 409, 409]
+    } else {
+      expect statuses is [409, 200, 200 | 409]
+    }
+
+    winner = ann.get("/seasons/s1/standings").text_at("items.0.player")
+    expect winner == if statuses[2] == 200 { "cy" } else { "ann" }
+  })
+}
+
 test "whatever fails, an annulment is saved whole or not at all" {
   with_server(() => {
     incident = confirmed_incident(["m0"])
@@ -469,6 +494,48 @@ test "whatever fails, an annulment is saved whole or not at all" {
     expect (dee.get("/seasons/s1/matches/m0").json_at("annulled_by") != "null") == is_annulled
     expect rating_of(dee, "ann") == if is_annulled { 1516 } else { 1531 }
     expect annul(dee, incident).status() == if is_annulled { 409 } else { 200 }
+  })
+}
+
+// Everyone else is refused first, since a step may only work once. Then the first who's named sends
+// it.
+fn expect_only(team: [TestClient], allowed: [Str], send: fn(TestClient) -> Reply) {
+  for client in team {
+    if not allowed.has(client.name) { expect send(client).text_at("error") == "not_allowed" }
+  }
+
+  for client in team {
+    if client.name == allowed[0] { expect send(client).status() is 200 | 201 }
+  }
+}
+
+test "each step of a review refuses every role but its own, even the admin" {
+  with_server(() => {
+    (sam, ann) = (member("sam", :support), member("ann", :player("ann")))
+    team = [
+      start_season(),
+      log_in("root"),
+      sam,
+      ann,
+      member("eve", :engineer),
+      member("dee", :approver(:director)),
+    ]
+    (incident, asked) = (open_incident(sam), ask(ann, "m0"))
+    expect_only(team, ["s1-game"], it => report(it, [played(3, "flo", "gus", :draw)]))
+    expect_only(team, ["ann"], it => ask(it, "m1"))
+    expect_only(team, ["sam"], it => it.post("/incidents", `{"season":"s1","summary":"Lag"}`))
+    expect_only(team, ["sam"], it => group(it, incident, [asked]))
+    expect_only(team, ["eve"], it => confirm(it, incident, samples.fault(0, 1), ["m0", "m1"]))
+    for path in ["/incidents", "{incident}", "{incident}/effect"] {
+      expect_only(team, ["eve", "sam", "dee"], it => it.get(path))
+    }
+
+    agreed = `{"prizes":` + sam.get("{incident}/effect").json_at("changes.prizes") + "}"
+    expect_only(team, ["dee"], it => it.post("{incident}/approvals", agreed))
+    expect_only(team, ["ann"], it => object(it, latest_notice(ann)))
+    expect_only(team, ["dee"], it => rule_on(it, latest_notice(ann), "overruled"))
+    wait(48h)
+    expect_only(team, ["sam", "dee"], it => annul(it, incident))
   })
 }
 

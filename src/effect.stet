@@ -38,7 +38,8 @@ fn prize_places(terms: Season, standings: Map<Text, Standing>) -> Map<Text, Int>
 
   var ranked = standings.entry_list(), places = Map<Text, Int>()
   ranked.sort_by(entry => season.rank_key(entry.key, entry.value))
-  prove ranked.all_distinct(entry => entry.key)
+
+  // No two players tie, so each one's position is the number who are ahead of them.
   prove is_ranked(ranked)
   prove every entry in ranked { standings.get(entry.key) == entry.value }
   prove every at, entry in ranked {

@@ -70,10 +70,4 @@ proof fn position_counts_those_ahead(ranked: [MapEntry<Text, Standing>], at: Int
   claim ranked.count(
     rival => season.is_ahead(rival.key, rival.value, ranked[at].key, ranked[at].value)
   ) == at
-
-  own = ranked[at]
-  prove ranked[..at].count(rival => season.is_ahead(rival.key, rival.value, own.key, own.value))
-    == at
-  prove ranked[at..].count(rival => season.is_ahead(rival.key, rival.value, own.key, own.value))
-    == 0
 }

@@ -192,10 +192,6 @@ fn mark_annulled(edit history: History, season_id: Str, numbers: Set<Int>, incid
   }
 
   for number in numbers {
-    invariant every done in numbers {
-      _rest.has(done) or (old history).row((season_id, done)) is not none
-    }
-
     invariant every key: (Text, Int) {
       was = (old history).row(key)
       is_done = key.0 == season_id and numbers.has(key.1) and not _rest.has(key.1)

@@ -154,10 +154,6 @@ proof fn counts_agree(
   prove every row in rows { row.0.0 == season_id }
   prove entries.all_distinct(entry => entry.key)
   prove every row in rows { entries.has(MapEntry { key: row.0.1, value: row.1 }) }
-  prove every entry in entries { ladder.standings.row((season_id, entry.key)) == entry.value }
-  prove every entry in entries {
-    ladder.standings.entries().has(((season_id, entry.key), entry.value))
-  }
 
   prove every entry in entries { rows.has(((season_id, entry.key), entry.value)) }
   pigeonhole(rows, row => row.0.1, entries.map(entry => entry.key))

@@ -12,6 +12,8 @@
   compared with the moves at the moment of annulment, so it counts again then.
 - **How does a player hear of a notice?** The service sends nothing. The game is expected to read
   `GET /notices` and tell them. The deadline runs whether or not they've seen it or have an account.
+- **Is the game trusted with what players write?** It can't read requests or objections itself, but
+  it may link any new account to any player, and that account can then read and object as them.
 - **Are there team matches?** Here every match has two players.
 - **Does a season ever end?** The spec doesn't say, so matches can be reported and annulled at any
   time. The service doesn't know whether prizes have been paid.
@@ -25,8 +27,12 @@
 4. An annulment moves just the prizes that its approver agreed to. If new matches change who gains
    or loses one, it has to be approved again.
 5. An annulment never costs me a prize place until I've been given notice of that loss, my time to
-   object has run out, and any objection of mine has been overruled.
+   object has run out, and a director has overruled any objection of mine.
 6. No other player can read my requests or objections.
+7. An annulment throws out every match that was confirmed for it, and its recorded effect is just
+   what it did to the standings.
+8. Nobody asks, objects or signs in another's name. No request, confirmation, approval, objection,
+   ruling or recorded effect is ever removed or rewritten, though support may regroup a request.
 
 ## Other rules
 - An account has one role. A player may have several accounts. Accounts aren't deleted, since the

@@ -84,25 +84,54 @@ A season holds up to 500,000 matches and 50,000 players. At that size an effect 
 and an annulment two to three, during which other writes wait.
 
 ## What's proved, and what isn't
-Proved, assuming that the server library and its store work as documented:
-- After any request, every stored rating equals a fresh replay of the season's remaining matches in
-  their original order. A recorded match is never removed or rewritten.
-- A match is only annulled by an incident for which an engineer confirmed it.
-- An annulment is judged by the effect that's worked out as it's applied. Its latest approval must be
-  for exactly that effect's prize moves, from someone who was and still is senior enough for it, and
-  who didn't confirm the incident.
-- Everyone whom that effect shows losing a prize place has a notice of that loss whose deadline has
-  passed, and every objection to the incident has been overruled. A notice allows the season's full
-  time, and is never shortened or removed.
-- A player's reason or statement is only handed out for that player's role or a staff role.
+The proofs assume that the server library and its store work as documented, and go by the machine's
+clock. They don't rule out a request that panics or hits a limit, and rows that are already saved
+aren't checked again.
 
-Checked on every change, before it's saved: that an annulled match overlapped its fault.
+**Proved for every route,** including any that's added later:
+- Every stored rating equals a fresh replay of the season's remaining matches in their original
+  order. A recorded match is never removed or rewritten, and a season's terms never change.
+- An annulment throws out all of the matches that an engineer confirmed for it, and no others. Each
+  of them overlapped the fault that the engineer named.
+- The effect that it records lists just the ratings, divisions and prize places that differ between
+  the stored standings before and after it. That record never changes.
+- Its latest approval is for exactly those prize moves, from someone who was and still is senior
+  enough for that effect, and who didn't confirm the incident.
+- Everyone who loses a prize place by it has a notice of that loss whose deadline has passed, and
+  every objection to the incident has been overruled. A notice allows the season's full time, and is
+  never shortened or removed.
+- Only its own player objects to a notice, before the deadline, and only a director rules. Neither is
+  altered afterward, and upholding an objection rejects the incident.
+- Only a player files their own request. It's never removed or changed, except that support groups it.
+- An incident and its approvals are never removed or rewritten. Each step that it records is signed
+  by the caller, who has the role for it, and a closed incident never changes.
 
-Only tested:
-- That an effect lists the right ratings, divisions and prize places, given the two sets of
-  standings. The proofs about approvals and notices rely on that. It's compared with a plain model.
-- That the rating table matches Elo's formula.
-- That a sound request, objection or annulment is accepted, and who may call each other route,
-  including who may object and rule.
-- That each route acts for its own caller, and what its reply shows.
+These are also checked before each change is saved, apart from the fresh replay and the effect's
+contents, which would be too slow.
+
+**Proved of the functions that routes call.** That each route passes them its own caller and inputs,
+and sends their answer, is only tested.
+- The effect that's worked out beforehand is the change from today's standings to a fresh replay
+  without the confirmed matches.
+- An approval records the prize moves that its approver sent, and leaves each loser with a notice.
+- A first objection that's in time is accepted while the incident is undecided, and so is a director's
+  ruling on it. So is an annulment that has no obstacle, and there are no obstacles but those above.
+- Prize places go by rating, then wins, then id. The index that the standings are read from has every
+  player in that order, and a line of the standings has the same rating and division as an effect
+  uses. It has the same prize place if the store counts along that index correctly, which is only
+  tested.
+- A player's reason or statement is only handed out for that player's role or a staff role, and no
+  route has another way to read one. A player's lists have only their own requests and notices. The
+  game is listed no request or objection, and an account with no role gets neither list.
+- Trying to object to another's notice is refused in the same way whether or not they've objected.
+
+**Only tested:**
+- That the rating table and the points for each outcome match Elo's formula. The replay in the proofs
+  uses the same ones.
+- The number that the standings show as a player's place, and that paging leaves nothing out.
+- That a sound report, request, confirmation or approval is accepted, that a player only asks about a
+  match that they played, and the status that a request shows.
+- Who may report matches, create seasons, and read the ladder, incidents and accounts.
+- That no other reply lets another player or the game tell who has asked or objected, and that an
+  account which loses a player's role can't get their records by repeating a write.
 - Races, crashes and the largest sizes. slow/largest_season.sh fills a whole season.

@@ -1,4 +1,4 @@
-// The rules that every change to the store has to pass. Each looks only at the rows that changed.
+// The rules that every change to the store has to pass. Those that run start from the changed rows.
 import server/saved_state { Tx }
 import ./incident { Signature }
 import ./notice { Notice, Objection }

@@ -7,6 +7,8 @@
 // - A match is thrown out that wasn't confirmed to overlap a fault. `State.rules` refuses that.
 // - An annulment takes effect on a stale or too junior approval, or over a player's right to
 //   object. `readiness.obstacle` claims otherwise, and `State.rules` holds every route to it.
+// - An effect leaves out a move. `change_rules.effects_are_true` is proved of every route.
+// - A step of a review is forged, removed or rewritten. `State.rules` refuses that.
 // - A player reads what another wrote. `Viewer.read` is the only way to it.
 
 import cores

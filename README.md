@@ -122,7 +122,7 @@ and sends their answer, is only tested.
   tested.
 - A player's reason or statement is only handed out for that player's role or a staff role, and no
   route has another way to read one. A player's lists have only their own requests and notices. The
-  game is listed no request or objection, and an account with no role gets neither list.
+  lists show the game no request or objection, and refuse an account that has no role.
 - Trying to object to another's notice is refused in the same way whether or not they've objected.
 
 **Only tested:**

@@ -367,6 +367,37 @@ test "a prize isn't lost until the deadline has passed and any objection is over
   })
 }
 
+// Confirms and approves another incident over the matches that would cost Ann her prize.
+fn approved_twin(director: TestClient) -> Text {
+  twin = open_incident(log_in("sam"))
+  expect confirm(log_in("eve"), twin, samples.fault(0, 1), ["m0", "m1"]).status() == 200
+  expect approve(director, twin).status() == 200
+  twin
+}
+
+test "a second incident over the same matches doesn't get round an objection to the first" {
+  with_server(() => {
+    first = confirmed_incident(["m0", "m1"])
+    (ann, dee) = (member("ann", :player("ann")), member("dee", :approver(:director)))
+    _ = approve(dee, first)
+    notice = latest_notice(ann)
+    expect object(ann, notice).status() == 200
+    second = approved_twin(dee)
+    wait(48h)
+
+    answer = each("none", "upheld", "rejected", "overruled")
+    if answer == "rejected" {
+      expect reject(dee, first).status() == 200
+    } else if answer != "none" {
+      expect rule_on(dee, notice, answer).status() == 200
+    }
+
+    (status, winner) = if answer == "overruled" { (200, "cy") } else { (409, "ann") }
+    expect annul(dee, second).status() == status
+    expect ann.get("/seasons/s1/standings").text_at("items.0.player") == winner
+  })
+}
+
 test "new matches void an approval only if they change who gains or loses a prize" {
   with_server(() => {
     incident = confirmed_incident(["m0", "m1"])

@@ -130,6 +130,26 @@ pub proof fn nobody_is_moved_unheard(
         and given.loss == move
         and given.deadline <= now
         and (given.objection is none or given.objection?.ruling?.verdict == :overruled)
+        and is_heard(state, cause, player, given.issued)
+    }
+  }
+}
+
+// A director has overruled each objection that the player has made about any of `cause`'s matches,
+// under whichever incident, unless that one was closed before they were `told` of this one.
+spec fn is_heard(state: State, cause: Incident, player: Text, told: Moment) -> Bool {
+  every key: Text, number: Int {
+    if state.notices.row(key) is some(given)
+        and given.loss.player == player
+        and given.objection is some(objection)
+        and state.incidents.row(given.incident) is some(other)
+        and other.season == cause.season
+        and other.confirmation is some(theirs)
+        and cause.confirmation is some(ours)
+        and theirs.matches.has(number)
+        and ours.matches.has(number) {
+      objection.ruling?.verdict == :overruled
+        or (other.ending is some(:rejected(signed, _)) and signed.at < told)
     }
   }
 }

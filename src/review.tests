@@ -12,7 +12,15 @@ const no_prize = 99
 
 // The model writes a prize move as a player and two places.
 data Shift { player: Text, had: Int, gets: Int }
-data ModelNotice { loss: Shift, day: Int, has_objected: Bool = false, is_waiting: Bool = false }
+
+// `knew_of` has the incidents that had been rejected when the notice was given.
+data ModelNotice {
+  loss: Shift,
+  day: Int,
+  knew_of: List<Which>,
+  has_objected: Bool = false,
+  is_waiting: Bool = false,
+}
 
 data ModelIncident {
   matches: List<Text>,
@@ -20,6 +28,7 @@ data ModelIncident {
   agreed: List<Shift> = [],
   notices: List<ModelNotice> = [],
   is_done: Bool = false,
+  is_rejected: Bool = false,
 }
 
 fn prize_of(matches: [Match], player: Text) -> Int {
@@ -78,8 +87,8 @@ type Trial {
   incidents: List<ModelIncident> = [],
 }
 
-// The two incidents share a match.
-type Which = first | second
+// The first incident shares a match with each of the others.
+type Which = first | second | third
 
 fn Trial.new() -> Trial {
   var trial = Trial {}
@@ -93,6 +102,7 @@ fn Trial.new() -> Trial {
   trial.play(:cy, :bo, :win)
   trial.add_incident(:first, ["m0", "m1"])
   trial.add_incident(:second, ["m1", "m2"])
+  trial.add_incident(:third, ["m0"])
   trial
 }
 
@@ -123,6 +133,7 @@ fn Trial.try_approval(edit self, which: Which, held: Seniority) {
   var tx = saved_state.fake_tx(held.name, @now())
   shown = preview(@state, @state.incident(which.name)).prizes
   accepted = is_accepted(() => approve(edit @state, edit tx, which.name, shown))
+  knew_of = Which.all.filter(other => @incidents[Int(other)].is_rejected)
   edit model = @incidents[Int(which)]
   is_due = not model.is_done and not model.is_approved(@remaining)
   expect accepted == (is_due and held.level >= model.level_needed(@remaining))
@@ -132,27 +143,26 @@ fn Trial.try_approval(edit self, which: Which, held: Seniority) {
   model.agreed = model.shifts(@remaining)
   for loss in model.agreed {
     if loss.gets > loss.had and not model.notices.any(given => given.loss == loss) {
-      model.notices.push(ModelNotice { loss, day: @day })
+      model.notices.push(ModelNotice { loss, day: @day, knew_of })
     }
   }
 }
 
-// The player objects to every notice that they can.
-fn Trial.try_objections(edit self, player: Player) {
+// The player objects to every notice of that incident that they can.
+fn Trial.try_objections(edit self, player: Player, which: Which) {
   (viewer, now) = (access.viewer(@state, player.name), @now())
   var accepted = 0, expected = 0
-  for id in @state.notices.all().keys() {
+  for id in @state.notices.all_with_key(it => it.incident, which.name).keys() {
     if is_accepted(() => objections.object(edit @state, viewer, now, id, "No")) { accepted += 1 }
   }
 
-  for edit model in @incidents {
-    for edit given in model.notices {
-      if model.is_done or given.loss.player != player.name { continue }
-      if given.has_objected or @day >= given.day + 2 { continue }
-      given.has_objected = true
-      given.is_waiting = true
-      expected += 1
-    }
+  edit model = @incidents[Int(which)]
+  for edit given in model.notices {
+    if model.is_done or given.loss.player != player.name { continue }
+    if given.has_objected or @day >= given.day + 2 { continue }
+    given.has_objected = true
+    given.is_waiting = true
+    expected += 1
   }
 
   expect accepted == expected
@@ -165,15 +175,40 @@ fn Trial.overrule_all(edit self) {
   }
 
   for edit model in @incidents {
+    if model.is_done { continue }
     for edit given in model.notices { given.is_waiting = false }
   }
+}
+
+fn Trial.try_rejection(edit self, which: Which) {
+  signed = @signed("director")
+  accepted = is_accepted(() => reject(edit @state, signed, which.name, "No fault"))
+  edit model = @incidents[Int(which)]
+  expect accepted == not model.is_done
+  if not accepted { return }
+
+  model.is_done = true
+  model.is_rejected = true
+}
+
+// Whether someone who stands to lose by the incident has objected about one of its matches.
+fn Trial.is_disputed(self, model: ModelIncident) -> Bool {
+  model.notices.any(
+    given => model.shifts(@remaining).has(given.loss) and Which.all.any(which => {
+      other = @incidents[Int(which)]
+      not given.knew_of.has(which)
+        and other.matches.any(id => model.matches.has(id))
+        and other.notices.any(it => it.loss.player == given.loss.player and it.is_waiting)
+    })
+  )
 }
 
 fn Trial.try_annulment(edit self, which: Which) {
   signed = @signed("sam")
   accepted = is_accepted(() => annul(edit @state, signed, which.name))
+  is_disputed = @is_disputed(@incidents[Int(which)])
   edit model = @incidents[Int(which)]
-  expect accepted == model.is_ready(@remaining, @day)
+  expect accepted == (model.is_ready(@remaining, @day) and not is_disputed)
   if not accepted { return }
 
   model.is_done = true
@@ -183,19 +218,28 @@ fn Trial.try_annulment(edit self, which: Which) {
 type Step =
   | play(Player, Player, Outcome)
   | approve(Which, Seniority)
-  | object(Player)
+  | object(Player, Which)
   | overrule
+  | reject(Which)
   | wait_a_day
   | annul(Which)
 
-test "approvals, objections and annulments go as the model says" (steps: List<Step>) {
+test "approvals, objections and annulments go as the model says" (
+  starts_approved: Bool,
+  steps: List<Step>,
+) {
   var trial = Trial()
+  if starts_approved {
+    for which in Which.all { trial.try_approval(which, :director) }
+  }
+
   for step in steps {
     match step {
       :play(player, opponent, outcome) => trial.play(player, opponent, outcome)
       :approve(which, held) => trial.try_approval(which, held)
-      :object(player) => trial.try_objections(player)
+      :object(player, which) => trial.try_objections(player, which)
       :overrule => trial.overrule_all()
+      :reject(which) => trial.try_rejection(which)
       :wait_a_day => trial.day += 1
       :annul(which) => trial.try_annulment(which)
     }

@@ -27,7 +27,8 @@
 4. An annulment moves just the prizes that its approver agreed to. If new matches change who gains
    or loses one, it has to be approved again.
 5. An annulment never costs me a prize place until I've been given notice of that loss, my time to
-   object has run out, and a director has overruled any objection of mine.
+   object has run out, and a director has overruled any objection of mine about its matches. One
+   whose incident was rejected before I was given that notice has to be made again.
 6. No other player can read my requests or objections.
 7. An annulment throws out every match that was confirmed for it, and its recorded effect is just
    what it did to the standings.
@@ -62,5 +63,9 @@
 - A player objects once to each notice, before its deadline. An objection blocks the annulment until
   a director rules on it, even if that player no longer stands to lose. The director who approved may
   rule. Upholding an objection rejects the incident.
+- Until it's overruled, an objection also blocks any other incident that shares a confirmed match
+  and would cost that player a prize (`objection_elsewhere`). That lasts even if its own incident is
+  rejected, except where the player is given notice after the rejection. So to go on, reject the
+  blocked incident and open another, to which they may object afresh.
 - The game sees notices, but not objections or requests.
 - An annulment or a rejection is final.

@@ -100,6 +100,8 @@ aren't checked again.
 - Everyone who loses a prize place by it has a notice of that loss whose deadline has passed, and
   every objection to the incident has been overruled. A notice allows the season's full time, and is
   never shortened or removed.
+- If one of those players objected to another incident that shares a match with it, that objection has
+  been overruled too, unless its incident was rejected before they were given this notice.
 - Only its own player objects to a notice, before the deadline, and only a director rules. Neither is
   altered afterward, and upholding an objection rejects the incident.
 - Only a player files their own request. It's never removed or changed, except that support groups it.

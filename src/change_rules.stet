@@ -109,6 +109,7 @@ pub fn notices_are_honored(before: State, after: State, tx: Tx) -> Bool {
     (_, none) => false
     (none, some(given)) => after.incidents.get(given.incident) is some(cause)
       and after.seasons.get(cause.season) is some(terms)
+      and given.issued == tx.now
       and given.deadline == tx.now + 1h * terms.objection_hours
     (some(earlier), some(later)) => later == Notice { ..earlier, objection: later.objection }
       and (earlier.objection is none or later.objection is not none)

@@ -55,3 +55,14 @@ pub fn Incident.may_annul(self, match_number: Int) -> Bool {
   confirmation = @confirmation else return true
   confirmation.matches.has(match_number)
 }
+
+pub fn Incident.shares_match_with(self, other: Incident) -> Bool {
+  @season == other.season
+    and @confirmation is some(ours)
+    and other.confirmation is some(theirs)
+    and ours.matches.has_any(theirs.matches)
+}
+
+pub fn Incident.was_rejected_before(self, moment: Moment) -> Bool {
+  @ending is some(:rejected(signed, _)) and signed.at < moment
+}

@@ -398,6 +398,24 @@ test "a second incident over the same matches doesn't get round an objection to 
   })
 }
 
+test "once an incident is rejected, a later one gives a fresh chance to object instead" {
+  with_server(() => {
+    first = confirmed_incident(["m0", "m1"])
+    (ann, dee) = (member("ann", :player("ann")), member("dee", :approver(:director)))
+    _ = approve(dee, first)
+    _ = object(ann, latest_notice(ann))
+    blocked = approved_twin(dee)
+    expect reject(dee, first).status() == 200
+    wait(1m)
+    fresh = approved_twin(dee)
+    expect obstacle(dee, fresh) == "objection_period"
+
+    wait(48h)
+    expect annul(dee, blocked).text_at("error") == "objection_elsewhere"
+    expect annul(dee, fresh).status() == 200
+  })
+}
+
 test "new matches void an approval only if they change who gains or loses a prize" {
   with_server(() => {
     incident = confirmed_incident(["m0", "m1"])

@@ -15,6 +15,7 @@ pub table Obstacle     | message: Literal {
   approver_demoted     | "Its approver no longer has the role, so it must be approved again."
   objection_unanswered | "A player's objection is waiting for a ruling."
   objection_period     | "A player who would lose a prize still has time to object."
+  objection_elsewhere  | "A player who would lose a prize objected to another incident over a match."
 }
 
 pub Obstacle is Json
@@ -41,6 +42,19 @@ fn notice_obstacle(notices: [Notice], moves: [PrizeMove], now: Moment) -> Obstac
   })
 
   if has_had_time { none } else { :objection_period }
+}
+
+// An objection follows its matches into other incidents. If its own was rejected before this notice
+// was given, the player has had a fresh chance to object instead.
+fn is_contested_elsewhere(state: State, under_review: Incident, given: Notice) -> Bool {
+  claim result != is_heard(state, under_review, given.loss.player, given.issued)
+
+  state.notices_to(given.loss.player).any(other => {
+    if not other.is_contested() { return false }
+    state.incidents.read(other.incident, cause => {
+      not cause.was_rejected_before(given.issued) and cause.shares_match_with(under_review)
+    }) else panic("a stored id names an incident, and none is removed")
+  })
 }
 
 pub fn obstacle(state: State, id: Str, changes: Effect, now: Moment) -> Obstacle? {
@@ -72,6 +86,15 @@ pub fn obstacle(state: State, id: Str, changes: Effect, now: Moment) -> Obstacle
     }
   }
 
+  // Nor is one that a loser made to another incident over the same match.
+  claim if result is none and state.incidents.row(id) is some(cleared) {
+    every given in state.notices_of(id) {
+      if changes.prizes.has(given.loss) {
+        is_heard(state, cleared, given.loss.player, given.issued)
+      }
+    }
+  }
+
   // It waits for nothing else.
   claim if state.incidents.row(id) is some(cleared)
       and cleared.approvals.last() is some(approval)
@@ -82,12 +105,24 @@ pub fn obstacle(state: State, id: Str, changes: Effect, now: Moment) -> Obstacle
       and changes.prizes.all(
         move => not loses_prize(move)
           or state.notices_of(id).any(given => given.loss == move and given.deadline <= now)
-      ) {
+      )
+      and not state.notices_of(id).any(given => {
+        changes.prizes.has(given.loss) and is_contested_elsewhere(state, cleared, given)
+      }) {
     result is none
   }
 
-  approval_obstacle(state, state.incident(id), changes)
-    else notice_obstacle(state.notices_of(id), changes.prizes, now)
+  (under_review, notices) = (state.incident(id), state.notices_of(id))
+  waiting = approval_obstacle(state, under_review, changes)
+    else notice_obstacle(notices, changes.prizes, now)
+
+  if waiting is not none { return waiting }
+  moves = Set.of(changes.prizes)
+  is_disputed = notices.any(given => {
+    moves.has(given.loss) and is_contested_elsewhere(state, under_review, given)
+  })
+
+  if is_disputed { :objection_elsewhere } else { none }
 }
 
 // What the rules add up to for one player, in terms of the standings and not of an effect's lists.

@@ -104,6 +104,19 @@ pub fn State.notices_of(self, incident_id: Str) -> List<Notice> {
   @notices.all_with_key(it => it.incident, incident_id).values()
 }
 
+pub fn State.notices_to(self, player: Str) -> List<Notice> {
+  claim every given in result { given.loss.player == player }
+  claim every given in result {
+    any id: Text { @notices.row(id) == given }
+  }
+
+  claim every id: Text {
+    if @notices.row(id) is some(given) and given.loss.player == player { result.has(given) }
+  }
+
+  @notices.all_with_key(it => it.player, player).values()
+}
+
 // Every match that an engineer has confirmed is in the history, and overlapped the fault.
 pub spec fn State.confirmations_overlap(self) -> Bool {
   every id: Text, number: Int {

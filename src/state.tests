@@ -145,6 +145,11 @@ test "a notice can't be cut short, removed or stripped of its objection" {
     edit_notices(edit state, given => given.deadline = minute(101))
   }) == rule
 
+  expect broken_rule(before, "dee", state => {
+    approve(edit state)
+    edit_notices(edit state, given => given.issued = minute(101))
+  }) == rule
+
   approve(edit before)
   set_objection(edit before, anns_objection())
   expect broken_rule(before, "dee", state => state.notices.clear()) == rule

@@ -18,6 +18,7 @@ IS_FULL = "--full" in sys.argv
 MATCHES = 500_000 if IS_FULL else 60_000
 PLAYERS, ANNULLED, PRIZES, BATCH = 50_000, 10_000, 1_000, 1_000
 FAULT = {"server": "s" * 64, "began": "2027-01-01T10:00:00Z", "ended": "2027-01-01T10:30:00Z"}
+APPROVALS, TRIES, SLACK = 40, 5, 4
 PASSWORD = "a long password"
 slowest = {}
 
@@ -131,6 +132,35 @@ def group_many_requests(staff):
     call(staff["director"], "POST", f"/notices/{notice['id']}/ruling", ruling)
 
 
+def seconds(*request):
+    began = time.monotonic()
+    call(*request)
+    return time.monotonic() - began
+
+
+def best_time(token, path):
+    return min(seconds(token, "GET", path) for _ in range(TRIES))
+
+
+def approve_many_times(staff, matches):
+    """While play goes on, an incident is approved again and again, and its record grows long."""
+    game, director = staff["game"], staff["director"]
+    incident = approved_incident(staff, "live", PRIZES, matches[:2 * ANNULLED])
+    notices_at_first = best_time(game, "/notices?limit=1000")
+    approvals = []
+    for at in range(2 * ANNULLED, 2 * ANNULLED + APPROVALS * 100, 100):
+        call(game, "POST", "/seasons/live/matches", {"matches": matches[at:at + 100]})
+        agreed = {"prizes": call(director, "GET", f"{incident}/effect")["changes"]["prizes"]}
+        approvals.append(seconds(director, "POST", f"{incident}/approvals", agreed))
+
+    # These compare times with each other, so that they hold on a slow machine. An approval has to
+    # work out the effect, and to save and send the whole record.
+    once_through = best_time(director, f"{incident}/effect") + best_time(director, incident)
+    notices = best_time(game, "/notices?limit=1000")
+    assert notices < SLACK * notices_at_first, (notices, notices_at_first)
+    assert min(approvals[-TRIES:]) < SLACK * once_through, (approvals, once_through)
+
+
 def main():
     rng = random.Random(1)
     pairs = [(n % PLAYERS, (n + rng.randrange(1, PLAYERS)) % PLAYERS) for n in range(MATCHES)]
@@ -141,6 +171,7 @@ def main():
         staff = {role: member(admin, role, role) for role in ["game", "support", "engineer"]}
         staff.update(admin=admin, director=member(admin, "director", {"approver": "director"}))
         game, support = staff["game"], staff["support"]
+        approve_many_times(staff, matches)
         group_many_requests(staff)
 
         # A script can't wait out an objection period, so the prizes have a season of their own.

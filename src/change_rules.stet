@@ -1,4 +1,6 @@
 // The rules that every change to the store has to pass. Those that run start from the changed rows.
+// One that looks at an incident for each of its matches or notices uses `read`, since `get` would
+// copy its whole record every time.
 import server/saved_state { Tx }
 import ./incident { Signature }
 import ./notice { Notice, Objection }
@@ -107,8 +109,8 @@ pub fn staff_close(before: State, after: State, tx: Tx) -> Bool {
 pub fn notices_are_honored(before: State, after: State, tx: Tx) -> Bool {
   after.notices.all_changes(before.notices, (_, was, now) => match (was, now) {
     (_, none) => false
-    (none, some(given)) => after.incidents.get(given.incident) is some(cause)
-      and after.seasons.get(cause.season) is some(terms)
+    (none, some(given)) => after.incidents.read(given.incident, it => it.season) is some(season)
+      and after.seasons.get(season) is some(terms)
       and given.issued == tx.now
       and given.deadline == tx.now + 1h * terms.objection_hours
     (some(earlier), some(later)) => later == Notice { ..earlier, objection: later.objection }
@@ -143,7 +145,6 @@ pub fn directors_rule(before: State, after: State, tx: Tx) -> Bool {
   })
 }
 
-// This and the next use `read`, since `get` would copy a large incident for each of its matches.
 pub fn annuls_only_confirmed(before: State, after: State) -> Bool {
   after.ladder.history.all_changes(before.ladder.history, ((season, number), _, now) => {
     id = now?.annulled_by else return true

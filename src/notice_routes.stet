@@ -32,12 +32,15 @@ data NoticeView is Json {
 data ObjectionView { at: Moment, statement: Text, ruling: Ruling? }
 
 fn view(state: State, viewer: Viewer, id: Str, given: Notice) -> NoticeView {
-  cause = state.incident(given.incident)
+  // A list calls this for every notice, so it doesn't copy the incident.
+  (season, incident_status) = state.incidents.read(given.incident, it => (it.season, it.status()))
+    else panic("a stored id names an incident, and none is removed")
+
   NoticeView {
     id,
-    season: cause.season,
+    season,
     incident: given.incident,
-    incident_status: cause.status(),
+    incident_status,
     loss: given.loss,
     issued: given.issued,
     deadline: given.deadline,

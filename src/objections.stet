@@ -16,7 +16,7 @@ pub fn give_notice(edit state: State, edit tx: Tx, incident: Str, moves: [PrizeM
   }
 
   deadline = tx.now + 1h * state.terms(state.undecided(incident).season).objection_hours
-  told = state.notices_of(incident).map(given => given.loss)
+  told = Set.of(state.notices_of(incident).map(given => given.loss))
   for at, loss in moves {
     invariant every move in moves[..at] { not loses_prize(move) or is_told(state, incident, move) }
     invariant every id: Text {

@@ -37,10 +37,8 @@ pub fn approval_obstacle(state: State, under_review: Incident, changes: Effect) 
 // An objection has to be answered even if new matches have since changed that player's loss.
 fn notice_obstacle(notices: [Notice], moves: [PrizeMove], now: Moment) -> Obstacle? {
   if notices.any(given => given.is_contested()) { return :objection_unanswered }
-  has_had_time = moves.all(move => {
-    not loses_prize(move) or notices.any(given => given.loss == move and not given.is_open(now))
-  })
-
+  expired = Set.of(notices.filter(given => not given.is_open(now)).map(given => given.loss))
+  has_had_time = moves.all(move => not loses_prize(move) or expired.has(move))
   if has_had_time { none } else { :objection_period }
 }
 

@@ -18,7 +18,7 @@ IS_FULL = "--full" in sys.argv
 MATCHES = 500_000 if IS_FULL else 60_000
 PLAYERS, ANNULLED, PRIZES, BATCH = 50_000, 10_000, 1_000, 1_000
 FAULT = {"server": "s" * 64, "began": "2027-01-01T10:00:00Z", "ended": "2027-01-01T10:30:00Z"}
-APPROVALS, TRIES, SLACK = 40, 5, 4
+APPROVALS, TRIES, SLACK = 40, 10, 4
 PASSWORD = "a long password"
 slowest = {}
 

@@ -21,7 +21,7 @@
 ## Rules that must always hold
 1. My rating is always what a fresh replay of the remaining matches, in their original order, gives.
 2. My match is only thrown out if an engineer confirmed that it overlapped a fault on its server.
-   Nothing else about a recorded match ever changes.
+   Only the game records a match, and nothing else about one ever changes.
 3. No annulment takes effect without the approval of someone senior enough for what it does at that
    moment, who isn't the engineer who confirmed it.
 4. An annulment moves just the prizes that its approver agreed to. If new matches change who gains

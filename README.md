@@ -90,7 +90,8 @@ aren't checked again.
 
 **Proved for every route,** including any that's added later:
 - Every stored rating equals a fresh replay of the season's remaining matches in their original
-  order. A recorded match is never removed or rewritten, and a season's terms never change.
+  order. Only the game reports a match, and it's never removed or rewritten. Only the admin creates a
+  season, and its terms never change.
 - An annulment throws out all of the matches that an engineer confirmed for it, and no others. Each
   of them overlapped the fault that the engineer named.
 - The effect that it records lists just the ratings, divisions and prize places that differ between
@@ -104,7 +105,8 @@ aren't checked again.
   been overruled too, unless its incident was rejected before they were given this notice.
 - Only its own player objects to a notice, before the deadline, and only a director rules. Neither is
   altered afterward, and upholding an objection rejects the incident.
-- Only a player files their own request. It's never removed or changed, except that support groups it.
+- Only a player files their own request, about a match that they played. It's never removed or
+  changed, except that support groups it.
 - An incident and its approvals are never removed or rewritten. Each step that it records is signed
   by the caller, who has the role for it, and a closed incident never changes.
 
@@ -131,9 +133,9 @@ and sends their answer, is only tested.
 - That the rating table and the points for each outcome match Elo's formula. The replay in the proofs
   uses the same ones.
 - The number that the standings show as a player's place, and that paging leaves nothing out.
-- That a sound report, request, confirmation or approval is accepted, that a player only asks about a
-  match that they played, and the status that a request shows.
-- Who may report matches, create seasons, and read the ladder, incidents and accounts.
+- That a sound report, request, confirmation or approval is accepted, and the status that a request
+  shows.
+- Who may read the ladder, incidents and accounts.
 - That no other reply lets another player or the game tell who has asked or objected, and that an
   account which loses a player's role can't get their records by repeating a write.
 - Races, crashes and the largest sizes. slow/largest_season.sh fills a whole season.

@@ -28,6 +28,17 @@ pub fn terms_are_fixed(before: State, after: State) -> Bool {
   after.seasons.all_old_rows(before.seasons, _ => false)
 }
 
+pub fn admin_creates_seasons(before: State, after: State, tx: Tx) -> Bool {
+  after.seasons.all_changes(before.seasons, (_, was, _) => was is not none or tx.role >= admin_role)
+}
+
+// A made-up match could move a prize with no review at all.
+pub fn game_reports_matches(before: State, after: State, tx: Tx) -> Bool {
+  after.ladder.history.all_changes(before.ladder.history, (_, was, _) => {
+    was is not none or before.roles.get(tx.user_id) is some(:game)
+  })
+}
+
 pub fn history_is_kept(before: State, after: State) -> Bool {
   after.ladder.history.all_changes(before.ladder.history, (_, was, now) => {
     earlier = was else return true
@@ -39,6 +50,8 @@ pub fn requests_are_kept(before: State, after: State, tx: Tx) -> Bool {
   after.requests.all_changes(before.requests, (_, was, now) => match (was, now) {
     (_, none) => false
     (none, some(asked)) => acts_as_player(before, tx, asked.player)
+      and before.ladder.history.get((asked.season, asked.match_number)) is some(entry)
+      and entry.played.involves(asked.player)
       and asked.reason.owner == asked.player
       and asked.filed == tx.now
       and asked.incident is none

@@ -4,9 +4,11 @@
 //
 // What must never happen, and what stops it:
 // - A rating differs from a fresh replay. `Ladder.is_fresh` is proved of every route.
-// - A match is thrown out that wasn't confirmed to overlap a fault. `State.rules` refuses that.
+// - A match is added by anyone but the game, or thrown out without being confirmed to overlap a
+//   fault. `State.rules` refuses both.
 // - An annulment takes effect on a stale or too junior approval, or over a player's right to
-//   object. `readiness.obstacle` claims otherwise, and `State.rules` holds every route to it.
+//   object, under any incident that shares a match. `readiness.obstacle` claims otherwise, and
+//   `State.rules` holds every route to it.
 // - An effect leaves out a move. `change_rules.effects_are_true` is proved of every route.
 // - A step of a review is forged, removed or rewritten. `State.rules` refuses that.
 // - A player reads what another wrote. `Viewer.read` is the only way to it.

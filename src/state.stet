@@ -148,6 +148,18 @@ pub State is saved_state.Stored {
       tx.keeps_rule("a season's terms never change", change_rules.terms_are_fixed(before, after))
     proved require kept_terms
 
+    kept_seasons = tx.keeps_rule(
+      "only the admin creates a season",
+      change_rules.admin_creates_seasons(before, after, tx),
+    )
+    proved require kept_seasons
+
+    kept_reports = tx.keeps_rule(
+      "only the game reports a match",
+      change_rules.game_reports_matches(before, after, tx),
+    )
+    proved require kept_reports
+
     kept_history = tx.keeps_rule(
       "a recorded match only changes by being annulled",
       change_rules.history_is_kept(before, after),

@@ -46,6 +46,21 @@ test "a season's terms can't change" {
     == "a season's terms never change"
 }
 
+test "a season is the admin's to create, and a match is the game's to report" {
+  before = sample_state()
+  expect broken_rule(before, each("game", "dee"), state => state.seasons.put("s2", samples.terms))
+    == "only the admin creates a season"
+
+  member = each("game", "ann's account", "eve", "dee", "nobody")
+  broken =
+    broken_rule(before, member, state => _ = state.ladder.record("s1", played(2, "ann", "cy")))
+  if member == "game" {
+    expect broken is none
+  } else {
+    expect broken == "only the game reports a match"
+  }
+}
+
 test "a match can't be removed or rewritten" {
   var other = Ladder()
   if each(false, true) {
@@ -69,9 +84,10 @@ test "a request can't be forged, removed or rewritten" {
   grouped = MatchRequest { ..asked, incident: "lag" }
   backdated = MatchRequest { ..asked, filed: minute(99) }
   shown_to_ann = MatchRequest { ..asked, reason: Private<Remark>("ann", "It froze") }
+  about_others = MatchRequest { ..asked, match_number: 1 }
   expect broken_by_request(before, "bo's account", asked) is none
   for forger in ["sam", "ann's account"] { expect broken_by_request(before, forger, asked) == rule }
-  for unsound in [grouped, backdated, shown_to_ann] {
+  for unsound in [grouped, backdated, shown_to_ann, about_others] {
     expect broken_by_request(before, "bo's account", unsound) == rule
   }
 
@@ -81,7 +97,7 @@ test "a request can't be forged, removed or rewritten" {
   expect broken_rule(before, "sam", state => state.requests.remove("r1")) == rule
 
   reworded = MatchRequest { ..asked, reason: Private<Remark>("bo", "It was fine") }
-  for rewritten in [backdated, reworded, MatchRequest { ..asked, match_number: 1 }] {
+  for rewritten in [backdated, reworded, about_others] {
     expect broken_by_request(before, "sam", rewritten) == rule
   }
 }

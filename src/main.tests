@@ -588,6 +588,43 @@ test "each step of a review refuses every role but its own, even the admin" {
   })
 }
 
+// The names of those who aren't refused for their role.
+fn admitted(team: [TestClient], send: fn(TestClient) -> Reply) -> List<Text> {
+  team.filter(client => send(client).status() != 403).map(client => client.name)
+}
+
+test "each read, and closing an incident, is open to just the roles that README.md gives" {
+  with_server(() => {
+    (game, sam) = (start_season(), member("sam", :support))
+    team = [
+      log_in("root"),
+      sign_up("stranger").client,
+      game,
+      member("ann", :player("ann")),
+      sam,
+      member("eve", :engineer),
+      member("lee", :approver(:lead)),
+    ]
+    staff: List<Text> = ["sam", "eve", "lee"]
+    with_roles: List<Text> = ["s1-game", "ann", "sam", "eve", "lee"]
+    for path in ["", "/s1/standings", "/s1/standings/ann", "/s1/matches/m0"] {
+      expect admitted(team, it => it.get("/seasons{path}")) == with_roles
+    }
+
+    (incident, fault) = (open_incident(sam), samples.fault(0, 0))
+    overlapping = "/seasons/s1/matches?server=eu&began={fault.began}&ended={fault.ended}"
+    for path in ["/incidents", "{incident}", "{incident}/effect", "{overlapping}"] {
+      expect admitted(team, it => it.get(path)) == staff
+    }
+
+    expect admitted(team, it => it.get("/members")) == ["root"]
+    expect admitted(team, it => it.get("/notices")) == with_roles
+    expect admitted(team, it => it.get("/requests")) == ["ann", "sam", "eve", "lee"]
+    expect admitted(team, it => annul(it, incident)) == ["sam", "lee"]
+    expect admitted(team, it => reject(it, open_incident(sam))) == staff
+  })
+}
+
 // A customer is a player, whose season has an incident at each stage. The next two tests find every
 // route by themselves, and start from these requests.
 fn set_up_customer(name: Str) -> Customer {

@@ -9,11 +9,28 @@
 - **How are ties for a prize place broken?** Here by more wins, and then by the lower player id.
 - **Is dropping from first prize to second "losing a prize"?** Here it is, so that player may object.
 - **What if new matches change the prize moves, and later ones change them back?** An approval is
-  compared with the moves at the moment of annulment, so it counts again then.
+  compared with the moves at the moment of annulment, so it counts again then, even if an annulment
+  was refused in between. What happens is still just what was approved. Read strictly, the spec wants
+  a new approval, which would take a replay for each approved incident at every report.
+- **Must prize annulments work while a season is being played?** An approval lapses if any prize move
+  changes, and a loss from 3rd to 4th that becomes 2nd to 3rd starts a new objection period. Among
+  5,000 players, ten new matches changed the moves 11% of the time with 10 prizes, 50% with 100, and
+  always with 1,000. So a wide annulment may have to wait until play stops. Comparing only who enters
+  or leaves the prizes would ease that (10%, 29% and 65%), but not end it.
+- **Should an upheld objection protect its matches for good?** Here it stops the incidents that had
+  already given that player notice. A later one may take the same matches, if they don't object again.
 - **How does a player hear of a notice?** The service sends nothing. The game is expected to read
-  `GET /notices` and tell them. The deadline runs whether or not they've seen it or have an account.
+  `GET /notices` and tell them. The deadline runs whether or not they've seen it or have an account,
+  and while the service is down or its disk is too full to save an objection. Nobody can extend it.
 - **Is the game trusted with what players write?** It can't read requests or objections itself, but
-  it may link any new account to any player, and that account can then read and object as them.
+  it may link any account that has no role to any player, and that account can then read as them, and
+  use up their one objection. That includes an account whose role the admin removed. Leaving links to
+  the admin would stop this, at the cost of linking each player by hand.
+- **Is the admin trusted with everything?** They may give any role to their own accounts, so one
+  person could confirm and approve. Anyone may sign up under a name that looks like another's, so
+  roles should go by id. No route changes a password or removes an admin.
+- **Are 500,000 matches and 50,000 players enough for a season?** The spec sets no limit. Past these,
+  reports are refused, since other writes wait while an annulment replays the season.
 - **Are there team matches?** Here every match has two players.
 - **Does a season ever end?** The spec doesn't say, so matches can be reported and annulled at any
   time. The service doesn't know whether prizes have been paid.
@@ -37,7 +54,7 @@
 
 ## Other rules
 - An account has one role. A player may have several accounts. Accounts aren't deleted, since the
-  record of each review names them.
+  record of each review names them. A login lasts 30 days, even the game's.
 - A season's terms never change. It has up to 100 divisions and 1,000 prize places, and allows from
   an hour to a year for objections. A rating below the lowest division has no division.
 - Ids are 1 to 64 letters, digits, hyphens or underscores, and their case matters. A reason, summary
@@ -45,8 +62,8 @@
 - A report has up to 1,000 matches, and is saved whole or not at all. A match that's reported again
   is ignored, even once it's annulled. A different match with the same id is refused.
 - A player with no remaining match leaves the standings, which counts as leaving their division.
-- A player asks once about each match. Support may move a request, even a declined one, to another
-  undecided incident of its season, and groups up to 1,000 at a time.
+- A player asks once about each match. Support may move a request, even a declined or granted one,
+  to another undecided incident of its season, and groups up to 1,000 at a time.
 - A request is granted once its match is annulled, by any incident. It's declined if its incident is
   rejected, or confirmed without that match.
 - An engineer confirms up to 10,000 matches, whether or not anyone asked about them. A match that only

@@ -81,7 +81,8 @@ A list is `{"items": […], "next": …}`, and takes `?limit=` (up to 1,000) and
 last page's `next`. An error is `{"error": code, "message": …}`.
 
 A season holds up to 500,000 matches and 50,000 players. At that size an effect takes about a second,
-and an annulment two to three, during which other writes wait.
+and an annulment two to three, during which other writes wait. They also wait for an approval, and for
+an annulment that's refused, so watch the effect's `obstacle` instead of retrying.
 
 ## What's proved, and what isn't
 The proofs assume that the server library and its store work as documented, and go by the machine's
@@ -108,7 +109,8 @@ aren't checked again.
 - Only a player files their own request, about a match that they played. It's never removed or
   changed, except that support groups it.
 - An incident and its approvals are never removed or rewritten. Each step that it records is signed
-  by the caller, who has the role for it, and a closed incident never changes.
+  by the caller, who has the role for it, and a closed incident's record never changes. Its count of
+  requests can, since support may still regroup them.
 
 These are also checked before each change is saved, apart from the fresh replay and the effect's
 contents, which would be too slow.
@@ -138,4 +140,5 @@ and sends their answer, is only tested.
 - Who may read the ladder, incidents and accounts.
 - That no other reply lets another player or the game tell who has asked or objected, and that an
   account which loses a player's role can't get their records by repeating a write.
-- Races, crashes and the largest sizes. slow/largest_season.sh fills a whole season.
+- Races, crashes, the largest sizes, and an incident that's approved many times.
+  slow/largest_season.sh fills a whole season.

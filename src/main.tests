@@ -416,6 +416,79 @@ test "once an incident is rejected, a later one gives a fresh chance to object i
   })
 }
 
+// Ann leads with 1531. Without m1, or without m2, Abe takes her prize. Returns Ann and a director.
+fn start_close_season() -> (TestClient, TestClient) {
+  _ = (member("sam", :support), member("eve", :engineer))
+  expect log_in("root").put("/seasons/s1", json.encode(samples.terms)).status() == 201
+  matches = [played(1, "ann", "bob"), played(2, "ann", "cy"), played(3, "abe", "eli")]
+  expect report(member("game", :game), matches).int_at("added") == 3
+  (member("ann", :player("ann")), member("dee", :approver(:director)))
+}
+
+// The paths of an approved incident, and of the notice that it gave Ann.
+data Case { incident: Text, notice: Text }
+
+fn set_up(director: TestClient, matches: List<Text>) -> Case {
+  incident = open_incident(log_in("sam"))
+  expect confirm(log_in("eve"), incident, samples.fault(1, 3), matches).status() == 200
+  expect approve(director, incident).status() == 200
+  Case { incident, notice: latest_notice(director) }
+}
+
+fn set_up_and_uphold(ann: TestClient, director: TestClient) -> Case {
+  first = set_up(director, ["m1"])
+  expect object(ann, first.notice).status() == 200
+  expect rule_on(director, first.notice, "upheld").status() == 200
+  first
+}
+
+test "an objection that's left over blocks a later incident over its match" {
+  with_server(() => {
+    (ann, dee) = start_close_season()
+    a = set_up(dee, ["m1"])
+    _ = object(ann, a.notice)
+    closed = if each(true, false) {
+      rule_on(dee, a.notice, "upheld")
+    } else {
+      reject(dee, a.incident)
+    }
+
+    expect closed.status() == 200
+
+    wait(each(0s, 1m, 24h * 20))
+    b = set_up(dee, ["m1"])
+    wait(48h)
+    refused = annul(dee, b.incident)
+    expect refused.status() == 409 and refused.text_at("error") == "objection_elsewhere"
+    expect obstacle(dee, b.incident) == "objection_elsewhere" and rating_of(ann, "ann") == 1531
+  })
+}
+
+test "an objection is answered under its own incident, or once that's rejected, under another" {
+  with_server(() => {
+    (ann, dee) = start_close_season()
+    (a, b) = (set_up(dee, ["m1"]), set_up(dee, ["m1"]))
+    _ = object(ann, a.notice)
+    wait(48h)
+    expect rule_on(dee, b.notice, "overruled").text_at("error") == "no_objection"
+    expect reject(dee, a.incident).status() == 200
+    expect annul(dee, b.incident).text_at("error") == "objection_elsewhere"
+    expect rule_on(dee, b.notice, "overruled").status() == 200
+    expect annul(dee, b.incident).status() == 200
+  })
+}
+
+test "an objection that's left over doesn't touch an incident over other matches" {
+  with_server(() => {
+    (ann, dee) = start_close_season()
+    _ = set_up_and_uphold(ann, dee)
+    b = set_up(dee, ["m2"])
+    wait(48h)
+    expect rule_on(dee, b.notice, "overruled").text_at("error") == "no_objection"
+    expect annul(dee, b.incident).status() == 200
+  })
+}
+
 test "new matches void an approval only if they change who gains or loses a prize" {
   with_server(() => {
     incident = confirmed_incident(["m0", "m1"])

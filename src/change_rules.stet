@@ -3,7 +3,7 @@
 // copy its whole record every time.
 import server/saved_state { Tx }
 import ./incident { Signature }
-import ./notice { Notice, Objection }
+import ./notice { Notice }
 import ./readiness
 import ./role { Action }
 import ./state { MatchRequest, State, admin_role }
@@ -126,7 +126,8 @@ pub fn notices_are_honored(before: State, after: State, tx: Tx) -> Bool {
       and after.seasons.get(season) is some(terms)
       and given.issued == tx.now
       and given.deadline == tx.now + 1h * terms.objection_hours
-    (some(earlier), some(later)) => later == Notice { ..earlier, objection: later.objection }
+    (some(earlier), some(later)) => later
+        == Notice { ..earlier, objection: later.objection, ruling: later.ruling }
       and (earlier.objection is none or later.objection is not none)
   })
 }
@@ -135,10 +136,7 @@ pub fn players_object(before: State, after: State, tx: Tx) -> Bool {
   after.notices.all_changes(before.notices, (_, was, now) => {
     given = now else return true
     objection = given.objection else return true
-    if was?.objection is some(earlier) {
-      return objection == Objection { ..earlier, ruling: objection.ruling }
-    }
-
+    if was?.objection is some(earlier) { return objection == earlier }
     acts_as_player(before, tx, given.loss.player)
       and objection.statement.owner == given.loss.player
       and objection.at == tx.now
@@ -149,11 +147,12 @@ pub fn players_object(before: State, after: State, tx: Tx) -> Bool {
 pub fn directors_rule(before: State, after: State, tx: Tx) -> Bool {
   after.notices.all_changes(before.notices, (_, was, now) => {
     given = now else return true
-    if was?.objection?.ruling is some(earlier) { return given.objection?.ruling == earlier }
-    added = given.objection?.ruling else return true
+    if was?.ruling is some(earlier) { return given.ruling == earlier }
+    added = given.ruling else return true
     is_rejected = after.incidents.get(given.incident)?.ending is some(:rejected(_, _))
     is_genuine(added.signed, tx)
       and before.roles.get(tx.user_id) is some(:approver(:director))
+      and given.objection is not none
       and (added.verdict is :overruled or is_rejected)
   })
 }

@@ -51,7 +51,7 @@ fn view(state: State, viewer: Viewer, id: Str, given: Notice) -> NoticeView {
 fn objection_view(viewer: Viewer, given: Notice) -> ObjectionView? {
   objection = try given.objection
   statement = try viewer.read(objection.statement)
-  ObjectionView { at: objection.at, statement, ruling: objection.ruling }
+  ObjectionView { at: objection.at, statement, ruling: given.ruling }
 }
 
 data Search is http.Query {

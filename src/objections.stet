@@ -21,7 +21,7 @@ pub fn give_notice(edit state: State, edit tx: Tx, incident: Str, moves: [PrizeM
     invariant every move in moves[..at] { not loses_prize(move) or is_told(state, incident, move) }
     invariant every id: Text {
       (was, now) = ((old state).notices.row(id), state.notices.row(id))
-      if was is none { now?.objection is none } else { identical(now, was) }
+      if was is none { now?.objection is none and now?.ruling is none } else { identical(now, was) }
     }
 
     if not loses_prize(loss) or told.has(loss) { continue }
@@ -98,22 +98,23 @@ pub fn rule_on(edit state: State, id: Str, ruling: Ruling) {
     == ((old state).roles.row(ruling.signed.member) is some(:approver(:director))
       and (old state).notices.row(id) is some(was)
       and (old state).is_undecided(was.incident)
-      and was.objection is some(waiting)
-      and waiting.ruling is none)
+      and was.objection is not none
+      and was.ruling is none)
 
-  claim if succeeds { state.notices.row(id)?.objection?.ruling == ruling }
+  claim if succeeds { state.notices.row(id)?.ruling == ruling }
 
   access.permit(state, ruling.signed.member, :rule_on_objection)
   var given = error.found(state.notices.get(id))
   var contested = state.undecided(given.incident)
-  edit objection =
-    given.objection else fail error.conflict("That player hasn't objected.", code: "no_objection")
+  if given.objection is none {
+    fail error.conflict("That player hasn't objected.", code: "no_objection")
+  }
 
-  if objection.ruling is not none {
+  if given.ruling is not none {
     fail error.conflict("That objection has a ruling.", code: "already_ruled")
   }
 
-  objection.ruling = ruling
+  given.ruling = ruling
   if ruling.verdict is :upheld {
     contested.ending = :rejected(ruling.signed, ruling.reason)
     state.incidents.put(given.incident, contested)

@@ -78,8 +78,8 @@ pub fn obstacle(state: State, id: Str, changes: Effect, now: Moment) -> Obstacle
   // No objection is passed over.
   claim if result is none {
     every given in state.notices_of(id) {
-      if given.objection is some(objection) {
-        objection.ruling is some(ruling) and ruling.verdict is :overruled
+      if given.objection is not none {
+        given.ruling is some(ruling) and ruling.verdict is :overruled
       }
     }
   }
@@ -162,7 +162,7 @@ pub proof fn nobody_is_moved_unheard(
         and given.incident == id
         and given.loss == move
         and given.deadline <= now
-        and (given.objection is none or given.objection?.ruling?.verdict == :overruled)
+        and (given.objection is none or given.ruling?.verdict == :overruled)
         and is_heard(state, cause, player, given.issued)
     }
   }
@@ -174,14 +174,14 @@ spec fn is_heard(state: State, cause: Incident, player: Text, told: Moment) -> B
   every key: Text, number: Int {
     if state.notices.row(key) is some(given)
         and given.loss.player == player
-        and given.objection is some(objection)
+        and given.objection is not none
         and state.incidents.row(given.incident) is some(other)
         and other.season == cause.season
         and other.confirmation is some(theirs)
         and cause.confirmation is some(ours)
         and theirs.matches.has(number)
         and ours.matches.has(number) {
-      objection.ruling?.verdict == :overruled
+      given.ruling?.verdict == :overruled
         or (other.ending is some(:rejected(signed, _)) and signed.at < told)
     }
   }

@@ -253,7 +253,10 @@ fn ruling_by(member: Str, verdict: Verdict) -> Ruling {
 }
 
 fn broken_by_ruling(before: State, member: Str, ruling: Ruling?) -> Text? {
-  broken_by_objection(before, member, Objection { ..anns_objection(), ruling })
+  broken_rule(before, member, state => {
+    set_objection(edit state, anns_objection())
+    edit_notices(edit state, given => given.ruling = ruling)
+  })
 }
 
 test "a ruling can't be forged, ignored or altered" {
@@ -270,7 +273,7 @@ test "a ruling can't be forged, ignored or altered" {
     objections.rule_on(edit state, before.notices.all().keys()[0], upheld)
   }) is none
 
-  set_objection(edit before, Objection { ..anns_objection(), ruling: upheld })
+  edit_notices(edit before, given => given.ruling = upheld)
   expect broken_by_ruling(before, "dee", overruled) == rule
   expect broken_by_ruling(before, "dee", none) == rule
 }

@@ -45,7 +45,7 @@ fn notice_obstacle(notices: [Notice], moves: [PrizeMove], now: Moment) -> Obstac
 // An objection follows its matches into other incidents. If its own was rejected before this notice
 // was given, the player has had a fresh chance to object instead.
 fn is_contested_elsewhere(state: State, under_review: Incident, given: Notice) -> Bool {
-  claim result != is_heard(state, under_review, given.loss.player, given.issued)
+  claim result != is_heard(state, given.incident, under_review, given.loss.player)
 
   state.notices_to(given.loss.player).any(other => {
     if not other.is_contested() { return false }
@@ -88,7 +88,7 @@ pub fn obstacle(state: State, id: Str, changes: Effect, now: Moment) -> Obstacle
   claim if result is none and state.incidents.row(id) is some(cleared) {
     every given in state.notices_of(id) {
       if changes.prizes.has(given.loss) {
-        is_heard(state, cleared, given.loss.player, given.issued)
+        is_heard(state, id, cleared, given.loss.player)
       }
     }
   }
@@ -163,14 +163,14 @@ pub proof fn nobody_is_moved_unheard(
         and given.loss == move
         and given.deadline <= now
         and (given.objection is none or given.ruling?.verdict == :overruled)
-        and is_heard(state, cause, player, given.issued)
+        and is_heard(state, id, cause, player)
     }
   }
 }
 
-// A director has overruled each objection that the player has made about any of `cause`'s matches,
-// under whichever incident, unless that one was closed before they were `told` of this one.
-spec fn is_heard(state: State, cause: Incident, player: Text, told: Moment) -> Bool {
+// A director has overruled each objection that the player has made about any of `cause`'s matches:
+// under its own incident or, if that was rejected, under this one.
+spec fn is_heard(state: State, id: Text, cause: Incident, player: Text) -> Bool {
   every key: Text, number: Int {
     if state.notices.row(key) is some(given)
         and given.loss.player == player
@@ -182,7 +182,16 @@ spec fn is_heard(state: State, cause: Incident, player: Text, told: Moment) -> B
         and theirs.matches.has(number)
         and ours.matches.has(number) {
       given.ruling?.verdict == :overruled
-        or (other.ending is some(:rejected(signed, _)) and signed.at < told)
+        or (other.ending is some(:rejected(_, _)) and is_overruled_under(state, id, player))
     }
+  }
+}
+
+spec fn is_overruled_under(state: State, id: Text, player: Text) -> Bool {
+  any key: Text {
+    state.notices.row(key) is some(given)
+      and given.incident == id
+      and given.loss.player == player
+      and given.ruling?.verdict == :overruled
   }
 }

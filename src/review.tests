@@ -1,7 +1,7 @@
 // Runs generated reviews beside a plain model, which is written from the spec's words.
 import server/saved_state
 import ./ladder { Match }
-import ./notice { Ruling }
+import ./notice { Ruling, Verdict }
 import ./rating { Outcome }
 import ./role { Seniority }
 import ./samples { Player, fresh_replay, minute }
@@ -13,20 +13,19 @@ const no_prize = 99
 // The model writes a prize move as a player and two places.
 data Shift { player: Text, had: Int, gets: Int }
 
-// `knew_of` has the incidents that had been rejected when the notice was given.
-data ModelNotice {
-  loss: Shift,
-  day: Int,
-  knew_of: List<Which>,
-  has_objected: Bool = false,
-  is_waiting: Bool = false,
-}
+data ModelNotice { loss: Shift, day: Int, has_objected: Bool = false, verdict: Verdict? = none }
+
+fn ModelNotice.is_waiting(self) -> Bool { @has_objected and @verdict != :overruled }
+
+// The model knows an objection by its incident, and the loss that it's against.
+data ModelObjection { which: Which, loss: Shift }
 
 data ModelIncident {
   matches: List<Text>,
   level: Int = 0,
   agreed: List<Shift> = [],
   notices: List<ModelNotice> = [],
+  answered: List<ModelObjection> = [],
   is_done: Bool = false,
   is_rejected: Bool = false,
 }
@@ -73,7 +72,7 @@ fn ModelIncident.is_ready(self, matches: [Match], today: Int) -> Bool {
   losses = @shifts(matches).filter(shift => shift.gets > shift.had)
   not @is_done
     and @is_approved(matches)
-    and not @notices.any(given => given.is_waiting)
+    and not @notices.any(given => given.is_waiting())
     and losses.all(loss => @notices.any(given => given.loss == loss and given.day + 2 <= today))
 }
 
@@ -133,7 +132,6 @@ fn Trial.try_approval(edit self, which: Which, held: Seniority) {
   var tx = saved_state.fake_tx(held.name, @now())
   shown = preview(@state, @state.incident(which.name)).prizes
   accepted = is_accepted(() => approve(edit @state, edit tx, which.name, shown))
-  knew_of = Which.all.filter(other => @incidents[Int(other)].is_rejected)
   edit model = @incidents[Int(which)]
   is_due = not model.is_done and not model.is_approved(@remaining)
   expect accepted == (is_due and held.level >= model.level_needed(@remaining))
@@ -143,7 +141,7 @@ fn Trial.try_approval(edit self, which: Which, held: Seniority) {
   model.agreed = model.shifts(@remaining)
   for loss in model.agreed {
     if loss.gets > loss.had and not model.notices.any(given => given.loss == loss) {
-      model.notices.push(ModelNotice { loss, day: @day, knew_of })
+      model.notices.push(ModelNotice { loss, day: @day })
     }
   }
 }
@@ -161,22 +159,54 @@ fn Trial.try_objections(edit self, player: Player, which: Which) {
     if model.is_done or given.loss.player != player.name { continue }
     if given.has_objected or @day >= given.day + 2 { continue }
     given.has_objected = true
-    given.is_waiting = true
     expected += 1
   }
 
   expect accepted == expected
 }
 
-fn Trial.overrule_all(edit self) {
-  ruling = Ruling { signed: @signed("director"), verdict: :overruled, reason: "It lagged" }
-  for id in @state.notices.all().keys() {
-    _ = is_accepted(() => objections.rule_on(edit @state, id, ruling))
+// The player's objections over any of that incident's matches, apart from any that were overruled.
+fn Trial.objections_over(self, which: Which, player: Text) -> List<ModelObjection> {
+  Which.all.flat_map(other => {
+    model = @incidents[Int(other)]
+    is_shared = model.matches.any(id => @incidents[Int(which)].matches.has(id))
+    model.notices
+      .filter(given => is_shared and given.loss.player == player and given.is_waiting())
+      .map(given => ModelObjection { which: other, loss: given.loss })
+  })
+}
+
+// A director rules on every notice that they can, of those that the incident gave that player.
+fn Trial.try_rulings(edit self, player: Player, which: Which, verdict: Verdict) {
+  ruling = Ruling { signed: @signed("director"), verdict, reason: "I read the logs" }
+  var accepted = 0, expected = 0
+  for (id, given) in @state.notices.all_with_key(it => it.incident, which.name).to_list() {
+    if given.loss.player != player.name { continue }
+    if is_accepted(() => objections.rule_on(edit @state, id, ruling)) { accepted += 1 }
   }
 
-  for edit model in @incidents {
-    if model.is_done { continue }
-    for edit given in model.notices { given.is_waiting = false }
+  left_over =
+    @objections_over(which, player.name).filter(it => @incidents[Int(it.which)].is_rejected)
+  edit model = @incidents[Int(which)]
+  for edit given in model.notices {
+    if model.is_done or given.loss.player != player.name or given.verdict is not none { continue }
+    if not given.has_objected and (left_over.is_empty() or @day < given.day + 2) { continue }
+    given.verdict = verdict
+    expected += 1
+    if verdict is :overruled {
+      model.answered.extend(left_over)
+    } else {
+      model.is_done = true
+      model.is_rejected = true
+    }
+  }
+
+  expect accepted == expected
+}
+
+fn Trial.overrule_all(edit self) {
+  for which in Which.all {
+    for player in Player.all { @try_rulings(player, which, :overruled) }
   }
 }
 
@@ -191,22 +221,19 @@ fn Trial.try_rejection(edit self, which: Which) {
   model.is_rejected = true
 }
 
-// Whether someone who stands to lose by the incident has objected about one of its matches.
-fn Trial.is_disputed(self, model: ModelIncident) -> Bool {
-  model.notices.any(
-    given => model.shifts(@remaining).has(given.loss) and Which.all.any(which => {
-      other = @incidents[Int(which)]
-      not given.knew_of.has(which)
-        and other.matches.any(id => model.matches.has(id))
-        and other.notices.any(it => it.loss.player == given.loss.player and it.is_waiting)
-    })
-  )
+// Whether someone who stands to lose by the incident is still owed an answer about its matches.
+fn Trial.is_disputed(self, which: Which) -> Bool {
+  model = @incidents[Int(which)]
+  model.shifts(@remaining).any(shift => {
+    shift.gets > shift.had
+      and @objections_over(which, shift.player).any(it => not model.answered.has(it))
+  })
 }
 
 fn Trial.try_annulment(edit self, which: Which) {
   signed = @signed("sam")
   accepted = is_accepted(() => annul(edit @state, signed, which.name))
-  is_disputed = @is_disputed(@incidents[Int(which)])
+  is_disputed = @is_disputed(which)
   edit model = @incidents[Int(which)]
   expect accepted == (model.is_ready(@remaining, @day) and not is_disputed)
   if not accepted { return }
@@ -219,6 +246,7 @@ type Step =
   | play(Player, Player, Outcome)
   | approve(Which, Seniority)
   | object(Player, Which)
+  | rule(Player, Which, Verdict)
   | overrule
   | reject(Which)
   | wait_a_day
@@ -238,6 +266,7 @@ test "approvals, objections and annulments go as the model says" (
       :play(player, opponent, outcome) => trial.play(player, opponent, outcome)
       :approve(which, held) => trial.try_approval(which, held)
       :object(player, which) => trial.try_objections(player, which)
+      :rule(player, which, verdict) => trial.try_rulings(player, which, verdict)
       :overrule => trial.overrule_all()
       :reject(which) => trial.try_rejection(which)
       :wait_a_day => trial.day += 1
@@ -246,4 +275,31 @@ test "approvals, objections and annulments go as the model says" (
 
     expect trial.state.ladder.current("s1") == fresh_replay(trial.remaining)
   }
+}
+
+type Fate = undecided | overruled | upheld | rejected
+
+// Ann objects if she's going to, and then the incident meets its fate.
+fn Trial.hear_ann(edit self, which: Which, objects: Bool, fate: Fate) {
+  @try_approval(which, :director)
+  if objects { @try_objections(:ann, which) }
+  match fate {
+    :undecided => {}
+    :overruled => @try_rulings(:ann, which, :overruled)
+    :upheld => @try_rulings(:ann, which, :upheld)
+    :rejected => @try_rejection(which)
+  }
+}
+
+// Generated steps seldom get this far. The first and third incidents both cost Ann a prize.
+test "whatever becomes of two incidents, in either order, they go as the model says" {
+  var trial = Trial()
+  if each(false, true) { trial.try_approval(:third, :director) }
+  trial.hear_ann(:first, true, each(Fate.all))
+  trial.hear_ann(:third, each(false, true), each(Fate.all))
+  trial.day += each(1, 2)
+  trial.hear_ann(:first, false, each(Fate.all))
+  trial.hear_ann(:third, false, each(Fate.all))
+  trial.day += 2
+  for which in [Which.third, :first] { trial.try_annulment(which) }
 }

@@ -17,8 +17,6 @@
   5,000 players, ten new matches changed the moves 11% of the time with 10 prizes, 50% with 100, and
   always with 1,000. So a wide annulment may have to wait until play stops. Comparing only who enters
   or leaves the prizes would ease that (10%, 29% and 65%), but not end it.
-- **Should an upheld objection protect its matches for good?** Here it stops the incidents that had
-  already given that player notice. A later one may take the same matches, if they don't object again.
 - **How does a player hear of a notice?** The service sends nothing. The game is expected to read
   `GET /notices` and tell them. The deadline runs whether or not they've seen it or have an account,
   and while the service is down or its disk is too full to save an objection. Nobody can extend it.
@@ -44,8 +42,8 @@
 4. An annulment moves just the prizes that its approver agreed to. If new matches change who gains
    or loses one, it has to be approved again.
 5. An annulment never costs me a prize place until I've been given notice of that loss, my time to
-   object has run out, and a director has overruled any objection of mine about its matches. One
-   whose incident was rejected before I was given that notice has to be made again.
+   object has run out, and a director has overruled every objection of mine about its matches,
+   whatever became of the incident that I objected to.
 6. No other player can read my requests or objections.
 7. An annulment throws out every match that was confirmed for it, and its recorded effect is just
    what it did to the standings.
@@ -79,10 +77,15 @@
   that the incident hasn't given notice of before. An unchanged loss keeps its deadline.
 - A player objects once to each notice, before its deadline. An objection blocks the annulment until
   a director rules on it, even if that player no longer stands to lose. The director who approved may
-  rule. Upholding an objection rejects the incident.
+  rule. A notice takes one ruling, and no objection after it. `upheld` rejects the incident.
 - Until it's overruled, an objection also blocks any other incident that shares a confirmed match
-  and would cost that player a prize (`objection_elsewhere`). That lasts even if its own incident is
-  rejected, except where the player is given notice after the rejection. So to go on, reject the
-  blocked incident and open another, to which they may object afresh.
+  and would cost that player a prize (`objection_elsewhere`), however late that one is opened. While
+  its own incident is undecided, it's answered there. Once that's rejected, it's *left over*.
+- A director answers what's left over by ruling on a notice that the blocked incident gave that player.
+  If they haven't objected to it, the ruling waits for its deadline (`objection_period`), and is
+  refused if nothing is left over (`no_objection`).
+- `overruled` answers the notice's own objection, and all of that player's that are left over at that
+  moment. For those it holds in this incident alone, even if the incident gives them another notice.
+  The earlier objections and rulings stay as they were.
 - The game sees notices, but not objections or requests.
 - An annulment or a rejection is final.

@@ -2,6 +2,7 @@
 // One that looks at an incident for each of its matches or notices uses `read`, since `get` would
 // copy its whole record every time.
 import server/saved_state { Tx }
+import ./disputes
 import ./incident { Signature }
 import ./notice { Notice }
 import ./readiness
@@ -141,6 +142,7 @@ pub fn players_object(before: State, after: State, tx: Tx) -> Bool {
       and objection.statement.owner == given.loss.player
       and objection.at == tx.now
       and tx.now < given.deadline
+      and was?.ruling is none
   })
 }
 
@@ -152,7 +154,8 @@ pub fn directors_rule(before: State, after: State, tx: Tx) -> Bool {
     is_rejected = after.incidents.get(given.incident)?.ending is some(:rejected(_, _))
     is_genuine(added.signed, tx)
       and before.roles.get(tx.user_id) is some(:approver(:director))
-      and given.objection is not none
+      and added.left_over == disputes.left_over(before, given.incident, given.loss.player)
+      and (given.objection is not none or (given.deadline <= tx.now and added.left_over.size > 0))
       and (added.verdict is :overruled or is_rejected)
   })
 }

@@ -62,7 +62,3 @@ pub fn Incident.shares_match_with(self, other: Incident) -> Bool {
     and other.confirmation is some(theirs)
     and ours.matches.has_any(theirs.matches)
 }
-
-pub fn Incident.was_rejected_before(self, moment: Moment) -> Bool {
-  @ending is some(:rejected(signed, _)) and signed.at < moment
-}

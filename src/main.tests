@@ -3,12 +3,13 @@ import json
 import tasks
 import server/access_test { Customer }
 import server/request_search
-import server/scenarios { Reply, TestClient, anonymous, as_user, kill, start, wait }
+import server/scenarios { Reply, TestClient, anonymous, as_user, kill, move_clock, start, wait }
 import server/two_worlds
 import ./incident { Fault }
 import ./ladder { Match }
 import ./role { Role }
 import ./samples { played }
+import ./season { PrizeCount, Season }
 
 with scenarios
 
@@ -398,28 +399,11 @@ test "a second incident over the same matches doesn't get round an objection to 
   })
 }
 
-test "once an incident is rejected, a later one gives a fresh chance to object instead" {
-  with_server(() => {
-    first = confirmed_incident(["m0", "m1"])
-    (ann, dee) = (member("ann", :player("ann")), member("dee", :approver(:director)))
-    _ = approve(dee, first)
-    _ = object(ann, latest_notice(ann))
-    blocked = approved_twin(dee)
-    expect reject(dee, first).status() == 200
-    wait(1m)
-    fresh = approved_twin(dee)
-    expect obstacle(dee, fresh) == "objection_period"
-
-    wait(48h)
-    expect annul(dee, blocked).text_at("error") == "objection_elsewhere"
-    expect annul(dee, fresh).status() == 200
-  })
-}
-
 // Ann leads with 1531. Without m1, or without m2, Abe takes her prize. Returns Ann and a director.
-fn start_close_season() -> (TestClient, TestClient) {
+fn start_close_season(prize_places: PrizeCount = 1) -> (TestClient, TestClient) {
   _ = (member("sam", :support), member("eve", :engineer))
-  expect log_in("root").put("/seasons/s1", json.encode(samples.terms)).status() == 201
+  terms = Season { ..samples.terms, prize_places }
+  expect log_in("root").put("/seasons/s1", json.encode(terms)).status() == 201
   matches = [played(1, "ann", "bob"), played(2, "ann", "cy"), played(3, "abe", "eli")]
   expect report(member("game", :game), matches).int_at("added") == 3
   (member("ann", :player("ann")), member("dee", :approver(:director)))
@@ -475,6 +459,129 @@ test "an objection is answered under its own incident, or once that's rejected, 
     expect annul(dee, b.incident).text_at("error") == "objection_elsewhere"
     expect rule_on(dee, b.notice, "overruled").status() == 200
     expect annul(dee, b.incident).status() == 200
+  })
+}
+
+test "a director may overrule what's left over once the new notice's deadline has passed" {
+  with_server(() => {
+    (ann, dee) = start_close_season()
+    _ = set_up_and_uphold(ann, dee)
+    b = set_up(dee, ["m1"])
+    wait(48h - 1m)
+    early = rule_on(dee, b.notice, each("overruled", "upheld"))
+    expect early.status() == 409 and early.text_at("error") == "objection_period"
+
+    wait(1m)
+    expect rule_on(member("mo", :approver(:manager)), b.notice, "overruled").status() == 403
+    expect rule_on(dee, b.notice, "overruled").status() == 200
+    expect rule_on(dee, b.notice, "upheld").text_at("error") == "already_ruled"
+
+    kill()
+    start([])
+    expect annul(dee, b.incident).status() == 200
+    standings = ann.get("/seasons/s1/standings")
+    expect standings.int_at("items.size") == 4
+    for at, (player, rating) in [("abe", 1516), ("ann", 1516), ("cy", 1484), ("eli", 1484)] {
+      expect standings.text_at("items.{at}.player") == player
+      expect standings.int_at("items.{at}.rating") == rating
+    }
+
+    expect ann.get("/notices").text_at("items.0.objection.ruling.verdict") == "upheld"
+  })
+}
+
+test "overruling what's left over holds for that incident alone" {
+  with_server(() => {
+    (ann, dee) = start_close_season()
+    _ = set_up_and_uphold(ann, dee)
+    b = set_up(dee, ["m1"])
+    wait(48h)
+    expect rule_on(dee, b.notice, "overruled").status() == 200
+    expect reject(dee, b.incident).status() == 200
+
+    c = set_up(dee, ["m1", "m2"])
+    wait(48h)
+    expect annul(dee, c.incident).text_at("error") == "objection_elsewhere"
+    expect rule_on(dee, c.notice, "upheld").status() == 200
+    expect dee.get(c.incident).text_at("status") == "rejected" and rating_of(ann, "ann") == 1531
+  })
+}
+
+test "one ruling answers a notice's own objection and what's left over" {
+  with_server(() => {
+    (ann, dee) = start_close_season()
+    _ = set_up_and_uphold(ann, dee)
+    b = set_up(dee, ["m1"])
+    expect object(ann, b.notice).status() == 200
+    expect rule_on(dee, b.notice, "overruled").status() == 200
+    expect annul(dee, b.incident).text_at("error") == "objection_period"
+    wait(48h)
+    expect annul(dee, b.incident).status() == 200
+  })
+}
+
+test "a ruling doesn't answer an objection that's only left over later, whatever the clock says" {
+  with_server(() => {
+    (ann, dee) = start_close_season()
+    (a, b) = (set_up(dee, ["m1"]), set_up(dee, ["m1"]))
+    for notice in [a.notice, b.notice] { expect object(ann, notice).status() == 200 }
+    expect rule_on(dee, b.notice, "overruled").status() == 200
+    move_clock(each(0s, -1h))
+    expect rule_on(dee, a.notice, "upheld").status() == 200
+    wait(50h)
+    expect annul(dee, b.incident).text_at("error") == "objection_elsewhere"
+    expect rule_on(dee, b.notice, "overruled").text_at("error") == "already_ruled"
+
+    c = set_up(dee, ["m1"])
+    wait(48h)
+    expect rule_on(dee, c.notice, "overruled").status() == 200
+    expect annul(dee, c.incident).status() == 200
+  })
+}
+
+test "a notice with a ruling takes no objection, even if the clock is set back" {
+  with_server(() => {
+    (ann, dee) = start_close_season()
+    _ = set_up_and_uphold(ann, dee)
+    b = set_up(dee, ["m1"])
+    wait(48h)
+    expect rule_on(dee, b.notice, "overruled").status() == 200
+    move_clock(-1h)
+    expect object(ann, b.notice).text_at("error") == "too_late"
+  })
+}
+
+test "a ruling on what's left over still holds when the incident gives a new notice" {
+  with_server(() => {
+    (ann, dee) = start_close_season(prize_places: 2)
+    _ = set_up_and_uphold(ann, dee)
+    b = set_up(dee, ["m1"])
+    wait(48h)
+    expect rule_on(dee, b.notice, "overruled").status() == 200
+
+    // Ann would now fall out of the prizes, and not just to second.
+    _ = report(log_in("game"), [played(4, "al", "flo")])
+    expect approve(dee, b.incident).status() == 200 and latest_notice(ann) != b.notice
+    expect annul(dee, b.incident).text_at("error") == "objection_period"
+    wait(48h)
+    expect annul(dee, b.incident).status() == 200
+  })
+}
+
+test "when rulings on what's left over race an annulment, one stands, and it decides the prize" {
+  with_server(() => {
+    (ann, dee) = start_close_season()
+    _ = set_up_and_uphold(ann, dee)
+    b = set_up(dee, ["m1"])
+    wait(48h)
+    statuses = simulate(only: [], () => tasks.map_index(3, task => match task {
+      0 => rule_on(dee, b.notice, "upheld").status()
+      1 => rule_on(dee, b.notice, "overruled").status()
+      else => annul(dee, b.incident).status()
+    }))
+
+    expect statuses is [200, 409, 409] | [409, 200, 200 | 409]
+    expect rating_of(ann, "ann") == if statuses[2] == 200 { 1516 } else { 1531 }
   })
 }
 

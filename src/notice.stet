@@ -8,7 +8,11 @@ import ./names { Remark }
 
 pub type Verdict = upheld | overruled
 
-pub data Ruling is Json { signed: Signature, verdict: Verdict, reason: Remark }
+// `left_over` has the notices whose objections were left over when it was given. Times couldn't
+// tell which those were, since two changes may share one, and the clock may be set back.
+pub data Ruling { signed: Signature, verdict: Verdict, reason: Remark, left_over: List<Text> = [] }
+pub Ruling is Json { skip left_over }
+pub Ruling is store.Row
 
 pub data Objection { at: Moment, statement: Private<Remark> }
 
@@ -25,6 +29,11 @@ pub fn Notice.is_open(self, now: Moment) -> Bool { now < @deadline }
 
 pub fn Notice.is_contested(self) -> Bool {
   @objection is not none and @ruling?.verdict != :overruled
+}
+
+// Whether the ruling on this notice answers the objection that was left over on another.
+pub fn Notice.overrules(self, other_id: Str) -> Bool {
+  @ruling is some(ruling) and ruling.verdict is :overruled and ruling.left_over.has(other_id)
 }
 
 pub Notice is store.Row {

@@ -116,8 +116,7 @@ data NewRuling is Json { verdict: Verdict, reason: Remark }
 
 fn rule_on(caller: SignedIn<Text>, request: Request, id: Str, new: NewRuling) -> Response {
   database.write(request, caller, (state, tx) => {
-    ruling = Ruling { signed: access.signature(tx), verdict: new.verdict, reason: new.reason }
-    objections.rule_on(edit state, id, ruling)
+    objections.rule_on(edit state, access.signature(tx), id, new.verdict, new.reason)
     reply_with(state, access.viewer(state, tx.user_id), id)
   })
 }

@@ -3,9 +3,11 @@ import error
 import server/private_rows { Private }
 import server/saved_state { Tx }
 import ./access { Viewer }
+import ./disputes
 import ./effect { PrizeMove, loses_prize }
+import ./incident { Signature }
 import ./names { Remark }
-import ./notice { Notice, Objection, Ruling }
+import ./notice { Notice, Objection, Ruling, Verdict }
 import ./state { State }
 
 // A player who has already had notice of just this loss keeps their deadline.
@@ -43,6 +45,7 @@ pub fn object(edit state: State, viewer: Viewer, now: Moment, id: Str, statement
       and viewer.player() == was.loss.player
       and (old state).is_undecided(was.incident)
       and was.objection is none
+      and was.ruling is none
       and now < was.deadline)
 
   claim if succeeds {
@@ -58,7 +61,8 @@ pub fn object(edit state: State, viewer: Viewer, now: Moment, id: Str, statement
     fail error.conflict("You've already objected.", code: "already_objected")
   }
 
-  if not given.is_open(now) {
+  // A ruling shows that the deadline has passed, even if the clock has since been set back.
+  if not given.is_open(now) or given.ruling is not none {
     fail error.conflict("The deadline has passed.", code: "too_late")
   }
 
@@ -91,32 +95,46 @@ fn refusal_of(attempt: fn() fails error.Error) -> error.Error? {
   none
 }
 
-// Upholding an objection rejects the incident.
-pub fn rule_on(edit state: State, id: Str, ruling: Ruling) {
-  // A director can always answer an objection that's waiting.
+// A ruling covers the notice's own objection, if it has one, and its player's that are left over.
+// Upholding them rejects the incident.
+pub fn rule_on(edit state: State, signed: Signature, id: Str, verdict: Verdict, reason: Remark) {
+  // A director can always answer an objection that's waiting, and one that's left over as soon as
+  // its player has had their time to add to it.
   claim succeeds
-    == ((old state).roles.row(ruling.signed.member) is some(:approver(:director))
+    == ((old state).roles.row(signed.member) is some(:approver(:director))
       and (old state).notices.row(id) is some(was)
       and (old state).is_undecided(was.incident)
-      and was.objection is not none
-      and was.ruling is none)
+      and was.ruling is none
+      and (was.objection is not none
+        or (was.deadline <= signed.at
+          and not disputes.left_over(old state, was.incident, was.loss.player).is_empty())))
 
-  claim if succeeds { state.notices.row(id)?.ruling == ruling }
+  claim if succeeds {
+    state.notices.row(id)?.ruling is some(saved)
+      and (saved.signed, saved.verdict, saved.reason) == (signed, verdict, reason)
+  }
 
-  access.permit(state, ruling.signed.member, :rule_on_objection)
+  access.permit(state, signed.member, :rule_on_objection)
   var given = error.found(state.notices.get(id))
   var contested = state.undecided(given.incident)
-  if given.objection is none {
-    fail error.conflict("That player hasn't objected.", code: "no_objection")
-  }
-
   if given.ruling is not none {
-    fail error.conflict("That objection has a ruling.", code: "already_ruled")
+    fail error.conflict("That notice has a ruling.", code: "already_ruled")
   }
 
-  given.ruling = ruling
-  if ruling.verdict is :upheld {
-    contested.ending = :rejected(ruling.signed, ruling.reason)
+  left_over = disputes.left_over(state, given.incident, given.loss.player)
+  if given.objection is none {
+    if left_over.is_empty() {
+      fail error.conflict("That player hasn't objected.", code: "no_objection")
+    }
+
+    if given.is_open(signed.at) {
+      fail error.conflict("That player still has time to object.", code: "objection_period")
+    }
+  }
+
+  given.ruling = Ruling { signed, verdict, reason, left_over }
+  if verdict is :upheld {
+    contested.ending = :rejected(signed, reason)
     state.incidents.put(given.incident, contested)
   }
 

@@ -1,6 +1,7 @@
 // Whether an annulment may take effect now, and if not, what it's waiting for.
 import error
 import json { Json }
+import ./disputes
 import ./effect { Effect, Move, PrizeMove, loses_prize }
 import ./incident { Incident }
 import ./ladder { Ladder }
@@ -42,19 +43,6 @@ fn notice_obstacle(notices: [Notice], moves: [PrizeMove], now: Moment) -> Obstac
   if has_had_time { none } else { :objection_period }
 }
 
-// An objection follows its matches into other incidents. If its own was rejected before this notice
-// was given, the player has had a fresh chance to object instead.
-fn is_contested_elsewhere(state: State, under_review: Incident, given: Notice) -> Bool {
-  claim result != is_heard(state, given.incident, under_review, given.loss.player)
-
-  state.notices_to(given.loss.player).any(other => {
-    if not other.is_contested() { return false }
-    state.incidents.read(other.incident, cause => {
-      not cause.was_rejected_before(given.issued) and cause.shares_match_with(under_review)
-    }) else panic("a stored id names an incident, and none is removed")
-  })
-}
-
 pub fn obstacle(state: State, id: Str, changes: Effect, now: Moment) -> Obstacle? {
   // The latest approval is for just these prize moves, and its giver was and is senior enough.
   claim if result is none {
@@ -87,9 +75,7 @@ pub fn obstacle(state: State, id: Str, changes: Effect, now: Moment) -> Obstacle
   // Nor is one that a loser made to another incident over the same match.
   claim if result is none and state.incidents.row(id) is some(cleared) {
     every given in state.notices_of(id) {
-      if changes.prizes.has(given.loss) {
-        is_heard(state, id, cleared, given.loss.player)
-      }
+      if changes.prizes.has(given.loss) { disputes.is_heard(state, id, cleared, given.loss.player) }
     }
   }
 
@@ -105,7 +91,8 @@ pub fn obstacle(state: State, id: Str, changes: Effect, now: Moment) -> Obstacle
           or state.notices_of(id).any(given => given.loss == move and given.deadline <= now)
       )
       and not state.notices_of(id).any(given => {
-        changes.prizes.has(given.loss) and is_contested_elsewhere(state, cleared, given)
+        changes.prizes.has(given.loss)
+          and not disputes.is_heard(state, id, cleared, given.loss.player)
       }) {
     result is none
   }
@@ -117,7 +104,7 @@ pub fn obstacle(state: State, id: Str, changes: Effect, now: Moment) -> Obstacle
   if waiting is not none { return waiting }
   moves = Set.of(changes.prizes)
   is_disputed = notices.any(given => {
-    moves.has(given.loss) and is_contested_elsewhere(state, under_review, given)
+    moves.has(given.loss) and disputes.is_owed_answer(state, id, given.loss.player)
   })
 
   if is_disputed { :objection_elsewhere } else { none }
@@ -163,35 +150,7 @@ pub proof fn nobody_is_moved_unheard(
         and given.loss == move
         and given.deadline <= now
         and (given.objection is none or given.ruling?.verdict == :overruled)
-        and is_heard(state, id, cause, player)
+        and disputes.is_heard(state, id, cause, player)
     }
-  }
-}
-
-// A director has overruled each objection that the player has made about any of `cause`'s matches:
-// under its own incident or, if that was rejected, under this one.
-spec fn is_heard(state: State, id: Text, cause: Incident, player: Text) -> Bool {
-  every key: Text, number: Int {
-    if state.notices.row(key) is some(given)
-        and given.loss.player == player
-        and given.objection is not none
-        and state.incidents.row(given.incident) is some(other)
-        and other.season == cause.season
-        and other.confirmation is some(theirs)
-        and cause.confirmation is some(ours)
-        and theirs.matches.has(number)
-        and ours.matches.has(number) {
-      given.ruling?.verdict == :overruled
-        or (other.ending is some(:rejected(_, _)) and is_overruled_under(state, id, player))
-    }
-  }
-}
-
-spec fn is_overruled_under(state: State, id: Text, player: Text) -> Bool {
-  any key: Text {
-    state.notices.row(key) is some(given)
-      and given.incident == id
-      and given.loss.player == player
-      and given.ruling?.verdict == :overruled
   }
 }

@@ -1,7 +1,7 @@
 // Runs generated reviews beside a plain model, which is written from the spec's words.
 import server/saved_state
 import ./ladder { Match }
-import ./notice { Ruling, Verdict }
+import ./notice { Verdict }
 import ./rating { Outcome }
 import ./role { Seniority }
 import ./samples { Player, fresh_replay, minute }
@@ -178,11 +178,13 @@ fn Trial.objections_over(self, which: Which, player: Text) -> List<ModelObjectio
 
 // A director rules on every notice that they can, of those that the incident gave that player.
 fn Trial.try_rulings(edit self, player: Player, which: Which, verdict: Verdict) {
-  ruling = Ruling { signed: @signed("director"), verdict, reason: "I read the logs" }
+  signed = @signed("director")
   var accepted = 0, expected = 0
   for (id, given) in @state.notices.all_with_key(it => it.incident, which.name).to_list() {
     if given.loss.player != player.name { continue }
-    if is_accepted(() => objections.rule_on(edit @state, id, ruling)) { accepted += 1 }
+    if is_accepted(() => objections.rule_on(edit @state, signed, id, verdict, "I read it")) {
+      accepted += 1
+    }
   }
 
   left_over =

@@ -42,12 +42,17 @@ pub RequestIndexes is store.Indexes<Text, MatchRequest> {
   }
 }
 
-pub data NoticeIndexes { player: store.Index<Text>, incident: store.Index<Text> }
+pub data NoticeIndexes {
+  player: store.Index<Text>,
+  incident: store.Index<Text>,
+  contested_by: store.Index<Text>,
+}
 
 pub NoticeIndexes is store.Indexes<Text, Notice> {
   fn add_keys(edit self, _id: Text, given: Notice) {
     @player.add(given.loss.player)
     @incident.add(given.incident)
+    if given.is_contested() { @contested_by.add(given.loss.player) }
   }
 }
 
@@ -215,7 +220,7 @@ pub State is saved_state.Stored {
     proved require kept_objections
 
     kept_rulings = tx.keeps_rule(
-      "a director rules once on an objection, and upholding it rejects the incident",
+      "a director rules once on a notice, and upholding rejects the incident",
       change_rules.directors_rule(before, after, tx),
     )
     proved require kept_rulings

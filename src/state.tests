@@ -1,5 +1,6 @@
 // These tests break each rule that `State.rules` checks, on purpose. The routes never do, so
 // nothing else would notice if a rule were weakened or removed.
+import ./effect { PrizeMove }
 import ./incident { Approval, Confirmation, Ending, Signature }
 import ./notice { Objection, Ruling, Verdict }
 import ./objections
@@ -260,7 +261,7 @@ fn broken_by_ruling(before: State, member: Str, ruling: Ruling?) -> Text? {
 }
 
 test "a ruling can't be forged, ignored or altered" {
-  rule = "a director rules once on an objection, and upholding it rejects the incident"
+  rule = "a director rules once on a notice, and upholding rejects the incident"
   (overruled, upheld) = (ruling_by("dee", :overruled), ruling_by("dee", :upheld))
   var before = approved_state()
   expect broken_by_ruling(before, "ann's account", overruled) == rule
@@ -270,12 +271,55 @@ test "a ruling can't be forged, ignored or altered" {
   expect broken_by_ruling(before, each("dee", "mo"), ruling_by("mo", :overruled)) == rule
   expect broken_by_ruling(before, "dee", upheld) == rule
   expect broken_rule(before, "dee", state => {
-    objections.rule_on(edit state, before.notices.all().keys()[0], upheld)
+    id = before.notices.all().keys()[0]
+    objections.rule_on(edit state, upheld.signed, id, :upheld, upheld.reason)
   }) is none
 
   edit_notices(edit before, given => given.ruling = upheld)
   expect broken_by_ruling(before, "dee", overruled) == rule
   expect broken_by_ruling(before, "dee", none) == rule
+}
+
+// Ann's objection under the notice "earlier" is left over, and she hasn't objected to "later".
+fn left_over_state(deadline: Moment) -> State {
+  var state = sample_state()
+  confirm(edit state)
+  state.incidents.put("rejected", Incident { ..state.incident("lag"), ending: rejection_by("dee") })
+  loss = PrizeMove { player: "ann", before: 1, after: none }
+  later = Notice { incident: "lag", loss, issued: minute(0), deadline }
+  state.notices.put("later", later)
+  state.notices.put("earlier", Notice {
+    ..later,
+    incident: "rejected",
+    objection: anns_objection(),
+  })
+
+  state
+}
+
+fn broken_by_answering(before: State, left_over: List<Text>) -> Text? {
+  ruling = Ruling { ..ruling_by("dee", :overruled), left_over }
+  broken_rule(before, "dee", state => _ = state.notices.update("later", it => it.ruling = ruling))
+}
+
+test "a ruling with no objection waits for the deadline, and answers just what's left over" {
+  rule = "a director rules once on a notice, and upholding rejects the incident"
+  var before = left_over_state(minute(100))
+  expect broken_by_answering(before, ["earlier"]) is none
+  expect broken_by_answering(before, []) == rule
+  expect broken_by_answering(before, ["earlier", "other"]) == rule
+  expect broken_by_answering(left_over_state(minute(101)), ["earlier"]) == rule
+
+  _ = before.incidents.update("rejected", it => it.ending = none)
+  expect broken_by_answering(before, []) == rule
+  expect broken_by_answering(before, ["earlier"]) == rule
+}
+
+test "an objection can't be slipped in under a ruling that never saw it" {
+  var before = left_over_state(minute(101))
+  _ = before.notices.update("later", it => it.ruling = ruling_by("dee", :overruled))
+  expect broken_by_objection(before, "ann's account", anns_objection())
+    == "only its player objects to a notice, in time and once"
 }
 
 // Annuls without asking whether it may.

@@ -44,7 +44,8 @@
 5. An annulment never costs me a prize place until I've been given notice of that loss, my time to
    object has run out, and a director has overruled every objection of mine about its matches,
    whatever became of the incident that I objected to.
-6. No other player can read my requests or objections.
+6. No other player can read my requests or objections, and nothing is ever shown as my objection
+   that I didn't write.
 7. An annulment throws out every match that was confirmed for it, and its recorded effect is just
    what it did to the standings.
 8. Nobody asks, objects or signs in another's name. No request, confirmation, approval, objection,
@@ -87,5 +88,5 @@
 - `overruled` answers the notice's own objection, and all of that player's that are left over at that
   moment. For those it holds in this incident alone, even if the incident gives them another notice.
   The earlier objections and rulings stay as they were.
-- The game sees notices, but not objections or requests.
+- The game sees notices, but not objections, rulings, what's left over or requests.
 - An annulment or a rejection is final.

@@ -55,12 +55,15 @@ pub fn Viewer.scope(self, see_all: Action) -> Scope {
   if may(@role, see_all) { :everyone } else { :own(@player() else fail not_allowed()) }
 }
 
-// What a player wrote is only for them and for the staff who review it.
+// What a player wrote, and the answer to it, is only for them and for the staff who review it.
+pub fn Viewer.may_read(self, player: Str) -> Bool { may(@role, :review) or @player() == player }
+
 pub fn Viewer.read(self, written: Private<Remark>) -> Remark? {
   claim if result is not none and @role is :player(id) { id == written.owner }
   claim if @role is :game { result is none }
+  claim if result is some(text) { written == Private<Remark>(written.owner, text) }
 
-  if not may(@role, :review) and @player() != written.owner { return none }
+  if not @may_read(written.owner) { return none }
   written.read(private_rows.read_as(written.owner))
 }
 

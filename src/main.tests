@@ -455,7 +455,10 @@ test "an objection is answered under its own incident, or once that's rejected, 
     _ = object(ann, a.notice)
     wait(48h)
     expect rule_on(dee, b.notice, "overruled").text_at("error") == "no_objection"
+    expect ann.get("/notices").json_at("items.1.left_over") == "[]"
     expect reject(dee, a.incident).status() == 200
+    expect ann.get("/notices").text_at("items.1.left_over.0.statement") == "ann won fairly"
+    expect not ann.get("/notices").contains("ruling")
     expect annul(dee, b.incident).text_at("error") == "objection_elsewhere"
     expect rule_on(dee, b.notice, "overruled").status() == 200
     expect annul(dee, b.incident).status() == 200
@@ -487,6 +490,38 @@ test "a director may overrule what's left over once the new notice's deadline ha
     }
 
     expect ann.get("/notices").text_at("items.0.objection.ruling.verdict") == "upheld"
+  })
+}
+
+test "a notice shows its player and staff what's left over, and its own ruling" {
+  with_server(() => {
+    (ann, dee) = start_close_season()
+    a = set_up_and_uphold(ann, dee)
+    b = set_up(dee, ["m1"])
+    wait(48h)
+    expect dee.get("/notices").int_at("items.1.left_over.size") == 1
+    ruled = rule_on(dee, b.notice, "overruled")
+    expect ruled.text_at("ruling.verdict") == "overruled" and not ruled.contains(`"objection"`)
+
+    director_id = dee.get(b.incident).text_at("approvals.0.signed.member")
+    for reader in [ann, dee, log_in("sam"), log_in("eve")] {
+      listed = reader.get("/notices")
+      expect listed.text_at("items.0.ruling.verdict") == "upheld"
+      expect listed.json_at("items.0.left_over") == "[]"
+      expect listed.int_at("items.1.left_over.size") == 1
+      expect "/notices/{listed.text_at("items.1.left_over.0.notice")}" == a.notice
+      expect listed.text_at("items.1.left_over.0.statement") == "ann won fairly"
+      expect listed.text_at("items.1.left_over.0.ruling.verdict") == "upheld"
+      expect listed.text_at("items.1.ruling.verdict") == "overruled"
+      expect listed.text_at("items.1.ruling.signed.member") == director_id
+      expect not listed.json_at("items.1").contains(`"objection"`)
+    }
+
+    for_game = log_in("game").get("/notices")
+    expect for_game.int_at("items.size") == 2
+    for secret in ["left_over", "ruling", "won fairly", "upheld", "overruled"] {
+      expect not for_game.contains(secret)
+    }
   })
 }
 
@@ -590,6 +625,7 @@ test "an objection that's left over doesn't touch an incident over other matches
     (ann, dee) = start_close_season()
     _ = set_up_and_uphold(ann, dee)
     b = set_up(dee, ["m2"])
+    expect ann.get("/notices").json_at("items.1.left_over") == "[]"
     wait(48h)
     expect rule_on(dee, b.notice, "overruled").text_at("error") == "no_objection"
     expect annul(dee, b.incident).status() == 200
@@ -904,6 +940,19 @@ test "the game can't tell who has asked or objected, or been overruled" {
       expect object(ann, notice).status() == 200
       rule_on(dee, notice, "overruled")
     })
+  })
+}
+
+test "the game and other players can't tell that an objection is left over, or was answered" {
+  set_time_limit(5m)
+  two_worlds.run(with_server, worlds => {
+    (ann, dee) = start_close_season()
+    (a, b) = (set_up(dee, ["m1"]), set_up(dee, ["m1"]))
+    outsiders = [log_in("game"), member("abe", :player("abe"))]
+    _ = worlds.secretly(owner: ann, outsiders: outsiders, () => object(ann, a.notice))
+    expect reject(dee, a.incident).status() == 200
+    wait(48h)
+    _ = worlds.secretly(owner: ann, outsiders: outsiders, () => rule_on(dee, b.notice, "overruled"))
   })
 }
 

@@ -2,8 +2,10 @@
 import error
 import json { Json }
 import server/http { Request, Response, SignedIn }
+import server/private_rows { Private }
 import server/verbs { Verbs }
 import ./access { Viewer }
+import ./disputes
 import ./effect { PrizeMove }
 import ./incident { Status }
 import ./names { Remark }
@@ -27,11 +29,25 @@ data NoticeView is Json {
   issued: Moment,
   deadline: Moment,
   objection: ObjectionView?,
+  ruling: Ruling?,
+  left_over: List<LeftOverView>?,
 }
 
 data ObjectionView { at: Moment, statement: Text, ruling: Ruling? }
+data LeftOverView { notice: Text, statement: Text, ruling: Ruling? }
 
 fn view(state: State, viewer: Viewer, id: Str, given: Notice) -> NoticeView {
+  // Nothing is shown as a player's objection but the words that they saved as one.
+  claim if result.objection is some(shown) { objects_with(given, shown.statement) }
+  claim if result.left_over is some(items) {
+    every item in items {
+      disputes.is_left_over(state, item.notice, given.incident, given.loss.player)
+        and state.notices.row(item.notice) is some(other)
+        and objects_with(other, item.statement)
+        and item.ruling == other.ruling
+    }
+  }
+
   // A list calls this for every notice, so it doesn't copy the incident.
   (season, incident_status) = state.incidents.read(given.incident, it => (it.season, it.status()))
     else panic("a stored id names an incident, and none is removed")
@@ -45,13 +61,34 @@ fn view(state: State, viewer: Viewer, id: Str, given: Notice) -> NoticeView {
     issued: given.issued,
     deadline: given.deadline,
     objection: objection_view(viewer, given),
+    ruling: if viewer.may_read(given.loss.player) { given.ruling } else { none },
+    left_over: left_over_view(state, viewer, given),
   }
+}
+
+spec fn objects_with(given: Notice, statement: Text) -> Bool {
+  given.objection?.statement is some(written) and any words: Remark {
+    words == statement and written == Private<Remark>(written.owner, words)
+  }
+}
+
+spec fn NoticeView.hides_dispute(self) -> Bool {
+  @objection is none and @ruling is none and @left_over is none
 }
 
 fn objection_view(viewer: Viewer, given: Notice) -> ObjectionView? {
   objection = try given.objection
   statement = try viewer.read(objection.statement)
   ObjectionView { at: objection.at, statement, ruling: given.ruling }
+}
+
+fn left_over_view(state: State, viewer: Viewer, given: Notice) -> List<LeftOverView>? {
+  if not viewer.may_read(given.loss.player) { return none }
+  ids = disputes.left_over(state, given.incident, given.loss.player)
+  state.notices.get_all(ids).filter_map(((notice, other)) => {
+    shown = try objection_view(viewer, other)
+    LeftOverView { notice, statement: shown.statement, ruling: shown.ruling }
+  })
 }
 
 data Search is http.Query {
@@ -63,7 +100,7 @@ data Search is http.Query {
 // Returns none for a notice that's another player's, or that the search leaves out.
 fn Search.show(self, state: State, viewer: Viewer, id: Str, given: Notice) -> NoticeView? {
   claim if result is some(shown) and viewer.player() is some(own) { shown.loss.player == own }
-  claim if viewer.is_game() { result?.objection is none }
+  claim if result is some(shown) and viewer.is_game() { shown.hides_dispute() }
 
   if viewer.is_rival_of(given.loss.player) { return none }
   if @incident is some(wanted) and given.incident != wanted { return none }
@@ -75,14 +112,14 @@ fn list(caller: SignedIn<Text>, request: Request, search: Search) -> Page<Notice
 }
 
 fn page_for(state: State, member: Str, search: Search) -> Page<NoticeView> {
-  // A player is only shown their own, and the game is shown no objection.
+  // A player is only shown their own, and the game is shown no objection or ruling.
   claim fails == (state.roles.row(member) is none)
   claim if succeeds and state.roles.row(member) is some(:player(own)) {
     every item in result.items { item.loss.player == own }
   }
 
   claim if succeeds and state.roles.row(member) is some(:game) {
-    every item in result.items { item.objection is none }
+    every item in result.items { item.hides_dispute() }
   }
 
   viewer = access.viewer(state, member)

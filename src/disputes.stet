@@ -9,9 +9,9 @@ pub fn left_over(state: State, incident_id: Str, player: Str) -> List<Text> {
     result.has(key) == is_left_over(state, key, incident_id, player)
   }
 
-  contested(state, player).filter_map(((key, cause)) => {
-    if cause == incident_id or not is_rejected(state, cause) { return none }
-    if share_a_match(state, incident_id, cause) { key } else { none }
+  contested(state, player).filter(key => {
+    cause = incident_of(state, key)
+    cause != incident_id and is_rejected(state, cause) and share_a_match(state, incident_id, cause)
   })
 }
 
@@ -21,18 +21,31 @@ pub fn is_owed_answer(state: State, incident_id: Str, player: Str) -> Bool {
     result != is_heard(state, incident_id, cause, player)
   }
 
-  contested(state, player).any(((key, cause)) => {
-    is_answered = is_rejected(state, cause)
-      and state.notices_to(player).any(it => it.incident == incident_id and it.overrules(key))
-
-    not is_answered and share_a_match(state, incident_id, cause)
+  contested(state, player).any(key => {
+    cause = incident_of(state, key)
+    if is_rejected(state, cause) and is_answered(state, incident_id, player, key) { return false }
+    share_a_match(state, incident_id, cause)
   })
 }
 
-// The ids of the notice and the incident, for each of the player's objections that isn't overruled.
-fn contested(state: State, player: Str) -> List<(Text, Text)> {
-  rows = state.notices.all_with_key(it => it.contested_by, player).to_list()
-  rows.map(((key, given)) => (key, given.incident))
+fn is_answered(state: State, incident_id: Str, player: Str, key: Str) -> Bool {
+  claim result == is_overruled_under(state, incident_id, player, key)
+
+  state.notices_to(player).any(given => given.incident == incident_id and given.overrules(key))
+}
+
+// The ids of the player's notices that have an objection which isn't overruled there.
+fn contested(state: State, player: Str) -> List<Text> {
+  claim every key: Text {
+    result.has(key)
+      == (state.notices.row(key) is some(it) and it.loss.player == player and it.is_contested())
+  }
+
+  state.notices.all_with_key(it => it.contested_by, player).keys()
+}
+
+fn incident_of(state: State, key: Str) -> Text {
+  state.notices.read(key, given => given.incident) else panic("an index only lists stored rows")
 }
 
 // These run for each notice in a list, so they don't copy the incidents.

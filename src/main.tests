@@ -146,6 +146,37 @@ test "a player asks once about a match of their own, and only they and staff see
   })
 }
 
+test "once the admin has removed an account's role, only the admin gives it one again" {
+  with_server(() => {
+    (game, admin, stolen) = (start_season(), log_in("root"), sign_up("stolen"))
+    _ = ask(member("ann", :player("ann")), "m0")
+    expect grant(game, stolen.id, :player("ann")).status() == 200
+    expect admin.delete("/members/{stolen.id}/role").status() == 204
+    if each(false, true) {
+      kill()
+      start([])
+    }
+
+    refused = grant(game, stolen.id, :player("ann"))
+    expect refused.status() == 403 and refused.text_at("error") == "not_allowed"
+    expect stolen.client.get("/requests").status() == 403
+
+    expect grant(admin, stolen.id, :player("ann")).status() == 200
+    expect stolen.client.get("/requests").text_at("items.0.reason") == "ann lagged"
+  })
+}
+
+test "the game can't link the admin's own account" {
+  with_server(() => {
+    (game, admin) = (member("game", :game), log_in("root"))
+    refused = grant(game, admin.get("/members").text_at("items.0.id"), :player("ann"))
+    expect refused.status() == 403 and refused.text_at("error") == "not_allowed"
+    expect admin.get("/requests").status() == 403
+    expect grant(game, sign_up("ann").id, :player("ann")).status() == 200
+    expect grant(game, "nobody", :player("ann")).status() == 404
+  })
+}
+
 // Returns the incident's path.
 fn open_incident(support: TestClient, season_id: Str = "s1") -> Text {
   body = json.object().put("season", season_id).put("summary", "Packet loss").finish()

@@ -60,6 +60,7 @@ fn revoke_role(admin: Staff<Text>, request: Request, id: Str) -> Response {
   database.write(request, admin, (state, tx) => {
     _ = error.found(tx.members.get(id))
     state.roles.remove(id)
+    state.revoked.put(id, tx.now)
     tx.withhold_stored_responses(id)
     http.empty(204)
   })

@@ -19,10 +19,21 @@ fn acts_as_player(state: State, tx: Tx, player: Str) -> Bool {
 }
 
 pub fn roles_are_granted_properly(before: State, after: State, tx: Tx) -> Bool {
-  after.roles.all_changes(before.roles, (_, was, now) => {
-    tx.role >= admin_role
-      or (was is none and now is some(:player(_)) and before.allows(tx.user_id, :link_player))
+  after.roles.all_changes(before.roles, (id, was, now) => {
+    if tx.role >= admin_role { return true }
+    was is none
+      and now is some(:player(_))
+      and before.allows(tx.user_id, :link_player)
+      and not before.revoked.has(id)
+      and not (tx.members.get(id) is some(account) and account.role >= admin_role)
   })
+}
+
+pub fn removals_are_remembered(before: State, after: State, tx: Tx) -> Bool {
+  after.roles.all_changes(before.roles, (id, _, now) => now is not none or after.revoked.has(id))
+    and after.revoked.all_changes(before.revoked, (_, _, now) => {
+      now is not none and tx.role >= admin_role
+    })
 }
 
 pub fn terms_are_fixed(before: State, after: State) -> Bool {

@@ -57,7 +57,8 @@ pub NoticeIndexes is store.Indexes<Text, Notice> {
 }
 
 pub type State {
-  pub roles: store.Table<Text, Role> = store.Table(),  // by member id
+  pub roles: store.Table<Text, Role> = store.Table(),      // by member id
+  pub revoked: store.Table<Text, Moment> = store.Table(),  // when the admin removed their role
   pub seasons: store.Table<Text, Season> = store.Table(),
   pub ladder: Ladder = Ladder.new(),
   pub requests: store.Table<Text, MatchRequest, store.InMemory, RequestIndexes> = store.Table(),
@@ -140,14 +141,28 @@ pub State is saved_state.Stored {
   // This runs after every change, whichever route made it. If a rule is broken, nothing is saved.
   fn rules(before: State, after: State, edit tx: Tx) {
     // A new table won't compile until it's listed here, so that its rules aren't forgotten.
-    State { roles: _, seasons: _, ladder, requests: _, incidents: _, notices: _, effects: _ } =
-      after
+    State {
+      roles: _,
+      revoked: _,
+      seasons: _,
+      ladder,
+      requests: _,
+      incidents: _,
+      notices: _,
+      effects: _,
+    } = after
 
     kept_roles = tx.keeps_rule(
       "the admin sets roles, and the game only links new players",
       change_rules.roles_are_granted_properly(before, after, tx),
     )
     proved require kept_roles
+
+    kept_removals = tx.keeps_rule(
+      "the admin's removal of a role is remembered",
+      change_rules.removals_are_remembered(before, after, tx),
+    )
+    proved require kept_removals
 
     kept_terms =
       tx.keeps_rule("a season's terms never change", change_rules.terms_are_fixed(before, after))

@@ -1,5 +1,6 @@
 // These tests break each rule that `State.rules` checks, on purpose. The routes never do, so
 // nothing else would notice if a rule were weakened or removed.
+import server/members
 import ./effect { PrizeMove }
 import ./incident { Approval, Confirmation, Ending, Signature }
 import ./notice { Objection, Ruling, Verdict }
@@ -25,9 +26,10 @@ fn sample_state() -> State {
   state
 }
 
-// Returns the first rule that's broken if `member` makes this edit.
+// Returns the first rule that's broken if `member` makes this edit. The admin is "root".
 fn broken_rule(before: State, member: Str, make_edit: fn(edit State) fails error.Error) -> Text? {
-  var after = copy before, tx = saved_state.fake_tx(member, minute(100))
+  level = if member == "root" { admin_role } else { 0 }
+  var after = copy before, tx = saved_state.fake_tx(member, minute(100), level)
   make_edit(edit after)
   saved_state.run_rules(before, after, edit tx)
   tx.broken_rule.map(broken => "{broken}")
@@ -39,6 +41,30 @@ test "the game can only link new players" {
   expect broken_rule(before, "ann", state => state.roles.put("ann", :player("ann"))) == rule
   expect broken_rule(before, "game", state => state.roles.put("ann", :engineer)) == rule
   expect broken_rule(before, "game", state => state.roles.put("game", :player("ann"))) == rule
+}
+
+test "a removal can't be forgotten or forged, and only the admin can undo it" {
+  rule = "the admin's removal of a role is remembered"
+  var before = sample_state()
+  expect broken_rule(before, "root", state => state.roles.remove("sam")) == rule
+  expect broken_rule(before, "game", state => state.revoked.put("new", minute(100))) == rule
+
+  before.revoked.put("stolen", minute(99))
+  expect broken_rule(before, "root", state => state.revoked.remove("stolen")) == rule
+  expect broken_rule(before, "root", state => state.roles.put("stolen", :player("ann"))) is none
+  expect broken_rule(before, "game", state => state.roles.put("stolen", :player("ann")))
+    == "the admin sets roles, and the game only links new players"
+}
+
+test "the game can't link an admin" {
+  before = sample_state()
+  var after = copy before, tx = saved_state.fake_tx("game", minute(100))
+  id = members.add_account(edit tx, "root", members.no_password(), database).to_member().id
+  members.set_role(edit tx, id, admin_role, members.allowed_by_app(), database)
+  after.roles.put(id, :player("ann"))
+  saved_state.run_rules(before, after, edit tx)
+  expect tx.broken_rule.map(broken => "{broken}")
+    == "the admin sets roles, and the game only links new players"
 }
 
 test "a season's terms can't change" {

@@ -50,10 +50,14 @@
    what it did to the standings.
 8. Nobody asks, objects or signs in another's name. No request, confirmation, approval, objection,
    ruling or recorded effect is ever removed or rewritten, though support may regroup a request.
+9. An account whose role the admin removed stays without one until the admin says otherwise.
 
 ## Other rules
 - An account has one role. A player may have several accounts. Accounts aren't deleted, since the
   record of each review names them. A login lasts 30 days, even the game's.
+- The game can't link an admin's account, or one whose role the admin removed (403 `not_allowed`).
+  A removal counts even if the account had no role just then. Those that earlier releases made left no
+  record, so the admin has to repeat one for it to count.
 - A season's terms never change. It has up to 100 divisions and 1,000 prize places, and allows from
   an hour to a year for objections. A rating below the lowest division has no division.
 - Ids are 1 to 64 letters, digits, hyphens or underscores, and their case matters. A reason, summary

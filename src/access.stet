@@ -24,7 +24,9 @@ pub fn signature(tx: Tx) -> Signature { Signature { member: tx.user_id, at: tx.n
 pub fn permit_grant(state: State, tx: Tx, member: Str, granted: Role) {
   if tx.role >= admin_role { return }
   permit(state, tx.user_id, :link_player)
-  if granted is not :player(_) or state.roles.has(member) { fail not_allowed() }
+  is_admin = tx.members.get(member) is some(account) and account.role >= admin_role
+  is_new = not (state.roles.has(member) or state.revoked.has(member) or is_admin)
+  if granted is not :player(_) or not is_new { fail not_allowed() }
 }
 
 // A caller who has a role.

@@ -166,6 +166,27 @@ test "once the admin has removed an account's role, only the admin gives it one 
   })
 }
 
+test "whether the game links an account before or after the admin's removal, it has no role" {
+  with_server(() => {
+    (game, admin, stolen) = (member("game", :game), log_in("root"), sign_up("stolen"))
+    if each(false, true) {
+      expect grant(game, stolen.id, :player("ann")).status() == 200
+    }
+
+    statuses = simulate(only: [], () => tasks.map_index(3, task => {
+      if task == 1 {
+        admin.delete("/members/{stolen.id}/role").status()
+      } else {
+        grant(game, stolen.id, :player("ann")).status()
+      }
+    }))
+
+    expect statuses is [200, 204, 403] | [403, 204, 200 | 403]
+    expect grant(game, stolen.id, :player("ann")).status() == 403
+    expect stolen.client.get("/requests").status() == 403
+  })
+}
+
 test "the game can't link the admin's own account" {
   with_server(() => {
     (game, admin) = (member("game", :game), log_in("root"))

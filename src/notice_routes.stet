@@ -33,8 +33,8 @@ data NoticeView is Json {
   left_over: List<LeftOverView>?,
 }
 
-data ObjectionView { at: Moment, statement: Text, ruling: Ruling? }
-data LeftOverView { notice: Text, statement: Text, ruling: Ruling? }
+data ObjectionView { at: Moment, statement: Remark, ruling: Ruling? }
+data LeftOverView { notice: Text, statement: Remark, ruling: Ruling? }
 
 fn view(state: State, viewer: Viewer, id: Str, given: Notice) -> NoticeView {
   // Nothing is shown as a player's objection but the words that they saved as one.
@@ -66,10 +66,8 @@ fn view(state: State, viewer: Viewer, id: Str, given: Notice) -> NoticeView {
   }
 }
 
-spec fn objects_with(given: Notice, statement: Text) -> Bool {
-  given.objection?.statement is some(written) and any words: Remark {
-    words == statement and written == Private<Remark>(written.owner, words)
-  }
+spec fn objects_with(given: Notice, words: Remark) -> Bool {
+  given.objection?.statement is some(saved) and saved == Private<Remark>(saved.owner, words)
 }
 
 spec fn NoticeView.hides_dispute(self) -> Bool {

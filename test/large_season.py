@@ -106,7 +106,10 @@ def approved_incident(staff, season, prizes, matches):
     call(staff["admin"], "PUT", f"/seasons/{season}", terms)
     for at in range(0, len(matches), BATCH):
         call(staff["game"], "POST", f"/seasons/{season}/matches", {"matches": matches[at:at + BATCH]})
+    return approve_another(staff, season, matches)
 
+
+def approve_another(staff, season, matches):
     opened = call(staff["support"], "POST", "/incidents", {"season": season, "summary": "é" * 2000})
     path = f"/incidents/{opened['id']}"
     findings = {"fault": FAULT, "matches": [match["id"] for match in matches[:ANNULLED]]}
@@ -130,6 +133,29 @@ def group_many_requests(staff):
     call(player, "POST", f"/notices/{notice['id']}/objection", {"statement": longest})
     ruling = {"verdict": "upheld", "reason": longest}
     call(staff["director"], "POST", f"/notices/{notice['id']}/ruling", ruling)
+
+
+def leave_many_objections_over(staff, matches):
+    """Everyone who would lose a prize objects at length, and their incident is opened again."""
+    director, longest = staff["director"], "🎮" * 2000
+    account = call(None, "POST", "/join", {"name": "everyone", "password": PASSWORD})
+
+    def notices_of(incident):
+        return [row for row in every_item(director, "/notices") if incident.endswith(row["incident"])]
+
+    first = approved_incident(staff, "reopened", PRIZES, matches)
+    earlier = {row["loss"]["player"]: row["id"] for row in notices_of(first)}
+    for player, notice in earlier.items():
+        call(staff["admin"], "PUT", f"/members/{account['id']}/role", {"role": {"player": player}})
+        call(account["token"], "POST", f"/notices/{notice}/objection", {"statement": longest})
+    call(director, "POST", f"{first}/rejection", {"reason": longest})
+
+    later = notices_of(approve_another(staff, "reopened", matches))
+    assert len(later) == len(earlier) > PRIZES // 4
+    for row in later:
+        assert row["left_over"] == [{"notice": earlier[row["loss"]["player"]], "statement": longest}]
+    ruling = {"verdict": "overruled", "reason": longest}
+    assert refusal(director, "POST", f"/notices/{later[0]['id']}/ruling", ruling) == "objection_period"
 
 
 def seconds(*request):
@@ -173,6 +199,7 @@ def main():
         game, support = staff["game"], staff["support"]
         approve_many_times(staff, matches)
         group_many_requests(staff)
+        leave_many_objections_over(staff, matches[:PLAYERS])
 
         # A script can't wait out an objection period, so the prizes have a season of their own.
         contested = approved_incident(staff, "prizes", PRIZES, matches[:PLAYERS])

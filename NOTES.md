@@ -1,37 +1,18 @@
 # Notes
 
 ## Open questions for the owner
-- **Which rating formula does the game use?** The spec names none. This is Elo with K = 32, from
-  1500, rounded to a whole number at each match. Another formula would only change src/rating.stet,
-  but must be chosen before real matches are stored.
-- **What is a match's "original order"?** Here it's the order in which the game reported it, even if
-  its clock times say otherwise.
-- **How are ties for a prize place broken?** Here by more wins, and then by the lower player id.
 - **Is dropping from first prize to second "losing a prize"?** Here it is, so that player may object.
-- **What if new matches change the prize moves, and later ones change them back?** An approval is
-  compared with the moves at the moment of annulment, so it counts again then, even if an annulment
-  was refused in between. What happens is still just what was approved. Read strictly, the spec wants
-  a new approval, which would take a replay for each approved incident at every report.
 - **Must prize annulments work while a season is being played?** An approval lapses if any prize move
   changes, and a loss from 3rd to 4th that becomes 2nd to 3rd starts a new objection period. Among
   5,000 players, ten new matches changed the moves 11% of the time with 10 prizes, 50% with 100, and
   always with 1,000. So a wide annulment may have to wait until play stops. Comparing only who enters
   or leaves the prizes would ease that (10%, 29% and 65%), but not end it.
-- **How does a player hear of a notice?** The service sends nothing. The game is expected to read
-  `GET /notices` and tell them. The deadline runs whether or not they've seen it or have an account,
-  and while the service is down or its disk is too full to save an objection. Nobody can extend it.
-- **Is the game trusted with what players write?** It can't read requests or objections itself, but
-  it may link any account that has no role to any player, and that account can then read as them, and
-  use up their one objection. That includes an account whose role the admin removed. Leaving links to
-  the admin would stop this, at the cost of linking each player by hand.
-- **Is the admin trusted with everything?** They may give any role to their own accounts, so one
-  person could confirm and approve. Anyone may sign up under a name that looks like another's, so
-  roles should go by id. No route changes a password or removes an admin.
-- **Are 500,000 matches and 50,000 players enough for a season?** The spec sets no limit. Past these,
-  reports are refused, since other writes wait while an annulment replays the season.
-- **Are there team matches?** Here every match has two players.
 - **Does a season ever end?** The spec doesn't say, so matches can be reported and annulled at any
   time. The service doesn't know whether prizes have been paid.
+- **May a notice take a second ruling, for an objection that the first didn't cover?** Here it can't.
+  Say Ann objects to both A and B, is overruled on B, and then A is rejected or she's upheld there. B is
+  blocked and its notice has its ruling, so it has to be rejected and opened again. The same goes for a
+  ruling saved by a release that had no `left_over`, which only answers its own notice's objection.
 
 ## Rules that must always hold
 1. My rating is always what a fresh replay of the remaining matches, in their original order, gives.
@@ -39,8 +20,9 @@
    Only the game records a match, and nothing else about one ever changes.
 3. No annulment takes effect without the approval of someone senior enough for what it does at that
    moment, who isn't the engineer who confirmed it.
-4. An annulment moves just the prizes that its approver agreed to. If new matches change who gains
-   or loses one, it has to be approved again.
+4. An annulment moves just the prizes that its approver agreed to. The approval is compared with the
+   prize moves at the moment of annulment. If new matches have changed them, it has to be approved
+   again, but if they've changed and changed back, it counts again.
 5. An annulment never costs me a prize place until I've been given notice of that loss, my time to
    object has run out, and a director has overruled every objection of mine about its matches,
    whatever became of the incident that I objected to.
@@ -53,6 +35,12 @@
 9. An account whose role the admin removed stays without one until the admin says otherwise.
 
 ## Other rules
+- Ratings are Elo with K = 32, from 1500, rounded to a whole number at each match. A match has two
+  players, and its original order is the order in which the game reported it, whatever its times say.
+- A tie for a place is broken by more wins, and then by the lower player id.
+- A season holds up to 500,000 matches and 50,000 players. Past these, reports are refused.
+- The game is trusted to link accounts to players, and the admin to give roles. No route changes a
+  password or removes an admin.
 - An account has one role. A player may have several accounts. Accounts aren't deleted, since the
   record of each review names them. A login lasts 30 days, even the game's.
 - The game can't link an admin's account, or one whose role the admin removed (403 `not_allowed`).
@@ -74,12 +62,14 @@
 - A confirmation can't be edited. To correct one, reject the incident and open another.
 - Two incidents may confirm the same match, and the first to be annulled is the one that it names.
   One annulment can void another's approval, just as new matches can.
-- Only the latest approval counts, and another is refused while it stands. It lapses if any prize
-  move changes, even between the same players, if the effect outgrows its seniority, or if its
-  approver is no longer senior enough.
+- Only the latest approval counts, and another is refused while it stands. It doesn't stand while any
+  prize move differs, even between the same players, while the effect outgrows its seniority, or while
+  its approver is no longer senior enough.
 - Once an incident has been approved, only an approver who is at least as senior may reject it.
 - Notices are issued on approval. A new approval gives a new notice, with the full time, for each loss
   that the incident hasn't given notice of before. An unchanged loss keeps its deadline.
+- The service sends nothing: the game passes notices on. A deadline goes by the clock, even during an
+  outage or if the player hasn't seen the notice, and nobody can extend it.
 - A player objects once to each notice, before its deadline. An objection blocks the annulment until
   a director rules on it, even if that player no longer stands to lose. The director who approved may
   rule. A notice takes one ruling, and no objection after it. `upheld` rejects the incident.

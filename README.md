@@ -17,6 +17,8 @@ prize place that would change. Once it's approved, and any objections are settle
     ADMIN_NAME=root ADMIN_PASSWORD='a long password' tmp/main
 
 It listens on `HOST` and `PORT` (127.0.0.1:8080), and keeps its data in the folder `DATA` (data/).
+Back that up before an upgrade, since an earlier release may not open it afterward.
+
 Here is a whole review, with curl and jq:
 
 ```sh
@@ -51,6 +53,23 @@ call $sam POST $incident/annulment
 call $bob GET /seasons/winter/standings
 ```
 
+### What staff should know
+- **If players couldn't object, reject the incident and open it again.** The service sends nothing, so
+  the game has to read `GET /notices` and pass them on. Deadlines go by the clock, even while the
+  service is down or its disk is full, and a new incident gives everyone the full time.
+- **An objection outlasts its incident.** If that's rejected and the objection wasn't overruled, it's
+  *left over*. It blocks any incident that shares a match and would cost that player a prize
+  (`objection_elsewhere`), until a director overrules on the notice that this one gave them. Read the
+  notice's `left_over` first. A notice takes one ruling, so settle the player's objections to other
+  incidents before you give it.
+- **The game is trusted to link accounts.** It could sign up an account and link it to any player. That
+  account could read their requests and objections, ask in their name, and use up their one objection
+  to a notice. It can't link an admin's account, or one whose role the admin removed.
+- **The admin is trusted to give roles.** They could give any role to accounts of their own, so one
+  person could confirm, approve, overrule and annul, report matches, or act as any player.
+- **Give roles by id.** Anyone may sign up under a name that looks like another's, so get the id from
+  the person, and don't pick a name from `GET /members`.
+
 ## Routes
 An account can do nothing until it has a role. *Staff* are support, engineers and approvers.
 
@@ -58,7 +77,7 @@ An account can do nothing until it has a role. *Staff* are support, engineers an
 |-|-|-|
 | `POST /join`, `/login`, `/logout` | anyone | Accounts, with `name` and `password` |
 | `GET /members` | admin | Lists accounts and their roles |
-| `PUT`, `DELETE /members/:id/role` | admin | Sets or removes a role. The game may also make an account that has none a player |
+| `PUT`, `DELETE /members/:id/role` | admin | Sets or removes a role. The game may also make an account a player, if it has no role, has had none removed and isn't an admin's |
 | `PUT /seasons/:id` | admin | Creates a season |
 | `GET /seasons`, `/seasons/:id/standings`, `…/standings/:player`, `…/matches/:match_id` | any role | Shows the ladder |
 | `POST /seasons/:id/matches` | game | Rates matches, in order. `outcome` is `win`, `draw` or `loss`, for `player` |
@@ -70,9 +89,9 @@ An account can do nothing until it has a role. *Staff* are support, engineers an
 | `POST /incidents/:id/confirmation` | engineer | Names the fault and its matches |
 | `GET /incidents/:id/effect` | staff | Shows the `changes`, whose approval it `needs`, and any `obstacle` to annulling now. Afterward, shows what the annulment did |
 | `POST /incidents/:id/approvals` | approver | Approves. `prizes` must repeat the effect's `changes.prizes` |
-| `GET /notices?incident=` | staff, game, or a player for their own | Lists who would lose a prize, and their deadlines |
+| `GET /notices?incident=` | staff, game, or a player for their own | Lists who would lose a prize, and their deadlines. All but the game also see any `objection` and `ruling`, and `left_over`, whose items have a `notice` id, a `statement` and any `ruling` |
 | `POST /notices/:id/objection` | its player | Objects, with a `statement` |
-| `POST /notices/:id/ruling` | director | Gives a `verdict`, `upheld` or `overruled`, and a `reason` |
+| `POST /notices/:id/ruling` | director | Gives a `verdict`, `upheld` or `overruled`, and a `reason`. With no objection, it needs one that's left over, and waits for the deadline |
 | `POST /incidents/:id/annulment` | support, approver | Annuls the matches, or answers 409 with the obstacle |
 | `POST /incidents/:id/rejection` | staff | Closes the incident, with a `reason` |
 | `GET /healthz` | anyone | Says whether it's ready |
@@ -102,10 +121,15 @@ aren't checked again.
 - Everyone who loses a prize place by it has a notice of that loss whose deadline has passed, and
   every objection to the incident has been overruled. A notice allows the season's full time, and is
   never shortened or removed.
-- If one of those players objected to another incident that shares a match with it, that objection has
-  been overruled too, unless its incident was rejected before they were given this notice.
-- Only its own player objects to a notice, before the deadline, and only a director rules. Neither is
-  altered afterward, and upholding an objection rejects the incident.
+- If one of those players objected to another incident that shares a match with it, a director has
+  overruled that objection too: either there, or on one of this incident's notices to them, at a time
+  when the objection was already left over.
+- Only its own player objects to a notice, before the deadline and before any ruling, and only a
+  director rules. Neither is altered afterward, and `upheld` rejects the incident. A notice with no
+  objection is only ruled on after its deadline, and if one is left over.
+- Only the admin changes or removes a role. The only role that anyone else gives is a player's, by the
+  game, to an account that has none, isn't an admin's and has no removal on record. Every removal is
+  recorded for good.
 - Only a player files their own request, about a match that they played. It's never removed or
   changed, except that support groups it.
 - An incident and its approvals are never removed or rewritten. Each step that it records is signed
@@ -120,23 +144,27 @@ and sends their answer, is only tested.
 - The effect that's worked out beforehand is the change from today's standings to a fresh replay
   without the confirmed matches.
 - An approval records the prize moves that its approver sent, and leaves each loser with a notice.
-- A first objection that's in time is accepted while the incident is undecided, and so is a director's
-  ruling on it. So is an annulment that has no obstacle, and there are no obstacles but those above.
+- While the incident is undecided and the notice has no ruling, a first objection that's in time is
+  accepted. So is a director's ruling on it, or after the deadline on what's left over. So is an
+  annulment that has no obstacle, and there are no obstacles but those above.
+- What a notice shows as an objection is the statement that was saved as one. Each item of its
+  `left_over` is an objection of that player's that's left over for it, with that one's own ruling.
 - Prize places go by rating, then wins, then id. The index that the standings are read from has every
   player in that order, and a line of the standings has the same rating and division as an effect
   uses. It has the same prize place if the store counts along that index correctly, which is only
   tested.
 - A player's reason or statement is only handed out for that player's role or a staff role, and no
   route has another way to read one. A player's lists have only their own requests and notices. The
-  lists show the game no request or objection, and refuse an account that has no role.
+  lists show the game no request, objection or ruling, and refuse an account that has no role.
 - Trying to object to another's notice is refused in the same way whether or not they've objected.
 
 **Only tested:**
 - That the rating table and the points for each outcome match Elo's formula. The replay in the proofs
   uses the same ones.
 - The number that the standings show as a player's place, and that paging leaves nothing out.
-- That a sound report, request, confirmation or approval is accepted, and the status that a request
-  shows.
+- That a sound report, request, confirmation, approval or link is accepted, the status that a request
+  shows, and that a notice shows its ruling and all that's left over.
+- That notices which an earlier release saved keep their objections and rulings.
 - Who may read the ladder, incidents and accounts.
 - That no other reply lets another player or the game tell who has asked or objected, and that an
   account which loses a player's role can't get their records by repeating a write.

@@ -1,16 +1,19 @@
 // A service that reviews requests to annul ranked matches after a server fault. review.stet and
-// objections.stet have the steps of a review, state.stet has the data, and role.stet says who may
-// do what.
+// objections.stet have the steps of a review, disputes.stet follows an objection into other
+// incidents, state.stet has the data, and role.stet says who may do what.
 //
 // What must never happen, and what stops it:
 // - A rating differs from a fresh replay. `Ladder.is_fresh` is proved of every route.
 // - A match is added by anyone but the game, or thrown out without being confirmed to overlap a
 //   fault. `State.rules` refuses both.
 // - An annulment takes effect on a stale or too junior approval, or over a player's right to
-//   object, under any incident that shares a match. `readiness.obstacle` claims otherwise, and
-//   `State.rules` holds every route to it.
+//   object, under any incident that shares a match, even a rejected one. `readiness.obstacle`
+//   claims otherwise, and `State.rules` holds every route to it.
 // - An effect leaves out a move. `change_rules.effects_are_true` is proved of every route.
 // - A step of a review is forged, removed or rewritten. `State.rules` refuses that.
+// - A player is shown to have objected in words that they didn't write. `State.rules` refuses
+//   another's objection, and `notice_routes.view` claims to show just what was saved.
+// - A role that the admin removed comes back without them. `State.rules` refuses that.
 // - A player reads what another wrote. `Viewer.read` is the only way to it.
 
 import cores

@@ -1,18 +1,9 @@
 # Notes
 
 ## Open questions for the owner
-- **Is dropping from first prize to second "losing a prize"?** Here it is, so that player may object.
-- **Must prize annulments work while a season is being played?** An approval lapses if any prize move
-  changes, and a loss from 3rd to 4th that becomes 2nd to 3rd starts a new objection period. Among
-  5,000 players, ten new matches changed the moves 11% of the time with 10 prizes, 50% with 100, and
-  always with 1,000. So a wide annulment may have to wait until play stops. Comparing only who enters
-  or leaves the prizes would ease that (10%, 29% and 65%), but not end it.
-- **Does a season ever end?** The spec doesn't say, so matches can be reported and annulled at any
-  time. The service doesn't know whether prizes have been paid.
-- **May a notice take a second ruling, for an objection that the first didn't cover?** Here it can't.
-  Say Ann objects to both A and B, is overruled on B, and then A is rejected or she's upheld there. B is
-  blocked and its notice has its ruling, so it has to be rejected and opened again. The same goes for a
-  ruling saved by a release that had no `left_over`, which only answers its own notice's objection.
+- **Should a match that ended before the closing count if it's reported after it?** Here it doesn't,
+  and a closing can't be undone. So the game has to send its last reports before anyone closes the
+  season, and a director can't see whether it has.
 
 ## Rules that must always hold
 1. My rating is always what a fresh replay of the remaining matches, in their original order, gives.
@@ -23,9 +14,10 @@
 4. An annulment moves just the prizes that its approver agreed to. The approval is compared with the
    prize moves at the moment of annulment. If new matches have changed them, it has to be approved
    again, but if they've changed and changed back, it counts again.
-5. An annulment never costs me a prize place until I've been given notice of that loss, my time to
-   object has run out, and a director has overruled every objection of mine about its matches,
-   whatever became of the incident that I objected to.
+5. An annulment never drops me to a lower tier, or out of the prizes, until a director has approved
+   that, I've been given notice of that loss, my time to object has run out, and a director has
+   overruled every objection of mine about its matches, whatever became of the incident that I
+   objected to.
 6. No other player can read my requests or objections, and nothing is ever shown as my objection
    that I didn't write.
 7. An annulment throws out every match that was confirmed for it, and its recorded effect is just
@@ -33,6 +25,10 @@
 8. Nobody asks, objects or signs in another's name. No request, confirmation, approval, objection,
    ruling or recorded effect is ever removed or rewritten, though support may regroup a request.
 9. An account whose role the admin removed stays without one until the admin says otherwise.
+10. A closed season never reopens, and takes no new match.
+11. A season is never made final while I may still ask, or while my request or any of its incidents
+    is undecided.
+12. Once a season is final, its awards are just the prizes of its standings, and neither ever changes.
 
 ## Other rules
 - Ratings are Elo with K = 32, from 1500, rounded to a whole number at each match. A match has two
@@ -48,6 +44,9 @@
   record, so the admin has to repeat one for it to count.
 - A season's terms never change. It has up to 100 divisions and 1,000 prize places, and allows from
   an hour to a year for objections. A rating below the lowest division has no division.
+- A prize is the number of a tier, and 1 is the best. `prize_tiers` has the last place of each tier,
+  which are positive, rise strictly and end at `prize_places`. So a season with no prize places can't
+  have it. Without it, each place is its own tier. Moving within a tier is no prize move.
 - Ids are 1 to 64 letters, digits, hyphens or underscores, and their case matters. A reason, summary
   or statement has up to 2,000 characters.
 - A report has up to 1,000 matches, and is saved whole or not at all. A match that's reported again
@@ -84,3 +83,15 @@
   The earlier objections and rulings stay as they were.
 - The game sees notices, but not objections, rulings, what's left over or requests.
 - An annulment or a rejection is final.
+- The game or a director closes a season, once. A report with any new match is then refused whole
+  (`season_closed`). A match is new if the season doesn't have its id, so a report whose only fault is
+  a different match under a known id still gets `id_taken`.
+- Players may ask until `requests_until`, which is `objection_hours` after the closing. From that
+  moment, any request of a player's in that season is `too_late`, whatever else is wrong with it. It
+  goes by the clock, as a notice's deadline does, but a final season takes none even if that's set back.
+- A director makes the awards final by repeating them, in any order, once the season is closed, the
+  time to ask is over, its incidents are annulled or rejected, and none of its requests is `waiting`.
+  Only staff are shown which of those is in the way. A list that names a winner twice differs.
+- A final season takes no new incident and no second award (`season_final`), and has no obstacle.
+- A season's `requests_until` and `awarded` are null until it has them. A search for the requests or
+  incidents of an unknown season finds nothing.

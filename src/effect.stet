@@ -10,11 +10,11 @@ part effect_spec
 // The most players whose ratings a lead may change.
 const lead_limit = 100
 
-// None means that the player has no rating, division or prize place on that side.
+// None means that the player has no rating, division or prize on that side.
 pub data Move<T> { player: Text, before: T?, after: T? }
 pub Move<T: Json> is Json { writes_null = true }
 
-// Between two prize places, of which 1 is the best.
+// Between two prize tiers, of which 1 is the best.
 pub type PrizeMove = Move<Int>
 
 // Each list is in the order of the players' ids.
@@ -25,18 +25,18 @@ pub fn between(terms: Season, before: Map<Text, Standing>, after: Map<Text, Stan
   claim result.describes(terms, id => placed_in(before, id), id => placed_in(after, id))
 
   Effect {
-    prizes: moves(prize_places(terms, before), prize_places(terms, after), place => some(place)),
+    prizes: moves(prizes(terms, before), prizes(terms, after), prize => some(prize)),
     divisions: moves<Standing, Text>(before, after, standing => terms.division(standing.rating)),
     ratings: moves(before, after, standing => some(standing.rating)),
   }
 }
 
-fn prize_places(terms: Season, standings: Map<Text, Standing>) -> Map<Text, Int> {
+fn prizes(terms: Season, standings: Map<Text, Standing>) -> Map<Text, Int> {
   claim every player: Text {
     result.get(player) == terms.prize_of(placed_in(standings, player))
   }
 
-  var ranked = standings.entry_list(), places = Map<Text, Int>()
+  var ranked = standings.entry_list(), won = Map<Text, Int>()
   ranked.sort_by(entry => season.rank_key(entry.key, entry.value))
 
   // No two players tie, so each one's position is the number who are ahead of them.
@@ -56,18 +56,14 @@ fn prize_places(terms: Season, standings: Map<Text, Standing>) -> Map<Text, Int>
 
   for at, entry in ranked.first_items(terms.prize_places) {
     invariant every player: Text {
-      places.get(player)
-        == if terms.prize_of(placed_in(standings, player)) is some(place) and place <= at {
-          place
-        } else {
-          none
-        }
+      is_done = placed_in(standings, player)?.place is some(place) and place <= at
+      won.get(player) == if is_done { terms.prize_of(placed_in(standings, player)) } else { none }
     }
 
-    places[entry.key] = at + 1
+    won[entry.key] = terms.prize(at + 1) else panic("each of the prize places is in a tier")
   }
 
-  places
+  won
 }
 
 // Lists the players for whom `aspect` differs.

@@ -20,7 +20,7 @@ test "a lead may change a hundred ratings, and no more" {
   expect between(samples.terms, before, after).needs() == needed
 }
 
-test "a worse prize place is a loss, as is none" {
+test "a lower tier is a loss, as is none" {
   expect loses_prize(Move { player: "ann", before: 1, after: 2 })
   expect loses_prize(Move { player: "ann", before: 1, after: none })
   expect not loses_prize(Move { player: "ann", before: 2, after: 1 })
@@ -37,11 +37,12 @@ fn standings_of(rows: [Row]) -> Map<Text, Standing> {
   Map.of(rows, row => ("{row.player.name}", Standing { rating: row.rating, wins: row.wins }))
 }
 
-fn plain_prize(standings: Map<Text, Standing>, player: Text, prizes: Int) -> Int? {
+// `paid` has the prize for each place, from the first.
+fn plain_prize(standings: Map<Text, Standing>, player: Text, paid: [Int]) -> Int? {
   own = try standings.get(player)
   ahead =
     standings.count((other, its) => (its.rating, its.wins, player) > (own.rating, own.wins, other))
-  if ahead < prizes { ahead + 1 } else { none }
+  paid.get(ahead)
 }
 
 fn plain_division(rating: Int?) -> Text? {
@@ -55,8 +56,18 @@ fn note<T: Equal + Copy + Owned>(edit found: List<Move<T>>, player: Str, before:
 test "an effect lists every change, and nothing else" (
   first: [Row],
   second: [Row],
-  prizes: FewPrizes,
+  places: FewPrizes,
+  joined: Set<FewPrizes>,
 ) {
+  // Each place in `joined` shares a tier with the next.
+  var paid = List<Int>(), tiers = List<Int>()
+  for place in 1..=places {
+    paid.push(tiers.size + 1)
+    if place == places or not joined.has(place) { tiers.push(place) }
+  }
+
+  prize_tiers: List<Int>? = if joined.is_empty() or places == 0 { none } else { tiers }
+  terms = Season { ..samples.terms, prize_places: places, prize_tiers }
   (before, after) = (standings_of(first), standings_of(second))
   var expected = Effect { prizes: [], divisions: [], ratings: [] }
   for player in Player.all.map(each => "{each.name}") {
@@ -66,10 +77,10 @@ test "an effect lists every change, and nothing else" (
     note(
       edit expected.prizes,
       player,
-      plain_prize(before, player, prizes),
-      plain_prize(after, player, prizes),
+      plain_prize(before, player, paid),
+      plain_prize(after, player, paid),
     )
   }
 
-  expect between(Season { ..samples.terms, prize_places: prizes }, before, after) == expected
+  expect between(terms, before, after) == expected
 }

@@ -9,7 +9,7 @@ import ./incident { Fault }
 import ./ladder { Match }
 import ./role { Role }
 import ./samples { played }
-import ./season { PrizeCount, Season }
+import ./season { Division, PrizeCount, Season }
 
 with scenarios
 
@@ -92,12 +92,14 @@ test "reported matches make the standings, best first" {
     game = start_season()
     top = game.get("/seasons/s1/standings?limit=1")
     expect top.json_at("items.0")
-      == `{"player":"ann","place":1,"rating":1531,"wins":2,"division":"gold","has_prize":true}`
+      == `{"player":"ann","place":1,"rating":1531,"wins":2,"division":"gold",`
+        + `"has_prize":true,"prize":1}`
 
     rest = game.get("/seasons/s1/standings?from={top.text_at("next")}")
     expect rest.int_at("items.size") == 4
     expect rest.json_at("items.0")
-      == `{"player":"cy","place":2,"rating":1516,"wins":1,"division":"silver","has_prize":false}`
+      == `{"player":"cy","place":2,"rating":1516,"wins":1,"division":"silver",`
+        + `"has_prize":false,"prize":null}`
 
     expect game.get("/seasons").text_at("items.0.id") == "s1"
     expect game.get("/seasons/s1/matches/m2").int_at("number") == 2
@@ -811,6 +813,111 @@ test "whatever fails, an annulment is saved whole or not at all" {
     expect (dee.get("/seasons/s1/matches/m0").json_at("annulled_by") != "null") == is_annulled
     expect rating_of(dee, "ann") == if is_annulled { 1516 } else { 1531 }
     expect annul(dee, incident).status() == if is_annulled { 409 } else { 200 }
+  })
+}
+
+const tiered = Season {
+  divisions: [Division { name: "all", from: 0 }],
+  prize_places: 3,
+  prize_tiers: [1, 3],
+  objection_hours: 48,
+}
+
+data Team { game: TestClient, sam: TestClient, eve: TestClient, dee: TestClient }
+
+// Leaves Ann and Dan at 1531, Abe at 1516 and Cy at 1485, in that order.
+fn play_five_matches(game: TestClient, season_id: Str, terms: Season) {
+  expect log_in("root").put("/seasons/{season_id}", json.encode(terms)).status() == 201
+  pairs = [("ann", "bob"), ("ann", "cy"), ("abe", "eli"), ("dan", "fay"), ("dan", "eli")]
+  matches = List.filled_by(5, at => played(at + 1, pairs[at].0, pairs[at].1))
+  expect report(game, matches, season_id).int_at("added") == 5
+}
+
+fn start_tiered_season() -> Team {
+  game = member("game", :game)
+  play_five_matches(game, "s1", tiered)
+  Team {
+    game,
+    sam: member("sam", :support),
+    eve: member("eve", :engineer),
+    dee: member("dee", :approver(:director)),
+  }
+}
+
+fn Team.confirm_over(self, match_id: Str, season_id: Str = "s1") -> Text {
+  incident = open_incident(@sam, season_id)
+  expect confirm(@eve, incident, samples.fault(1, 5), [match_id]).status() == 200
+  incident
+}
+
+// Writes each item's player and prize, as in "ann 1, cy null".
+fn prizes_in(reply: Reply, list: Str) -> Text {
+  List
+    .filled_by(reply.int_at("{list}.size"), at => {
+      "{reply.text_at("{list}.{at}.player")} {reply.json_at("{list}.{at}.prize")}"
+    })
+    .join(", ")
+}
+
+test "tiers have to be positive, rise strictly and end at the last prize place" {
+  with_server(() => {
+    (admin, terms) = (log_in("root"), json.encode(tiered))
+    for unsound in ["[]", "[0,3]", "[-1,3]", "[1,1,3]", "[3,1]", "[2,1,3]", "[1,2]", "[1,4]"] {
+      expect admin.put("/seasons/s1", terms.replace("[1,3]", unsound)).status() == 400
+    }
+
+    no_places = terms.replace(`"prize_places":3`, `"prize_places":0`)
+    for unsound in ["[]", "[0]"] {
+      expect admin.put("/seasons/s1", no_places.replace("[1,3]", unsound)).status() == 400
+    }
+
+    created = admin.put("/seasons/s1", terms.replace("[1,3]", "[3]"))
+    expect created.status() == 201 and created.json_at("terms.prize_tiers") == "[3]"
+  })
+}
+
+test "moving within a tier is no prize move, though it is in a season without tiers" {
+  with_server(() => {
+    (team, lee) = (start_tiered_season(), member("lee", :approver(:lead)))
+    top = "/seasons/s1/standings?limit=4"
+    expect prizes_in(lee.get(top), "items") == "ann 1, dan 2, abe 2, cy null"
+
+    incident = team.confirm_over("m5")
+    shown = lee.get("{incident}/effect")
+    expect shown.json_at("changes.prizes") == "[]" and shown.text_at("needs") == "lead"
+    expect lee.post("{incident}/approvals", `{"prizes":[]}`).status() == 200
+    expect lee.get("/notices").json_at("items") == "[]"
+    expect annul(lee, incident).status() == 200
+    expect prizes_in(lee.get(top), "items") == "ann 1, abe 2, dan 2, cy null"
+
+    play_five_matches(team.game, "s2", Season { ..tiered, prize_tiers: none })
+    expect prizes_in(lee.get(top.replace("s1", "s2")), "items") == "ann 1, dan 2, abe 3, cy null"
+    by_place = lee.get("{team.confirm_over("m5", "s2")}/effect")
+    expect by_place.text_at("needs") == "director"
+    expect by_place.json_at("changes.prizes")
+      == `[{"player":"abe","before":3,"after":2},{"player":"dan","before":2,"after":3}]`
+  })
+}
+
+test "a lower tier is a loss, whose approval stands until a match changes someone's tier" {
+  with_server(() => {
+    team = start_tiered_season()
+    (dee, incident) = (team.dee, team.confirm_over("m1"))
+    expect approve(dee, incident).json_at("approvals.0.prizes")
+      == `[{"player":"ann","before":1,"after":2},{"player":"dan","before":2,"after":1}]`
+
+    notices = dee.get("/notices")
+    expect notices.int_at("items.size") == 1
+    expect notices.json_at("items.0.loss") == `{"player":"ann","before":1,"after":2}`
+
+    // Ann would now end up second, and not third.
+    _ = report(team.game, [played(6, "abe", "cy", :draw)])
+    expect obstacle(dee, incident) == "objection_period"
+
+    _ = report(team.game, [played(7, "fay", "ann")])
+    expect obstacle(dee, incident) == "prizes_changed"
+    expect dee.get("{incident}/effect").json_at("changes.prizes")
+      == `[{"player":"ann","before":2,"after":null},{"player":"fay","before":null,"after":2}]`
   })
 }
 

@@ -135,15 +135,16 @@ pub proof fn nobody_is_moved_unheard(
     cause.approvals.last()?.seniority is some(:manager | :director)
   }
 
-  // My prize place only changes in the way that a director agreed to.
+  // My prize only changes in the way that a director agreed to.
   claim if move.before != move.after {
     cause.approvals.last() is some(approval)
       and approval.seniority is :director
       and approval.prizes.has(move)
   }
 
-  // I don't fall from a prize place until I've had my time to object, and been answered.
-  claim if move.before is some(had) and not (after is some(placed) and placed.place <= had) {
+  // I don't fall past the last place of any tier until I've had my time to object, and been
+  // answered.
+  claim if terms.drops_a_tier(before, after) {
     any key: Text {
       state.notices.row(key) is some(given)
         and given.incident == id

@@ -7,10 +7,12 @@ import ./role { Seniority }
 import ./samples { Player, fresh_replay, minute }
 import ./season { Season }
 
-const prize_places = 2
 const no_prize = 99
 
-// The model writes a prize move as a player and two places.
+// Two prize places that pay differently, or three of which the last two pay the same.
+type Payout = by_place | by_tier
+
+// The model writes a prize move as a player and two prizes.
 data Shift { player: Text, had: Int, gets: Int }
 
 data ModelNotice { loss: Shift, day: Int, has_objected: Bool = false, verdict: Verdict? = none }
@@ -21,6 +23,7 @@ fn ModelNotice.is_waiting(self) -> Bool { @has_objected and @verdict != :overrul
 data ModelObjection { which: Which, loss: Shift }
 
 data ModelIncident {
+  payout: Payout,
   matches: List<Text>,
   level: Int = 0,
   agreed: List<Shift> = [],
@@ -30,12 +33,16 @@ data ModelIncident {
   is_rejected: Bool = false,
 }
 
-fn prize_of(matches: [Match], player: Text) -> Int {
+fn prize_of(payout: Payout, matches: [Match], player: Text) -> Int {
   table = fresh_replay(matches)
   own = table.get(player) else return no_prize
   ahead =
     table.count((other, its) => (its.rating, its.wins, player) > (own.rating, own.wins, other))
-  if ahead < prize_places { ahead + 1 } else { no_prize }
+  match (payout, ahead) {
+    (_, 0) => 1
+    (_, 1) | (:by_tier, 2) => 2
+    else => no_prize
+  }
 }
 
 fn division_of(matches: [Match], player: Text) -> Int? {
@@ -49,7 +56,8 @@ fn ModelIncident.spared(self, matches: [Match]) -> List<Match> {
 
 fn ModelIncident.shifts(self, matches: [Match]) -> List<Shift> {
   Player.all.filter_map(player => {
-    (had, gets) = (prize_of(matches, player.name), prize_of(@spared(matches), player.name))
+    (had, gets) =
+      (prize_of(@payout, matches, player.name), prize_of(@payout, @spared(matches), player.name))
     if had == gets { none } else { Shift { player: player.name, had, gets } }
   })
 }
@@ -78,6 +86,7 @@ fn ModelIncident.is_ready(self, matches: [Match], today: Int) -> Bool {
 
 // The real state and the model, side by side.
 type Trial {
+  payout: Payout,
   state: State = State {},
   day: Int = 0,
   ticks: Int = 0,
@@ -89,9 +98,13 @@ type Trial {
 // The first incident shares a match with each of the others.
 type Which = first | second | third
 
-fn Trial.new() -> Trial {
-  var trial = Trial {}
-  trial.state.seasons.put("s1", Season { ..samples.terms, prize_places })
+fn Trial.new(payout: Payout) -> Trial {
+  var trial = Trial { payout }
+  trial.state.seasons.put("s1", match payout {
+    :by_place => Season { ..samples.terms, prize_places: 2 }
+    :by_tier => Season { ..samples.terms, prize_places: 3, prize_tiers: [1, 3] }
+  })
+
   trial.state.roles.put("sam", :support)
   trial.state.roles.put("eve", :engineer)
   for held in Seniority.all { trial.state.roles.put(held.name, :approver(held)) }
@@ -119,7 +132,7 @@ fn Trial.play(edit self, player: Player, opponent: Player, outcome: Outcome) {
 fn Trial.add_incident(edit self, which: Which, matches: [MatchId]) {
   open(edit @state, @signed("sam"), which.name, "s1", "Lag")
   confirm(edit @state, @signed("eve"), which.name, samples.fault(0, 2), matches)
-  @incidents.push(ModelIncident { matches: matches.map(id => "{id}") })
+  @incidents.push(ModelIncident { payout: @payout, matches: matches.map(id => "{id}") })
 }
 
 fn is_accepted(step: fn() fails error.Error) -> Bool {
@@ -255,10 +268,11 @@ type Step =
   | annul(Which)
 
 test "approvals, objections and annulments go as the model says" (
+  payout: Payout,
   starts_approved: Bool,
   steps: List<Step>,
 ) {
-  var trial = Trial()
+  var trial = Trial(payout)
   if starts_approved {
     for which in Which.all { trial.try_approval(which, :director) }
   }
@@ -295,7 +309,7 @@ fn Trial.hear_ann(edit self, which: Which, objects: Bool, fate: Fate) {
 
 // Generated steps seldom get this far. The first and third incidents both cost Ann a prize.
 test "whatever becomes of two incidents, in either order, they go as the model says" {
-  var trial = Trial()
+  var trial = Trial(:by_place)
   if each(false, true) { trial.try_approval(:third, :director) }
   trial.hear_ann(:first, true, each(Fate.all))
   trial.hear_ann(:third, each(false, true), each(Fate.all))

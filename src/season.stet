@@ -1,4 +1,4 @@
-// A season's terms, which turn ratings into divisions and prize places.
+// A season's terms, which turn ratings into divisions, and places into prizes.
 import json { Json }
 import ./names { Name }
 import ./rating { Standing }
@@ -19,7 +19,33 @@ fn are_ordered(divisions: [Division]) -> Bool {
   }
 }
 
-pub data Season is Json { divisions: Divisions, prize_places: PrizeCount, objection_hours: Hours }
+// `prize_tiers` has the last place of each tier. Without it, each prize place is its own tier.
+pub data Season {
+  divisions: Divisions,
+  prize_places: PrizeCount,
+  prize_tiers: List<Int>? = none,
+  objection_hours: Hours,
+}
+  where if prize_tiers is some(tiers) { are_tiers(tiers, prize_places) },
+    "prize_tiers must be positive, rise strictly and end at prize_places"
+
+pub Season is Json
+
+fn are_tiers(last_places: [Int], prize_places: Int) -> Bool {
+  last_places.last() == prize_places
+    and last_places[0] > 0
+    and every at in 1..last_places.size { last_places[at - 1] < last_places[at] }
+}
+
+// Returns the number of the tier that the place is in. The best place is 1, and so is the best
+// tier.
+pub fn Season.prize(self, place: Int) -> Int? {
+  claim result == @prize_at(place)
+
+  if place > @prize_places { return none }
+  tiers = @prize_tiers else return place
+  tiers.partition_point(last => last < place) + 1
+}
 
 // Returns none for a rating that's below the lowest division.
 pub fn Season.division(self, rating: Int) -> Name? {
@@ -60,11 +86,21 @@ pub spec fn placed_in(standings: Map<Text, Standing>, player: Text) -> Placed? {
   Placed { standing, place: count_ahead(standings, player, standing) + 1 }
 }
 
-pub spec fn Season.prize_of(self, placed: Placed?) -> Int? {
-  place = try placed?.place
-  if place <= @prize_places { place } else { none }
+pub spec fn Season.prize_at(self, place: Int) -> Int? {
+  if place > @prize_places { return none }
+  if @prize_tiers is some(tiers) { tiers.count(last => last < place) + 1 } else { place }
 }
+
+pub spec fn Season.prize_of(self, placed: Placed?) -> Int? { @prize_at(try placed?.place) }
 
 pub spec fn Season.division_of(self, placed: Placed?) -> Text? {
   @division(try placed?.standing.rating)
+}
+
+// Whether the move passes the last place of some tier, downward. It doesn't go by `prize_at`.
+pub spec fn Season.drops_a_tier(self, before: Placed?, after: Placed?) -> Bool {
+  had = before?.place else return false
+  now = after?.place else return had <= @prize_places
+  tiers = @prize_tiers else return had <= @prize_places and had < now
+  any last in tiers { had <= last < now }
 }

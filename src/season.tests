@@ -20,3 +20,14 @@ test "rank goes by rating, then wins, then id" {
   expect bo < rank_key("ann", Standing { rating: 1500, wins: 1 })
   expect bo < rank_key("cy", Standing { rating: 1500, wins: 2 })
 }
+
+test "a tier ends at its own last place" {
+  terms = Season { ..samples.terms, prize_places: 100, prize_tiers: [1, 3, 10, 100] }
+  expect [1, 2, 3, 4, 10, 11, 100].filter_map(place => terms.prize(place)) == [1, 2, 2, 3, 3, 4, 4]
+  expect terms.prize(101) is none
+}
+
+test "without tiers, each prize place is its own" {
+  terms = json.decode<Season>(`{"divisions":[],"prize_places":3,"objection_hours":48}`)
+  expect [1, 2, 3].all(place => terms.prize(place) == place) and terms.prize(4) is none
+}

@@ -127,6 +127,7 @@ data StandingView {
   wins: Int,
   division: Text?,
   has_prize: Bool,
+  prize: Int?,
 }
 
 StandingView is Json { writes_null = true }
@@ -138,7 +139,7 @@ fn standing_view(
   player: Str,
   standing: Standing,
 ) -> StandingView {
-  // It shows the rating, division and prize place that an effect goes by, if `place` counts right.
+  // It shows the rating, division and prize that an effect goes by, if `place` counts right.
   spec placed = state.ladder.placed(id, player)
   claim if placed?.standing == standing {
     result.player == player
@@ -147,7 +148,9 @@ fn standing_view(
   }
 
   claim if placed?.place == state.ladder.place(id, player, standing) {
-    terms.prize_of(placed) == if result.has_prize { result.place } else { none }
+    result.place == placed?.place
+      and result.prize == terms.prize_of(placed)
+      and result.has_prize == (result.prize is not none)
   }
 
   place = state.ladder.place(id, player, standing)
@@ -158,6 +161,7 @@ fn standing_view(
     wins: standing.wins,
     division: terms.division(standing.rating),
     has_prize: place <= terms.prize_places,
+    prize: terms.prize(place),
   }
 }
 

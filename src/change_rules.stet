@@ -51,6 +51,23 @@ pub fn game_reports_matches(before: State, after: State, tx: Tx) -> Bool {
   })
 }
 
+pub fn closings_are_kept(before: State, after: State, tx: Tx) -> Bool {
+  after.closings.all_changes(before.closings, (id, was, now) => {
+    was is none
+      and now is some(added)
+      and is_genuine(added.signed, tx)
+      and before.roles.get(tx.user_id) is some(:game | :approver(:director))
+      and before.seasons.get(id) is some(terms)
+      and added.requests_until == tx.now + 1h * terms.objection_hours
+  })
+}
+
+pub fn closing_ends_play(before: State, after: State) -> Bool {
+  after.ladder.history.all_changes(before.ladder.history, ((season, _), was, _) => {
+    was is not none or not after.closings.has(season)
+  })
+}
+
 pub fn history_is_kept(before: State, after: State) -> Bool {
   after.ladder.history.all_changes(before.ladder.history, (_, was, now) => {
     earlier = was else return true
@@ -69,6 +86,14 @@ pub fn requests_are_kept(before: State, after: State, tx: Tx) -> Bool {
       and asked.incident is none
     (some(earlier), some(later)) => later == MatchRequest { ..earlier, incident: later.incident }
       and before.allows(tx.user_id, :group_requests)
+  })
+}
+
+pub fn requests_are_in_time(before: State, after: State, tx: Tx) -> Bool {
+  after.requests.all_changes(before.requests, (_, was, now) => {
+    (none, some(asked)) = (was, now) else return true
+    closed = after.closings.get(asked.season) else return true
+    tx.now < closed.requests_until
   })
 }
 

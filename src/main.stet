@@ -1,6 +1,7 @@
 // A service that reviews requests to annul ranked matches after a server fault. review.stet and
 // objections.stet have the steps of a review, disputes.stet follows an objection into other
-// incidents, state.stet has the data, and role.stet says who may do what.
+// incidents, season_end.stet has the steps that end a season, state.stet has the data, and
+// role.stet says who may do what.
 //
 // What must never happen, and what stops it:
 // - A rating differs from a fresh replay. `Ladder.is_fresh` is proved of every route.
@@ -14,6 +15,7 @@
 // - A player is shown to have objected in words that they didn't write. `State.rules` refuses
 //   another's objection, and `notice_routes.view` claims to show just what was saved.
 // - A role that the admin removed comes back without them. `State.rules` refuses that.
+// - A closed season reopens, or takes a new match or a late request. `State.rules` refuses those.
 // - A player reads what another wrote. `Viewer.read` is the only way to it.
 
 import cores

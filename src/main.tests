@@ -1,6 +1,7 @@
 // These tests run the real server on a simulated network, disk and clock.
 import json
 import tasks
+import time
 import server/access_test { Customer }
 import server/request_search
 import server/scenarios { Reply, TestClient, anonymous, as_user, kill, move_clock, start, wait }
@@ -921,6 +922,94 @@ test "a lower tier is a loss, whose approval stands until a match changes someon
   })
 }
 
+fn close(client: TestClient, season_id: Str = "s1") -> Reply {
+  client.post("/seasons/{season_id}/closing", "")
+}
+
+// The code of a 409.
+fn conflict(reply: Reply) -> Text {
+  expect reply.status() == 409
+  reply.text_at("error")
+}
+
+fn requests_until(closed: Reply) -> Moment {
+  time.parse(closed.text_at("requests_until")) else panic("a closed season shows its deadline")
+}
+
+// The server's times are in whole milliseconds.
+fn wait_until(moment: Moment) {
+  wait(1ms * (moment.ms() - Clock.now().ms()))
+  expect Clock.now().ms() == moment.ms()
+}
+
+test "a closing ends one season's play for good, though the game may still repeat a report" {
+  with_server(() => {
+    Team { game, sam, dee, .. } = start_tiered_season()
+    play_five_matches(game, "s2", tiered)
+    expect sam.get("/seasons").text_at("items.0.status") == "open"
+    expect sam.get("/seasons").json_at("items.0.requests_until") == "null"
+    expect close(sam).status() == 403 and close(game, "unknown").status() == 404
+
+    (earliest, closed, latest) = (Clock.now(), close(game), Clock.now())
+    expect closed.status() == 200 and closed.text_at("status") == "closed"
+    expect earliest.ms() <= (requests_until(closed) - 48h).ms() <= latest.ms()
+    if each(false, true) {
+      kill()
+      start([])
+    }
+
+    expect conflict(close(dee)) == "season_closed"
+    expect sam.get("/seasons").json_at("items.0") == closed.body
+
+    (repeated, clashing, new) =
+      (played(5, "dan", "eli"), played(5, "eli", "dan"), played(6, "abe", "cy"))
+    expect conflict(report(game, [repeated, new])) == "season_closed"
+    expect conflict(report(game, [clashing, new])) == "season_closed"
+    expect conflict(report(game, [clashing])) == "id_taken"
+    expect game.get("/seasons/s1/matches/m6").status() == 404
+    expect report(game, [repeated]).body == `{"added":0,"repeated":1}`
+    expect report(game, [new], "s2").int_at("added") == 1
+  })
+}
+
+test "players may ask until a closed season's deadline, and reviews go on after it" {
+  with_server(() => {
+    team = start_tiered_season()
+    (bob, cy) = (member("bob", :player("bob")), member("cy", :player("cy")))
+    deadline = requests_until(close(team.dee))
+    wait_until(deadline - 1s)
+    asked = ask(bob, "m1")
+    expect asked.status() == 201
+
+    wait_until(deadline)
+    expect conflict(ask(cy, "m2")) == "too_late" and conflict(ask(bob, "m1")) == "too_late"
+
+    incident = team.confirm_over("m1")
+    expect group(team.sam, incident, [asked]).status() == 200
+    expect approve(team.dee, incident).status() == 200
+    expect object(member("ann", :player("ann")), latest_notice(team.dee)).status() == 200
+    expect rule_on(team.dee, latest_notice(team.dee), "overruled").status() == 200
+    expect conflict(annul(team.sam, incident)) == "objection_period"
+    wait(48h)
+    expect annul(team.sam, incident).status() == 200 and request_status(bob) == "granted"
+  })
+}
+
+test "when a report races two closings, one closes the season, and the report counts whole or not" {
+  with_server(() => {
+    Team { game, dee, .. } = start_tiered_season()
+    statuses = simulate(only: [], () => tasks.map_index(3, task => match task {
+      0 => close(game).status()
+      1 => close(dee).status()
+      else => report(game, [played(6, "gus", "hal"), played(7, "ida", "jo")]).status()
+    }))
+
+    expect statuses is [200, 409, 200 | 409] | [409, 200, 200 | 409]
+    players = game.get("/seasons/s1/standings").int_at("items.size")
+    expect players == if statuses[2] == 200 { 11 } else { 7 }
+  })
+}
+
 // Everyone else is refused first, since a step may only work once. Then the first who's named sends
 // it.
 fn expect_only(team: [TestClient], allowed: [Str], send: fn(TestClient) -> Reply) {
@@ -960,6 +1049,7 @@ test "each step of a review refuses every role but its own, even the admin" {
     expect_only(team, ["dee"], it => rule_on(it, latest_notice(ann), "overruled"))
     wait(48h)
     expect_only(team, ["sam", "dee"], it => annul(it, incident))
+    expect_only(team, ["dee", "s1-game"], it => close(it))
   })
 }
 
@@ -1028,6 +1118,12 @@ fn set_up_customer(name: Str) -> Customer {
   _ = approve(director, pending)
   _ = latest_notice(player)
 
+  // Another of their seasons has ended.
+  past = "{name}-past"
+  _ = admin.put("/seasons/{past}", json.encode(samples.terms))
+  _ = report(game, [played(0, name, "rival")], past)
+  _ = close(game, past)
+
   spare = sign_up("{name}-spare")
   _ = grant(game, spare.id, :player(name))
   Customer {
@@ -1035,7 +1131,7 @@ fn set_up_customer(name: Str) -> Customer {
     staff: [director, engineer, support, game, admin],
     staff_only: [
       "/incidents/*", "/members/*", "/notices/:id/ruling", "PUT /seasons/:id",
-      "/seasons/:id/matches",
+      "/seasons/:id/matches", "/seasons/:id/closing",
     ],
     leavers: [(spare.client, admin.new_request("DELETE", "/members/{spare.id}/role", ""))],
   }

@@ -61,6 +61,10 @@ fn create(caller: SignedIn<Text>, request: Request, new: NewRequest) -> Response
   database.write(request, caller, (state, tx) => {
     viewer = access.viewer(state, tx.user_id)
     player = viewer.player() else fail access.not_allowed()
+    if not state.takes_requests(new.season, tx.now) {
+      fail error.conflict("The time to ask about that season has passed.", code: "too_late")
+    }
+
     (match_number, entry) = error.found(state.ladder.find(new.season, new.match_id))
     if not entry.played.involves(player) {
       fail error.forbidden("You didn't play in that match.", code: "not_your_match")

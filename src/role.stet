@@ -26,6 +26,7 @@ pub type Action =
   | reject
   | see_notices  // every player's, which the game passes on to them
   | rule_on_objection
+  | close_season
 
 pub table may(role: Role, action: Action) -> Bool {
   _                                     | :see_ladder                        => true
@@ -36,6 +37,7 @@ pub table may(role: Role, action: Action) -> Bool {
   :engineer                             | :confirm                           => true
   :approver(held)                       | :approve(needed)                   => held.level >= needed.level
   :approver(:director)                  | :rule_on_objection                 => true
+  :game or :approver(:director)         | :close_season                      => true
   _                                     | _                                  => false
 }
 

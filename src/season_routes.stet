@@ -4,12 +4,14 @@ import json { Json }
 import server/http { Created, Reply, Request, Response, SignedIn, Staff }
 import server/verbs { Verbs }
 import ./access
+import ./closing { Status }
 import ./incident { Fault }
 import ./ladder { Match }
 import ./names { MatchId, Name, PlayerId, SeasonId }
 import ./paging { Page, PageSize, Wanted }
 import ./rating { Standing }
 import ./season { Season }
+import ./season_end
 import ./state { State, database }
 
 pub fn add_routes(edit router: http.Router<Text>) {
@@ -20,12 +22,23 @@ pub fn add_routes(edit router: http.Router<Text>) {
   router.read("GET /seasons/:id/standings/:player", show_standing)
   router.read("GET /seasons/:id/matches", list_overlapping)
   router.read("GET /seasons/:id/matches/:match_id", show_match)
+  router.write("POST /seasons/:id/closing", close)
   router.with(http.Options { max_body: 1 << 20 }, group => {
     group.write("POST /seasons/:id/matches", report_matches)
   })
 }
 
-data SeasonView is Json { id: Text, terms: Season }
+data SeasonView { id: Text, terms: Season, status: Status, requests_until: Moment? }
+SeasonView is Json { writes_null = true }
+
+fn view(state: State, id: Str) -> SeasonView {
+  SeasonView {
+    id,
+    terms: state.terms(id),
+    status: state.season_status(id),
+    requests_until: state.closings.get(id)?.requests_until,
+  }
+}
 
 fn create(admin: Staff<Text>, request: Request, id: SeasonId, terms: Season) -> Response {
   database.write(request, admin, (state, _) => {
@@ -34,15 +47,21 @@ fn create(admin: Staff<Text>, request: Request, id: SeasonId, terms: Season) -> 
     }
 
     state.seasons.insert(id, terms)
-    Created(SeasonView { id, terms }).respond()
+    Created(view(state, id)).respond()
   })
 }
 
 fn list(caller: SignedIn<Text>, request: Request, wanted: Wanted) -> Page<SeasonView> {
   database.read(request, state => {
     access.permit(state, caller.id, :see_ladder)
-    Page(state.seasons.all()
-      .page(wanted.from, wanted.limit, (id, terms) => SeasonView { id, terms }))
+    Page(state.seasons.all().page(wanted.from, wanted.limit, (id, _) => view(state, id)))
+  })
+}
+
+fn close(caller: SignedIn<Text>, request: Request, id: SeasonId) -> Response {
+  database.write(request, caller, (state, tx) => {
+    season_end.close(edit state, access.signature(tx), id)
+    http.json_of(200, view(state, id))
   })
 }
 
@@ -59,6 +78,10 @@ fn report_matches(
   database.write(request, caller, (state, tx) => {
     access.permit(state, tx.user_id, :report_matches)
     _ = error.found(state.seasons.get(id))
+    if state.closings.has(id) and report.matches.any(it => state.ladder.find(id, it.id) is none) {
+      fail closing.season_closed()
+    }
+
     var receipt = Receipt {}
     for at, played in report.matches {
       match state.ladder.record(id, played) {

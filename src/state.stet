@@ -5,6 +5,7 @@ import server/private_rows { Private }
 import server/saved_state { Tx }
 import server/store
 import ./change_rules
+import ./closing { Closing }
 import ./effect { Effect }
 import ./incident { Incident }
 import ./ladder { Ladder }
@@ -60,6 +61,7 @@ pub type State {
   pub roles: store.Table<Text, Role> = store.Table(),      // by member id
   pub revoked: store.Table<Text, Moment> = store.Table(),  // when the admin removed their role
   pub seasons: store.Table<Text, Season> = store.Table(),
+  pub closings: store.Table<Text, Closing> = store.Table(),  // by season
   pub ladder: Ladder = Ladder.new(),
   pub requests: store.Table<Text, MatchRequest, store.InMemory, RequestIndexes> = store.Table(),
   pub incidents: store.Table<Text, Incident> = store.Table(),
@@ -77,6 +79,15 @@ pub fn State.allows(self, member: Str, action: Action) -> Bool {
 
 pub fn State.terms(self, season_id: Str) -> Season {
   @seasons.get(season_id) else panic("a stored id names a season, and none is removed")
+}
+
+pub fn State.season_status(self, season_id: Str) -> closing.Status {
+  if @closings.has(season_id) { :closed } else { :open }
+}
+
+pub fn State.takes_requests(self, season_id: Str, now: Moment) -> Bool {
+  closed = @closings.get(season_id) else return true
+  closed.takes_requests(now)
 }
 
 pub fn State.incident(self, id: Str) -> Incident {
@@ -145,6 +156,7 @@ pub State is saved_state.Stored {
       roles: _,
       revoked: _,
       seasons: _,
+      closings: _,
       ladder,
       requests: _,
       incidents: _,
@@ -180,6 +192,18 @@ pub State is saved_state.Stored {
     )
     proved require kept_reports
 
+    kept_season_ends = tx.keeps_rule(
+      "the game or a director closes a season, for good, and leaves the full time to ask",
+      change_rules.closings_are_kept(before, after, tx),
+    )
+    proved require kept_season_ends
+
+    kept_play = tx.keeps_rule(
+      "a closed season takes no new match",
+      change_rules.closing_ends_play(before, after),
+    )
+    proved require kept_play
+
     kept_history = tx.keeps_rule(
       "a recorded match only changes by being annulled",
       change_rules.history_is_kept(before, after),
@@ -191,6 +215,12 @@ pub State is saved_state.Stored {
       change_rules.requests_are_kept(before, after, tx),
     )
     proved require kept_requests
+
+    kept_deadlines = tx.keeps_rule(
+      "a request is filed before its season's deadline",
+      change_rules.requests_are_in_time(before, after, tx),
+    )
+    proved require kept_deadlines
 
     kept_endings = tx.keeps_rule(
       "a closed incident never changes",

@@ -99,6 +99,11 @@ test "a match can't be removed or rewritten" {
     == "a recorded match only changes by being annulled"
 }
 
+fn bos_request() -> MatchRequest {
+  reason = Private<Remark>("bo", "It froze")
+  MatchRequest { season: "s1", match_number: 0, player: "bo", filed: minute(100), reason }
+}
+
 fn broken_by_request(before: State, member: Str, asked: MatchRequest) -> Text? {
   broken_rule(before, member, state => state.requests.put("r1", asked))
 }
@@ -106,8 +111,7 @@ fn broken_by_request(before: State, member: Str, asked: MatchRequest) -> Text? {
 test "a request can't be forged, removed or rewritten" {
   rule = "a request stays as its player filed it, and only support groups it"
   var before = sample_state()
-  reason = Private<Remark>("bo", "It froze")
-  asked = MatchRequest { season: "s1", match_number: 0, player: "bo", filed: minute(100), reason }
+  asked = bos_request()
   grouped = MatchRequest { ..asked, incident: "lag" }
   backdated = MatchRequest { ..asked, filed: minute(99) }
   shown_to_ann = MatchRequest { ..asked, reason: Private<Remark>("ann", "It froze") }
@@ -410,4 +414,43 @@ test "an effect can't be recorded early, rewritten or removed" {
   annul(edit before)
   expect broken_rule(before, "sam", state => state.effects.put("lag", harmless)) == rule
   expect broken_rule(before, "sam", state => state.effects.remove("lag")) == rule
+}
+
+fn broken_by_closing(before: State, member: Str, closed: Closing) -> Text? {
+  broken_rule(before, member, state => state.closings.put("s1", closed))
+}
+
+test "a closing can't be forged, cut short, moved or undone" {
+  rule = "the game or a director closes a season, for good, and leaves the full time to ask"
+  var before = sample_state()
+  sound = Closing { signed: signed_by("dee"), requests_until: minute(100) + 48h }
+  cut_short = Closing { ..sound, requests_until: minute(101) }
+  expect broken_by_closing(before, "dee", sound) is none
+  expect broken_by_closing(before, "dee", cut_short) == rule
+  expect broken_by_closing(before, "game", sound) == rule
+  expect broken_by_closing(before, "mo", Closing { ..sound, signed: signed_by("mo") }) == rule
+  expect broken_rule(before, "dee", state => state.closings.put("s2", sound)) == rule
+
+  before.closings.put("s1", cut_short)
+  expect broken_by_closing(before, "dee", sound) == rule
+  expect broken_rule(before, "dee", state => state.closings.remove("s1")) == rule
+}
+
+fn closed_state(requests_until: Moment) -> State {
+  var state = sample_state()
+  state.closings.put("s1", Closing { signed: signed_by("game"), requests_until })
+  state
+}
+
+test "no route can add a match to a closed season, or a request from its deadline on" {
+  (in_time, too_late) = (closed_state(minute(101)), closed_state(minute(100)))
+  expect broken_rule(
+    in_time,
+    "game",
+    state => _ = state.ladder.record("s1", played(2, "ann", "cy")),
+  ) == "a closed season takes no new match"
+
+  expect broken_by_request(in_time, "bo's account", bos_request()) is none
+  expect broken_by_request(too_late, "bo's account", bos_request())
+    == "a request is filed before its season's deadline"
 }

@@ -890,6 +890,7 @@ test "moving within a tier is no prize move, though it is in a season without ti
     expect lee.get("/notices").json_at("items") == "[]"
     expect annul(lee, incident).status() == 200
     expect prizes_in(lee.get(top), "items") == "ann 1, abe 2, dan 2, cy null"
+    expect prizes_in(lee.get("/seasons/s1/awards"), "awards") == "ann 1, abe 2, dan 2"
 
     play_five_matches(team.game, "s2", Season { ..tiered, prize_tiers: none })
     expect prizes_in(lee.get(top.replace("s1", "s2")), "items") == "ann 1, dan 2, abe 3, cy null"
@@ -1010,6 +1011,57 @@ test "when a report races two closings, one closes the season, and the report co
   })
 }
 
+fn awards_obstacle(staff: TestClient) -> Text {
+  staff.get("/seasons/s1/awards").json_at("obstacle").trim_chars("\"")
+}
+
+test "staff alone are shown the first thing that's in the way of the awards" {
+  with_server(() => {
+    Team { game, sam, eve, dee } = start_tiered_season()
+    (bob, cy) = (member("bob", :player("bob")), member("cy", :player("cy")))
+    expect awards_obstacle(eve) == "season_open"
+    deadline = requests_until(close(game))
+    expect awards_obstacle(dee) == "request_period"
+    asked = ask(bob, "m1")
+    expect asked.status() == 201 and awards_obstacle(sam) == "request_period"
+
+    wait_until(deadline)
+    expect conflict(ask(cy, "m2")) == "too_late"
+    expect awards_obstacle(sam) == "requests_waiting"
+    for outsider in [bob, game] {
+      expect outsider.get("/seasons/s1/awards").body
+        == `{"status":"closed","awards":[{"player":"ann","prize":1},`
+          + `{"player":"dan","prize":2},{"player":"abe","prize":2}]}`
+    }
+
+    incident = open_incident(sam)
+    expect awards_obstacle(sam) == "incidents_undecided"
+    expect group(sam, incident, [asked]).status() == 200
+    expect awards_obstacle(sam) == "incidents_undecided"
+    expect reject(sam, incident).status() == 200
+    expect awards_obstacle(sam) == "null"
+    expect sam.get("/seasons/unknown/awards").status() == 404
+  })
+}
+
+test "a request that nobody grouped is no obstacle once its match is annulled" {
+  with_server(() => {
+    team = start_tiered_season()
+    expect ask(member("eli", :player("eli")), "m5").status() == 201
+    has_fay_asked = each(false, true)
+    if has_fay_asked {
+      expect ask(member("fay", :player("fay")), "m4").status() == 201
+    }
+
+    wait_until(requests_until(close(team.game)))
+    incident = team.confirm_over("m5")
+    expect approve(team.dee, incident).status() == 200
+    expect awards_obstacle(team.sam) == "incidents_undecided"
+    expect annul(team.sam, incident).status() == 200
+    expect awards_obstacle(team.sam) == if has_fay_asked { "requests_waiting" } else { "null" }
+  })
+}
+
 // Everyone else is refused first, since a step may only work once. Then the first who's named sends
 // it.
 fn expect_only(team: [TestClient], allowed: [Str], send: fn(TestClient) -> Reply) {
@@ -1072,7 +1124,7 @@ test "each read, and closing an incident, is open to just the roles that README.
     ]
     staff: List<Text> = ["sam", "eve", "lee"]
     with_roles: List<Text> = ["s1-game", "ann", "sam", "eve", "lee"]
-    for path in ["", "/s1/standings", "/s1/standings/ann", "/s1/matches/m0"] {
+    for path in ["", "/s1/standings", "/s1/standings/ann", "/s1/matches/m0", "/s1/awards"] {
       expect admitted(team, it => it.get("/seasons{path}")) == with_roles
     }
 
@@ -1160,6 +1212,7 @@ test "each route keeps players apart, and out of the staff's work" {
     :shared("GET /seasons"),
     :shared("GET /seasons/:id/standings/*"),
     :shared("GET /seasons/:id/matches/:match_id"),
+    :shared("GET /seasons/:id/awards"),
   ])
 }
 

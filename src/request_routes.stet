@@ -5,27 +5,14 @@ import server/http { Created, Reply, Request, Response, SignedIn }
 import server/private_rows { Private }
 import server/verbs { Verbs }
 import ./access { Viewer }
-import ./ladder { Entry }
 import ./names { MatchId, Remark, SeasonId }
 import ./paging { Page, PageSize }
+import ./request_status { Status, status_of }
 import ./state { MatchRequest, State, database }
 
 pub fn add_routes(edit router: http.Router<Text>) {
   router.write("POST /requests", create)
   router.read("GET /requests", list)
-}
-
-type Status = waiting | in_review | granted | declined
-
-fn status_of(state: State, asked: MatchRequest, entry: Entry) -> Status {
-  if entry.annulled_by is not none { return :granted }
-  id = asked.incident else return :waiting
-
-  // A search calls this for every request, so it doesn't copy the incident.
-  is_pending = state.incidents.read(id, it => it.may_annul(asked.match_number))
-    else panic("a stored id names an incident, and none is removed")
-
-  if is_pending { :in_review } else { :declined }
 }
 
 data RequestView {

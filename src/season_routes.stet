@@ -1,9 +1,10 @@
-// Seasons, their matches and their standings.
+// Seasons, their matches, their standings and their awards.
 import error
 import json { Json }
 import server/http { Created, Reply, Request, Response, SignedIn, Staff }
 import server/verbs { Verbs }
 import ./access
+import ./awards { Award, Obstacle }
 import ./closing { Status }
 import ./incident { Fault }
 import ./ladder { Match }
@@ -23,6 +24,7 @@ pub fn add_routes(edit router: http.Router<Text>) {
   router.read("GET /seasons/:id/matches", list_overlapping)
   router.read("GET /seasons/:id/matches/:match_id", show_match)
   router.write("POST /seasons/:id/closing", close)
+  router.read("GET /seasons/:id/awards", show_awards)
   router.with(http.Options { max_body: 1 << 20 }, group => {
     group.write("POST /seasons/:id/matches", report_matches)
   })
@@ -216,4 +218,24 @@ fn show_standing(
     standing = error.found(state.ladder.standings.get((id, player)))
     standing_view(state, id, terms, player, standing)
   })
+}
+
+// An obstacle can give away that someone has asked, so it's left out for all but staff.
+data AwardsView { status: Status, awards: List<Award>, obstacle: Obstacle?? }
+AwardsView is Json { writes_null = true }
+
+fn show_awards(caller: SignedIn<Text>, request: Request, id: SeasonId) -> AwardsView {
+  now = Clock.now()
+  database.read(request, state => awards_view(state, caller.id, id, now))
+}
+
+fn awards_view(state: State, member: Str, id: Str, now: Moment) -> AwardsView {
+  access.permit(state, member, :see_ladder)
+  terms = error.found(state.seasons.get(id))
+  is_staff = state.allows(member, :review)
+  AwardsView {
+    status: state.season_status(id),
+    awards: awards.winners(state.ladder, id, terms),
+    obstacle: if is_staff { some(awards.obstacle(state, id, now)) } else { none },
+  }
 }

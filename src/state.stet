@@ -30,16 +30,25 @@ pub data MatchRequest {
 pub data RequestIndexes {
   player: store.Index<Text>,
   incident: store.Index<Text>,
+  ungrouped_in: store.Index<Text>,  // by season
   subject: store.Index<(Text, Int, Text)>,
 }
 
 pub RequestIndexes is store.Indexes<Text, MatchRequest> {
   fn add_keys(edit self, _id: Text, asked: MatchRequest) {
     @player.add(asked.player)
-    if asked.incident is some(id) { @incident.add(id) }
+    if asked.incident is some(id) { @incident.add(id) } else { @ungrouped_in.add(asked.season) }
 
     // One request for each match that a player has played is also their quota.
     @subject.add_unique((asked.season, asked.match_number, asked.player))
+  }
+}
+
+pub data IncidentIndexes { undecided_in: store.Index<Text> }
+
+pub IncidentIndexes is store.Indexes<Text, Incident> {
+  fn add_keys(edit self, _id: Text, opened: Incident) {
+    if opened.ending is none { @undecided_in.add(opened.season) }
   }
 }
 
@@ -64,7 +73,7 @@ pub type State {
   pub closings: store.Table<Text, Closing> = store.Table(),  // by season
   pub ladder: Ladder = Ladder.new(),
   pub requests: store.Table<Text, MatchRequest, store.InMemory, RequestIndexes> = store.Table(),
-  pub incidents: store.Table<Text, Incident> = store.Table(),
+  pub incidents: store.Table<Text, Incident, store.InMemory, IncidentIndexes> = store.Table(),
   pub notices: store.Table<Text, Notice, store.InMemory, NoticeIndexes> = store.Table(),
   pub effects: store.Table<Text, Effect> = store.Table(),  // what each annulment did, by incident
 }

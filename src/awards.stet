@@ -1,4 +1,5 @@
 // A season's prize winners, and what's in the way of making their awards final.
+import error
 import json { Json }
 import ./ladder { Ladder }
 import ./request_status { status_of }
@@ -18,8 +19,16 @@ pub fn winners(ladder: Ladder, id: Str, terms: Season) -> List<Award> {
   awards
 }
 
-pub type Obstacle = season_open | request_period | incidents_undecided | requests_waiting
+pub table Obstacle    | message: Literal {
+  season_open         | "The season hasn't been closed."
+  request_period      | "Players may still ask about their matches."
+  incidents_undecided | "One of the season's incidents is neither annulled nor rejected."
+  requests_waiting    | "One of the season's requests is waiting to be grouped."
+}
+
 pub Obstacle is Json
+
+pub fn Obstacle.refusal(self) -> error.Error { error.conflict("{@message}", code: "{self}") }
 
 pub fn obstacle(state: State, id: Str, now: Moment) -> Obstacle? {
   if not state.closings.has(id) { return :season_open }

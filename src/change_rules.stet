@@ -2,6 +2,8 @@
 // One that looks at an incident for each of its matches or notices uses `read`, since `get` would
 // copy its whole record every time.
 import server/saved_state { Tx }
+import ./awards
+import ./closing { Closing }
 import ./disputes
 import ./incident { Signature }
 import ./notice { Notice }
@@ -52,14 +54,38 @@ pub fn game_reports_matches(before: State, after: State, tx: Tx) -> Bool {
 }
 
 pub fn closings_are_kept(before: State, after: State, tx: Tx) -> Bool {
-  after.closings.all_changes(before.closings, (id, was, now) => {
-    was is none
-      and now is some(added)
-      and is_genuine(added.signed, tx)
+  after.closings.all_changes(before.closings, (id, was, now) => match (was, now) {
+    (_, none) => false
+    (none, some(added)) => is_genuine(added.signed, tx)
       and before.roles.get(tx.user_id) is some(:game | :approver(:director))
       and before.seasons.get(id) is some(terms)
       and added.requests_until == tx.now + 1h * terms.objection_hours
+    (some(earlier), some(later)) => earlier.awarded is none
+      and later == Closing { ..earlier, awarded: later.awarded }
   })
+}
+
+pub fn directors_award(before: State, after: State, tx: Tx) -> Bool {
+  after.closings.all_changes(before.closings, (id, _, now) => {
+    signed = now?.awarded else return true
+    is_genuine(signed, tx)
+      and before.roles.get(tx.user_id) is some(:approver(:director))
+      and awards.obstacle(before, id, tx.now) is none
+  })
+}
+
+pub fn awards_end_reviews(before: State, after: State) -> Bool {
+  after.incidents.all_changes(before.incidents, (_, was, now) => {
+    (none, some(added)) = (was, now) else return true
+    not after.is_final(added.season)
+  })
+}
+
+pub fn final_standings_are_fixed(before: State, after: State) -> Bool {
+  after.ladder.standings.all_changes(
+    before.ladder.standings,
+    ((season, _), _, _) => not after.is_final(season),
+  )
 }
 
 pub fn closing_ends_play(before: State, after: State) -> Bool {
@@ -93,7 +119,7 @@ pub fn requests_are_in_time(before: State, after: State, tx: Tx) -> Bool {
   after.requests.all_changes(before.requests, (_, was, now) => {
     (none, some(asked)) = (was, now) else return true
     closed = after.closings.get(asked.season) else return true
-    tx.now < closed.requests_until
+    tx.now < closed.requests_until and closed.awarded is none
   })
 }
 

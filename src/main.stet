@@ -16,6 +16,9 @@
 //   another's objection, and `notice_routes.view` claims to show just what was saved.
 // - A role that the admin removed comes back without them. `State.rules` refuses that.
 // - A closed season reopens, or takes a new match or a late request. `State.rules` refuses those.
+// - A season is made final while a player may ask, or a request or an incident is undecided.
+//   `awards.obstacle` claims otherwise, and `State.rules` holds every route to it.
+// - A final season's awards change. They're read from its standings, which `State.rules` fixes.
 // - A player reads what another wrote. `Viewer.read` is the only way to it.
 
 import cores

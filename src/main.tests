@@ -6,6 +6,7 @@ import server/access_test { Customer }
 import server/request_search
 import server/scenarios { Reply, TestClient, anonymous, as_user, kill, move_clock, start, wait }
 import server/two_worlds
+import ./awards { Award }
 import ./incident { Fault }
 import ./ladder { Match }
 import ./role { Role }
@@ -1015,19 +1016,35 @@ fn awards_obstacle(staff: TestClient) -> Text {
   staff.get("/seasons/s1/awards").json_at("obstacle").trim_chars("\"")
 }
 
+fn award(client: TestClient, prizes: [(Text, Int)], season_id: Str = "s1") -> Reply {
+  listed = prizes.map(((player, prize)) => Award { player, prize })
+  client.post("/seasons/{season_id}/awards", json.object().put("awards", listed).finish())
+}
+
+// The awards after the five matches, and once m1 is annulled.
+const as_played: List<(Text, Int)> = [("ann", 1), ("dan", 2), ("abe", 2)]
+const without_m1: List<(Text, Int)> = [("ann", 2), ("dan", 1), ("abe", 2)]
+
+// Staff are shown the obstacle, and it's the answer to an award, whether or not its list is right.
+fn expect_obstacle(team: Team, code: Str) {
+  for staff in [team.sam, team.eve, team.dee] { expect awards_obstacle(staff) == code }
+  for prizes in [as_played, without_m1] { expect conflict(award(team.dee, prizes)) == code }
+}
+
 test "staff alone are shown the first thing that's in the way of the awards" {
   with_server(() => {
-    Team { game, sam, eve, dee } = start_tiered_season()
+    team = start_tiered_season()
+    Team { game, sam, .. } = team
     (bob, cy) = (member("bob", :player("bob")), member("cy", :player("cy")))
-    expect awards_obstacle(eve) == "season_open"
+    expect_obstacle(team, "season_open")
     deadline = requests_until(close(game))
-    expect awards_obstacle(dee) == "request_period"
+    expect_obstacle(team, "request_period")
     asked = ask(bob, "m1")
     expect asked.status() == 201 and awards_obstacle(sam) == "request_period"
 
     wait_until(deadline)
     expect conflict(ask(cy, "m2")) == "too_late"
-    expect awards_obstacle(sam) == "requests_waiting"
+    expect_obstacle(team, "requests_waiting")
     for outsider in [bob, game] {
       expect outsider.get("/seasons/s1/awards").body
         == `{"status":"closed","awards":[{"player":"ann","prize":1},`
@@ -1037,7 +1054,7 @@ test "staff alone are shown the first thing that's in the way of the awards" {
     incident = open_incident(sam)
     expect awards_obstacle(sam) == "incidents_undecided"
     expect group(sam, incident, [asked]).status() == 200
-    expect awards_obstacle(sam) == "incidents_undecided"
+    expect_obstacle(team, "incidents_undecided")
     expect reject(sam, incident).status() == 200
     expect awards_obstacle(sam) == "null"
     expect sam.get("/seasons/unknown/awards").status() == 404
@@ -1059,6 +1076,124 @@ test "a request that nobody grouped is no obstacle once its match is annulled" {
     expect awards_obstacle(team.sam) == "incidents_undecided"
     expect annul(team.sam, incident).status() == 200
     expect awards_obstacle(team.sam) == if has_fay_asked { "requests_waiting" } else { "null" }
+  })
+}
+
+test "a director repeats the awards as they are now, and then the season is final" {
+  with_server(() => {
+    team = start_tiered_season()
+    Team { game, sam, dee, .. } = team
+    wait_until(requests_until(close(game)))
+    expect prizes_in(dee.get("/seasons/s1/awards"), "awards") == "ann 1, dan 2, abe 2"
+    incident = team.confirm_over("m1")
+    director_id = approve(dee, incident).text_at("approvals.0.signed.member")
+    wait(48h)
+    expect annul(sam, incident).status() == 200
+
+    expect conflict(award(dee, as_played)) == "awards_differ"
+    expect award(member("mo", :approver(:manager)), without_m1).status() == 403
+    expect award(dee, without_m1, "unknown").status() == 404
+    expect dee.get("/seasons").json_at("items.0.awarded") == "null"
+    (earliest, awarded, latest) = (Clock.now(), award(dee, without_m1), Clock.now())
+    expect awarded.status() == 200 and awarded.text_at("status") == "final"
+    expect awarded.text_at("awarded.member") == director_id
+    expect time.parse(awarded.text_at("awarded.at")) is some(at)
+      and earliest.ms() <= at.ms() <= latest.ms()
+
+    kill()
+    start([])
+    (bob, cy) = (member("bob", :player("bob")), member("cy", :player("cy")))
+    move_clock(each(0s, -50h))
+    expect bob.get("/seasons").json_at("items.0") == awarded.body
+    shown = bob.get("/seasons/s1/awards")
+    expect shown.text_at("status") == "final"
+      and prizes_in(shown, "awards") == "dan 1, abe 2, ann 2"
+    expect awards_obstacle(sam) == "null" and sam.get("{incident}/effect").status() == 200
+
+    expect conflict(sam.post("/incidents", `{"season":"s1","summary":"Lag"}`)) == "season_final"
+    expect conflict(award(dee, without_m1)) == "season_final"
+    expect conflict(close(dee)) == "season_closed"
+    expect conflict(report(game, [played(6, "abe", "cy")])) == "season_closed"
+    expect conflict(ask(cy, "m2")) == "too_late" and conflict(ask(bob, "m2")) == "too_late"
+  })
+}
+
+test "awards differ if a winner is missing, extra or named twice" {
+  with_server(() => {
+    Team { game, dee, .. } = start_tiered_season()
+    wait_until(requests_until(close(game)))
+    expect conflict(award(dee, [])) == "awards_differ"
+    expect conflict(award(dee, as_played[..2])) == "awards_differ"
+    for extra in [("cy", 2), ("ann", 1)] {
+      expect conflict(award(dee, as_played + [extra])) == "awards_differ"
+      expect conflict(award(dee, as_played[..2] + [extra])) == "awards_differ"
+    }
+
+    expect award(dee, as_played.reversed()).status() == 200
+  })
+}
+
+test "the game and directors close a season, and only directors make its awards final" {
+  with_server(() => {
+    Team { game, sam, eve, dee } = start_tiered_season()
+    team = [
+      log_in("root"),
+      sign_up("stranger").client,
+      member("ann", :player("ann")),
+      member("lee", :approver(:lead)),
+      member("mo", :approver(:manager)),
+      game,
+      sam,
+      eve,
+      dee,
+    ]
+    expect admitted(team, it => close(it)) == ["game", "dee"]
+    wait(48h)
+    expect_only(team, ["dee"], it => award(it, as_played))
+  })
+}
+
+test "a season that nobody played in ends with no awards" {
+  with_server(() => {
+    dee = member("dee", :approver(:director))
+    _ = log_in("root").put("/seasons/s1", json.encode(tiered))
+    wait_until(requests_until(close(dee)))
+    expect award(dee, []).text_at("status") == "final"
+  })
+}
+
+test "when two awards race a new incident, either the season is final or the incident is open" {
+  with_server(() => {
+    Team { game, sam, dee, .. } = start_tiered_season()
+    wait_until(requests_until(close(game)))
+    statuses = simulate(only: [], () => tasks.map_index(3, task => {
+      if task == 1 {
+        sam.post("/incidents", `{"season":"s1","summary":"Lag"}`).status()
+      } else {
+        award(dee, as_played).status()
+      }
+    }))
+
+    expect statuses is [200, 409, 409] | [409, 201, 409] | [409, 409, 200]
+    expect sam.get("/seasons").text_at("items.0.status")
+      == if statuses[1] == 201 { "closed" } else { "final" }
+  })
+}
+
+test "when an award races an annulment, it can't be for the prizes from before" {
+  with_server(() => {
+    team = start_tiered_season()
+    (dee, incident) = (team.dee, team.confirm_over("m1"))
+    _ = approve(dee, incident)
+    wait_until(requests_until(close(team.game)))
+    statuses = simulate(only: [], () => tasks.map_index(3, task => match task {
+      0 => award(dee, as_played).status()
+      1 => annul(dee, incident).status()
+      else => award(dee, without_m1).status()
+    }))
+
+    expect statuses is [409, 200, 200 | 409]
+    expect prizes_in(dee.get("/seasons/s1/awards"), "awards") == "dan 1, abe 2, ann 2"
   })
 }
 
@@ -1172,9 +1307,10 @@ fn set_up_customer(name: Str) -> Customer {
 
   // Another of their seasons has ended.
   past = "{name}-past"
-  _ = admin.put("/seasons/{past}", json.encode(samples.terms))
+  _ = admin.put("/seasons/{past}", json.encode(Season { ..samples.terms, objection_hours: 1 }))
   _ = report(game, [played(0, name, "rival")], past)
-  _ = close(game, past)
+  wait_until(requests_until(close(game, past)))
+  _ = award(director, [(name, 1)], past)
 
   spare = sign_up("{name}-spare")
   _ = grant(game, spare.id, :player(name))
@@ -1182,8 +1318,13 @@ fn set_up_customer(name: Str) -> Customer {
     people: [player],
     staff: [director, engineer, support, game, admin],
     staff_only: [
-      "/incidents/*", "/members/*", "/notices/:id/ruling", "PUT /seasons/:id",
-      "/seasons/:id/matches", "/seasons/:id/closing",
+      "/incidents/*",
+      "/members/*",
+      "/notices/:id/ruling",
+      "PUT /seasons/:id",
+      "/seasons/:id/matches",
+      "/seasons/:id/closing",
+      "POST /seasons/:id/awards",
     ],
     leavers: [(spare.client, admin.new_request("DELETE", "/members/{spare.id}/role", ""))],
   }

@@ -2,6 +2,7 @@
 import error
 import server/saved_state { Tx }
 import ./access
+import ./closing
 import ./effect { Effect, PrizeMove, loses_prize }
 import ./incident { Approval, Confirmation, Fault, Incident, Signature }
 import ./ladder { Ladder }
@@ -13,6 +14,7 @@ import ./state { MatchRequest, State }
 pub fn open(edit state: State, signed: Signature, id: Str, season: SeasonId, summary: Remark) {
   access.permit(state, signed.member, :group_requests)
   _ = error.found(state.seasons.get(season))
+  if state.is_final(season) { fail closing.season_final() }
   state.incidents.insert(id, Incident { season, summary, opened: signed })
 }
 

@@ -27,6 +27,7 @@ pub type Action =
   | see_notices  // every player's, which the game passes on to them
   | rule_on_objection
   | close_season
+  | award
 
 pub table may(role: Role, action: Action) -> Bool {
   _                                     | :see_ladder                        => true
@@ -36,7 +37,7 @@ pub table may(role: Role, action: Action) -> Bool {
   :support or :approver(_)              | :annul                             => true
   :engineer                             | :confirm                           => true
   :approver(held)                       | :approve(needed)                   => held.level >= needed.level
-  :approver(:director)                  | :rule_on_objection                 => true
+  :approver(:director)                  | :rule_on_objection or :award       => true
   :game or :approver(:director)         | :close_season                      => true
   _                                     | _                                  => false
 }

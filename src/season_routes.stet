@@ -6,7 +6,7 @@ import server/verbs { Verbs }
 import ./access
 import ./awards { Award, Obstacle }
 import ./closing { Status }
-import ./incident { Fault }
+import ./incident { Fault, Signature }
 import ./ladder { Match }
 import ./names { MatchId, Name, PlayerId, SeasonId }
 import ./paging { Page, PageSize, Wanted }
@@ -27,18 +27,28 @@ pub fn add_routes(edit router: http.Router<Text>) {
   router.read("GET /seasons/:id/awards", show_awards)
   router.with(http.Options { max_body: 1 << 20 }, group => {
     group.write("POST /seasons/:id/matches", report_matches)
+    group.write("POST /seasons/:id/awards", award)
   })
 }
 
-data SeasonView { id: Text, terms: Season, status: Status, requests_until: Moment? }
+data SeasonView {
+  id: Text,
+  terms: Season,
+  status: Status,
+  requests_until: Moment?,
+  awarded: Signature?,
+}
+
 SeasonView is Json { writes_null = true }
 
 fn view(state: State, id: Str) -> SeasonView {
+  closed = state.closings.get(id)
   SeasonView {
     id,
     terms: state.terms(id),
     status: state.season_status(id),
-    requests_until: state.closings.get(id)?.requests_until,
+    requests_until: closed?.requests_until,
+    awarded: closed?.awarded,
   }
 }
 
@@ -238,4 +248,13 @@ fn awards_view(state: State, member: Str, id: Str, now: Moment) -> AwardsView {
     awards: awards.winners(state.ladder, id, terms),
     obstacle: if is_staff { some(awards.obstacle(state, id, now)) } else { none },
   }
+}
+
+data Agreement is Json { awards: List<Award> }
+
+fn award(caller: SignedIn<Text>, request: Request, id: SeasonId, sent: Agreement) -> Response {
+  database.write(request, caller, (state, tx) => {
+    season_end.award(edit state, access.signature(tx), id, sent.awards)
+    http.json_of(200, view(state, id))
+  })
 }

@@ -90,7 +90,12 @@ pub fn State.terms(self, season_id: Str) -> Season {
   @seasons.get(season_id) else panic("a stored id names a season, and none is removed")
 }
 
+pub fn State.is_final(self, season_id: Str) -> Bool {
+  @closings.get(season_id)?.awarded is not none
+}
+
 pub fn State.season_status(self, season_id: Str) -> closing.Status {
+  if @is_final(season_id) { return :final }
   if @closings.has(season_id) { :closed } else { :open }
 }
 
@@ -155,6 +160,13 @@ pub spec fn State.confirmations_overlap(self) -> Bool {
   }
 }
 
+// No final season has an incident that's undecided.
+pub spec fn State.finals_are_settled(self) -> Bool {
+  every id: Text {
+    if @incidents.row(id) is some(found) and @is_final(found.season) { found.ending is not none }
+  }
+}
+
 pub State is saved_state.Stored {
   keeps_members = true
 
@@ -206,6 +218,18 @@ pub State is saved_state.Stored {
       change_rules.closings_are_kept(before, after, tx),
     )
     proved require kept_season_ends
+
+    kept_awards = tx.keeps_rule(
+      "a director makes the awards final, once nothing is in their way",
+      change_rules.directors_award(before, after, tx),
+    )
+    proved require kept_awards
+
+    kept_finals = tx.keeps_rule(
+      "a final season takes no new incident",
+      change_rules.awards_end_reviews(before, after),
+    )
+    proved require kept_finals
 
     kept_play = tx.keeps_rule(
       "a closed season takes no new match",
@@ -311,6 +335,14 @@ pub State is saved_state.Stored {
     )
     proved require kept_effects
 
+    // This one's proof rests on what earlier changes made final.
+    stood = change_rules.final_standings_are_fixed(before, after)
+    tx.guard_rule("a final season's standings never change", stood)
+    if not tx.skips_proof {
+      proved require if before.finals_are_settled() { after.finals_are_settled() }
+      proved require if before.finals_are_settled() { stood }
+    }
+
     // Testing these would replay and rank whole seasons, so they're proved of every route instead.
     if not tx.skips_proof {
       proved require if before.ladder.is_fresh() { ladder.is_fresh() }
@@ -321,3 +353,4 @@ pub State is saved_state.Stored {
 
 pub proof fn a_new_ladder_is_fresh() { claim State {}.ladder.is_fresh() }
 pub proof fn a_new_state_has_no_wrong_confirmation() { claim State {}.confirmations_overlap() }
+pub proof fn a_new_state_has_no_unsettled_final() { claim State {}.finals_are_settled() }

@@ -454,3 +454,60 @@ test "no route can add a match to a closed season, or a request from its deadlin
   expect broken_by_request(too_late, "bo's account", bos_request())
     == "a request is filed before its season's deadline"
 }
+
+fn sign_awards(edit state: State, member: Str) {
+  _ = state.closings.update("s1", closed => closed.awarded = signed_by(member))
+}
+
+// Nothing is in the way of the awards, once the deadline has passed.
+fn settled_state(requests_until: Moment) -> State {
+  var state = closed_state(requests_until)
+  review.reject(edit state, signed_by("sam"), "lag", "No fault")
+  state
+}
+
+test "an award can't be forged, or made past an obstacle" {
+  rule = "a director makes the awards final, once nothing is in their way"
+  var before = settled_state(minute(100))
+  expect broken_rule(before, "dee", state => sign_awards(edit state, "dee")) is none
+  expect broken_rule(before, each("dee", "mo"), state => sign_awards(edit state, "mo")) == rule
+
+  at_once = Closing {
+    signed: signed_by("dee"),
+    requests_until: minute(100) + 48h,
+    awarded: signed_by("dee"),
+  }
+
+  expect broken_by_closing(sample_state(), "dee", at_once) == rule
+
+  before.requests.put("r1", bos_request())
+  for blocked in [before, settled_state(minute(101)), closed_state(minute(100))] {
+    expect broken_rule(blocked, "dee", state => sign_awards(edit state, "dee")) == rule
+  }
+}
+
+test "no route can take back an award, or add an incident or a request after it" {
+  // The clock has been set back to before the deadline.
+  var before = settled_state(minute(101))
+  sign_awards(edit before, "dee")
+  expect broken_rule(
+    before,
+    "dee",
+    state => _ = state.closings.update("s1", it => it.awarded = none),
+  ) == "the game or a director closes a season, for good, and leaves the full time to ask"
+
+  added = Incident { season: "s1", summary: "Lag", opened: signed_by("sam") }
+  expect broken_rule(before, "sam", state => state.incidents.put("new", added))
+    == "a final season takes no new incident"
+
+  expect broken_by_request(before, "bo's account", bos_request())
+    == "a request is filed before its season's deadline"
+}
+
+test "no route can annul in a final season, even if an incident was left undecided" {
+  var before = ready_state()
+  before.closings.put("s1", Closing { signed: signed_by("game"), requests_until: minute(100) })
+  expect broken_rule(before, "sam", annul) is none
+  sign_awards(edit before, "dee")
+  expect broken_rule(before, "sam", annul) == "a final season's standings never change"
+}

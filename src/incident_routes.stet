@@ -7,7 +7,7 @@ import ./access { signature }
 import ./effect { Effect, PrizeMove }
 import ./incident { Approval, Fault, Incident, Signature, Status }
 import ./names { MatchId, Remark, SeasonId }
-import ./paging { Page, Wanted }
+import ./paging { Page, PageSize }
 import ./readiness { Obstacle }
 import ./review
 import ./role { Seniority }
@@ -31,10 +31,29 @@ pub fn add_routes(edit router: http.Router<Text>) {
 
 data Heading is Json { id: Text, season: Text, summary: Text, status: Status }
 
-fn list(caller: SignedIn<Text>, request: Request, wanted: Wanted) -> Page<Heading> {
+type WantedStatus = open | confirmed | annulled | rejected | undecided
+
+table covers(wanted: WantedStatus, status: Status) -> Bool {
+  :open or :undecided      | :open      => true
+  :confirmed or :undecided | :confirmed => true
+  :annulled                | :annulled  => true
+  :rejected                | :rejected  => true
+  _                        | _          => false
+}
+
+data Search is http.Query {
+  season: Text? = none,
+  status: WantedStatus? = none,
+  from: Text = "",
+  limit: PageSize = paging.usual_size,
+}
+
+fn list(caller: SignedIn<Text>, request: Request, search: Search) -> Page<Heading> {
   database.read(request, state => {
     access.permit(state, caller.id, :review)
-    Page(state.incidents.all().page(wanted.from, wanted.limit, (id, found) => {
+    Page(state.incidents.all().page(search.from, search.limit, (id, found) => {
+      if search.season is some(season) and found.season != season { return none }
+      if search.status is some(wanted) and not covers(wanted, found.status()) { return none }
       Heading { id, season: found.season, summary: found.summary, status: found.status() }
     }))
   })

@@ -1197,6 +1197,47 @@ test "when an award races an annulment, it can't be for the prizes from before" 
   })
 }
 
+test "another season's incident and request don't stop the awards, and lists tell them apart" {
+  with_server(() => {
+    Team { game, sam, dee, .. } = start_tiered_season()
+    play_five_matches(game, "s10", tiered)
+    (bob, cy) = (member("bob", :player("bob")), member("cy", :player("cy")))
+    wait_until(requests_until(close(game)))
+    _ = reject(sam, open_incident(sam))
+    _ = (open_incident(sam, "s10"), ask(bob, "m1", "s10"))
+    for (season_id, count) in [("s1", 0), ("s10", 1), ("unknown", 0)] {
+      expect sam.get("/incidents?season={season_id}&status=undecided").int_at("items.size") == count
+      waiting = "/requests?season={season_id}&status=waiting"
+      for reader in [sam, bob] { expect reader.get(waiting).int_at("items.size") == count }
+      expect cy.get(waiting).int_at("items.size") == 0
+    }
+
+    expect award(dee, as_played).status() == 200
+    expect sam.get("/seasons").text_at("items.1.status") == "open"
+    expect sam.post("/incidents", `{"season":"s10","summary":"Lag"}`).status() == 201
+  })
+}
+
+test "incidents are found by status, and undecided ones are those that are open or confirmed" {
+  with_server(() => {
+    team = start_tiered_season()
+    (sam, annulled) = (team.sam, team.confirm_over("m5"))
+    _ = (approve(team.dee, annulled), annul(sam, annulled))
+    _ = (open_incident(sam), reject(sam, open_incident(sam)), team.confirm_over("m1"))
+    for status in ["open", "confirmed", "annulled", "rejected"] {
+      found = sam.get("/incidents?status={status}")
+      expect found.int_at("items.size") == 1 and found.text_at("items.0.status") == status
+    }
+
+    first = sam.get("/incidents?status=undecided&limit=1")
+    second = sam.get("/incidents?status=undecided&limit=1&from={first.text_at("next")}")
+    expect first.text_at("items.0.status") == "open"
+    expect second.text_at("items.0.status") == "confirmed" and second.json_at("next") == "null"
+    expect sam.get("/incidents?season=s1").int_at("items.size") == 4
+    expect sam.get("/incidents?status=closed").status() == 400
+  })
+}
+
 // Everyone else is refused first, since a step may only work once. Then the first who's named sends
 // it.
 fn expect_only(team: [TestClient], allowed: [Str], send: fn(TestClient) -> Reply) {

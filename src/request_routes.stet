@@ -74,6 +74,7 @@ fn create(caller: SignedIn<Text>, request: Request, new: NewRequest) -> Response
 }
 
 data Search is http.Query {
+  season: Text? = none,
   status: Status? = none,
   incident: Text? = none,
   from: Text = "",
@@ -109,6 +110,7 @@ fn Search.show(self, state: State, viewer: Viewer, id: Str, asked: MatchRequest)
   claim if result is some(shown) and viewer.player() is some(own) { shown.player == own }
 
   if viewer.is_rival_of(asked.player) { return none }
+  if @season is some(season) and asked.season != season { return none }
   found = view(state, viewer, id, asked)
   if @status is some(status) and found.status != status { return none }
   if @incident is not none and found.incident != @incident { return none }

@@ -1162,6 +1162,18 @@ test "a season that nobody played in ends with no awards" {
   })
 }
 
+test "a thousand winners with the longest ids can be awarded" {
+  with_server(() => {
+    (game, dee) = (member("game", :game), member("dee", :approver(:director)))
+    terms = Season { ..tiered, prize_places: 1_000, prize_tiers: [500, 1_000] }
+    _ = log_in("root").put("/seasons/s1", json.encode(terms))
+    ids = List.filled_by(1_000, n => n.zero_pad(64))
+    _ = report(game, List.filled_by(500, n => played(n, ids[n], ids[n + 500])))
+    wait_until(requests_until(close(game)))
+    expect award(dee, List.filled_by(1_000, n => (ids[n], n / 500 + 1))).status() == 200
+  })
+}
+
 test "when two awards race a new incident, either the season is final or the incident is open" {
   with_server(() => {
     Team { game, sam, dee, .. } = start_tiered_season()

@@ -1,5 +1,5 @@
 #!/usr/bin/env python3
-"""Takes a large season through a whole review on the built server, and then kills it.
+"""Takes a large season through a whole review and its closing on the built server, and then kills it.
 
 Every size is at its limit, apart from the number of matches. With --full, that is too.
 """
@@ -99,10 +99,12 @@ def served_ratings(token, season):
     return {row["player"]: row["rating"] for row in rows}
 
 
-def approved_incident(staff, season, prizes, matches):
+def approved_incident(staff, season, prizes, matches, tiers=None):
     """Makes a season of these matches, and returns the path of an incident over the first ones."""
     divisions = [{"name": long_id(n), "from": 1450 + n} for n in range(100)]
     terms = {"divisions": divisions, "prize_places": prizes, "objection_hours": 1}
+    if tiers:
+        terms["prize_tiers"] = tiers
     call(staff["admin"], "PUT", f"/seasons/{season}", terms)
     for at in range(0, len(matches), BATCH):
         call(staff["game"], "POST", f"/seasons/{season}/matches", {"matches": matches[at:at + BATCH]})
@@ -187,6 +189,22 @@ def approve_many_times(staff, matches):
     assert min(approvals[-TRIES:]) < SLACK * once_through, (approvals, once_through)
 
 
+def close_season(staff, season, matches):
+    """Goes as far toward the awards as a script can, since it can't wait out the time to ask."""
+    game, director, path = staff["game"], staff["director"], f"/seasons/{season}"
+    assert call(game, "POST", f"{path}/closing")["status"] == "closed"
+    repeats = matches[:BATCH]
+    assert call(game, "POST", f"{path}/matches", {"matches": repeats}) == {"added": 0, "repeated": BATCH}
+    one_new = repeats[1:] + [make_match(MATCHES, 0, 1, "win")]
+    assert refusal(game, "POST", f"{path}/matches", {"matches": one_new}) == "season_closed"
+
+    awards = call(game, "GET", f"{path}/awards")["awards"]
+    best = call(game, "GET", f"{path}/standings?limit={PRIZES}")["items"]
+    assert awards == [{"player": row["player"], "prize": row["prize"]} for row in best if row["has_prize"]]
+    assert refusal(director, "POST", f"{path}/awards", {"awards": awards}) == "request_period"
+    return awards
+
+
 def main():
     rng = random.Random(1)
     pairs = [(n % PLAYERS, (n + rng.randrange(1, PLAYERS)) % PLAYERS) for n in range(MATCHES)]
@@ -202,7 +220,8 @@ def main():
         leave_many_objections_over(staff, matches[:PLAYERS])
 
         # A script can't wait out an objection period, so the prizes have a season of their own.
-        contested = approved_incident(staff, "prizes", PRIZES, matches[:PLAYERS])
+        most_tiers = list(range(1, PRIZES + 1))
+        contested = approved_incident(staff, "prizes", PRIZES, matches[:PLAYERS], most_tiers)
         assert refusal(support, "POST", f"{contested}/annulment") == "objection_period"
         assert call(game, "GET", "/notices?limit=1000")["items"]
         one_more_player = {"matches": [make_match(MATCHES, 0, PLAYERS, "win")]}
@@ -223,11 +242,15 @@ def main():
                 prize_matches.append(matches[len(prize_matches)])
                 call(game, "POST", "/seasons/prizes/matches", {"matches": prize_matches[-1:]})
         assert annulment.result()["status"] == "annulled"
+        assert [award["prize"] for award in close_season(staff, "prizes", matches)] == most_tiers
+        assert close_season(staff, "full", matches) == []
 
     with running_server():
         assert served_ratings(game, "full") == fresh_replay(matches[ANNULLED:])
         assert served_ratings(game, "prizes") == fresh_replay(prize_matches)
         assert call(support, "GET", f"{incident}/effect")["changes"]["divisions"]
+        assert refusal(game, "POST", "/seasons/full/closing") == "season_closed"
+        assert len(call(support, "GET", "/incidents?season=prizes&status=undecided")["items"]) == 1
 
     for route, seconds in slowest.items():
         print(f"{seconds:6.3f} s  {route}")

@@ -115,6 +115,15 @@ pub fn requests_are_kept(before: State, after: State, tx: Tx) -> Bool {
   })
 }
 
+// The awards wait for a season's own incidents, so under another's a request could be overlooked.
+pub fn requests_stay_in_season(before: State, after: State) -> Bool {
+  after.requests.all_changes(before.requests, (_, was, now) => {
+    (some(_), some(moved)) = (was, now) else return true
+    moved.incident is some(id)
+      and before.incidents.read(id, it => it.season == moved.season and it.ending is none) == true
+  })
+}
+
 pub fn requests_are_in_time(before: State, after: State, tx: Tx) -> Bool {
   after.requests.all_changes(before.requests, (_, was, now) => {
     (none, some(asked)) = (was, now) else return true

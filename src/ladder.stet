@@ -279,3 +279,28 @@ pub fn Ladder.place(self, season_id: Str, player: Str, standing: Standing) -> In
 
   @ranking(season_id).through(rank_in(season_id, player, standing)).count()
 }
+
+// The players in the first `count` places, best first.
+pub fn Ladder.leaders(self, season_id: Str, count: Size) -> List<Text> {
+  claim result.size <= count
+  claim every at, player in result { @placed(season_id, player)?.place == at + 1 }
+  claim every player: Text {
+    if @placed(season_id, player) is some(own) and own.place <= count { result.has(player) }
+  }
+
+  keys = @ranking(season_id).limit(count).keys()
+  prove is_top(@standings, season_id, keys)
+  has_repeat = any at in 1..keys.size { keys[at - 1] == keys[at] }
+  if has_repeat { panic("the index has each player once") }
+
+  proof top_has_first_places(self, season_id, keys)
+  prove every player: Text {
+    if @standings.row((season_id, player)) is not none and keys.size < count {
+      keys.has((season_id, player))
+    }
+  }
+
+  players = keys.map(key => key.1)
+  prove every key in keys { players.has(key.1) }
+  players
+}

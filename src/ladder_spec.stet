@@ -159,3 +159,86 @@ proof fn counts_agree(
   pigeonhole(rows, row => row.0.1, entries.map(entry => entry.key))
   pigeonhole(entries, entry => entry.key, rows.map(row => row.0.1))
 }
+
+// These are rows of the season, in order, and none of its other rows is ahead of one of them.
+spec fn is_top(standings: Standings, season_id: Text, keys: [(Text, Text)]) -> Bool {
+  are_rows = every key in keys { key.0 == season_id and standings.row(key) is not none }
+
+  are_in_order = every later in 0..keys.size {
+    every earlier in 0..later { not outranks(standings, keys[later], keys[earlier]) }
+  }
+
+  skip_nobody = every at in 0..keys.size {
+    every rival: Text {
+      if outranks(standings, (season_id, rival), keys[at]) { keys.has((season_id, rival)) }
+    }
+  }
+
+  are_rows and are_in_order and skip_nobody
+}
+
+spec fn outranks(standings: Standings, rival: (Text, Text), key: (Text, Text)) -> Bool {
+  standings.row(rival) is some(theirs)
+    and standings.row(key) is some(own)
+    and is_ahead(rival.1, theirs, key.1, own)
+}
+
+proof fn top_has_first_places(ladder: Ladder, season_id: Text, keys: [(Text, Text)]) {
+  require is_top(ladder.standings, season_id, keys)
+  require every at in 1..keys.size { keys[at - 1] != keys[at] }
+  claim every at, key in keys { ladder.placed(season_id, key.1)?.place == at + 1 } by {
+    if ladder.standings.row(key) is some(own) {
+      place_counts(ladder, season_id, key.1, own, keys[..at])
+    }
+  }
+
+  claim every player: Text {
+    if ladder.placed(season_id, player) is some(own) and not keys.has((season_id, player)) {
+      own.place > keys.size
+    }
+  } by {
+    if ladder.standings.row((season_id, player)) is some(own)
+        and not keys.has((season_id, player)) {
+      place_counts(ladder, season_id, player, own, keys)
+    }
+  }
+
+  prove every later in 0..keys.size {
+    every earlier in 0..later { outranks(ladder.standings, keys[earlier], keys[later]) }
+  } by {
+    if later > 0 {
+      prove outranks(ladder.standings, keys[later - 1], keys[later])
+    }
+  }
+
+  prove keys.all_distinct(key => key)
+}
+
+// If these rivals are all ahead of the player, at least that many are. If no others are, just so
+// many.
+proof fn place_counts(
+  ladder: Ladder,
+  season_id: Text,
+  player: Text,
+  own: Standing,
+  rivals: [(Text, Text)],
+) {
+  require ladder.standings.row((season_id, player)) == own
+  require rivals.all_distinct(key => key)
+  require every key in rivals {
+    key.0 == season_id and outranks(ladder.standings, key, (season_id, player))
+  }
+
+  spec rows = rows_ahead(ladder.standings, season_id, player, own)
+  claim rivals.size <= rows.size
+  claim if rows.all(row => rivals.has(row.0)) { rows.size <= rivals.size }
+
+  prove ladder.standings.entries().all_distinct(row => row.0)
+  prove rows.all_distinct(row => row.0)
+  prove every key in rivals {
+    ladder.standings.row(key) is some(theirs) and rows.has((key, theirs))
+  }
+
+  pigeonhole(rivals, key => key, rows.map(row => row.0))
+  if rows.all(row => rivals.has(row.0)) { pigeonhole(rows, row => row.0, rivals) }
+}

@@ -7,6 +7,11 @@ import ./incident { Signature }
 import ./state { State }
 
 pub fn close(edit state: State, signed: Signature, id: Str) {
+  claim succeeds
+    == ((old state).roles.row(signed.member) is some(:game | :approver(:director))
+      and (old state).seasons.row(id) is not none
+      and (old state).closings.row(id) is none)
+
   access.permit(state, signed.member, :close_season)
   terms = error.found(state.seasons.get(id))
   if state.closings.has(id) { fail closing.season_closed() }
@@ -16,6 +21,13 @@ pub fn close(edit state: State, signed: Signature, id: Str) {
 
 // `agreed` are the awards that the director was shown, since an annulment may have come in since.
 pub fn award(edit state: State, signed: Signature, id: Str, agreed: [Award]) {
+  // What's made final is what the director sent.
+  claim if succeeds {
+    state.closings.row(id)?.awarded == signed
+      and state.seasons.row(id) is some(terms)
+      and is_permutation(awards.winners(state.ladder, id, terms), agreed)
+  }
+
   access.permit(state, signed.member, :award)
   terms = error.found(state.seasons.get(id))
   if state.is_final(id) { fail closing.season_final() }

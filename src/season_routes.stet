@@ -90,24 +90,39 @@ fn report_matches(
   database.write(request, caller, (state, tx) => {
     access.permit(state, tx.user_id, :report_matches)
     _ = error.found(state.seasons.get(id))
-    if state.closings.has(id) and report.matches.any(it => state.ladder.find(id, it.id) is none) {
-      fail closing.season_closed()
-    }
-
-    var receipt = Receipt {}
-    for at, played in report.matches {
-      match state.ladder.record(id, played) {
-        :added => receipt.added += 1
-        :repeated => receipt.repeated += 1
-        :id_taken =>
-          fail error.conflict("matches[{at}] has a different match's id.", code: "id_taken")
-        :season_full =>
-          fail error.conflict("The season has no room for matches[{at}].", code: "season_full")
-      }
-    }
-
-    http.json_of(200, receipt)
+    http.json_of(200, record_all(edit state, id, report.matches))
   })
+}
+
+fn record_all(edit state: State, id: Str, matches: [Match]) -> Receipt {
+  claim every key: (Text, Int) {
+    if state.closings.has(key.0) {
+      state.ladder.history.row(key) == (old state).ladder.history.row(key)
+    }
+  }
+
+  if state.closings.has(id) and matches.any(played => state.ladder.find(id, played.id) is none) {
+    fail closing.season_closed()
+  }
+
+  var receipt = Receipt {}
+  for at, played in matches {
+    invariant if state.closings.has(id) { identical(state.ladder, (old state).ladder) }
+    invariant every key: (Text, Int) {
+      key.0 == id or state.ladder.history.row(key) == (old state).ladder.history.row(key)
+    }
+
+    match state.ladder.record(id, played) {
+      :added => receipt.added += 1
+      :repeated => receipt.repeated += 1
+      :id_taken =>
+        fail error.conflict("matches[{at}] has a different match's id.", code: "id_taken")
+      :season_full =>
+        fail error.conflict("The season has no room for matches[{at}].", code: "season_full")
+    }
+  }
+
+  receipt
 }
 
 data MatchView { number: Int, played: Match, annulled_by: Text? }
@@ -240,6 +255,15 @@ fn show_awards(caller: SignedIn<Text>, request: Request, id: SeasonId) -> Awards
 }
 
 fn awards_view(state: State, member: Str, id: Str, now: Moment) -> AwardsView {
+  claim if succeeds {
+    state.seasons.row(id) is some(terms)
+      and awards.are_prizes_of(result.awards, state.ladder, id, terms)
+  }
+
+  claim if succeeds and state.roles.row(member) is some(:player(_) | :game) {
+    result.obstacle is none
+  }
+
   access.permit(state, member, :see_ladder)
   terms = error.found(state.seasons.get(id))
   is_staff = state.allows(member, :review)

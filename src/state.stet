@@ -160,10 +160,27 @@ pub spec fn State.confirmations_overlap(self) -> Bool {
   }
 }
 
-// No final season has an incident that's undecided.
+pub spec fn State.has_decided_incidents(self, season_id: Text) -> Bool {
+  every id: Text {
+    if @incidents.row(id) is some(found) and found.season == season_id { found.ending is not none }
+  }
+}
+
+// Each of the season's requests has been grouped, or has had its match annulled.
+pub spec fn State.has_taken_up_requests(self, season_id: Text) -> Bool {
+  every id: Text {
+    if @requests.row(id) is some(asked) and asked.season == season_id and asked.incident is none {
+      @ladder.history.row((season_id, asked.match_number))?.annulled_by is not none
+    }
+  }
+}
+
+// Nothing is left to decide in a final season.
 pub spec fn State.finals_are_settled(self) -> Bool {
   every id: Text {
-    if @incidents.row(id) is some(found) and @is_final(found.season) { found.ending is not none }
+    if @closings.row(id)?.awarded is not none {
+      @has_decided_incidents(id) and @has_taken_up_requests(id)
+    }
   }
 }
 
@@ -248,6 +265,12 @@ pub State is saved_state.Stored {
       change_rules.requests_are_kept(before, after, tx),
     )
     proved require kept_requests
+
+    kept_groups = tx.keeps_rule(
+      "a request is only moved to an undecided incident of its season",
+      change_rules.requests_stay_in_season(before, after),
+    )
+    proved require kept_groups
 
     kept_deadlines = tx.keeps_rule(
       "a request is filed before its season's deadline",

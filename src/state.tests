@@ -133,6 +133,16 @@ test "a request can't be forged, removed or rewritten" {
   }
 }
 
+test "a request can't be ungrouped, or put where its season's awards wouldn't wait for it" {
+  var before = sample_state()
+  before.requests.put("r1", MatchRequest { ..bos_request(), incident: "lag" })
+  before.incidents.put("elsewhere", Incident { ..before.incident("lag"), season: "s2" })
+  before.incidents.put("over", Incident { ..before.incident("lag"), ending: rejection_by("sam") })
+  incident = each<Text?>(none, "elsewhere", "over", "unknown")
+  expect broken_by_request(before, "sam", MatchRequest { ..bos_request(), incident })
+    == "a request is only moved to an undecided incident of its season"
+}
+
 test "a closed incident can't be reopened" {
   var before = sample_state()
   review.reject(edit before, signed_by("sam"), "lag", "No fault")

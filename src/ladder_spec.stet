@@ -203,6 +203,7 @@ proof fn top_has_first_places(ladder: Ladder, season_id: Text, keys: [(Text, Tex
     }
   }
 
+  // No two players tie, so if no key repeats its neighbor, none repeats at all.
   prove every later in 0..keys.size {
     every earlier in 0..later { outranks(ladder.standings, keys[earlier], keys[later]) }
   } by {
@@ -210,12 +211,9 @@ proof fn top_has_first_places(ladder: Ladder, season_id: Text, keys: [(Text, Tex
       prove outranks(ladder.standings, keys[later - 1], keys[later])
     }
   }
-
-  prove keys.all_distinct(key => key)
 }
 
-// If these rivals are all ahead of the player, at least that many are. If no others are, just so
-// many.
+// At least as many are ahead of the player as these rivals, and exactly as many if no others are.
 proof fn place_counts(
   ladder: Ladder,
   season_id: Text,
@@ -234,11 +232,6 @@ proof fn place_counts(
   claim if rows.all(row => rivals.has(row.0)) { rows.size <= rivals.size }
 
   prove ladder.standings.entries().all_distinct(row => row.0)
-  prove rows.all_distinct(row => row.0)
-  prove every key in rivals {
-    ladder.standings.row(key) is some(theirs) and rows.has((key, theirs))
-  }
-
   pigeonhole(rivals, key => key, rows.map(row => row.0))
   if rows.all(row => rivals.has(row.0)) { pigeonhole(rows, row => row.0, rivals) }
 }

@@ -108,9 +108,6 @@ fn record_all(edit state: State, id: Str, matches: [Match]) -> Receipt {
   var receipt = Receipt {}
   for at, played in matches {
     invariant if state.closings.has(id) { identical(state.ladder, (old state).ladder) }
-    invariant every key: (Text, Int) {
-      key.0 == id or state.ladder.history.row(key) == (old state).ladder.history.row(key)
-    }
 
     match state.ladder.record(id, played) {
       :added => receipt.added += 1

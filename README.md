@@ -3,13 +3,19 @@
 An HTTP service that reviews requests to void ranked matches after a server fault. Players ask,
 support groups their requests by incident, and an engineer confirms which matches overlapped the
 fault. The service replays the season without those matches, and shows every rating, division and
-prize place that would change. Once it's approved, and any objections are settled, staff annul them.
+prize that would change. Once it's approved, and any objections are settled, staff annul them. When a
+season's play has ended and its reviews are decided, a director makes its awards final.
 
 | If the annulment would change | It needs at least |
 |-|-|
 | Only ratings, of up to 100 players | a lead |
 | More ratings, or anyone's division | a manager |
-| Any prize place | a director, and those who'd lose one get time to object |
+| Anyone's prize | a director, and those who'd lose one get time to object |
+
+A *prize* is the number of a tier, and 1 is the best. With `"prize_tiers":[1,3,10]`, first place has
+prize 1, second and third have prize 2, and the rest of the top ten have prize 3. Dropping to a lower
+tier is losing a prize, and moving within one is no prize move. Without `prize_tiers`, each of a
+season's `prize_places` is its own tier.
 
 ## Running it
 
@@ -19,7 +25,7 @@ prize place that would change. Once it's approved, and any objections are settle
 It listens on `HOST` and `PORT` (127.0.0.1:8080), and keeps its data in the folder `DATA` (data/).
 Back that up before an upgrade, since an earlier release may not open it afterward.
 
-Here is a whole review, with curl and jq:
+Here is a season with one review, through to its awards, with curl and jq:
 
 ```sh
 call() { curl -s -X "$2" "127.0.0.1:8080$3" -H "Authorization: Bearer $1" ${4:+--json} ${4:+"$4"}; echo; }
@@ -34,26 +40,44 @@ admin=$(enter login root | jq -r .token)
 game=$(member game '"game"') sam=$(member sam '"support"') eve=$(member eve '"engineer"')
 dee=$(member dee '{"approver":"director"}') bob=$(member bob '{"player":"bob"}')
 
-call $admin PUT /seasons/winter '{"prize_places":1,"objection_hours":48,
+call $admin PUT /seasons/winter '{"prize_places":3,"prize_tiers":[1,3],"objection_hours":48,
   "divisions":[{"name":"silver","from":0},{"name":"gold","from":1520}]}'
 call $game POST /seasons/winter/matches '{"matches":[
   {"id":"m1","server":"eu","began":"2027-01-05T10:00:00Z","ended":"2027-01-05T10:20:00Z",
    "player":"ann","opponent":"bob","outcome":"win"},
   {"id":"m2","server":"eu","began":"2027-01-05T11:00:00Z","ended":"2027-01-05T11:20:00Z",
-   "player":"ann","opponent":"cy","outcome":"win"}]}'
+   "player":"ann","opponent":"cy","outcome":"win"},
+  {"id":"m3","server":"eu","began":"2027-01-05T12:00:00Z","ended":"2027-01-05T12:20:00Z",
+   "player":"bob","opponent":"cy","outcome":"draw"}]}'
 
 asked=$(call $bob POST /requests '{"season":"winter","match_id":"m1","reason":"It froze"}' | jq .id)
 incident=/incidents/$(call $sam POST /incidents '{"season":"winter","summary":"Lag"}' | jq -r .id)
 call $sam POST $incident/requests '{"requests":['$asked']}'
 call $eve POST $incident/confirmation '{"matches":["m1"],
   "fault":{"server":"eu","began":"2027-01-05T10:10:00Z","ended":"2027-01-05T10:15:00Z"}}'
-call $dee GET $incident/effect  # Ann drops to silver, and Cy, who played her later, loses a point.
+call $dee GET $incident/effect  # Ann drops to silver, and Bob passes Cy, in the same tier.
 call $dee POST $incident/approvals '{"prizes":[]}'
 call $sam POST $incident/annulment
 call $bob GET /seasons/winter/standings
+
+call $game POST /seasons/winter/closing  # Play ends. Players may ask until `requests_until`.
+call $sam GET /seasons/winter/awards     # The obstacle is `request_period`.
+
+# 48 hours later, staff look for what's still in the way, and a director repeats the awards.
+call $sam GET '/requests?season=winter&status=waiting'
+call $sam GET '/incidents?season=winter&status=undecided'
+awards=$(call $dee GET /seasons/winter/awards | jq -c '{awards}')
+call $dee POST /seasons/winter/awards "$awards"  # The season is `final`.
 ```
 
 ### What staff should know
+- **A wide annulment may have to wait for the closing.** While play goes on, an approval lapses
+  whenever a new match changes any prize move. Once the season is closed, only another annulment can
+  change those.
+- **A closing is for good, and so are the awards.** Have the game send its last reports first, since a
+  match that comes later is refused, whenever it was played. Pay prizes once the season is `final`.
+- **Every request has to be answered before the awards.** To decline one that's `waiting`, group it
+  under an incident, and reject that.
 - **If players couldn't object, reject the incident and open it again.** The service sends nothing, so
   the game has to read `GET /notices` and pass them on. Deadlines go by the clock, even while the
   service is down or its disk is full, and a new incident gives everyone the full time.
@@ -61,7 +85,7 @@ call $bob GET /seasons/winter/standings
   *left over*. It blocks any incident that shares a match and would cost that player a prize
   (`objection_elsewhere`), until a director overrules on the notice that this one gave them. Read the
   notice's `left_over` first. A notice takes one ruling, so settle the player's objections to other
-  incidents before you give it.
+  incidents before you give it. If that's too late, reject the blocked incident and open it again.
 - **The game is trusted to link accounts.** It could sign up an account and link it to any player. That
   account could read their requests and objections, ask in their name, and use up their one objection
   to a notice. It can't link an admin's account, or one whose role the admin removed.
@@ -78,14 +102,18 @@ An account can do nothing until it has a role. *Staff* are support, engineers an
 | `POST /join`, `/login`, `/logout` | anyone | Accounts, with `name` and `password` |
 | `GET /members` | admin | Lists accounts and their roles |
 | `PUT`, `DELETE /members/:id/role` | admin | Sets or removes a role. The game may also make an account a player, if it has no role, has had none removed and isn't an admin's |
-| `PUT /seasons/:id` | admin | Creates a season |
-| `GET /seasons`, `/seasons/:id/standings`, `…/standings/:player`, `…/matches/:match_id` | any role | Shows the ladder |
-| `POST /seasons/:id/matches` | game | Rates matches, in order. `outcome` is `win`, `draw` or `loss`, for `player` |
+| `PUT /seasons/:id` | admin | Creates a season, with its terms. `prize_tiers` has the last place of each tier, and ends at `prize_places` |
+| `GET /seasons`, `/seasons/:id/standings`, `…/standings/:player`, `…/matches/:match_id` | any role | Shows the ladder. A season has a `status` (`open`, `closed` or `final`), `requests_until` and `awarded`, and a line of the standings has a `prize` |
+| `POST /seasons/:id/matches` | game | Rates matches, in order. `outcome` is `win`, `draw` or `loss`, for `player`. A closed season only takes repeats |
+| `POST /seasons/:id/closing` | game, director | Ends play. Players may ask for another `objection_hours` |
+| `GET /seasons/:id/awards` | any role | Shows the `status`, and the `awards` as the standings are now, best place first. Staff also get the first `obstacle` that applies: `season_open`, `request_period`, `incidents_undecided`, `requests_waiting` or null |
+| `POST /seasons/:id/awards` | director | Makes the awards final, or answers 409 with the obstacle. `awards` must repeat them, in any order |
 | `GET /seasons/:id/matches?server=&began=&ended=` | staff | Finds the matches that overlap a fault |
 | `POST /requests` | player | Asks to void one of their matches |
-| `GET /requests?status=&incident=` | staff, or a player for their own | Each is `waiting`, `in_review`, `granted` or `declined` |
+| `GET /requests?season=&status=&incident=` | staff, or a player for their own | Each is `waiting`, `in_review`, `granted` or `declined` |
 | `POST /incidents`, `/incidents/:id/requests` | support | Opens an incident, and groups requests under it |
-| `GET /incidents`, `/incidents/:id` | staff | Shows who took each step, and when |
+| `GET /incidents?season=&status=` | staff | Each is `open`, `confirmed`, `annulled` or `rejected`. `status=undecided` finds the first two |
+| `GET /incidents/:id` | staff | Shows who took each step, and when |
 | `POST /incidents/:id/confirmation` | engineer | Names the fault and its matches |
 | `GET /incidents/:id/effect` | staff | Shows the `changes`, whose approval it `needs`, and any `obstacle` to annulling now. Afterward, shows what the annulment did |
 | `POST /incidents/:id/approvals` | approver | Approves. `prizes` must repeat the effect's `changes.prizes` |
@@ -114,13 +142,13 @@ aren't checked again.
   season, and its terms never change.
 - An annulment throws out all of the matches that an engineer confirmed for it, and no others. Each
   of them overlapped the fault that the engineer named.
-- The effect that it records lists just the ratings, divisions and prize places that differ between
+- The effect that it records lists just the ratings, divisions and prizes that differ between
   the stored standings before and after it. That record never changes.
 - Its latest approval is for exactly those prize moves, from someone who was and still is senior
   enough for that effect, and who didn't confirm the incident.
-- Everyone who loses a prize place by it has a notice of that loss whose deadline has passed, and
-  every objection to the incident has been overruled. A notice allows the season's full time, and is
-  never shortened or removed.
+- Everyone whom it drops to a lower tier, or out of the prizes, has a notice of that loss whose
+  deadline has passed, and every objection to the incident has been overruled. A notice allows the
+  season's full time, and is never shortened or removed.
 - If one of those players objected to another incident that shares a match with it, a director has
   overruled that objection too: either there, or on one of this incident's notices to them, at a time
   when the objection was already left over.
@@ -131,10 +159,16 @@ aren't checked again.
   game, to an account that has none, isn't an admin's and has no removal on record. Every removal is
   recorded for good.
 - Only a player files their own request, about a match that they played. It's never removed or
-  changed, except that support groups it.
+  changed, except that support groups it, under an undecided incident of the same season.
 - An incident and its approvals are never removed or rewritten. Each step that it records is signed
   by the caller, who has the role for it, and a closed incident's record never changes. Its count of
   requests can, since support may still regroup them.
+- Only the game or a director closes a season, and that's never undone. Its deadline for requests is
+  the full `objection_hours` later, and never moves. A closed season gains no match, and no request
+  from its deadline on.
+- Only a director makes a season final, and that's never undone. By then its deadline has passed,
+  each of its incidents is annulled or rejected, and each of its requests has been grouped or has had
+  its match annulled. It gains no incident or request afterward, and its standings never change.
 
 These are also checked before each change is saved, apart from the fresh replay and the effect's
 contents, which would be too slow.
@@ -149,10 +183,14 @@ and sends their answer, is only tested.
   annulment that has no obstacle, and there are no obstacles but those above.
 - What a notice shows as an objection is the statement that was saved as one. Each item of its
   `left_over` is an objection of that player's that's left over for it, with that one's own ruling.
-- Prize places go by rating, then wins, then id. The index that the standings are read from has every
+- Places go by rating, then wins, then id. The index that the standings are read from has every
   player in that order, and a line of the standings has the same rating and division as an effect
-  uses. It has the same prize place if the store counts along that index correctly, which is only
-  tested.
+  uses. It has the same prize if the store counts along that index correctly, which is only tested.
+- The awards that are shown have everyone whose place has a prize, and nobody else, in order and each
+  with their tier. That the index gives no player twice is checked on every call. Those that are made
+  final are the ones that the director sent.
+- The game or a director can always close an open season. The awards have no obstacles but those
+  above, and neither a player nor the game is shown one.
 - A player's reason or statement is only handed out for that player's role or a staff role, and no
   route has another way to read one. A player's lists have only their own requests and notices. The
   lists show the game no request, objection or ruling, and refuse an account that has no role.
@@ -162,8 +200,9 @@ and sends their answer, is only tested.
 - That the rating table and the points for each outcome match Elo's formula. The replay in the proofs
   uses the same ones.
 - The number that the standings show as a player's place, and that paging leaves nothing out.
-- That a sound report, request, confirmation, approval or link is accepted, the status that a request
-  shows, and that a notice shows its ruling and all that's left over.
+- That a sound report, request, confirmation, approval, link or award is accepted, the status that a
+  request or a season shows, and that a notice shows its ruling and all that's left over.
+- Which of several obstacles or refusals is given, and what a search by season or status finds.
 - That notices which an earlier release saved keep their objections and rulings.
 - Who may read the ladder, incidents and accounts.
 - That no other reply lets another player or the game tell who has asked or objected, and that an

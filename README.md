@@ -129,7 +129,8 @@ last page's `next`. An error is `{"error": code, "message": …}`.
 
 A season holds up to 500,000 matches and 50,000 players. At that size an effect takes about a second,
 and an annulment two to three, during which other writes wait. They also wait for an approval, and for
-an annulment that's refused, so watch the effect's `obstacle` instead of retrying.
+an annulment that's refused, so watch the effect's `obstacle` instead of retrying. And they wait
+for an award, which takes about 1.5 s if 400,000 requests were granted without being grouped.
 
 ## What's proved, and what isn't
 The proofs assume that the server library and its store work as documented, and go by the machine's

@@ -24,9 +24,13 @@ pub fn add_routes(edit router: http.Router<Text>) {
   router.read("GET /seasons/:id/matches", list_overlapping)
   router.read("GET /seasons/:id/matches/:match_id", show_match)
   router.write("POST /seasons/:id/closing", close)
-  router.read("GET /seasons/:id/awards", show_awards)
   router.with(http.Options { max_body: 1 << 20 }, group => {
     group.write("POST /seasons/:id/matches", report_matches)
+  })
+
+  // These may look at every request that was granted without being grouped.
+  router.with(http.Options { max_body: 1 << 20, cpu: 30s }, group => {
+    group.read("GET /seasons/:id/awards", show_awards)
     group.write("POST /seasons/:id/awards", award)
   })
 }

@@ -1,9 +1,7 @@
 # Notes
 
 ## Open questions for the owner
-- **Should a match that ended before the closing count if it's reported after it?** Here it doesn't,
-  and a closing can't be undone. So the game has to send its last reports before anyone closes the
-  season, and a director can't see whether it has.
+None.
 
 ## Rules that must always hold
 1. My rating is always what a fresh replay of the remaining matches, in their original order, gives.
@@ -29,6 +27,9 @@
 11. A season is never made final while I may still ask, or while my request or any of its incidents
     is undecided.
 12. Once a season is final, its awards are just the prizes of its standings, and neither ever changes.
+13. A request that a match shows is about that very match, and has the same status and incident as in
+    the list of requests.
+14. From the search for a fault's matches alone, support finds every request about them.
 
 ## Other rules
 - Ratings are Elo with K = 32, from 1500, rounded to a whole number at each match. A match has two
@@ -56,6 +57,10 @@
   to another undecided incident of its season, and groups up to 1,000 at a time.
 - A request is granted once its match is annulled, by any incident. It's declined if its incident is
   rejected, or confirmed without that match.
+- A match shows the requests about it that the caller could read in the list of requests (rule 6). So
+  staff see both players', a player sees just their own, and the game always gets `[]`.
+- The request of a match's `player` comes before its `opponent`'s. Each stays listed, whatever becomes
+  of it or of the season.
 - An engineer confirms up to 10,000 matches, whether or not anyone asked about them. A match that only
   touches the fault's start or end doesn't overlap it.
 - A confirmation can't be edited. To correct one, reject the incident and open another.
@@ -84,8 +89,9 @@
 - The game sees notices, but not objections, rulings, what's left over or requests.
 - An annulment or a rejection is final.
 - The game or a director closes a season, once. A report with any new match is then refused whole
-  (`season_closed`). A match is new if the season doesn't have its id, so a report whose only fault is
-  a different match under a known id still gets `id_taken`.
+  (`season_closed`), even if that match was played before the closing. A match is new if the season
+  doesn't have its id, so a report whose only fault is a different match under a known id still gets
+  `id_taken`.
 - Players may ask until `requests_until`, which is `objection_hours` after the closing. From that
   moment, any request of a player's in that season is `too_late`, whatever else is wrong with it. It
   goes by the clock, as a notice's deadline does, but a final season takes none even if that's set back.

@@ -836,10 +836,14 @@ fn play_five_matches(game: TestClient, season_id: Str, terms: Season) {
 }
 
 fn start_tiered_season() -> Team {
-  game = member("game", :game)
-  play_five_matches(game, "s1", tiered)
+  team = hire_team()
+  play_five_matches(team.game, "s1", tiered)
+  team
+}
+
+fn hire_team() -> Team {
   Team {
-    game,
+    game: member("game", :game),
     sam: member("sam", :support),
     eve: member("eve", :engineer),
     dee: member("dee", :approver(:director)),
@@ -1250,6 +1254,181 @@ test "incidents are found by status, and undecided ones are those that are open 
   })
 }
 
+// Minutes are counted from 10:00.
+fn at_ten(minutes: Int) -> Moment { samples.minute(600 + minutes) }
+
+fn twenty_minutes(id: Str, server: Str, from: Int, player: Str, opponent: Str) -> Match {
+  (began, ended) = (at_ten(from), at_ten(from + 20))
+  Match { id, server, began, ended, player, opponent, outcome: :win }
+}
+
+const prizeless = Season {
+  divisions: [Division { name: "all", from: 0 }],
+  prize_places: 0,
+  objection_hours: 48,
+}
+
+// It overlaps m1 and m2.
+const lag = Fault { server: "eu", began: at_ten(12), ended: at_ten(15) }
+
+fn start_lagged_season() -> Team {
+  team = hire_team()
+  expect log_in("root").put("/seasons/s1", json.encode(prizeless)).status() == 201
+  matches = [
+    twenty_minutes("m1", "eu", 0, "ann", "bob"),
+    twenty_minutes("m2", "eu", 10, "cy", "dan"),
+    twenty_minutes("m3", "us", 0, "eli", "fay"),
+    twenty_minutes("m4", "eu", 60, "bob", "cy"),
+  ]
+  expect report(team.game, matches).int_at("added") == 4
+  team
+}
+
+fn search_lag(client: TestClient, paging: Str = "") -> Reply {
+  client.get("/seasons/s1/matches?server=eu&began={lag.began}&ended={lag.ended}{paging}")
+}
+
+fn requests_of(reader: TestClient, match_id: Str, season_id: Str = "s1") -> Text {
+  reader.get("/seasons/{season_id}/matches/{match_id}").json_at("requests")
+}
+
+// The JSON of a match's `requests`, if it has these, and all have this status and incident.
+fn listing(asked: [Reply], status: Str = "waiting", incident: Str? = none) -> Text {
+  incident_id = incident.map(path => json.quote(path.trim_prefix("/incidents/"))) else "null"
+  items = asked.map(reply => {
+    `{"id":`
+      + reply.json_at("id")
+      + `,"player":`
+      + reply.json_at("player")
+      + `,"status":"`
+      + status
+      + `","incident":`
+      + incident_id
+      + "}"
+  })
+
+  "[{items.join(",")}]"
+}
+
+// The search finds m1 and m2 with these requests, on one page or on two.
+fn expect_found(staff: TestClient, about_m1: Str, about_m2: Str) {
+  (whole, first) = (search_lag(staff), search_lag(staff, "&limit=1"))
+  second = search_lag(staff, "&limit=1&from={first.text_at("next")}")
+  expect whole.int_at("items.size") == 2 and second.json_at("next") == "null"
+  for at, (page, id, requests) in [(first, "m1", about_m1), (second, "m2", about_m2)] {
+    expect page.json_at("items") == "[{whole.json_at("items.{at}")}]"
+    expect page.text_at("items.0.played.id") == id and page.json_at("items.0.requests") == requests
+  }
+}
+
+test "a match shows the requests about it, from their filing to the season's end" {
+  with_server(() => {
+    Team { game, sam, eve, dee } = start_lagged_season()
+    (ann, bob) = (member("ann", :player("ann")), member("bob", :player("bob")))
+    expect_found(sam, "[]", "[]")
+    expect requests_of(ann, "m1") == "[]"
+
+    (bobs, bobs_second) = (ask(bob, "m1"), ask(bob, "m4"))
+    expect requests_of(bob, "m1") == listing([bobs])
+
+    (anns, dans) = (ask(ann, "m1"), ask(member("dan", :player("dan")), "m2"))
+    elis = ask(member("eli", :player("eli")), "m3")
+    expect_found(sam, listing([anns, bobs]), listing([dans]))
+    expect requests_of(eve, "m1") == listing([anns, bobs])
+
+    incident = open_incident(sam)
+    expect group(sam, incident, [anns, bobs, dans]).status() == 200
+    in_review = listing([anns, bobs], "in_review", incident)
+    expect_found(sam, in_review, listing([dans], "in_review", incident))
+    expect confirm(eve, incident, lag, ["m1"]).status() == 200
+    declined = listing([dans], "declined", incident)
+    expect_found(sam, in_review, declined)
+
+    expect dee.post("{incident}/approvals", `{"prizes":[]}`).status() == 200
+    expect annul(sam, incident).status() == 200
+    (annulled, granted) = (search_lag(sam), listing([anns, bobs], "granted", incident))
+    expect "/incidents/{annulled.text_at("items.0.annulled_by")}" == incident
+    expect_found(sam, granted, declined)
+    expect requests_of(sam, "m4") == listing([bobs_second])
+
+    expect log_in("root").put("/seasons/s2", json.encode(prizeless)).status() == 201
+    expect report(game, [twenty_minutes("m1", "eu", 0, "ann", "bob")], "s2").status() == 200
+    expect requests_of(sam, "m1", "s2") == "[]"
+    anns_second = ask(ann, "m1", "s2")
+    expect requests_of(sam, "m1", "s2") == listing([anns_second])
+    expect requests_of(sam, "m1") == granted
+
+    closed = close(game)
+    kill()
+    start([])
+    expect search_lag(sam).body == annulled.body and search_lag(bob).status() == 403
+
+    baseless = open_incident(sam)
+    _ = (group(sam, baseless, [bobs_second, elis]), reject(sam, baseless))
+    wait_until(requests_until(closed))
+    expect award(dee, []).text_at("status") == "final"
+    expect search_lag(sam).body == annulled.body
+    expect requests_of(sam, "m4") == listing([bobs_second], "declined", baseless)
+  })
+}
+
+test "a match shows staff both requests, a player just their own, and the game none" {
+  with_server(() => {
+    Team { game, sam, eve, dee } = start_lagged_season()
+    (ann, bob) = (member("ann", :player("ann")), member("bob", :player("bob")))
+    bobs = ask(bob, "m1")
+    expect requests_of(ann, "m1") == "[]"
+
+    anns = ask(ann, "m1")
+    for staff in [sam, eve, dee, member("lee", :approver(:lead))] {
+      expect requests_of(staff, "m1") == listing([anns, bobs])
+    }
+
+    expect requests_of(ann, "m1") == listing([anns]) and requests_of(bob, "m1") == listing([bobs])
+    expect requests_of(member("bobs-other", :player("bob")), "m1") == listing([bobs])
+
+    for outsider in [game, member("cy", :player("cy")), member("Ann2", :player("Ann"))] {
+      expect requests_of(outsider, "m1") == "[]"
+    }
+  })
+}
+
+test "a request that's granted by another incident, or regrouped, shows as it does in the list" {
+  with_server(() => {
+    Team { sam, eve, dee, .. } = start_lagged_season()
+    (asked, incident) = (ask(member("bob", :player("bob")), "m1"), open_incident(sam))
+    _ = (confirm(eve, incident, lag, ["m1"]), approve(dee, incident), annul(sam, incident))
+    expect_found(sam, listing([asked], "granted"), "[]")
+    expect sam.get("/requests?status=granted").json_at("items.0.incident") == "null"
+
+    later = open_incident(sam)
+    expect group(sam, later, [asked]).status() == 200
+    expect_found(sam, listing([asked], "granted", later), "[]")
+    expect "/incidents/{sam.get("/requests?status=granted").text_at("items.0.incident")}" == later
+  })
+}
+
+test "a search that races a request and an annulment shows the match as it was at one moment" {
+  with_server(() => {
+    Team { sam, eve, dee, .. } = start_lagged_season()
+    (ann, bob) = (member("ann", :player("ann")), member("bob", :player("bob")))
+    (bobs, incident) = (ask(bob, "m1"), open_incident(sam))
+    _ = (confirm(eve, incident, lag, ["m1"]), approve(dee, incident))
+    replies = simulate(only: [], () => tasks.map_index(3, task => match task {
+      0 => ask(ann, "m1")
+      1 => annul(sam, incident)
+      else => search_lag(eve)
+    }))
+
+    filed = if replies[0].status() == 201 { [replies[0], bobs][..] } else { [bobs][..] }
+    status = if replies[2].json_at("items.0.annulled_by") == "null" { "waiting" } else { "granted" }
+    expect [listing([bobs], status), listing(filed, status)].has(
+      replies[2].json_at("items.0.requests")
+    )
+    expect_found(sam, listing(filed, "granted"), "[]")
+  })
+}
+
 // Everyone else is refused first, since a step may only work once. Then the first who's named sends
 // it.
 fn expect_only(team: [TestClient], allowed: [Str], send: fn(TestClient) -> Reply) {
@@ -1401,7 +1580,7 @@ fn set_up_searching_customer(name: Str) -> Customer {
 test "each route keeps players apart, and out of the staff's work" {
   set_time_limit(5m)
 
-  // The ladder is for every player to see.
+  // The ladder is for every player to see. The tests that follow cover a match's requests.
   access_test.run(with_server, set_up_searching_customer, [
     :shared("GET /seasons"),
     :shared("GET /seasons/:id/standings/*"),

@@ -5,6 +5,7 @@ import server/http { Created, Reply, Request, Response, SignedIn }
 import server/private_rows { Private }
 import server/verbs { Verbs }
 import ./access { Viewer }
+import ./ladder { Entry }
 import ./names { MatchId, Remark, SeasonId }
 import ./paging { Page, PageSize }
 import ./request_status { Status, status_of }
@@ -40,6 +41,29 @@ fn view(state: State, viewer: Viewer, id: Str, asked: MatchRequest) -> RequestVi
     incident: asked.incident,
     status: status_of(state, asked, entry),
   }
+}
+
+// A request, as its match shows it.
+pub data Summary { id: Text, player: Text, status: Status, incident: Text? }
+pub Summary is Json { writes_null = true }
+
+// The requests about a match that the viewer may read. `entry` is the match with that number.
+pub fn about_match(
+  state: State,
+  viewer: Viewer,
+  season: Str,
+  number: Int,
+  entry: Entry,
+) -> List<Summary> {
+  var shown = List<Summary>()
+  for player in [entry.played.player, entry.played.opponent] {
+    if not viewer.may_read(player) { continue }
+    (id, asked) = state.requests.find(it => it.subject, (season, number, player)) else continue
+    status = status_of(state, asked, entry)
+    shown.push(Summary { id, player, status, incident: asked.incident })
+  }
+
+  shown
 }
 
 data NewRequest is Json { season: SeasonId, match_id: MatchId, reason: Remark }

@@ -3,14 +3,15 @@ import error
 import json { Json }
 import server/http { Created, Reply, Request, Response, SignedIn, Staff }
 import server/verbs { Verbs }
-import ./access
+import ./access { Viewer }
 import ./awards { Award, Obstacle }
 import ./closing { Status }
 import ./incident { Fault, Signature }
-import ./ladder { Match }
+import ./ladder { Entry, Match }
 import ./names { MatchId, Name, PlayerId, SeasonId }
 import ./paging { Page, PageSize, Wanted }
 import ./rating { Standing }
+import ./request_routes { Summary }
 import ./season { Season }
 import ./season_end
 import ./state { State, database }
@@ -126,8 +127,17 @@ fn record_all(edit state: State, id: Str, matches: [Match]) -> Receipt {
   receipt
 }
 
-data MatchView { number: Int, played: Match, annulled_by: Text? }
+data MatchView { number: Int, played: Match, annulled_by: Text?, requests: List<Summary> }
 MatchView is Json { writes_null = true }
+
+fn match_view(state: State, viewer: Viewer, id: Str, number: Int, entry: Entry) -> MatchView {
+  MatchView {
+    number,
+    played: entry.played,
+    annulled_by: entry.annulled_by,
+    requests: request_routes.about_match(state, viewer, id, number, entry),
+  }
+}
 
 fn show_match(
   caller: SignedIn<Text>,
@@ -138,7 +148,7 @@ fn show_match(
   database.read(request, state => {
     access.permit(state, caller.id, :see_ladder)
     (number, entry) = error.found(state.ladder.find(id, match_id))
-    MatchView { number, played: entry.played, annulled_by: entry.annulled_by }
+    match_view(state, access.viewer(state, caller.id), id, number, entry)
   })
 }
 
@@ -162,10 +172,11 @@ fn list_overlapping(
     _ = error.found(state.seasons.get(id))
     if during.began >= during.ended { fail error.bad_request("began must be before ended.") }
     fault = Fault { server: during.server, began: during.began, ended: during.ended }
+    viewer = access.viewer(state, caller.id)
     Page(
       state.ladder.history.all().under(id).page(during.from, during.limit, ((_, number), entry) => {
         if not fault.overlaps(entry.played) { return none }
-        MatchView { number, played: entry.played, annulled_by: entry.annulled_by }
+        match_view(state, viewer, id, number, entry)
       })
     )
   })

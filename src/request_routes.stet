@@ -58,9 +58,14 @@ pub fn about_match(
   var shown = List<Summary>()
   for player in [entry.played.player, entry.played.opponent] {
     if not viewer.may_read(player) { continue }
-    (id, asked) = state.requests.find(it => it.subject, (season, number, player)) else continue
-    status = status_of(state, asked, entry)
-    shown.push(Summary { id, player, status, incident: asked.incident })
+    for id in state.requests.all_with_key(it => it.subject, (season, number, player)).keys() {
+      // A search does this for every match, so it doesn't copy the reason.
+      summary = state.requests.read(id, asked => {
+        Summary { id, player, status: status_of(state, asked, entry), incident: asked.incident }
+      })
+
+      shown.push(summary else panic("an index only has the ids of rows"))
+    }
   }
 
   shown

@@ -1,7 +1,8 @@
 #!/usr/bin/env python3
 """Takes a large season through a whole review and its closing on the built server, and then kills it.
 
-Every size is at its limit, apart from the number of matches. With --full, that is too.
+Every size is at its limit, apart from the numbers of matches and of requests. With --full, a season
+is filled with matches, and another has 100,000 requests.
 """
 import concurrent.futures
 import contextlib
@@ -12,10 +13,12 @@ import subprocess
 import sys
 import time
 import urllib.error
+import urllib.parse
 import urllib.request
 
 IS_FULL = "--full" in sys.argv
 MATCHES = 500_000 if IS_FULL else 60_000
+ASKED_ABOUT = 50_000 if IS_FULL else 1_000
 PLAYERS, ANNULLED, PRIZES, BATCH = 50_000, 10_000, 1_000, 1_000
 FAULT = {"server": "s" * 64, "began": "2027-01-01T10:00:00Z", "ended": "2027-01-01T10:30:00Z"}
 APPROVALS, TRIES, SLACK = 40, 10, 4
@@ -189,6 +192,33 @@ def approve_many_times(staff, matches):
     assert min(approvals[-TRIES:]) < SLACK * once_through, (approvals, once_through)
 
 
+def search_among_many_requests(staff):
+    """Both players ask about every match of a season, and at length about its largest page."""
+    support, reasons = staff["support"], ["🎮" * 2000] * BATCH + ["Lag"] * (ASKED_ABOUT - BATCH)
+    matches = [make_match(n, 1, 0, "win") for n in range(ASKED_ABOUT)]
+    incident = approved_incident(staff, "asked", 0, matches)
+    players = [member(staff["admin"], f"asker{n}", {"player": long_id(n)}) for n in [1, 0]]
+    search = "/seasons/asked/matches?" + urllib.parse.urlencode({**FAULT, "limit": BATCH})
+    unasked, with_none = call(support, "GET", search), best_time(support, search)
+
+    def ask(match, reason):
+        body = {"season": "asked", "match_id": match["id"], "reason": reason}
+        return [call(player, "POST", "/requests", body)["id"] for player in players]
+
+    with concurrent.futures.ThreadPoolExecutor() as pool:
+        ids = list(pool.map(ask, matches, reasons))[:BATCH]
+    for one_side in zip(*ids):
+        call(support, "POST", f"{incident}/requests", {"requests": one_side})
+
+    # The store ends a page early if its items are large, and the requests mustn't bring that about.
+    page = call(support, "GET", search)
+    assert len(page["items"]) == BATCH and page["next"] == unasked["next"]
+    assert [[row["id"] for row in item["requests"]] for item in page["items"]] == ids
+    assert {row["status"] for item in page["items"] for row in item["requests"]} == {"in_review"}
+    with_many = best_time(support, search)
+    assert with_many < SLACK * with_none, (with_many, with_none)
+
+
 def close_season(staff, season, matches):
     """Goes as far toward the awards as a script can, since it can't wait out the time to ask."""
     game, director, path = staff["game"], staff["director"], f"/seasons/{season}"
@@ -217,6 +247,7 @@ def main():
         game, support = staff["game"], staff["support"]
         approve_many_times(staff, matches)
         group_many_requests(staff)
+        search_among_many_requests(staff)
         leave_many_objections_over(staff, matches[:PLAYERS])
 
         # A script can't wait out an objection period, so the prizes have a season of their own.

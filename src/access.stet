@@ -48,6 +48,7 @@ pub fn Viewer.player(self) -> PlayerId? {
 pub fn Viewer.is_rival_of(self, player: Str) -> Bool { @role is :player(id) and id != player }
 
 pub spec fn Viewer.is_game(self) -> Bool { @role is :game }
+pub spec fn Viewer.is_staff(self) -> Bool { @role is :support | :engineer | :approver(_) }
 
 // Whose rows a list shows.
 pub type Scope = everyone | own(PlayerId)

@@ -47,6 +47,10 @@ fn view(state: State, viewer: Viewer, id: Str, asked: MatchRequest) -> RequestVi
 pub data Summary { id: Text, player: Text, status: Status, incident: Text? }
 pub Summary is Json { writes_null = true }
 
+spec fn Summary.agrees_with(self, listed: RequestView) -> Bool {
+  @player == listed.player and @status == listed.status and @incident == listed.incident
+}
+
 // The requests about a match that the viewer may read. `entry` is the match with that number.
 pub fn about_match(
   state: State,
@@ -55,20 +59,55 @@ pub fn about_match(
   number: Int,
   entry: Entry,
 ) -> List<Summary> {
-  var shown = List<Summary>()
-  for player in [entry.played.player, entry.played.opponent] {
-    if not viewer.may_read(player) { continue }
-    for id in state.requests.all_with_key(it => it.subject, (season, number, player)).keys() {
-      // A search does this for every match, so it doesn't copy the reason.
-      summary = state.requests.read(id, asked => {
-        Summary { id, player, status: status_of(state, asked, entry), incident: asked.incident }
-      })
-
-      shown.push(summary else panic("an index only has the ids of rows"))
+  // Each is about that very match, and is just as the list of requests has it.
+  claim if state.ladder.history.row((season, number)) == entry {
+    every item in result {
+      state.requests.row(item.id) is some(asked)
+        and asked.season == season
+        and asked.match_number == number
+        and item.agrees_with(view(state, viewer, item.id, asked))
     }
   }
 
-  shown
+  // A player is only shown their own, and the game is shown none.
+  claim if viewer.player() is some(own) {
+    every item in result { item.player == own }
+  }
+
+  claim if viewer.is_game() { result.is_empty() }
+
+  // Staff are shown every request that either of its players filed, and a player is shown theirs.
+  claim every id: Text {
+    if state.requests.row(id) is some(asked)
+        and asked.season == season
+        and asked.match_number == number
+        and entry.played.involves(asked.player)
+        and (viewer.is_staff() or viewer.player() == asked.player) {
+      any item in result { item.id == id }
+    }
+  }
+
+  filed_by(state, viewer, (season, number, entry.played.player), entry)
+    + filed_by(state, viewer, (season, number, entry.played.opponent), entry)
+}
+
+// One player's request about a match, if they've filed one and the viewer may read it.
+fn filed_by(
+  state: State,
+  viewer: Viewer,
+  subject: (Text, Int, Text),
+  entry: Entry,
+) -> List<Summary> {
+  if not viewer.may_read(subject.2) { return [] }
+  state.requests.all_with_key(it => it.subject, subject).keys().map(id => {
+    // A search does this for every match, so it doesn't copy the reason.
+    state.requests.read(id, asked => Summary {
+      id,
+      player: asked.player,
+      status: status_of(state, asked, entry),
+      incident: asked.incident,
+    }) else panic("an index only has the ids of rows")
+  })
 }
 
 data NewRequest is Json { season: SeasonId, match_id: MatchId, reason: Remark }

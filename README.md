@@ -50,9 +50,14 @@ call $game POST /seasons/winter/matches '{"matches":[
   {"id":"m3","server":"eu","began":"2027-01-05T12:00:00Z","ended":"2027-01-05T12:20:00Z",
    "player":"bob","opponent":"cy","outcome":"draw"}]}'
 
-asked=$(call $bob POST /requests '{"season":"winter","match_id":"m1","reason":"It froze"}' | jq .id)
+call $bob POST /requests '{"season":"winter","match_id":"m1","reason":"It froze"}'
+
+# Support finds the matches that overlap the fault, and groups the requests that wait on them.
+fault='server=eu&began=2027-01-05T10:10:00Z&ended=2027-01-05T10:15:00Z'
+asked=$(call $sam GET "/seasons/winter/matches?$fault" |
+  jq -c '{requests: [.items[].requests[] | select(.status == "waiting") | .id]}')
 incident=/incidents/$(call $sam POST /incidents '{"season":"winter","summary":"Lag"}' | jq -r .id)
-call $sam POST $incident/requests '{"requests":['$asked']}'
+call $sam POST $incident/requests "$asked"
 call $eve POST $incident/confirmation '{"matches":["m1"],
   "fault":{"server":"eu","began":"2027-01-05T10:10:00Z","ended":"2027-01-05T10:15:00Z"}}'
 call $dee GET $incident/effect  # Ann drops to silver, and Bob passes Cy, in the same tier.
@@ -76,6 +81,9 @@ call $dee POST /seasons/winter/awards "$awards"  # The season is `final`.
   change those.
 - **A closing is for good, and so are the awards.** Have the game send its last reports first, since a
   match that comes later is refused, whenever it was played. Pay prizes once the season is `final`.
+- **The search for a fault's matches has every request about them.** Follow `next` to its last page.
+  It also lists those that are under another incident, and grouping one moves it, so look at its
+  `status` and `incident` first.
 - **Every request has to be answered before the awards.** To decline one that's `waiting`, group it
   under an incident, and reject that.
 - **If players couldn't object, reject the incident and open it again.** The service sends nothing, so
@@ -103,12 +111,13 @@ An account can do nothing until it has a role. *Staff* are support, engineers an
 | `GET /members` | admin | Lists accounts and their roles |
 | `PUT`, `DELETE /members/:id/role` | admin | Sets or removes a role. The game may also make an account a player, if it has no role, has had none removed and isn't an admin's |
 | `PUT /seasons/:id` | admin | Creates a season, with its terms. `prize_tiers` has the last place of each tier, and ends at `prize_places` |
-| `GET /seasons`, `/seasons/:id/standings`, `…/standings/:player`, `…/matches/:match_id` | any role | Shows the ladder. A season has a `status` (`open`, `closed` or `final`), `requests_until` and `awarded`, and a line of the standings has a `prize` |
+| `GET /seasons`, `/seasons/:id/standings`, `…/standings/:player` | any role | Shows the ladder. A season has a `status` (`open`, `closed` or `final`), `requests_until` and `awarded`, and a line of the standings has a `prize` |
 | `POST /seasons/:id/matches` | game | Rates matches, in order. `outcome` is `win`, `draw` or `loss`, for `player`. A closed season only takes repeats |
 | `POST /seasons/:id/closing` | game, director | Ends play. Players may ask for another `objection_hours` |
 | `GET /seasons/:id/awards` | any role | Shows the `status`, and the `awards` as the standings are now, best place first. Staff also get the first `obstacle` that applies: `season_open`, `request_period`, `incidents_undecided`, `requests_waiting` or null |
 | `POST /seasons/:id/awards` | director | Makes the awards final, or answers 409 with the obstacle. `awards` must repeat them, in any order |
-| `GET /seasons/:id/matches?server=&began=&ended=` | staff | Finds the matches that overlap a fault |
+| `GET /seasons/:id/matches/:match_id` | any role | Shows a match. Its `requests` have an `id`, `player`, `status` and `incident`, and its `player`'s comes first. Staff see both players', a player just their own, and the game `[]` |
+| `GET /seasons/:id/matches?server=&began=&ended=` | staff | Finds the matches that overlap a fault, each with its `requests` |
 | `POST /requests` | player | Asks to void one of their matches |
 | `GET /requests?season=&status=&incident=` | staff, or a player for their own | Each is `waiting`, `in_review`, `granted` or `declined` |
 | `POST /incidents`, `/incidents/:id/requests` | support | Opens an incident, and groups requests under it |
@@ -195,6 +204,9 @@ and sends their answer, is only tested.
 - A player's reason or statement is only handed out for that player's role or a staff role, and no
   route has another way to read one. A player's lists have only their own requests and notices. The
   lists show the game no request, objection or ruling, and refuse an account that has no role.
+- Each request that a match shows is about that very match, and has the same player, status and
+  incident as in the list of requests. Staff are shown every request that either of its players filed
+  about it, a player is shown their own and no other, and the game is shown none.
 - Trying to object to another's notice is refused in the same way whether or not they've objected.
 
 **Only tested:**
@@ -204,6 +216,7 @@ and sends their answer, is only tested.
 - That a sound report, request, confirmation, approval, link or award is accepted, the status that a
   request or a season shows, and that a notice shows its ruling and all that's left over.
 - Which of several obstacles or refusals is given, and what a search by season or status finds.
+- That the search for a fault finds every match that overlaps it, and the order of a match's requests.
 - That notices which an earlier release saved keep their objections and rulings.
 - Who may read the ladder, incidents and accounts.
 - That no other reply lets another player or the game tell who has asked or objected, and that an

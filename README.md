@@ -134,7 +134,8 @@ An account can do nothing until it has a role. *Staff* are support, engineers an
 | `GET /healthz` | anyone | Says whether it's ready |
 
 A list is `{"items": […], "next": …}`, and takes `?limit=` (up to 1,000) and `?from=`, which is the
-last page's `next`. An error is `{"error": code, "message": …}`.
+last page's `next`. If the standings change between two pages, a player can be on both or on neither.
+An error is `{"error": code, "message": …}`.
 
 A season holds up to 500,000 matches and 50,000 players. At that size an effect takes about a second,
 and an annulment two to three, during which other writes wait. They also wait for an approval, and for
@@ -143,83 +144,95 @@ for an award, which takes about 1.5 s if 400,000 requests were granted without b
 
 ## What's proved, and what isn't
 The proofs assume that the server library and its store work as documented, and go by the machine's
-clock. They don't rule out a request that panics or hits a limit, and rows that are already saved
-aren't checked again.
+clock. They don't rule out a call that panics or hits a limit, and data that's already saved isn't
+checked again.
 
-**Proved for every route,** including any that's added later:
-- Every stored rating equals a fresh replay of the season's remaining matches in their original
-  order. Only the game reports a match, and it's never removed or rewritten. Only the admin creates a
-  season, and its terms never change.
-- An annulment throws out all of the matches that an engineer confirmed for it, and no others. Each
-  of them overlapped the fault that the engineer named.
-- The effect that it records lists just the ratings, divisions and prizes that differ between
-  the stored standings before and after it. That record never changes.
-- Its latest approval is for exactly those prize moves, from someone who was and still is senior
-  enough for that effect, and who didn't confirm the incident.
-- Everyone whom it drops to a lower tier, or out of the prizes, has a notice of that loss whose
-  deadline has passed, and every objection to the incident has been overruled. A notice allows the
-  season's full time, and is never shortened or removed.
-- If one of those players objected to another incident that shares a match with it, a director has
-  overruled that objection too: either there, or on one of this incident's notices to them, at a time
-  when the objection was already left over.
-- Only its own player objects to a notice, before the deadline and before any ruling, and only a
-  director rules. Neither is altered afterward, and `upheld` rejects the incident. A notice with no
-  objection is only ruled on after its deadline, and if one is left over.
-- Only the admin changes or removes a role. The only role that anyone else gives is a player's, by the
-  game, to an account that has none, isn't an admin's and has no removal on record. Every removal is
-  recorded for good.
-- Only a player files their own request, about a match that they played. It's never removed or
-  changed, except that support groups it, under an undecided incident of the same season.
-- An incident and its approvals are never removed or rewritten. Each step that it records is signed
-  by the caller, who has the role for it, and a closed incident's record never changes. Its count of
-  requests can, since support may still regroup them.
-- Only the game or a director closes a season, and that's never undone. Its deadline for requests is
-  the full `objection_hours` later, and never moves. A closed season gains no match, and no request
-  from its deadline on.
-- Only a director makes a season final, and that's never undone. By then its deadline has passed,
-  each of its incidents is annulled or rejected, and each of its requests has been grouped or has had
-  its match annulled. It gains no incident or request afterward, and its standings never change.
+**Proved for every route,** including any that's added later. These rules are about what's saved. That
+it's just what the caller sent, such as a report's matches in their order or the matches that an
+engineer named, is only tested, unless the next list says otherwise.
+- Every rating equals a fresh replay of the season's remaining matches, in the order in which they
+  were saved. Only the game reports a match, and it's never removed or rewritten.
+- Only the admin creates a season, and its terms never change.
+- An annulment throws out all of its incident's confirmed matches, and no others. Only an engineer
+  confirms them, and each overlapped the confirmed fault.
+- An annulment records just the ratings, divisions and prizes that it changed, and that record never
+  changes.
+- An annulment needs its latest approval to be for exactly the prize moves that it makes. The approver
+  was and still is senior enough, and isn't the account that confirmed the incident.
+- Everyone whom an annulment drops to a lower tier, or out of the prizes, has a notice of that loss
+  whose deadline has passed. Every objection to its incident has been overruled.
+- If one of those players objected to another incident that shares a match, a director has overruled
+  that too: either there or, once it was left over, on a notice that this incident gave them.
+- A notice allows the season's full time to object, and is never shortened or removed.
+- Only its own player objects to a notice, before the deadline and before any ruling. Only a director
+  rules, and `upheld` rejects the incident. Neither an objection nor a ruling is altered afterward.
+- A notice with no objection is only ruled on after its deadline, and only if its player has an
+  objection that's left over.
+- Only the admin changes or removes a role, and every removal is recorded for good. The game can only
+  make an account a player, and only if it has no role, has had none removed and isn't an admin's.
+  Nobody else gives roles.
+- A request is only filed by its own player, about a match that they played. It's never removed or
+  changed, except that support groups it under an undecided incident of the same season.
+- An incident and its approvals are never removed or rewritten. Each step is signed by the account
+  that took it, which had the role for it. Once an incident is annulled or rejected, only its count of
+  requests can change, since support may still regroup them.
+- Only the game or a director closes a season, and that's never undone. It then gains no match. Its
+  deadline for requests is the full `objection_hours` later and never moves, and from then on it gains
+  no request.
+- Only a director makes a season final, and that's never undone. By then the time to ask is over, each
+  of its incidents is annulled or rejected, and none of its requests is waiting. It gains no incident
+  or request afterward, and its standings never change.
 
-These are also checked before each change is saved, apart from the fresh replay and the effect's
-contents, which would be too slow.
+These are also checked before each change is saved, apart from the fresh replay and what an annulment
+records, which would be too slow.
 
 **Proved of the functions that routes call.** That each route passes them its own caller and inputs,
 and sends their answer, is only tested.
-- The effect that's worked out beforehand is the change from today's standings to a fresh replay
+- The effect that's shown before an annulment is the change from today's standings to a fresh replay
   without the confirmed matches.
-- An approval records the prize moves that its approver sent, and leaves each loser with a notice.
-- While the incident is undecided and the notice has no ruling, a first objection that's in time is
-  accepted. So is a director's ruling on it, or after the deadline on what's left over. So is an
-  annulment that has no obstacle, and there are no obstacles but those above.
+- An approval records the prize moves that its approver sent, and leaves everyone who would lose a
+  prize with a notice.
+- While a notice's incident is undecided and it has no ruling, its player's first objection is accepted
+  if it's in time, and is saved as they wrote it. A director can then rule on it, or after the deadline
+  on an objection that's left over, and that's saved as they gave it.
+- Support or an approver can annul once the rules above on approval, notice and objections are met.
+  Nothing else holds an annulment up.
 - What a notice shows as an objection is the statement that was saved as one. Each item of its
-  `left_over` is an objection of that player's that's left over for it, with that one's own ruling.
-- Places go by rating, then wins, then id. The index that the standings are read from has every
-  player in that order, and a line of the standings has the same rating and division as an effect
-  uses. It has the same prize if the store counts along that index correctly, which is only tested.
-- The awards that are shown have everyone whose place has a prize, and nobody else, in order and each
-  with their tier. That the index gives no player twice is checked on every call. Those that are made
-  final are the ones that the director sent.
-- The game or a director can always close an open season. The awards have no obstacles but those
-  above, and neither a player nor the game is shown one.
-- A player's reason or statement is only handed out for that player's role or a staff role, and no
-  route has another way to read one. A player's lists have only their own requests and notices. The
-  lists show the game no request, objection or ruling, and refuse an account that has no role.
+  `left_over` really is that player's left-over objection, and is shown with its own ruling.
+- The standings list players by rating, then wins, then id, and show the same ratings and divisions
+  that an effect goes by. The place and prize that they show rest on a count that's only tested.
+- The awards show everyone whose place has a prize, and nobody else, in order and each with their
+  tier. That nobody is listed twice is checked on every call. The awards that are made final are the
+  ones that the director sent.
+- The game or a director can always close an open season. Once the time to ask is over, only an
+  undecided incident or a waiting request is an obstacle to its awards. Reading the awards shows a
+  player or the game no obstacle.
+- A player's reason or statement is only handed out to that player's accounts and to staff, and no
+  route has another way to read one.
+- The lists of requests and of notices show a player only their own, show the game no request,
+  objection or ruling, and refuse an account that has no role.
 - Each request that a match shows is about that very match, and has the same player, status and
   incident as in the list of requests. Staff are shown every request that either of its players filed
   about it, a player is shown their own and no other, and the game is shown none.
-- Trying to object to another's notice is refused in the same way whether or not they've objected.
+- Trying to object to another player's notice is refused in the same way whether or not they've
+  objected.
 
 **Only tested:**
 - That the rating table and the points for each outcome match Elo's formula. The replay in the proofs
   uses the same ones.
-- The number that the standings show as a player's place, and that paging leaves nothing out.
-- That a sound report, request, confirmation, approval, link or award is accepted, the status that a
-  request or a season shows, and that a notice shows its ruling and all that's left over.
-- Which of several obstacles or refusals is given, and what a search by season or status finds.
+- That the list of notices shows a player, and the game, every notice that they should get, with its
+  deadline. The proofs only say that the notice exists.
+- That the other lists leave nothing out from page to page, the standings only while they don't change,
+  and what a search by season or status finds.
 - That the search for a fault finds every match that overlaps it, and the order of a match's requests.
+- That a sound report, request, confirmation, approval, link or award is accepted, and which of
+  several obstacles or refusals is given.
+- The status that a request or a season shows, and that a notice shows its ruling and all that's left
+  over.
 - That notices which an earlier release saved keep their objections and rulings.
 - Who may read the ladder, incidents and accounts.
 - That no other reply lets another player or the game tell who has asked or objected, and that an
   account which loses a player's role can't get their records by repeating a write.
-- Races, crashes, the largest sizes, and an incident that's approved many times.
-  slow/largest_season.sh fills a whole season.
+- Races, crashes and the largest sizes. slow/largest_season.sh fills a whole season.
+- An incident that's approved 40 times. One with a thousand prize moves may take no more approvals
+  after about 400, and then has to be rejected and opened again.

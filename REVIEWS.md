@@ -46,3 +46,45 @@ them, though none speaks of an outage during the time to ask.
 - The game can link a new account to Ann, and object in her name. Even once the admin has removed that
   role, the words stand as hers, and her own objection gets `already_objected`.
 - A match that was played before the closing, but reported after it, never counts.
+
+## 2027-01-08, at 7046cb2
+**No bug found.** This looked where the review above didn't, and has four more gaps for the owner.
+
+### What I tried, on the built server
+- Upgrades. Four earlier builds (a7cbf24, 3e0af8b, 5155ff2 and 43d2127) each saved six reviews at
+  different stages. Today's build showed every record as it was, honored the old objections and rulings,
+  and took each season to its awards. Going back is refused at startup, except to 43d2127, which works.
+- A season of 499,950 matches with 1,000 prize places, through 38 approvals and a real hour's wait to
+  its annulment (2.4 s) and awards. After a kill, every rating, place and award matched my own replay.
+- An incident that could take no more approvals (after about 440 with the longest ids, and 890 with
+  short ones). It still took an objection, a ruling, a grouping and its rejection.
+- 6,797 objections left over from 12 incidents of 10,000 matches, where a page of notices took 0.2 s.
+  And 1.5 million requests in three seasons, where a search of them all took 1.1 s. Forty such searches
+  at once were all answered. Of a hundred, 36 got 429 and one got 504.
+- A file that can't grow, full memory, SIGTERM during an annulment, and the data folder reached by a
+  link, copied during reports and replaced while in use. Writes were refused with 507 or 503, and
+  no restart or copy lacked a match that had been acknowledged.
+- Seasons with similar ids and each other's cursors, empty and doubled filters, odd roles, other
+  spellings of a removed account's id, logging out, and one idempotency key from two players.
+- In tests that I didn't commit, a wrong clock at a closing, and the end of the game's 30-day login.
+
+### For the owner to decide, worst first
+1. **A match can be annulled over an upheld objection, with no notice and no director.** In a season
+   with one prize place, Ann beats Bob (m1) and Cy, and Abe beats Eli. She objects to annulling m1, and
+   is upheld. She beats Dan, so for now she'd keep the prize without m1. Support opens another incident
+   over m1, a manager approves, and it's annulled at once. Abe then beats Fay and has the prize, at 1531
+   each. With m1, Ann would have it at 1546. NOTES.md allows that, since an objection only blocks an
+   incident that would cost a prize at that moment. Should an upheld one always take a director?
+2. **A leaked admin's password can't be shut out.** After a restart with a new `ADMIN_PASSWORD`, the old
+   one still logs in, and the new one gets 401. A new `ADMIN_NAME` adds a second admin, whose
+   `DELETE /members/:id/role` on the first answers 204. But the first is still an admin, and then made
+   itself a director. NOTES.md says that no route changes a password or removes an admin. Should one?
+3. **A wrong clock at the closing can't be put right.** If it's 72 hours behind, in a season that allows
+   48, players get `too_late` as soon as it's corrected. If it's a year ahead, the awards are held up
+   by `request_period`, with a deadline a year away. Unlike an incident, a closing can't be done again.
+4. **A lead can get round the limit of 100 ratings by splitting a fault.** Annulling 100 matches among
+   200 players needed a manager. As two incidents of 50, a lead approved and annulled both. That can't
+   move a division or a prize. Should the limit count all of a fault's incidents?
+
+As NOTES.md warns, the game could link an account again whose role an early build (a7cbf24 or 3e0af8b)
+had removed, and that account could read requests. README.md's advice on upgrading doesn't mention it.

@@ -456,9 +456,8 @@ test "a second incident over the same matches doesn't get round an objection to 
 }
 
 // Ann leads with 1531. Without m1, or without m2, Abe takes her prize. Returns Ann and a director.
-fn start_close_season(prize_places: PrizeCount = 1) -> (TestClient, TestClient) {
+fn start_close_season(terms: Season = samples.terms) -> (TestClient, TestClient) {
   _ = (member("sam", :support), member("eve", :engineer))
-  terms = Season { ..samples.terms, prize_places }
   expect log_in("root").put("/seasons/s1", json.encode(terms)).status() == 201
   matches = [played(1, "ann", "bob"), played(2, "ann", "cy"), played(3, "abe", "eli")]
   expect report(member("game", :game), matches).int_at("added") == 3
@@ -468,9 +467,14 @@ fn start_close_season(prize_places: PrizeCount = 1) -> (TestClient, TestClient) 
 // The paths of an approved incident, and of the notice that it gave Ann.
 data Case { incident: Text, notice: Text }
 
-fn set_up(director: TestClient, matches: List<Text>) -> Case {
+fn open_and_confirm(matches: List<Text>) -> Text {
   incident = open_incident(log_in("sam"))
   expect confirm(log_in("eve"), incident, samples.fault(1, 3), matches).status() == 200
+  incident
+}
+
+fn set_up(director: TestClient, matches: List<Text>) -> Case {
+  incident = open_and_confirm(matches)
   expect approve(director, incident).status() == 200
   Case { incident, notice: latest_notice(director) }
 }
@@ -644,7 +648,7 @@ test "a notice with a ruling takes no objection, even if the clock is set back" 
 
 test "a ruling on what's left over still holds when the incident gives a new notice" {
   with_server(() => {
-    (ann, dee) = start_close_season(prize_places: 2)
+    (ann, dee) = start_close_season(Season { ..samples.terms, prize_places: 2 })
     _ = set_up_and_uphold(ann, dee)
     b = set_up(dee, ["m1"])
     wait(48h)
@@ -685,6 +689,111 @@ test "an objection that's left over doesn't touch an incident over other matches
     wait(48h)
     expect rule_on(dee, b.notice, "overruled").text_at("error") == "no_objection"
     expect annul(dee, b.incident).status() == 200
+  })
+}
+
+const no_divisions = Season { ..samples.terms, divisions: [] }
+
+// After this, annulling m1 only changes ratings.
+fn ann_wins_again() {
+  expect report(log_in("game"), [played(4, "ann", "dan")]).status() == 200
+}
+
+// And after this, it takes Ann's prize again.
+fn abe_wins_again() {
+  expect report(log_in("game"), [played(5, "abe", "fay")]).status() == 200
+}
+
+fn ids_of(notices: [Text]) -> List<Text> { notices.map(path => "{path.trim_prefix("/notices/")}") }
+
+// Agrees to no prize moves, and overrules the objections to these notices.
+fn approve_over(approver: TestClient, incident: Str, notices: [Text]) -> Reply {
+  body = `{"prizes":[],"left_over":` + json.encode(ids_of(notices)) + "}"
+  approver.post("{incident}/approvals", body)
+}
+
+test "an upheld objection takes a director's answer, even if the annulment costs no prize" {
+  with_server(() => {
+    (ann, dee) = start_close_season(no_divisions)
+    a = set_up_and_uphold(ann, dee)
+    ann_wins_again()
+    b = open_and_confirm(["m1"])
+    shown = dee.get("{b}/effect")
+    expect shown.json_at("changes.prizes") == "[]" and shown.text_at("needs") == "director"
+    expect shown.int_at("left_over.size") == 1
+    expect "/notices/{shown.text_at("left_over.0.notice")}" == a.notice
+    expect shown.text_at("left_over.0.player") == "ann"
+    expect shown.text_at("left_over.0.statement") == "ann won fairly"
+    expect shown.text_at("left_over.0.ruling.verdict") == "upheld"
+
+    too_junior = approve(member("mo", :approver(:manager)), b)
+    expect too_junior.status() == 403 and too_junior.text_at("error") == "too_junior"
+    expect conflict(dee.post("{b}/approvals", `{"prizes":[]}`)) == "left_over_differs"
+    expect approve_over(dee, b, [a.notice]).status() == 200
+    expect dee.get("{b}/effect").json_at("left_over") == shown.json_at("left_over")
+    expect dee.get("/notices").int_at("items.size") == 1
+    expect annul(dee, b).status() == 200
+
+    kill()
+    start([])
+    expect dee.get(b).json_at("approvals.0.left_over") == json.encode(ids_of([a.notice]))
+    expect ann.get("/notices").text_at("items.0.ruling.verdict") == "upheld"
+    expect rating_of(ann, "ann") == 1531 and rating_of(ann, "abe") == 1516
+    done = dee.get("{b}/effect")
+    expect done.json_at("left_over") == "[]" and done.text_at("needs") == "lead"
+  })
+}
+
+// Ann's objection to the first incident awaits its ruling. A lead has approved the second, which is
+// over the same match and costs her nothing.
+fn approve_past_objection(ann: TestClient, director: TestClient) -> (Case, Text) {
+  first = set_up(director, ["m1"])
+  expect object(ann, first.notice).status() == 200
+  ann_wins_again()
+  second = open_and_confirm(["m1"])
+  expect approve(member("lee", :approver(:lead)), second).status() == 200
+  (first, second)
+}
+
+test "an objection that awaits its ruling blocks an incident that costs its player nothing" {
+  with_server(() => {
+    (ann, dee) = start_close_season(no_divisions)
+    (a, b) = approve_past_objection(ann, dee)
+    expect conflict(annul(dee, b)) == "objection_elsewhere"
+    expect dee.get("{b}/effect").json_at("left_over") == "[]"
+    expect rule_on(dee, a.notice, "overruled").status() == 200
+    expect annul(dee, b).status() == 200
+  })
+}
+
+test "an approval has to name what's left over, and only answers it while it costs nothing" {
+  with_server(() => {
+    (ann, dee) = start_close_season(no_divisions)
+    (a, b) = approve_past_objection(ann, dee)
+    expect rule_on(dee, a.notice, "upheld").status() == 200
+    expect conflict(annul(dee, b)) == "left_over_changed" and rating_of(ann, "ann") == 1546
+    expect approve_over(dee, b, [a.notice]).status() == 200
+
+    abe_wins_again()
+    expect obstacle(dee, b) == "prizes_changed"
+    expect dee.get("{b}/effect").json_at("left_over") == "[]"
+    expect approve(dee, b).status() == 200 and latest_notice(ann) != a.notice
+    wait(48h)
+    expect conflict(annul(dee, b)) == "objection_elsewhere"
+    expect rule_on(dee, latest_notice(ann), "overruled").status() == 200
+    expect annul(dee, b).status() == 200
+  })
+}
+
+test "a lead may still annul another match than the one that was objected over" {
+  with_server(() => {
+    (ann, dee) = start_close_season(no_divisions)
+    _ = set_up_and_uphold(ann, dee)
+    ann_wins_again()
+    b = open_and_confirm(["m2"])
+    expect dee.get("{b}/effect").json_at("left_over") == "[]"
+    expect approve(member("lee", :approver(:lead)), b).status() == 200
+    expect annul(dee, b).status() == 200
   })
 }
 

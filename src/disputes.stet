@@ -71,22 +71,25 @@ pub spec fn is_left_over(state: State, key: Text, incident_id: Text, player: Tex
     and cause.shares_match_with(other)
 }
 
-// A director has overruled each objection that the player has made about any of `cause`'s matches:
+// The notice `key` has an objection about one of `cause`'s matches, and no ruling has overruled it:
 // under its own incident or, if that was rejected, under this one.
+pub spec fn is_unanswered(state: State, id: Text, cause: Incident, key: Text) -> Bool {
+  state.notices.row(key) is some(given)
+    and given.objection is not none
+    and given.ruling?.verdict != :overruled
+    and state.incidents.row(given.incident) is some(other)
+    and other.season == cause.season
+    and other.confirmation is some(theirs)
+    and cause.confirmation is some(ours)
+    and (any number: Int { theirs.matches.has(number) and ours.matches.has(number) })
+    and not (other.ending is some(:rejected(_, _))
+      and is_overruled_under(state, id, given.loss.player, key))
+}
+
+// A ruling has overruled each objection that the player has made about any of `cause`'s matches.
 pub spec fn is_heard(state: State, id: Text, cause: Incident, player: Text) -> Bool {
-  every key: Text, number: Int {
-    if state.notices.row(key) is some(given)
-        and given.loss.player == player
-        and given.objection is not none
-        and state.incidents.row(given.incident) is some(other)
-        and other.season == cause.season
-        and other.confirmation is some(theirs)
-        and cause.confirmation is some(ours)
-        and theirs.matches.has(number)
-        and ours.matches.has(number) {
-      given.ruling?.verdict == :overruled
-        or (other.ending is some(:rejected(_, _)) and is_overruled_under(state, id, player, key))
-    }
+  every key: Text {
+    if state.notices.row(key)?.loss.player == player { not is_unanswered(state, id, cause, key) }
   }
 }
 

@@ -24,8 +24,14 @@ pub fn Fault.overlaps(self, played: Match) -> Bool {
 // `matches` are numbers in the season's history.
 pub data Confirmation { signed: Signature, fault: Fault, matches: Set<Int> }
 
-// It only covers an annulment that makes exactly these prize moves.
-pub data Approval is Json { signed: Signature, seniority: Seniority, prizes: List<PrizeMove> }
+// It only covers an annulment that makes exactly these prize moves. `left_over` has the notices
+// whose objections it overrules, for as long as their players would lose no prize.
+pub data Approval is Json {
+  signed: Signature,
+  seniority: Seniority,
+  prizes: List<PrizeMove>,
+  left_over: List<Text> = [],
+}
 
 pub type Ending = annulled(Signature) | rejected(signed: Signature, reason: Remark)
 

@@ -79,6 +79,21 @@ pub fn obstacle(state: State, id: Str, changes: Effect, now: Moment) -> Obstacle
     }
   }
 
+  // Whoever objected over one of its matches, a director has overruled them: by a ruling, or else
+  // by naming their notice in the approval, once the incident that they objected to was rejected.
+  claim if result is none and state.incidents.row(id) is some(cleared) {
+    every key: Text {
+      if disputes.is_unanswered(state, id, cleared, key) {
+        state.notices.row(key) is some(given)
+          and state.incidents.row(given.incident)?.ending is some(:rejected(_, _))
+          and cleared.approvals.last() is some(approval)
+          and approval.left_over.has(key)
+          and approval.seniority is :director
+          and state.roles.row(approval.signed.member) is some(:approver(:director))
+      }
+    }
+  }
+
   // It waits for nothing else.
   claim if state.incidents.row(id) is some(cleared)
       and cleared.approvals.last() is some(approval)

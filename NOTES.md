@@ -30,6 +30,7 @@ None.
 13. A request that a match shows is about that very match, and has the same status and incident as in
     the list of requests.
 14. From the search for a fault's matches alone, support finds every request about them.
+15. Once I've objected over a match, no incident annuls it until a director has overruled me.
 
 ## Other rules
 - Ratings are Elo with K = 32, from 1500, rounded to a whole number at each match. A match has two
@@ -67,8 +68,9 @@ None.
 - Two incidents may confirm the same match, and the first to be annulled is the one that it names.
   One annulment can void another's approval, just as new matches can.
 - Only the latest approval counts, and another is refused while it stands. It doesn't stand while any
-  prize move differs, even between the same players, while the effect outgrows its seniority, or while
-  its approver is no longer senior enough.
+  prize move differs, even between the same players, while it lacks an objection of the effect's
+  `left_over`, while the effect outgrows its seniority, or while its approver is no longer senior
+  enough. It does stand if it names an objection that's no longer listed.
 - Once an incident has been approved, only an approver who is at least as senior may reject it.
 - Notices are issued on approval. A new approval gives a new notice, with the full time, for each loss
   that the incident hasn't given notice of before. An unchanged loss keeps its deadline.
@@ -77,12 +79,17 @@ None.
 - A player objects once to each notice, before its deadline. An objection blocks the annulment until
   a director rules on it, even if that player no longer stands to lose. The director who approved may
   rule. A notice takes one ruling, and no objection after it. `upheld` rejects the incident.
-- Until it's overruled, an objection also blocks any other incident that shares a confirmed match
-  and would cost that player a prize (`objection_elsewhere`), however late that one is opened. While
-  its own incident is undecided, it's answered there. Once that's rejected, it's *left over*.
-- A director answers what's left over by ruling on a notice that the blocked incident gave that player.
-  If they haven't objected to it, the ruling waits for its deadline (`objection_period`), and is
-  refused if nothing is left over (`no_objection`).
+- Until it's overruled, an objection also blocks any other incident that shares a confirmed match,
+  however late that one is opened and even if it costs that player nothing. While its own incident is
+  undecided, it's answered there (`objection_elsewhere`). Once that's rejected, it's *left over*.
+- If the blocked incident would cost that player a prize, a director answers what's left over by ruling
+  on a notice that it gave them (`objection_elsewhere`). If they haven't objected to that, the ruling
+  waits for its deadline (`objection_period`), and is refused if nothing is left over (`no_objection`).
+- Otherwise it's in the effect's `left_over`, oldest notice first, unless a ruling under this incident
+  has overruled it. A director's approval answers it, for this incident alone and only while that
+  player would lose no prize. It stays listed until the annulment, and the player gets no notice.
+- An approval's `left_over` differs if it names a notice twice, or one that isn't listed. That's checked
+  after its prizes.
 - `overruled` answers the notice's own objection, and all of that player's that are left over at that
   moment. For those it holds in this incident alone, even if the incident gives them another notice.
   The earlier objections and rulings stay as they were.

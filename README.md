@@ -11,6 +11,7 @@ season's play has ended and its reviews are decided, a director makes its awards
 | Only ratings, of up to 100 players | a lead |
 | More ratings, or anyone's division | a manager |
 | Anyone's prize | a director, and those who'd lose one get time to object |
+| A match that a player objected over, under an incident that was then rejected | a director |
 
 A *prize* is the number of a tier, and 1 is the best. With `"prize_tiers":[1,3,10]`, first place has
 prize 1, second and third have prize 2, and the rest of the top ten have prize 3. Dropping to a lower
@@ -89,11 +90,15 @@ call $dee POST /seasons/winter/awards "$awards"  # The season is `final`.
 - **If players couldn't object, reject the incident and open it again.** The service sends nothing, so
   the game has to read `GET /notices` and pass them on. Deadlines go by the clock, even while the
   service is down or its disk is full, and a new incident gives everyone the full time.
+- **An objection holds up every incident that shares a match** (`objection_elsewhere`), even one that
+  costs its player nothing. While its own incident is undecided, a director rules on it there.
 - **An objection outlasts its incident.** If that's rejected and the objection wasn't overruled, it's
-  *left over*. It blocks any incident that shares a match and would cost that player a prize
-  (`objection_elsewhere`), until a director overrules on the notice that this one gave them. Read the
-  notice's `left_over` first. A notice takes one ruling, so settle the player's objections to other
-  incidents before you give it. If that's too late, reject the blocked incident and open it again.
+  *left over*, and a director has to overrule it for each incident that shares a match.
+  - If that one would cost the player a prize, rule on the notice that it gave them. Read the notice's
+    `left_over` first. A notice takes one ruling, so settle the player's objections to other incidents
+    before you give it. If that's too late, reject the blocked incident and open it again.
+  - If not, it's in the effect's `left_over`, and approving with its `notice` id overrules it. The
+    player gets no notice. To side with them, reject the incident.
 - **The game is trusted to link accounts.** It could sign up an account and link it to any player. That
   account could read their requests and objections, ask in their name, and use up their one objection
   to a notice. It can't link an admin's account, or one whose role the admin removed.
@@ -124,8 +129,8 @@ An account can do nothing until it has a role. *Staff* are support, engineers an
 | `GET /incidents?season=&status=` | staff | Each is `open`, `confirmed`, `annulled` or `rejected`. `status=undecided` finds the first two |
 | `GET /incidents/:id` | staff | Shows who took each step, and when |
 | `POST /incidents/:id/confirmation` | engineer | Names the fault and its matches |
-| `GET /incidents/:id/effect` | staff | Shows the `changes`, whose approval it `needs`, and any `obstacle` to annulling now. Afterward, shows what the annulment did |
-| `POST /incidents/:id/approvals` | approver | Approves. `prizes` must repeat the effect's `changes.prizes` |
+| `GET /incidents/:id/effect` | staff | Shows the `changes`, whose approval it `needs`, and any `obstacle` to annulling now. Its `left_over` has the objections that the approval has to overrule, each with a `notice` id, `player`, `statement` and any `ruling`. Afterward, shows what the annulment did |
+| `POST /incidents/:id/approvals` | approver | Approves. `prizes` must repeat the effect's `changes.prizes`, and `left_over` the `notice` ids of the effect's, in any order. Leaving that out means none |
 | `GET /notices?incident=` | staff, game, or a player for their own | Lists who would lose a prize, and their deadlines. All but the game also see any `objection` and `ruling`, and `left_over`, whose items have a `notice` id, a `statement` and any `ruling` |
 | `POST /notices/:id/objection` | its player | Objects, with a `statement` |
 | `POST /notices/:id/ruling` | director | Gives a `verdict`, `upheld` or `overruled`, and a `reason`. With no objection, it needs one that's left over, and waits for the deadline |
@@ -163,6 +168,8 @@ engineer named, is only tested, unless the next list says otherwise.
   whose deadline has passed. Every objection to its incident has been overruled.
 - If one of those players objected to another incident that shares a match, a director has overruled
   that too: either there or, once it was left over, on a notice that this incident gave them.
+- Anyone else's objection to such an incident has been overruled in one of those ways too, or else it's
+  left over and named by the latest approval, whose approver was and still is a director.
 - A notice allows the season's full time to object, and is never shortened or removed.
 - Only its own player objects to a notice, before the deadline and before any ruling. Only a director
   rules, and `upheld` rejects the incident. Neither an objection nor a ruling is altered afterward.
@@ -190,8 +197,8 @@ records, which would be too slow.
 and sends their answer, is only tested.
 - The effect that's shown before an annulment is the change from today's standings to a fresh replay
   without the confirmed matches.
-- An approval records the prize moves that its approver sent, and leaves everyone who would lose a
-  prize with a notice.
+- An approval records the prize moves and the left-over objections that its approver sent, and leaves
+  everyone who would lose a prize with a notice.
 - While a notice's incident is undecided and it has no ruling, its player's first objection is accepted
   if it's in time, and is saved as they wrote it. A director can then rule on it, or after the deadline
   on an objection that's left over, and that's saved as they gave it.
@@ -229,6 +236,7 @@ and sends their answer, is only tested.
   several obstacles or refusals is given.
 - The status that a request or a season shows, and that a notice shows its ruling and all that's left
   over.
+- What an effect shows as its `left_over`, and whom it then `needs`.
 - That notices which an earlier release saved keep their objections and rulings.
 - Who may read the ladder, incidents and accounts.
 - That no other reply lets another player or the game tell who has asked or objected, and that an

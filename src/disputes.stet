@@ -1,5 +1,6 @@
 // An objection follows its matches into every other incident that confirms one of them. It's *left
 // over* if its own incident was rejected and it wasn't overruled, so it can't be answered there.
+import ./effect { PrizeMove, loses_prize }
 import ./incident { Incident }
 import ./state { State }
 
@@ -15,17 +16,59 @@ pub fn left_over(state: State, incident_id: Str, player: Str) -> List<Text> {
   })
 }
 
-// Whether the player has an objection about that incident's matches that it can't yet get past.
-pub fn is_owed_answer(state: State, incident_id: Str, player: Str) -> Bool {
+// The ids of the notices whose objections about that incident's matches no ruling has overruled.
+pub fn unanswered(state: State, incident_id: Str) -> List<Text> {
   claim if state.incidents.row(incident_id) is some(cause) {
-    result != is_heard(state, incident_id, cause, player)
+    every key: Text {
+      result.has(key) == is_unanswered(state, incident_id, cause, key)
+    }
   }
 
-  contested(state, player).any(key => {
-    cause = incident_of(state, key)
-    if is_rejected(state, cause) and is_answered(state, incident_id, player, key) { return false }
-    share_a_match(state, incident_id, cause)
-  })
+  season = state.incidents.read(incident_id, it => it.season)
+    else panic("a stored id names an incident, and none is removed")
+
+  others = state.incidents.all_with_key(it => it.season, season).keys()
+  prove every key: Text {
+    if state.incidents.row(incident_id) is some(cause)
+        and is_unanswered(state, incident_id, cause, key) {
+      any other_id in others { state.notices.row(key)?.incident == other_id }
+    }
+  }
+
+  others.flat_map(other_id => unanswered_from(state, incident_id, other_id))
+}
+
+// Those of them that `other_id` gave.
+fn unanswered_from(state: State, incident_id: Str, other_id: Str) -> List<Text> {
+  claim if state.incidents.row(incident_id) is some(cause) {
+    every key: Text {
+      result.has(key)
+        == (state.notices.row(key)?.incident == other_id
+          and is_unanswered(state, incident_id, cause, key))
+    }
+  }
+
+  keys = state.notices.all_with_key(it => it.contested_in, other_id).keys()
+  if keys.is_empty() or not share_a_match(state, incident_id, other_id) { return [] }
+  if not is_rejected(state, other_id) { return keys }
+  keys.filter(key => not is_answered(state, incident_id, player_of(state, key), key))
+}
+
+// The unanswered ones that are left over, and whose players lose nothing by these prize moves. They
+// get no notice that a director could rule on, so the approval has to answer them. Oldest first.
+pub fn left_to_approver(state: State, incident_id: Str, moves: [PrizeMove]) -> List<Text> {
+  claim if state.incidents.row(incident_id) is some(cause) {
+    every key: Text {
+      result.has(key) == is_left_to_approver(state, incident_id, cause, moves, key)
+    }
+  }
+
+  losers = Set.of(moves.filter(loses_prize).map(move => move.player))
+  unanswered(state, incident_id)
+    .filter(key => {
+      is_rejected(state, incident_of(state, key)) and not losers.has(player_of(state, key))
+    })
+    .sorted()
 }
 
 fn is_answered(state: State, incident_id: Str, player: Str, key: Str) -> Bool {
@@ -46,6 +89,10 @@ fn contested(state: State, player: Str) -> List<Text> {
 
 fn incident_of(state: State, key: Str) -> Text {
   state.notices.read(key, given => given.incident) else panic("an index only lists stored rows")
+}
+
+fn player_of(state: State, key: Str) -> Text {
+  state.notices.read(key, given => given.loss.player) else panic("an index only lists stored rows")
 }
 
 // These run for each notice in a list, so they don't copy the incidents.
@@ -84,6 +131,19 @@ pub spec fn is_unanswered(state: State, id: Text, cause: Incident, key: Text) ->
     and (any number: Int { theirs.matches.has(number) and ours.matches.has(number) })
     and not (other.ending is some(:rejected(_, _))
       and is_overruled_under(state, id, given.loss.player, key))
+}
+
+pub spec fn is_left_to_approver(
+  state: State,
+  id: Text,
+  cause: Incident,
+  moves: [PrizeMove],
+  key: Text,
+) -> Bool {
+  is_unanswered(state, id, cause, key)
+    and state.notices.row(key) is some(given)
+    and state.incidents.row(given.incident)?.ending is some(:rejected(_, _))
+    and every move in moves { move.player != given.loss.player or not loses_prize(move) }
 }
 
 // A ruling has overruled each objection that the player has made about any of `cause`'s matches.

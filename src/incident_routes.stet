@@ -3,10 +3,12 @@ import error
 import json { Json }
 import server/http { Request, Response, SignedIn }
 import server/verbs { Verbs }
-import ./access { signature }
+import ./access { Viewer, signature }
+import ./disputes
 import ./effect { Effect, PrizeMove }
 import ./incident { Approval, Fault, Incident, Signature, Status }
 import ./names { MatchId, Remark, SeasonId }
+import ./notice { Ruling }
 import ./paging { Page, PageSize }
 import ./readiness { Obstacle }
 import ./review
@@ -134,8 +136,23 @@ fn confirm(caller: SignedIn<Text>, request: Request, id: Str, sent: Findings) ->
   })
 }
 
-data EffectView { needs: Seniority, obstacle: Obstacle?, changes: Effect }
+data EffectView {
+  needs: Seniority,
+  obstacle: Obstacle?,
+  changes: Effect,
+  left_over: List<LeftOverView>,
+}
+
 EffectView is Json { writes_null = true }
+
+data LeftOverView is Json { notice: Text, player: Text, statement: Remark, ruling: Ruling? }
+
+fn left_over_view(state: State, viewer: Viewer, ids: [Text]) -> List<LeftOverView> {
+  state.notices.get_all(ids).filter_map(((notice, given)) => {
+    statement = try viewer.read(try given.objection?.statement)
+    LeftOverView { notice, player: given.loss.player, statement, ruling: given.ruling }
+  })
+}
 
 // Shows what the annulment would do now, or what it did.
 fn show_effect(caller: SignedIn<Text>, request: Request, id: Str) -> EffectView {
@@ -143,20 +160,25 @@ fn show_effect(caller: SignedIn<Text>, request: Request, id: Str) -> EffectView 
   database.read(request, state => {
     access.permit(state, caller.id, :review)
     if state.effects.get(id) is some(done) {
-      return EffectView { needs: done.needs(), obstacle: none, changes: done }
+      return EffectView { needs: done.needs(), obstacle: none, changes: done, left_over: [] }
     }
 
     changes = review.preview(state, state.undecided(id))
-    obstacle = readiness.obstacle(state, id, changes, now)
-    EffectView { needs: changes.needs(), obstacle, changes }
+    left_over = disputes.left_to_approver(state, id, changes.prizes)
+    EffectView {
+      needs: readiness.needs(changes, left_over),
+      obstacle: readiness.obstacle(state, id, changes, now),
+      changes,
+      left_over: left_over_view(state, access.viewer(state, caller.id), left_over),
+    }
   })
 }
 
-data Agreement is Json { prizes: List<PrizeMove> }
+data Agreement is Json { prizes: List<PrizeMove>, left_over: List<Text> = [] }
 
 fn approve(caller: SignedIn<Text>, request: Request, id: Str, sent: Agreement) -> Response {
   database.write(request, caller, (state, tx) => {
-    review.approve(edit state, edit tx, id, sent.prizes)
+    review.approve(edit state, edit tx, id, sent.prizes, sent.left_over)
     http.json_of(200, view(state, id))
   })
 }

@@ -8,8 +8,9 @@
 // - A match is added by anyone but the game, or thrown out without being confirmed to overlap a
 //   fault. `State.rules` refuses both.
 // - An annulment takes effect on a stale or too junior approval, or over a player's right to
-//   object, under any incident that shares a match, even a rejected one. `readiness.obstacle`
-//   claims otherwise, and `State.rules` holds every route to it.
+//   object. `readiness.obstacle` claims otherwise, and `State.rules` holds every route to it.
+// - A match is annulled over anyone's objection that no director has overruled, under any incident
+//   that shares it, even a rejected one. The same two stop that.
 // - An effect leaves out a move. `change_rules.effects_are_true` is proved of every route.
 // - A step of a review is forged, removed or rewritten. `State.rules` refuses that.
 // - A player is shown to have objected in words that they didn't write. `State.rules` refuses

@@ -785,6 +785,47 @@ test "an approval has to name what's left over, and only answers it while it cos
   })
 }
 
+test "an approval names each left-over objection once, in any order, and lapses with its director" {
+  with_server(() => {
+    (ann, dee) = start_close_season(no_divisions)
+    (a, b) = (set_up(dee, ["m1"]), set_up(dee, ["m1"]))
+    for earlier in [a, b] {
+      expect object(ann, earlier.notice).status() == 200
+      expect reject(dee, earlier.incident).status() == 200
+    }
+
+    ann_wins_again()
+    (c, don) = (open_and_confirm(["m1"]), sign_up("don"))
+    expect grant(log_in("root"), don.id, :approver(:director)).status() == 200
+    listed = dee.get("{c}/effect").json_at("left_over")
+    expect listed.count("won fairly") == 2 and not listed.contains("ruling")
+    for extra in [a.notice, "unknown"] {
+      expect conflict(approve_over(dee, c, [a.notice, extra])) == "left_over_differs"
+      expect conflict(approve_over(dee, c, [a.notice, b.notice, extra])) == "left_over_differs"
+    }
+
+    expect approve_over(don.client, c, [b.notice, a.notice]).status() == 200
+    expect conflict(approve_over(dee, c, [a.notice, b.notice])) == "already_approved"
+    expect grant(log_in("root"), don.id, :approver(:manager)).status() == 200
+    expect conflict(annul(dee, c)) == "approver_demoted"
+  })
+}
+
+test "when rulings race a lead's annulment of the same match, it only follows an overruling" {
+  with_server(() => {
+    (ann, dee) = start_close_season(no_divisions)
+    (a, b) = approve_past_objection(ann, dee)
+    statuses = simulate(only: [], () => tasks.map_index(3, task => match task {
+      0 => rule_on(dee, a.notice, "upheld").status()
+      1 => rule_on(dee, a.notice, "overruled").status()
+      else => annul(dee, b).status()
+    }))
+
+    expect statuses is [200, 409, 409] | [409, 200, 200 | 409]
+    expect rating_of(ann, "ann") == if statuses[2] == 200 { 1531 } else { 1546 }
+  })
+}
+
 test "a lead may still annul another match than the one that was objected over" {
   with_server(() => {
     (ann, dee) = start_close_season(no_divisions)

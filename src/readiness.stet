@@ -6,32 +6,44 @@ import ./effect { Effect, Move, PrizeMove, loses_prize }
 import ./incident { Incident }
 import ./ladder { Ladder }
 import ./notice { Notice }
+import ./role { Seniority }
 import ./season { Season }
 import ./state { State }
 
 pub table Obstacle     | message: Literal {
   unapproved           | "Nobody has approved it."
   prizes_changed       | "Who gains or loses a prize has changed, so it must be approved again."
+  left_over_changed    | "Its approval doesn't answer an objection, so it must be approved again."
   effect_widened       | "Its effect has widened, so it needs more senior approval."
   approver_demoted     | "Its approver no longer has the role, so it must be approved again."
   objection_unanswered | "A player's objection is waiting for a ruling."
   objection_period     | "A player who would lose a prize still has time to object."
-  objection_elsewhere  | "A player who would lose a prize objected to another incident over a match."
+  objection_elsewhere  | "A player objected to another incident over one of its matches."
 }
 
 pub Obstacle is Json
 
 pub fn Obstacle.refusal(self) -> error.Error { error.conflict("{@message}", code: "{self}") }
 
+// `left_over` has the objections that the approval has to overrule, which only a director may do.
+pub fn needs(changes: Effect, left_over: [Text]) -> Seniority {
+  if left_over.is_empty() { changes.needs() } else { :director }
+}
+
 // Only the latest approval counts. `changes` is what the annulment would do now.
-pub fn approval_obstacle(state: State, under_review: Incident, changes: Effect) -> Obstacle? {
+pub fn approval_obstacle(
+  state: State,
+  under_review: Incident,
+  changes: Effect,
+  left_over: [Text],
+) -> Obstacle? {
   approval = under_review.approvals.last() else return :unapproved
   if approval.prizes != changes.prizes { return :prizes_changed }
-  if approval.seniority.level < changes.needs().level { return :effect_widened }
-  if not state.allows(approval.signed.member, :approve(changes.needs())) {
-    return :approver_demoted
-  }
-
+  overruled = Set.of(approval.left_over)
+  if not left_over.all(key => overruled.has(key)) { return :left_over_changed }
+  needed = needs(changes, left_over)
+  if approval.seniority.level < needed.level { return :effect_widened }
+  if not state.allows(approval.signed.member, :approve(needed)) { return :approver_demoted }
   none
 }
 
@@ -74,8 +86,8 @@ pub fn obstacle(state: State, id: Str, changes: Effect, now: Moment) -> Obstacle
 
   // Nor is one that a loser made to another incident over the same match.
   claim if result is none and state.incidents.row(id) is some(cleared) {
-    every given in state.notices_of(id) {
-      if changes.prizes.has(given.loss) { disputes.is_heard(state, id, cleared, given.loss.player) }
+    every move in changes.prizes {
+      if loses_prize(move) { disputes.is_heard(state, id, cleared, move.player) }
     }
   }
 
@@ -105,23 +117,24 @@ pub fn obstacle(state: State, id: Str, changes: Effect, now: Moment) -> Obstacle
         move => not loses_prize(move)
           or state.notices_of(id).any(given => given.loss == move and given.deadline <= now)
       )
-      and not state.notices_of(id).any(given => {
-        changes.prizes.has(given.loss)
-          and not disputes.is_heard(state, id, cleared, given.loss.player)
+      and (every key: Text {
+        if disputes.is_unanswered(state, id, cleared, key) {
+          disputes.is_left_to_approver(state, id, cleared, changes.prizes, key)
+            and approval.left_over.has(key)
+            and approval.seniority is :director
+            and state.allows(approval.signed.member, :approve(:director))
+        }
       }) {
     result is none
   }
 
-  (under_review, notices) = (state.incident(id), state.notices_of(id))
-  waiting = approval_obstacle(state, under_review, changes)
-    else notice_obstacle(notices, changes.prizes, now)
+  left_over = disputes.left_to_approver(state, id, changes.prizes)
+  waiting = approval_obstacle(state, state.incident(id), changes, left_over)
+    else notice_obstacle(state.notices_of(id), changes.prizes, now)
 
   if waiting is not none { return waiting }
-  moves = Set.of(changes.prizes)
-  is_disputed = notices.any(given => {
-    moves.has(given.loss) and disputes.is_owed_answer(state, id, given.loss.player)
-  })
-
+  overruled = Set.of(left_over)
+  is_disputed = disputes.unanswered(state, id).any(key => not overruled.has(key))
   if is_disputed { :objection_elsewhere } else { none }
 }
 

@@ -3,6 +3,7 @@ import error
 import server/saved_state { Tx }
 import ./access
 import ./closing
+import ./disputes
 import ./effect { Effect, PrizeMove, loses_prize }
 import ./incident { Approval, Confirmation, Fault, Incident, Signature }
 import ./ladder { Ladder }
@@ -98,13 +99,15 @@ pub fn preview(state: State, under_review: Incident) -> Effect {
   changes
 }
 
-// `agreed` are the prize moves that the approver was shown, since a match may have come in since.
-pub fn approve(edit state: State, edit tx: Tx, id: Str, agreed: [PrizeMove]) {
+// `agreed` and `overruled` are the prize moves and the left-over objections that the approver was
+// shown, since a match or a rejection may have come in since.
+pub fn approve(edit state: State, edit tx: Tx, id: Str, agreed: [PrizeMove], overruled: [Text]) {
   // What's recorded is what the approver sent.
   claim if succeeds {
     state.incidents.row(id) is some(saved)
       and saved.approvals.last() is some(latest)
       and is_permutation(latest.prizes, agreed)
+      and is_permutation(latest.left_over, overruled)
   }
 
   claim if succeeds {
@@ -122,19 +125,28 @@ pub fn approve(edit state: State, edit tx: Tx, id: Str, agreed: [PrizeMove]) {
   }
 
   changes = preview(state, approved)
-  if not state.allows(signed.member, :approve(changes.needs())) {
-    fail error.forbidden("This needs a {changes.needs()}'s approval.", code: "too_junior")
+  left_over = disputes.left_to_approver(state, id, changes.prizes)
+  needed = readiness.needs(changes, left_over)
+  if not state.allows(signed.member, :approve(needed)) {
+    fail error.forbidden("This needs a {needed}'s approval.", code: "too_junior")
   }
 
   if agreed.sorted_by(move => move.player[..]) != changes.prizes {
     fail error.conflict("Those aren't the prize moves that it would make.", code: "prizes_differ")
   }
 
-  if readiness.approval_obstacle(state, approved, changes) is none {
+  if overruled.sorted() != left_over {
+    fail error.conflict(
+      "Those aren't the objections that are left over.",
+      code: "left_over_differs",
+    )
+  }
+
+  if readiness.approval_obstacle(state, approved, changes, left_over) is none {
     fail error.conflict("Its approval still stands.", code: "already_approved")
   }
 
-  approved.approvals.push(Approval { signed, seniority, prizes: changes.prizes })
+  approved.approvals.push(Approval { signed, seniority, prizes: changes.prizes, left_over })
   state.incidents.put(id, approved)
   objections.give_notice(edit state, edit tx, id, changes.prizes)
 }

@@ -19,8 +19,8 @@ data ModelNotice { loss: Shift, day: Int, has_objected: Bool = false, verdict: V
 
 fn ModelNotice.is_waiting(self) -> Bool { @has_objected and @verdict != :overruled }
 
-// The model knows an objection by its incident, and the loss that it's against.
-data ModelObjection { which: Which, loss: Shift }
+// The model knows an objection by its incident, and its notice's position there.
+data ModelObjection { which: Which, at: Int, player: Text }
 
 data ModelIncident {
   payout: Payout,
@@ -28,7 +28,8 @@ data ModelIncident {
   level: Int = 0,
   agreed: List<Shift> = [],
   notices: List<ModelNotice> = [],
-  answered: List<ModelObjection> = [],
+  answered: List<ModelObjection> = [],  // by a ruling
+  named: List<ModelObjection> = [],     // by the latest approval
   is_done: Bool = false,
   is_rejected: Bool = false,
 }
@@ -72,16 +73,14 @@ fn ModelIncident.level_needed(self, matches: [Match]) -> Int {
   }
 }
 
-fn ModelIncident.is_approved(self, matches: [Match]) -> Bool {
-  @level >= @level_needed(matches) and @agreed == @shifts(matches)
+fn ModelIncident.losses(self, matches: [Match]) -> List<Shift> {
+  @shifts(matches).filter(shift => shift.gets > shift.had)
 }
 
-fn ModelIncident.is_ready(self, matches: [Match], today: Int) -> Bool {
-  losses = @shifts(matches).filter(shift => shift.gets > shift.had)
-  not @is_done
-    and @is_approved(matches)
-    and not @notices.any(given => given.is_waiting())
-    and losses.all(loss => @notices.any(given => given.loss == loss and given.day + 2 <= today))
+fn ModelIncident.has_heard_losers(self, matches: [Match], today: Int) -> Bool {
+  not @notices.any(given => given.is_waiting())
+    and @losses(matches)
+      .all(loss => @notices.any(given => given.loss == loss and given.day + 2 <= today))
 }
 
 // The real state and the model, side by side.
@@ -140,17 +139,43 @@ fn is_accepted(step: fn() fails error.Error) -> Bool {
   true
 }
 
+// The objections that the incident's approver has to answer.
+fn Trial.listed(self, which: Which) -> List<ModelObjection> {
+  losses = @incidents[Int(which)].losses(@remaining)
+  @unanswered(which).filter(it => {
+    @incidents[Int(it.which)].is_rejected and not losses.any(loss => loss.player == it.player)
+  })
+}
+
+fn Trial.level_needed(self, which: Which) -> Int {
+  if @listed(which).is_empty() { @incidents[Int(which)].level_needed(@remaining) } else { 3 }
+}
+
+fn Trial.is_approved(self, which: Which) -> Bool {
+  model = @incidents[Int(which)]
+  model.level >= @level_needed(which)
+    and model.agreed == model.shifts(@remaining)
+    and @listed(which).all(it => model.named.has(it))
+}
+
+fn Trial.notice_ids(self, which: Which) -> List<Text> {
+  @state.notices.all_with_key(it => it.incident, which.name).keys()
+}
+
 fn Trial.try_approval(edit self, which: Which, held: Seniority) {
   @ticks += 1  // Unlike real changes, two fake ones at the same moment make the same ids.
   var tx = saved_state.fake_tx(held.name, @now())
   shown = preview(@state, @state.incident(which.name)).prizes
-  accepted = is_accepted(() => approve(edit @state, edit tx, which.name, shown))
-  edit model = @incidents[Int(which)]
-  is_due = not model.is_done and not model.is_approved(@remaining)
-  expect accepted == (is_due and held.level >= model.level_needed(@remaining))
+  listed = @listed(which)
+  ids = listed.map(it => @notice_ids(it.which)[it.at])
+  accepted = is_accepted(() => approve(edit @state, edit tx, which.name, shown, ids))
+  is_due = not @incidents[Int(which)].is_done and not @is_approved(which)
+  expect accepted == (is_due and held.level >= @level_needed(which))
   if not accepted { return }
 
+  edit model = @incidents[Int(which)]
   model.level = held.level
+  model.named = listed
   model.agreed = model.shifts(@remaining)
   for loss in model.agreed {
     if loss.gets > loss.had and not model.notices.any(given => given.loss == loss) {
@@ -163,7 +188,7 @@ fn Trial.try_approval(edit self, which: Which, held: Seniority) {
 fn Trial.try_objections(edit self, player: Player, which: Which) {
   (viewer, now) = (access.viewer(@state, player.name), @now())
   var accepted = 0, expected = 0
-  for id in @state.notices.all_with_key(it => it.incident, which.name).keys() {
+  for id in @notice_ids(which) {
     if is_accepted(() => objections.object(edit @state, viewer, now, id, "No")) { accepted += 1 }
   }
 
@@ -183,9 +208,12 @@ fn Trial.objections_over(self, which: Which, player: Text) -> List<ModelObjectio
   Which.all.flat_map(other => {
     model = @incidents[Int(other)]
     is_shared = model.matches.any(id => @incidents[Int(which)].matches.has(id))
-    model.notices
-      .filter(given => is_shared and given.loss.player == player and given.is_waiting())
-      .map(given => ModelObjection { which: other, loss: given.loss })
+    List
+      .filled_by(model.notices.size, at => ModelObjection { which: other, at, player })
+      .filter(it => {
+        given = model.notices[it.at]
+        is_shared and given.loss.player == player and given.is_waiting()
+      })
   })
 }
 
@@ -236,21 +264,19 @@ fn Trial.try_rejection(edit self, which: Which) {
   model.is_rejected = true
 }
 
-// Whether someone who stands to lose by the incident is still owed an answer about its matches.
-fn Trial.is_disputed(self, which: Which) -> Bool {
-  model = @incidents[Int(which)]
-  model.shifts(@remaining).any(shift => {
-    shift.gets > shift.had
-      and @objections_over(which, shift.player).any(it => not model.answered.has(it))
-  })
+// Everyone's objections over the incident's matches, apart from those that a ruling has overruled.
+fn Trial.unanswered(self, which: Which) -> List<ModelObjection> {
+  Player.all
+    .flat_map(player => @objections_over(which, player.name))
+    .filter(it => not @incidents[Int(which)].answered.has(it))
 }
 
 fn Trial.try_annulment(edit self, which: Which) {
   signed = @signed("sam")
   accepted = is_accepted(() => annul(edit @state, signed, which.name))
-  is_disputed = @is_disputed(which)
+  is_cleared = @is_approved(which) and @unanswered(which) == @listed(which)
   edit model = @incidents[Int(which)]
-  expect accepted == (model.is_ready(@remaining, @day) and not is_disputed)
+  expect accepted == (not model.is_done and is_cleared and model.has_heard_losers(@remaining, @day))
   if not accepted { return }
 
   model.is_done = true
@@ -318,4 +344,20 @@ test "whatever becomes of two incidents, in either order, they go as the model s
   trial.hear_ann(:third, false, each(Fate.all))
   trial.day += 2
   for which in [Which.third, :first] { trial.try_annulment(which) }
+}
+
+// Ann wins until the third incident costs her nothing.
+test "an objection whose player has nothing to lose is answered as the model says" {
+  var trial = Trial(:by_place)
+  trial.hear_ann(:first, true, :undecided)
+  if each(false, true) { trial.try_approval(:third, :director) }
+  for _ in 0..3 { trial.play(:ann, :di, :win) }
+  expect trial.incidents[Int(Which.third)].losses(trial.remaining).all(it => it.player != "ann")
+
+  trial.try_approval(:third, each(Seniority.manager, :director))
+  trial.hear_ann(:first, false, each(Fate.all))
+  trial.day += 2
+  if each(false, true) { trial.try_rulings(:ann, :third, :overruled) }
+  trial.try_approval(:third, each(Seniority.manager, :director))
+  trial.try_annulment(:third)
 }

@@ -44,10 +44,11 @@ pub RequestIndexes is store.Indexes<Text, MatchRequest> {
   }
 }
 
-pub data IncidentIndexes { undecided_in: store.Index<Text> }
+pub data IncidentIndexes { season: store.Index<Text>, undecided_in: store.Index<Text> }
 
 pub IncidentIndexes is store.Indexes<Text, Incident> {
   fn add_keys(edit self, _id: Text, opened: Incident) {
+    @season.add(opened.season)
     if opened.ending is none { @undecided_in.add(opened.season) }
   }
 }
@@ -55,14 +56,18 @@ pub IncidentIndexes is store.Indexes<Text, Incident> {
 pub data NoticeIndexes {
   player: store.Index<Text>,
   incident: store.Index<Text>,
-  contested_by: store.Index<Text>,
+  contested_by: store.Index<Text>,  // by player
+  contested_in: store.Index<Text>,  // by incident
 }
 
 pub NoticeIndexes is store.Indexes<Text, Notice> {
   fn add_keys(edit self, _id: Text, given: Notice) {
     @player.add(given.loss.player)
     @incident.add(given.incident)
-    if given.is_contested() { @contested_by.add(given.loss.player) }
+    if given.is_contested() {
+      @contested_by.add(given.loss.player)
+      @contested_in.add(given.incident)
+    }
   }
 }
 

@@ -170,7 +170,7 @@ test "only an engineer confirms, and that can't be undone" {
 fn approve(edit state: State) {
   changes = review.preview(state, state.undecided("lag"))
   var tx = saved_state.fake_tx("dee", minute(100))
-  review.approve(edit state, edit tx, "lag", changes.prizes)
+  review.approve(edit state, edit tx, "lag", changes.prizes, [])
 }
 
 test "nobody approves in another's name" {

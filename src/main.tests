@@ -202,6 +202,58 @@ test "the game can't link the admin's own account" {
   })
 }
 
+// Restarts the server with that name as ADMIN_NAME, and logs in with it.
+fn restart_with_admin(name: Str) -> Account {
+  start(["ADMIN_NAME={name}", "ADMIN_PASSWORD={name} password"])
+  entered = send_login("/login", name)
+  Account { id: entered.text_at("id"), client: as_user(name).with_login(entered) }
+}
+
+fn remove_role(admin: Account, member: Account) -> Reply {
+  admin.client.delete("/members/{member.id}/role")
+}
+
+test "a later admin shuts an earlier one out for good, and not the other way round" {
+  with_server(() => {
+    (game, root) = (member("game", :game), restart_with_admin("root"))
+    root2 = restart_with_admin("root2")
+    expect grant(root.client, root.id, :approver(:director)).status() == 200
+    refused = remove_role(root, root2)
+    expect refused.status() == 403 and refused.text_at("error") == "not_allowed"
+    before = root2.client.get("/members")
+    for at, is_admin in [true, false, true] {
+      expect before.json_at("items.{at}.admin") == "{is_admin}"
+    }
+
+    expect remove_role(root2, root).status() == 204
+    tokens = [
+      root.client,
+      if each(false, true) { restart_with_admin("root").client } else { log_in("root") },
+    ]
+    for stolen in tokens {
+      expect stolen.get("/members").status() == 403 and stolen.get("/incidents").status() == 403
+      expect grant(stolen, root.id, :approver(:director)).status() == 403
+      expect stolen.put("/seasons/s1", json.encode(samples.terms)).status() == 403
+      expect stolen.delete("/members/{root2.id}/role").status() == 403
+    }
+
+    expect grant(game, root.id, :player("ann")).status() == 403
+    after = root2.client.get("/members")
+    expect after.json_at("items.0") == `{"id":"` + root.id + `","name":"root","admin":false}`
+    expect after.json_at("items.2.admin") == "true"
+  })
+}
+
+test "an admin who removes their own role is still an admin" {
+  with_server(() => {
+    root = restart_with_admin(each("root", "root2"))
+    expect grant(root.client, root.id, :support).status() == 200
+    expect remove_role(root, root).status() == 204
+    expect root.client.get("/incidents").status() == 403
+    expect grant(root.client, root.id, :support).status() == 200
+  })
+}
+
 // Returns the incident's path.
 fn open_incident(support: TestClient, season_id: Str = "s1") -> Text {
   body = json.object().put("season", season_id).put("summary", "Packet loss").finish()

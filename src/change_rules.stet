@@ -20,6 +20,10 @@ fn acts_as_player(state: State, tx: Tx, player: Str) -> Bool {
   state.roles.get(tx.user_id) is some(:player(id)) and id == player
 }
 
+fn is_admin(tx: Tx, id: Str) -> Bool {
+  tx.members.get(id) is some(account) and account.role >= admin_role
+}
+
 pub fn roles_are_granted_properly(before: State, after: State, tx: Tx) -> Bool {
   after.roles.all_changes(before.roles, (id, was, now) => {
     if tx.role >= admin_role { return true }
@@ -27,7 +31,7 @@ pub fn roles_are_granted_properly(before: State, after: State, tx: Tx) -> Bool {
       and now is some(:player(_))
       and before.allows(tx.user_id, :link_player)
       and not before.revoked.has(id)
-      and not (tx.members.get(id) is some(account) and account.role >= admin_role)
+      and not is_admin(tx, id)
   })
 }
 
@@ -36,6 +40,11 @@ pub fn removals_are_remembered(before: State, after: State, tx: Tx) -> Bool {
     and after.revoked.all_changes(before.revoked, (_, _, now) => {
       now is not none and tx.role >= admin_role
     })
+}
+
+// Whatever an admin may do goes by their role in server/members, and not by `State.roles`.
+pub fn removals_end_admins(before: State, after: State, tx: Tx) -> Bool {
+  after.revoked.all_changes(before.revoked, (id, _, _) => id == tx.user_id or not is_admin(tx, id))
 }
 
 pub fn terms_are_fixed(before: State, after: State) -> Bool {

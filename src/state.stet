@@ -219,6 +219,12 @@ pub State is saved_state.Stored {
     )
     proved require kept_removals
 
+    kept_admins = tx.keeps_rule(
+      "removing another admin's role ends their rights",
+      change_rules.removals_end_admins(before, after, tx),
+    )
+    proved require kept_admins
+
     kept_terms =
       tx.keeps_rule("a season's terms never change", change_rules.terms_are_fixed(before, after))
     proved require kept_terms

@@ -67,6 +67,17 @@ test "the game can't link an admin" {
     == "the admin sets roles, and the game only links new players"
 }
 
+test "a removal can't leave another admin their rights" {
+  before = sample_state()
+  var after = copy before, tx = saved_state.fake_tx("root2", minute(100), admin_role + 1)
+  id = members.add_account(edit tx, "root", members.no_password(), database).to_member().id
+  members.set_role(edit tx, id, admin_role, members.allowed_by_app(), database)
+  after.revoked.put(id, minute(100))
+  saved_state.run_rules(before, after, edit tx)
+  expect tx.broken_rule.map(broken => "{broken}")
+    == "removing another admin's role ends their rights"
+}
+
 test "a season's terms can't change" {
   other = Season { ..samples.terms, prize_places: 2 }
   expect broken_rule(sample_state(), "game", state => state.seasons.put("s1", other))

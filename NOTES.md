@@ -31,6 +31,7 @@ None.
     the list of requests.
 14. From the search for a fault's matches alone, support finds every request about them.
 15. Once I've objected over a match, no incident annuls it until a director has overruled me.
+16. An admin who has been removed can do nothing as an admin.
 
 ## Other rules
 - Ratings are Elo with K = 32, from 1500, rounded to a whole number at each match. A match has two
@@ -38,7 +39,11 @@ None.
 - A tie for a place is broken by more wins, and then by the lower player id.
 - A season holds up to 500,000 matches and 50,000 players. Past these, reports are refused.
 - The game is trusted to link accounts to players, and the admin to give roles. No route changes a
-  password or removes an admin.
+  password or makes an admin.
+- Removing an earlier admin's role also ends their admin's rights. They can still log in, as an account
+  with no role, and may be given an ordinary one. Removing a later admin's is refused (403
+  `not_allowed`), and so is one between two admins whom earlier releases added. An admin who removes
+  their own role stays an admin, and any admin may give any account a role.
 - An account has one role. A player may have several accounts. Accounts aren't deleted, since the
   record of each review names them. A login lasts 30 days, even the game's.
 - The game can't link an admin's account, or one whose role the admin removed (403 `not_allowed`).

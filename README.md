@@ -107,14 +107,27 @@ call $dee POST /seasons/winter/awards "$awards"  # The season is `final`.
 - **Give roles by id.** Anyone may sign up under a name that looks like another's, so get the id from
   the person, and don't pick a name from `GET /members`.
 
+### If an admin's password leaks
+A new `ADMIN_PASSWORD` alone changes nothing, since each `ADMIN_NAME` is only used once.
+1. Restart with a new `ADMIN_NAME`, which no account has, and a new `ADMIN_PASSWORD`. Log in with them,
+   and call `GET /members`. If either fails, someone has taken that name, so try another.
+2. Call `DELETE /members/:id/role` on the stolen account. That ends its admin's rights at once and for
+   good, even for tokens that it holds, and it then shows `"admin":false`. Only a later admin can do
+   that, and admins whom earlier releases added can't remove each other, so don't skip step 1.
+3. Go through `GET /members` again. Remove any role that the thief gave, and put back any that they
+   changed or removed.
+4. Go through the seasons and the incidents, since what the thief's accounts did stays done. Their
+   approvals lapse with their roles, but their confirmations and rulings don't, so reject any undecided
+   incident that has one.
+
 ## Routes
 An account can do nothing until it has a role. *Staff* are support, engineers and approvers.
 
 | Route | Who | What it does |
 |-|-|-|
 | `POST /join`, `/login`, `/logout` | anyone | Accounts, with `name` and `password` |
-| `GET /members` | admin | Lists accounts and their roles |
-| `PUT`, `DELETE /members/:id/role` | admin | Sets or removes a role. The game may also make an account a player, if it has no role, has had none removed and isn't an admin's |
+| `GET /members` | admin | Lists accounts, with their `role` and whether each is an `admin` |
+| `PUT`, `DELETE /members/:id/role` | admin | Sets or removes a role. Removing an earlier admin's also ends their admin's rights, and removing a later admin's is refused. The game may also make an account a player, if it has no role, has had none removed and isn't an admin's |
 | `PUT /seasons/:id` | admin | Creates a season, with its terms. `prize_tiers` has the last place of each tier, and ends at `prize_places` |
 | `GET /seasons`, `/seasons/:id/standings`, `…/standings/:player` | any role | Shows the ladder. A season has a `status` (`open`, `closed` or `final`), `requests_until` and `awarded`, and a line of the standings has a `prize` |
 | `POST /seasons/:id/matches` | game | Rates matches, in order. `outcome` is `win`, `draw` or `loss`, for `player`. A closed season only takes repeats |
@@ -178,6 +191,7 @@ engineer named, is only tested, unless the next list says otherwise.
 - Only the admin changes or removes a role, and every removal is recorded for good. The game can only
   make an account a player, and only if it has no role, has had none removed and isn't an admin's.
   Nobody else gives roles.
+- No route gives an admin's rights to an account, so none gives them back.
 - A request is only filed by its own player, about a match that they played. It's never removed or
   changed, except that support groups it under an undecided incident of the same season.
 - An incident and its approvals are never removed or rewritten. Each step is signed by the account
@@ -190,8 +204,9 @@ engineer named, is only tested, unless the next list says otherwise.
   of its incidents is annulled or rejected, and none of its requests is waiting. It gains no incident
   or request afterward, and its standings never change.
 
-These are also checked before each change is saved, apart from the fresh replay and what an annulment
-records, which would be too slow.
+These are also checked before each change is saved, apart from the one about an admin's rights, and the
+fresh replay and what an annulment records, which would be too slow. That removing another admin's role
+ends their rights is checked in the same way, but isn't proved.
 
 **Proved of the functions that routes call.** That each route passes them its own caller and inputs,
 and sends their answer, is only tested.
@@ -238,6 +253,7 @@ and sends their answer, is only tested.
   over.
 - What an effect shows as its `left_over`, and whom it then `needs`.
 - That notices which an earlier release saved keep their objections and rulings.
+- That only a later admin removes an admin, and that their tokens and a restart then get them nothing.
 - Who may read the ladder, incidents and accounts.
 - That no other reply lets another player or the game tell who has asked or objected, and that an
   account which loses a player's role can't get their records by repeating a write.

@@ -1,5 +1,6 @@
 // Who may do what. Handlers ask here, and don't test the caller's role themselves.
 import error
+import server/members { Member }
 import server/private_rows { Private }
 import server/saved_state { Tx }
 import ./incident { Signature }
@@ -27,6 +28,11 @@ pub fn permit_grant(state: State, tx: Tx, member: Str, granted: Role) {
   is_admin = tx.members.get(member) is some(account) and account.role >= admin_role
   is_new = not (state.roles.has(member) or state.revoked.has(member) or is_admin)
   if granted is not :player(_) or not is_new { fail not_allowed() }
+}
+
+// Only a later admin may end an admin's rights, so a stolen account can't shut out its replacement.
+pub fn permit_dismissal(tx: Tx, admin: Member) {
+  if admin.role >= tx.role { fail not_allowed() }
 }
 
 // A caller who has a role.

@@ -5,9 +5,9 @@ import server/http { Anyone, NoLimit, Request, Response, SignedIn, Staff }
 import server/members
 import server/verbs { Verbs }
 import ./access
-import ./paging { Page, Wanted }
+import ./paging { Page, PageSize, Wanted }
 import ./role { Role }
-import ./state { database }
+import ./state { admin_role, database }
 
 pub fn add_routes(edit router: http.Router<Text>) {
   router.write("POST /logout", log_out)
@@ -35,12 +35,17 @@ fn log_out(caller: SignedIn<Text>, request: Request) -> Response {
   members.log_out(request, caller, database)
 }
 
-data MemberView is Json { id: Text, name: Text, role: Role? }
+data MemberView is Json { id: Text, name: Text, role: Role?, admin: Bool }
 
 fn list(_: Staff<Text>, wanted: Wanted) -> Page<MemberView> {
   (state, page) = (database.state(), database.members().list(wanted.from, wanted.limit))
-  items =
-    page.items.map(it => MemberView { id: it.id, name: it.name, role: state.roles.get(it.id) })
+  items = page.items.map(it => MemberView {
+    id: it.id,
+    name: it.name,
+    role: state.roles.get(it.id),
+    admin: it.role >= admin_role,
+  })
+
   Page { items, next: page.next }
 }
 
@@ -58,10 +63,25 @@ fn grant_role(caller: SignedIn<Text>, request: Request, id: Str, grant: Grant) -
 
 fn revoke_role(admin: Staff<Text>, request: Request, id: Str) -> Response {
   database.write(request, admin, (state, tx) => {
-    _ = error.found(tx.members.get(id))
+    removed = error.found(tx.members.get(id))
+    if removed.role >= admin_role and id != tx.user_id {
+      access.permit_dismissal(tx, removed)
+      members.set_role(edit tx, id, 0, members.as_staff(admin), database)
+    }
+
     state.roles.remove(id)
     state.revoked.put(id, tx.now)
     tx.withhold_stored_responses(id)
     http.empty(204)
   })
+}
+
+// The role for an admin who's added now. Nobody can remove the latest admin, so it only ever rises.
+pub fn next_admin_role(everyone: members.Members, page_size: PageSize = 1_000) -> Int {
+  var level = admin_role, from = ""
+  loop {
+    page = everyone.list(from, page_size)
+    for account in page.items { level = max(level, account.role + 1) }
+    from = page.next else return level
+  }
 }

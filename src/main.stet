@@ -16,6 +16,8 @@
 // - A player is shown to have objected in words that they didn't write. `State.rules` refuses
 //   another's objection, and `notice_routes.view` claims to show just what was saved.
 // - A role that the admin removed comes back without them. `State.rules` refuses that.
+// - An admin who has been removed acts as one. `State.rules` refuses a removal that leaves them
+//   their rights, and the claim below says that nothing gives those back.
 // - A closed season reopens, or takes a new match or a late request. `State.rules` refuses those.
 // - A season is made final while a player may ask, or a request or an incident is undecided.
 //   `awards.obstacle` claims otherwise, and `State.rules` holds every route to it.
@@ -45,6 +47,9 @@ import ./state { admin_role, database }
 // This is the only way to what a player wrote, so its claims cover every route.
 claim never uses private_rows.read_as except [access.Viewer.read]
 
+// No account that exists is ever made an admin, so one who's removed stays out.
+claim before members.set_role(_, _, level, _, _) { level < admin_role }
+
 fn add_routes(edit router: http.Router<Text>) {
   accounts.add_routes(edit router)
   season_routes.add_routes(edit router)
@@ -71,7 +76,8 @@ fn main() {
   // Check the settings first, since opening the data may upgrade it, and that can't be undone.
   http_config.validate(host)
   with saved_state.Store = database.open() {
-    members.add_admin_from_env("ADMIN_NAME", "ADMIN_PASSWORD", database, role: admin_role)
+    level = accounts.next_admin_role(database.members())
+    members.add_admin_from_env("ADMIN_NAME", "ADMIN_PASSWORD", database, role: level)
     cores.each(config.core_count(port), _ => {
       http.serve(
         host,

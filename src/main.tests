@@ -244,6 +244,51 @@ test "a later admin shuts an earlier one out for good, and not the other way rou
   })
 }
 
+test "each admin may remove any who came before, however often the server has restarted" {
+  with_server(() => {
+    (first, second) = (restart_with_admin("root"), restart_with_admin("root2"))
+    _ = (restart_with_admin("root"), restart_with_admin("root2"))
+    third = restart_with_admin("root3")
+    expect remove_role(first, second).status() == 403 and remove_role(second, third).status() == 403
+    expect remove_role(third, second).status() == 204 and remove_role(first, third).status() == 403
+    expect remove_role(second, first).status() == 403 and remove_role(third, first).status() == 204
+
+    // They may still be given an ordinary role.
+    expect grant(third.client, first.id, :support).status() == 200
+    expect first.client.get("/incidents").status() == 200
+    expect first.client.get("/members").status() == 403
+  })
+}
+
+test "a new password, or a name that someone has taken, adds no admin" {
+  with_server(() => {
+    start(["ADMIN_NAME=root", "ADMIN_PASSWORD=another password"])
+    expect anonymous().post("/login", "name=root&password=another+password", :form).status() == 401
+    expect log_in("root").get("/members").status() == 200
+
+    _ = sign_up("taken")
+    expect restart_with_admin("taken").client.get("/members").status() == 403
+  })
+}
+
+test "an admin whose writes race their removal, or are repeated after it, keeps nothing" {
+  with_server(() => {
+    (root, root2) = (restart_with_admin("root"), restart_with_admin("root2"))
+    repeating = root.client.with_header("idempotency-key", "granted-once")
+    statuses = simulate(only: [], () => tasks.map_index(3, task => match task {
+      0 => grant(repeating, root.id, :approver(:director)).status()
+      1 => remove_role(root2, root).status()
+      else => remove_role(root, root2).status()
+    }))
+
+    expect statuses is [200 | 403, 204, 403]
+    expect grant(repeating, root.id, :approver(:director)).status()
+      == if statuses[0] == 200 { 409 } else { 403 }
+    expect root.client.get("/incidents").status() == 403
+    expect root.client.get("/members").status() == 403
+  })
+}
+
 test "an admin who removes their own role is still an admin" {
   with_server(() => {
     root = restart_with_admin(each("root", "root2"))

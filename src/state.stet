@@ -14,7 +14,8 @@ import ./notice { Notice }
 import ./role { Action, Role, may }
 import ./season { Season }
 
-// The admin's role in server/members. Every other role is in `State.roles`.
+// The first admin's role in server/members. Each later admin has a higher one, and so outranks
+// those before them. Every other role is in `State.roles`.
 pub const admin_role = 1
 
 // A player's request to have one of their matches thrown out.
@@ -219,11 +220,9 @@ pub State is saved_state.Stored {
     )
     proved require kept_removals
 
-    kept_admins = tx.keeps_rule(
-      "removing another admin's role ends their rights",
-      change_rules.removals_end_admins(before, after, tx),
-    )
-    proved require kept_admins
+    // This one is only checked, since `members.set_role` has no claim that a proof could use.
+    dismissed = change_rules.removals_end_admins(before, after, tx)
+    tx.guard_rule("removing another admin's role ends their rights", dismissed)
 
     kept_terms =
       tx.keeps_rule("a season's terms never change", change_rules.terms_are_fixed(before, after))

@@ -935,6 +935,53 @@ test "a lead may still annul another match than the one that was objected over" 
   })
 }
 
+test "a loss that comes back after its notice has run out gets a new one, with the full time" {
+  with_server(() => {
+    (ann, dee) = start_close_season(no_divisions)
+    a = set_up(dee, ["m1"])
+    ann_wins_again()
+    expect approve(member("mo", :approver(:manager)), a.incident).json_at("approvals.1.prizes")
+      == "[]"
+    wait(48h)
+    abe_wins_again()
+    expect approve(dee, a.incident).status() == 200
+    listed = ann.get("/notices")
+    expect listed.int_at("items.size") == 2
+    expect listed.json_at("items.1.loss") == listed.json_at("items.0.loss")
+    expect conflict(annul(dee, a.incident)) == "objection_period"
+
+    wait(48h - 1m)
+    expect object(ann, latest_notice(ann)).status() == 200
+    expect rule_on(dee, latest_notice(ann), "overruled").status() == 200
+    expect conflict(annul(dee, a.incident)) == "objection_period"
+    wait(1m)
+    expect annul(dee, a.incident).status() == 200
+    expect prizes_in(ann.get("/seasons/s1/awards"), "awards") == "abe 1"
+    expect rating_of(ann, "abe") == 1531 and rating_of(ann, "ann") == 1531
+  })
+}
+
+test "a loss that comes back in time, or that no approval was without, keeps its one notice" {
+  with_server(() => {
+    (ann, dee) = start_close_season(no_divisions)
+    a = set_up(dee, ["m1"])
+    first = ann.get("/notices").body
+    ann_wins_again()
+    is_approved_between = each(true, false)
+    if is_approved_between {
+      expect approve(member("mo", :approver(:manager)), a.incident).status() == 200
+    }
+
+    wait(48h - 1m)
+    abe_wins_again()
+    expect approve(dee, a.incident).status() == if is_approved_between { 200 } else { 409 }
+    expect ann.get("/notices").body == first
+    expect conflict(annul(dee, a.incident)) == "objection_period"
+    wait(1m)
+    expect annul(dee, a.incident).status() == 200
+  })
+}
+
 test "new matches void an approval only if they change who gains or loses a prize" {
   with_server(() => {
     incident = confirmed_incident(["m0", "m1"])

@@ -5,6 +5,7 @@ import server/saved_state { Tx }
 import ./awards
 import ./closing { Closing }
 import ./disputes
+import ./effect { loses_prize }
 import ./incident { Signature }
 import ./notice { Notice }
 import ./readiness
@@ -210,6 +211,17 @@ pub fn notices_are_honored(before: State, after: State, tx: Tx) -> Bool {
     (some(earlier), some(later)) => later
         == Notice { ..earlier, objection: later.objection, ruling: later.ruling }
       and (earlier.objection is none or later.objection is not none)
+  })
+}
+
+// A player may have let an earlier notice pass because an approval had since dropped their loss.
+pub fn new_losses_have_open_notices(before: State, after: State, tx: Tx) -> Bool {
+  after.incidents.all_changes(before.incidents, (id, was, now) => {
+    (some(earlier), some(later)) = (was, now) else return true
+    if later.approvals.size == earlier.approvals.size { return true }
+    known = Set.of(earlier.approved_prizes())
+    open = Set.of(after.notices_of(id).filter(it => tx.now < it.deadline).map(it => it.loss))
+    later.approved_prizes().all(move => not loses_prize(move) or known.has(move) or open.has(move))
   })
 }
 

@@ -75,6 +75,13 @@ pub fn obstacle(state: State, id: Str, changes: Effect, now: Moment) -> Obstacle
     }
   }
 
+  // No notice of any of these losses is still open.
+  claim if result is none {
+    every given in state.notices_of(id) {
+      if changes.prizes.has(given.loss) and loses_prize(given.loss) { given.deadline <= now }
+    }
+  }
+
   // No objection is passed over.
   claim if result is none {
     every given in state.notices_of(id) {

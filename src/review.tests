@@ -77,10 +77,14 @@ fn ModelIncident.losses(self, matches: [Match]) -> List<Shift> {
   @shifts(matches).filter(shift => shift.gets > shift.had)
 }
 
+fn ModelIncident.has_open_notice(self, loss: Shift, today: Int) -> Bool {
+  @notices.any(given => given.loss == loss and today < given.day + 2)
+}
+
 fn ModelIncident.has_heard_losers(self, matches: [Match], today: Int) -> Bool {
-  not @notices.any(given => given.is_waiting())
-    and @losses(matches)
-      .all(loss => @notices.any(given => given.loss == loss and given.day + 2 <= today))
+  not @notices.any(given => given.is_waiting()) and @losses(matches).all(loss => {
+    @notices.any(given => given.loss == loss) and not @has_open_notice(loss, today)
+  })
 }
 
 // The real state and the model, side by side.
@@ -176,12 +180,14 @@ fn Trial.try_approval(edit self, which: Which, held: Seniority) {
   edit model = @incidents[Int(which)]
   model.level = held.level
   model.named = listed
-  model.agreed = model.shifts(@remaining)
-  for loss in model.agreed {
-    if loss.gets > loss.had and not model.notices.any(given => given.loss == loss) {
+  for loss in model.losses(@remaining) {
+    if not model.agreed.has(loss) and not model.has_open_notice(loss, @day) {
       model.notices.push(ModelNotice { loss, day: @day })
     }
   }
+
+  model.agreed = model.shifts(@remaining)
+  expect model.notices.size == @state.notices_of(which.name).size
 }
 
 // The player objects to every notice of that incident that they can.
@@ -317,6 +323,23 @@ test "approvals, objections and annulments go as the model says" (
 
     expect trial.state.ladder.current("s1") == fresh_replay(trial.remaining)
   }
+}
+
+type Days = Int where 0 <= it <= 2
+
+test "as losses come and go between approvals, notices go as the model says" (
+  payout: Payout,
+  which: Which,
+  rounds: List<(Player, Player, Outcome, Days)>,
+) {
+  var trial = Trial(payout)
+  for (player, opponent, outcome, days) in rounds {
+    trial.play(player, opponent, outcome)
+    trial.try_approval(which, :director)
+    trial.day += days
+  }
+
+  trial.try_annulment(which)
 }
 
 type Fate = undecided | overruled | upheld | rejected

@@ -324,6 +324,12 @@ pub State is saved_state.Stored {
     )
     proved require kept_notices
 
+    kept_warnings = tx.keeps_rule(
+      "an approval that adds a loss leaves its player time to object",
+      change_rules.new_losses_have_open_notices(before, after, tx),
+    )
+    proved require kept_warnings
+
     kept_objections = tx.keeps_rule(
       "only its player objects to a notice, in time and once",
       change_rules.players_object(before, after, tx),

@@ -261,6 +261,17 @@ test "nothing is dropped from an incident's record, or slipped into it" {
   if signer == "sam" { expect broken is none } else { expect broken == rule }
 }
 
+test "an approval can't bring back a loss on a notice that has run out" {
+  var before = approved_state()
+  with_loss = before.incident("lag").approvals[0]
+  _ = before.incidents.update("lag", it => it.approvals.push(Approval { ..with_loss, prizes: [] }))
+  expect broken_by_editing(before, "dee", it => it.approvals.push(with_loss)) is none
+
+  edit_notices(edit before, given => given.deadline = minute(100))
+  expect broken_by_editing(before, "dee", it => it.approvals.push(with_loss))
+    == "an approval that adds a loss leaves its player time to object"
+}
+
 fn broken_by_ending(before: State, member: Str, ending: Ending) -> Text? {
   broken_by_editing(before, member, it => it.ending = ending)
 }

@@ -32,6 +32,7 @@ None.
 14. From the search for a fault's matches alone, support finds every request about them.
 15. Once I've objected over a match, no incident annuls it until a director has overruled me.
 16. An admin who has been removed can do nothing as an admin.
+17. An incident never costs me a prize while its notice of that loss is still open.
 
 ## Other rules
 - Ratings are Elo with K = 32, from 1500, rounded to a whole number at each match. A match has two
@@ -77,8 +78,9 @@ None.
   `left_over`, while the effect outgrows its seniority, or while its approver is no longer senior
   enough. It does stand if it names an objection that's no longer listed.
 - Once an incident has been approved, only an approver who is at least as senior may reject it.
-- Notices are issued on approval. A new approval gives a new notice, with the full time, for each loss
-  that the incident hasn't given notice of before. An unchanged loss keeps its deadline.
+- Notices are issued on approval. It gives a new one, with the full time, for each loss that the
+  approval just before it lacked, unless one of the incident's notices of that loss is still open. Other
+  losses keep their deadlines, even if they went away and came back between two approvals.
 - The service sends nothing: the game passes notices on. A deadline goes by the clock, even during an
   outage or if the player hasn't seen the notice, and nobody can extend it.
 - A player objects once to each notice, before its deadline. An objection blocks the annulment until

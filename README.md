@@ -178,11 +178,12 @@ engineer named, is only tested, unless the next list says otherwise.
 - An annulment needs its latest approval to be for exactly the prize moves that it makes. The approver
   was and still is senior enough, and isn't the account that confirmed the incident.
 - Everyone whom an annulment drops to a lower tier, or out of the prizes, has a notice of that loss
-  whose deadline has passed. Every objection to its incident has been overruled.
+  whose deadline has passed, and none from that incident that's still open. Every objection to its incident has been overruled.
 - If one of those players objected to another incident that shares a match, a director has overruled
   that too: either there or, once it was left over, on a notice that this incident gave them.
 - Anyone else's objection to such an incident has been overruled in one of those ways too, or else it's
   left over and named by the latest approval, whose approver was and still is a director.
+- An approval with a loss that the one before it lacked leaves a notice of that loss open.
 - A notice allows the season's full time to object, and is never shortened or removed.
 - Only its own player objects to a notice, before the deadline and before any ruling. Only a director
   rules, and `upheld` rejects the incident. Neither an objection nor a ruling is altered afterward.
@@ -247,6 +248,7 @@ and sends their answer, is only tested.
 - That the other lists leave nothing out from page to page, the standings only while they don't change,
   and what a search by season or status finds.
 - That the search for a fault finds every match that overlaps it, and the order of a match's requests.
+- That an approval gives no more notices than it has to.
 - That a sound report, request, confirmation, approval, link or award is accepted, and which of
   several obstacles or refusals is given.
 - The status that a request or a season shows, and that a notice shows its ruling and all that's left

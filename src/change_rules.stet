@@ -5,9 +5,10 @@ import server/saved_state { Tx }
 import ./awards
 import ./closing { Closing }
 import ./disputes
-import ./effect { loses_prize }
+import ./effect { PrizeMove, loses_prize }
 import ./incident { Signature }
 import ./notice { Notice }
+import ./objections
 import ./readiness
 import ./role { Action }
 import ./state { MatchRequest, State, admin_role }
@@ -218,11 +219,25 @@ pub fn notices_are_honored(before: State, after: State, tx: Tx) -> Bool {
 pub fn new_losses_have_open_notices(before: State, after: State, tx: Tx) -> Bool {
   after.incidents.all_changes(before.incidents, (id, was, now) => {
     (some(earlier), some(later)) = (was, now) else return true
-    if later.approvals.size == earlier.approvals.size { return true }
-    known = Set.of(earlier.approved_prizes())
-    open = Set.of(after.notices_of(id).filter(it => tx.now < it.deadline).map(it => it.loss))
-    later.approved_prizes().all(move => not loses_prize(move) or known.has(move) or open.has(move))
+    later.approvals.size == earlier.approvals.size
+      or leaves_time(after, id, earlier.approved_prizes(), later.approved_prizes(), tx.now)
   })
+}
+
+fn leaves_time(
+  state: State,
+  id: Str,
+  earlier: [PrizeMove],
+  moves: [PrizeMove],
+  now: Moment,
+) -> Bool {
+  claim result == every move in moves {
+    if loses_prize(move) and not earlier.has(move) { objections.has_time(state, id, move, now) }
+  }
+
+  known = Set.of(earlier)
+  open = Set.of(state.notices_of(id).filter(it => now < it.deadline).map(it => it.loss))
+  moves.all(move => not loses_prize(move) or known.has(move) or open.has(move))
 }
 
 pub fn players_object(before: State, after: State, tx: Tx) -> Bool {

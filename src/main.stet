@@ -11,6 +11,8 @@
 //   object. `readiness.obstacle` claims otherwise, and `State.rules` holds every route to it.
 // - A match is annulled over anyone's objection that no director has overruled, under any incident
 //   that shares it, even a rejected one. The same two stop that.
+// - A prize is taken on a notice that a later approval had overtaken, or while another is open.
+//   `State.rules` refuses both.
 // - An effect leaves out a move. `change_rules.effects_are_true` is proved of every route.
 // - A step of a review is forged, removed or rewritten. `State.rules` refuses that.
 // - A player is shown to have objected in words that they didn't write. `State.rules` refuses

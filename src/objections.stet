@@ -10,17 +10,39 @@ import ./names { Remark }
 import ./notice { Notice, Objection, Ruling, Verdict }
 import ./state { State }
 
-// A player who has already had notice of just this loss keeps their deadline.
-pub fn give_notice(edit state: State, edit tx: Tx, incident: Str, moves: [PrizeMove]) {
+// `earlier` are the prize moves of the approval before this one. A player who has already had
+// notice of just this loss keeps their deadline, unless that approval lacked it and their time has
+// run out.
+pub fn give_notice(
+  edit state: State,
+  edit tx: Tx,
+  incident: Str,
+  earlier: [PrizeMove],
+  moves: [PrizeMove],
+) {
   // Nobody is left without the notice that an annulment will wait for.
   claim if succeeds {
     every move in moves { not loses_prize(move) or is_told(state, incident, move) }
   }
 
+  // Whoever's loss is new has time to object.
+  claim if succeeds {
+    every move in moves {
+      if loses_prize(move) and not earlier.has(move) { has_time(state, incident, move, tx.now) }
+    }
+  }
+
   deadline = tx.now + 1h * state.terms(state.undecided(incident).season).objection_hours
-  told = Set.of(state.notices_of(incident).map(given => given.loss))
+  kept = Set.of(earlier)
+  standing =
+    state.notices_of(incident).filter(given => kept.has(given.loss) or given.is_open(tx.now))
+  told = Set.of(standing.map(given => given.loss))
   for at, loss in moves {
     invariant every move in moves[..at] { not loses_prize(move) or is_told(state, incident, move) }
+    invariant every move in moves[..at] {
+      if loses_prize(move) and not earlier.has(move) { has_time(state, incident, move, tx.now) }
+    }
+
     invariant every id: Text {
       (was, now) = ((old state).notices.row(id), state.notices.row(id))
       if was is none { now?.objection is none and now?.ruling is none } else { identical(now, was) }
@@ -34,6 +56,15 @@ pub fn give_notice(edit state: State, edit tx: Tx, incident: Str, moves: [PrizeM
 pub spec fn is_told(state: State, incident: Text, loss: PrizeMove) -> Bool {
   any id: Text {
     state.notices.row(id) is some(given) and given.incident == incident and given.loss == loss
+  }
+}
+
+pub spec fn has_time(state: State, incident: Text, loss: PrizeMove, now: Moment) -> Bool {
+  any id: Text {
+    state.notices.row(id) is some(given)
+      and given.incident == incident
+      and given.loss == loss
+      and now < given.deadline
   }
 }
 

@@ -50,8 +50,9 @@ pub fn approval_obstacle(
 // An objection has to be answered even if new matches have since changed that player's loss.
 fn notice_obstacle(notices: [Notice], moves: [PrizeMove], now: Moment) -> Obstacle? {
   if notices.any(given => given.is_contested()) { return :objection_unanswered }
-  expired = Set.of(notices.filter(given => not given.is_open(now)).map(given => given.loss))
-  has_had_time = moves.all(move => not loses_prize(move) or expired.has(move))
+  told = Set.of(notices.map(given => given.loss))
+  open = Set.of(notices.filter(given => given.is_open(now)).map(given => given.loss))
+  has_had_time = moves.all(move => not loses_prize(move) or (told.has(move) and not open.has(move)))
   if has_had_time { none } else { :objection_period }
 }
 
@@ -122,7 +123,8 @@ pub fn obstacle(state: State, id: Str, changes: Effect, now: Moment) -> Obstacle
       and not state.notices_of(id).any(given => given.is_contested())
       and changes.prizes.all(
         move => not loses_prize(move)
-          or state.notices_of(id).any(given => given.loss == move and given.deadline <= now)
+          or (state.notices_of(id).any(given => given.loss == move)
+            and state.notices_of(id).all(given => given.loss != move or given.deadline <= now))
       )
       and (every key: Text {
         if disputes.is_unanswered(state, id, cleared, key) {

@@ -1702,6 +1702,47 @@ test "a request that's granted by another incident, or regrouped, shows as it do
   })
 }
 
+// Bob's only request has that status in his list, on its match and in a search.
+fn expect_status(bob: TestClient, asked: Reply, status: Str, incident: Str) {
+  expect request_status(bob) == status
+    and requests_of(bob, "m1") == listing([asked], status, incident)
+  expect "/incidents/{bob.get("/requests").text_at("items.0.incident")}" == incident
+  for wanted in ["in_review", "granted", "declined"] {
+    for reader in [bob, log_in("sam")] {
+      expect reader.get("/requests?status={wanted}").contains(asked.text_at("id"))
+        == (wanted == status)
+    }
+  }
+}
+
+test "a request isn't declined while another undecided incident has confirmed its match" {
+  with_server(() => {
+    (ann, dee) = start_close_season(no_divisions)
+    (sam, bob) = (log_in("sam"), member("bob", :player("bob")))
+    (asked, _) = (ask(bob, "m1"), ask(ann, "m1"))
+    (a, b) = (open_and_confirm(["m1"]), open_and_confirm(["m2"]))
+    expect group(sam, b, [asked]).status() == 200
+    expect_status(bob, asked, "in_review", b)
+    expect request_status(ann) == "waiting"
+
+    expect reject(sam, a).status() == 200
+    expect_status(bob, asked, "declined", b)
+    c = open_and_confirm(["m1"])
+    if each(false, true) {
+      expect reject(sam, b).status() == 200
+      kill()
+      start([])
+    }
+
+    expect_status(bob, asked, "in_review", b)
+    expect approve(dee, c).status() == 200 and request_status(ann) == "waiting"
+    wait(48h)
+    expect annul(sam, c).status() == 200
+    expect_status(bob, asked, "granted", b)
+    expect request_status(ann) == "granted"
+  })
+}
+
 test "a search that races a request and an annulment shows the match as it was at one moment" {
   with_server(() => {
     Team { sam, eve, dee, .. } = start_lagged_season()

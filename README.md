@@ -86,7 +86,8 @@ call $dee POST /seasons/winter/awards "$awards"  # The season is `final`.
   It also lists those that are under another incident, and grouping one moves it, so look at its
   `status` and `incident` first.
 - **Every request has to be answered before the awards.** To decline one that's `waiting`, group it
-  under an incident, and reject that.
+  under an incident, and reject that. It stays `in_review` while another undecided incident has
+  confirmed its match.
 - **If players couldn't object, reject the incident and open it again.** The service sends nothing, so
   the game has to read `GET /notices` and pass them on. Deadlines go by the clock, even while the
   service is down or its disk is full, and a new incident gives everyone the full time.
@@ -237,6 +238,8 @@ and sends their answer, is only tested.
 - Each request that a match shows is about that very match, and has the same player, status and
   incident as in the list of requests. Staff are shown every request that either of its players filed
   about it, a player is shown their own and no other, and the game is shown none.
+- A request is `declined` just when its match stands, its incident is closed or was confirmed without
+  that match, and no undecided incident of its season has confirmed it.
 - Trying to object to another player's notice is refused in the same way whether or not they've
   objected.
 
@@ -251,8 +254,8 @@ and sends their answer, is only tested.
 - That an approval gives no more notices than it has to.
 - That a sound report, request, confirmation, approval, link or award is accepted, and which of
   several obstacles or refusals is given.
-- The status that a request or a season shows, and that a notice shows its ruling and all that's left
-  over.
+- The status of a season, or of a request that isn't declined, and that a notice shows its ruling and
+  all that's left over.
 - What an effect shows as its `left_over`, and whom it then `needs`.
 - That notices which an earlier release saved keep their objections and rulings.
 - That only a later admin removes an admin, and that their tokens and a restart then get them nothing.

@@ -24,6 +24,7 @@
 // - A season is made final while a player may ask, or a request or an incident is undecided.
 //   `awards.obstacle` claims otherwise, and `State.rules` holds every route to it.
 // - A final season's awards change. They're read from its standings, which `State.rules` fixes.
+// - A request is declined while its match may be annulled. `status_of` claims otherwise.
 // - A player reads what another wrote. `Viewer.read` is the only way to it.
 // - A match shows a request that's about another match, that differs from the list of requests or
 //   that its reader may not see, or it hides one from staff. `request_routes.about_match` claims

@@ -1743,6 +1743,17 @@ test "a request isn't declined while another undecided incident has confirmed it
   })
 }
 
+test "an incident of another season, or one that's unconfirmed, keeps no request in review" {
+  with_server(() => {
+    team = start_tiered_season()
+    play_five_matches(team.game, "s2", tiered)
+    (bob, own) = (member("bob", :player("bob")), team.confirm_over("m2"))
+    asked = ask(bob, "m1")
+    _ = (group(team.sam, own, [asked]), open_incident(team.sam), team.confirm_over("m1", "s2"))
+    expect_status(bob, asked, "declined", own)
+  })
+}
+
 test "a search that races a request and an annulment shows the match as it was at one moment" {
   with_server(() => {
     Team { sam, eve, dee, .. } = start_lagged_season()

@@ -22,7 +22,9 @@ pub fn status_of(state: State, asked: MatchRequest, entry: Entry) -> Status {
   is_pending = state.incidents.read(id, it => it.may_annul(asked.match_number))
     else panic("a stored id names an incident, and none is removed")
 
-  if is_pending { :in_review } else { :declined }
+  if is_pending { return :in_review }
+  others = state.incidents.count_by(it => it.at_stake, (asked.season, asked.match_number))
+  if others > 0 { :in_review } else { :declined }
 }
 
 spec fn is_at_stake(state: State, season: Text, number: Int) -> Bool {

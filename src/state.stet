@@ -45,12 +45,45 @@ pub RequestIndexes is store.Indexes<Text, MatchRequest> {
   }
 }
 
-pub data IncidentIndexes { season: store.Index<Text>, undecided_in: store.Index<Text> }
+pub data IncidentIndexes {
+  season: store.Index<Text>,
+  undecided_in: store.Index<Text>,
+  at_stake: store.Index<(Text, Int)>,  // by each match that an undecided one has confirmed
+}
 
 pub IncidentIndexes is store.Indexes<Text, Incident> {
   fn add_keys(edit self, _id: Text, opened: Incident) {
+    claim every key: Text {
+      @season.has(key) == (old @season.has(key) or key == opened.season)
+    }
+
+    claim every key: Text {
+      @undecided_in.has(key)
+        == (old @undecided_in.has(key) or (key == opened.season and opened.ending is none))
+    }
+
+    claim every key: (Text, Int) {
+      @at_stake.has(key)
+        == (old @at_stake.has(key)
+          or (key.0 == opened.season
+            and opened.ending is none
+            and opened.confirmation is some(confirmed)
+            and confirmed.matches.has(key.1)))
+    }
+
     @season.add(opened.season)
-    if opened.ending is none { @undecided_in.add(opened.season) }
+    if opened.ending is not none { return }
+    @undecided_in.add(opened.season)
+    if opened.confirmation is some(confirmed) {
+      for number in confirmed.matches {
+        invariant every key: (Text, Int) {
+          is_done = key.0 == opened.season and confirmed.matches.has(key.1) and not _rest.has(key.1)
+          @at_stake.has(key) == (old @at_stake.has(key) or is_done)
+        }
+
+        @at_stake.add((opened.season, number))
+      }
+    }
   }
 }
 

@@ -21,7 +21,7 @@ MATCHES = 500_000 if IS_FULL else 60_000
 ASKED_ABOUT = 50_000 if IS_FULL else 1_000
 PLAYERS, ANNULLED, PRIZES, BATCH = 50_000, 10_000, 1_000, 1_000
 FAULT = {"server": "s" * 64, "began": "2027-01-01T10:00:00Z", "ended": "2027-01-01T10:30:00Z"}
-APPROVALS, TRIES, SLACK = 40, 10, 4
+APPROVALS, INCIDENTS, TRIES, SLACK = 40, 200, 10, 4
 PASSWORD = "a long password"
 slowest = {}
 
@@ -114,11 +114,16 @@ def approved_incident(staff, season, prizes, matches, tiers=None):
     return approve_another(staff, season, matches)
 
 
-def approve_another(staff, season, matches):
+def confirm_another(staff, season, matches):
     opened = call(staff["support"], "POST", "/incidents", {"season": season, "summary": "é" * 2000})
     path = f"/incidents/{opened['id']}"
     findings = {"fault": FAULT, "matches": [match["id"] for match in matches[:ANNULLED]]}
     call(staff["engineer"], "POST", f"{path}/confirmation", findings)
+    return path
+
+
+def approve_another(staff, season, matches):
+    path = confirm_another(staff, season, matches)
     changes = call(staff["director"], "GET", f"{path}/effect")["changes"]
     call(staff["director"], "POST", f"{path}/approvals", {"prizes": changes["prizes"]})
     return path
@@ -161,6 +166,18 @@ def leave_many_objections_over(staff, matches):
         assert row["left_over"] == [{"notice": earlier[row["loss"]["player"]], "statement": longest}]
     ruling = {"verdict": "overruled", "reason": longest}
     assert refusal(director, "POST", f"/notices/{later[0]['id']}/ruling", ruling) == "objection_period"
+
+    # Annulling just one of those matches costs few of them anything, so its approval answers the rest.
+    narrow = confirm_another(staff, "reopened", matches[:1])
+    effect = call(director, "GET", f"{narrow}/effect")
+    prizes = effect["changes"]["prizes"]
+    losers = {move["player"] for move in prizes if move["before"] and (move["after"] or PRIZES + 1) > move["before"]}
+    listed = [{"notice": notice, "player": player, "statement": longest}
+              for player, notice in earlier.items() if player not in losers]
+    assert effect["left_over"] == listed and len(listed) > PRIZES // 4
+    ids = [item["notice"] for item in listed]
+    approved = call(director, "POST", f"{narrow}/approvals", {"prizes": prizes, "left_over": ids[::-1]})
+    assert approved["approvals"][0]["left_over"] == ids
 
 
 def seconds(*request):
@@ -217,6 +234,16 @@ def search_among_many_requests(staff):
     assert {row["status"] for item in page["items"] for row in item["requests"]} == {"in_review"}
     with_many = best_time(support, search)
     assert with_many < SLACK * with_none, (with_many, with_none)
+
+    # Their own incident is rejected, but the last of many others has confirmed the same matches.
+    call(staff["director"], "POST", f"{incident}/rejection", {"reason": "No fault"})
+    for _ in range(INCIDENTS):
+        call(support, "POST", "/incidents", {"season": "asked", "summary": "Lag"})
+    confirm_another(staff, "asked", matches)
+    page = call(support, "GET", search)
+    assert {row["status"] for item in page["items"] for row in item["requests"]} == {"in_review"}
+    among_incidents = best_time(support, search)
+    assert among_incidents < SLACK * with_none, (among_incidents, with_none)
 
 
 def close_season(staff, season, matches):

@@ -11,7 +11,9 @@ season's play has ended and its reviews are decided, a director makes its awards
 | Only ratings, of up to 100 players | a lead |
 | More ratings, or anyone's division | a manager |
 | Anyone's prize | a director, and those who'd lose one get time to object |
-| A match that a player objected over, under an incident that was then rejected | a director |
+
+The 100 ratings are counted for each incident, so a lead could approve a wider fault that's split into
+several. Whatever it changes, it takes a director to annul a match over a player's objection.
 
 A *prize* is the number of a tier, and 1 is the best. With `"prize_tiers":[1,3,10]`, first place has
 prize 1, second and third have prize 2, and the rest of the top ten have prize 3. Dropping to a lower
@@ -24,7 +26,13 @@ season's `prize_places` is its own tier.
     ADMIN_NAME=root ADMIN_PASSWORD='a long password' tmp/main
 
 It listens on `HOST` and `PORT` (127.0.0.1:8080), and keeps its data in the folder `DATA` (data/).
-Back that up before an upgrade, since an earlier release may not open it afterward.
+Back that up before an upgrade, since an earlier release may not open it afterward. After one:
+- Repeat any role removals that early releases made. They left no record, so until then the game can
+  link those accounts again.
+- If an earlier release removed an admin's role, they're still an admin. Follow the steps for a leaked
+  password, below.
+- If an earlier release approved a loss that had gone away and come back, its player got no new notice.
+  To give them one, reject the incident and open it again.
 
 Here is a season with one review, through to its awards, with curl and jq:
 
@@ -82,6 +90,9 @@ call $dee POST /seasons/winter/awards "$awards"  # The season is `final`.
   change those.
 - **A closing is for good, and so are the awards.** Have the game send its last reports first, since a
   match that comes later is refused, whenever it was played. Pay prizes once the season is `final`.
+- **An outage or a wrong clock at a closing can't be made up for.** The time to ask is fixed by the
+  clock at the closing, and runs even while the service is down. A slow clock shortens it, and a fast
+  one holds up the awards, so check the clock first.
 - **The search for a fault's matches has every request about them.** Follow `next` to its last page.
   It also lists those that are under another incident, and grouping one moves it, so look at its
   `status` and `incident` first.
@@ -159,7 +170,9 @@ An error is `{"error": code, "message": …}`.
 A season holds up to 500,000 matches and 50,000 players. At that size an effect takes about a second,
 and an annulment two to three, during which other writes wait. They also wait for an approval, and for
 an annulment that's refused, so watch the effect's `obstacle` instead of retrying. And they wait
-for an award, which takes about 1.5 s if 400,000 requests were granted without being grouped.
+for an award, which takes about 1.5 s if 400,000 requests were granted without being grouped. An effect's
+`left_over` isn't paged. With 13,000 of the longest objections it takes under 2 s, and an approval's
+body of 1 MiB has room for over 20,000 ids.
 
 ## What's proved, and what isn't
 The proofs assume that the server library and its store work as documented, and go by the machine's

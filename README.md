@@ -206,7 +206,7 @@ engineer named, is only tested, unless the next list says otherwise.
 - Only the admin changes or removes a role, and every removal is recorded for good. The game can only
   make an account a player, and only if it has no role, has had none removed and isn't an admin's.
   Nobody else gives roles.
-- No route gives an admin's rights to an account, so none gives them back.
+- No account that exists is made an admin, so one who's removed never gets those rights back.
 - A request is only filed by its own player, about a match that they played. It's never removed or
   changed, except that support groups it under an undecided incident of the same season.
 - An incident and its approvals are never removed or rewritten. Each step is signed by the account
@@ -219,9 +219,9 @@ engineer named, is only tested, unless the next list says otherwise.
   of its incidents is annulled or rejected, and none of its requests is waiting. It gains no incident
   or request afterward, and its standings never change.
 
-These are also checked before each change is saved, apart from the one about an admin's rights, and the
-fresh replay and what an annulment records, which would be too slow. That removing another admin's role
-ends their rights is checked in the same way, but isn't proved.
+These are also checked before each change is saved, apart from the fresh replay and what an annulment
+records, which would be too slow, and that no account is made an admin. That removing another admin's
+role ends their rights is checked on every change, but isn't proved.
 
 **Proved of the functions that routes call.** That each route passes them its own caller and inputs,
 and sends their answer, is only tested.

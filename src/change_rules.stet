@@ -219,8 +219,9 @@ pub fn notices_are_honored(before: State, after: State, tx: Tx) -> Bool {
 pub fn new_losses_have_open_notices(before: State, after: State, tx: Tx) -> Bool {
   after.incidents.all_changes(before.incidents, (id, was, now) => {
     (some(earlier), some(later)) = (was, now) else return true
-    later.approvals.size == earlier.approvals.size
-      or leaves_time(after, id, earlier.approved_prizes(), later.approved_prizes(), tx.now)
+    if later.approvals.size == earlier.approvals.size { return true }
+    latest = later.approvals.last() else return true
+    leaves_time(after, id, earlier.approvals.last()?.prizes else [], latest.prizes, tx.now)
   })
 }
 

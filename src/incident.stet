@@ -55,9 +55,6 @@ pub fn Incident.status(self) -> Status {
   }
 }
 
-// The prize moves of the latest approval, if there is one.
-pub fn Incident.approved_prizes(self) -> List<PrizeMove> { @approvals.last()?.prizes else [] }
-
 // Whether this incident could still lead to that match's annulment.
 pub fn Incident.may_annul(self, match_number: Int) -> Bool {
   if @ending is not none { return false }

@@ -146,7 +146,7 @@ pub fn approve(edit state: State, edit tx: Tx, id: Str, agreed: [PrizeMove], ove
     fail error.conflict("Its approval still stands.", code: "already_approved")
   }
 
-  earlier = approved.approved_prizes()
+  earlier: List<PrizeMove> = approved.approvals.last()?.prizes else []
   approved.approvals.push(Approval { signed, seniority, prizes: changes.prizes, left_over })
   state.incidents.put(id, approved)
   objections.give_notice(edit state, edit tx, id, earlier, changes.prizes)

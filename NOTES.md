@@ -63,9 +63,9 @@ None.
 - A player asks once about each match. Support may move a request, even a declined or granted one,
   to another undecided incident of its season, and groups up to 1,000 at a time.
 - A request is granted once its match is annulled, by any incident. It's declined if its incident is
-  rejected, or confirmed without that match, but it's `in_review` while any undecided
-  incident of its season has confirmed the match. So a declined one can come back into review. One
-  that nobody grouped is `waiting` until it's granted.
+  rejected, or confirmed without that match, but it's `in_review` while any undecided incident of its
+  season has confirmed the match. So a declined one can come back into review. One that nobody
+  grouped is `waiting` until it's granted.
 - A match shows the requests about it that the caller could read in the list of requests (rule 6). So
   staff see both players', a player sees just their own, and the game always gets `[]`.
 - The request of a match's `player` comes before its `opponent`'s. Each stays listed, whatever becomes

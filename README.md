@@ -13,7 +13,7 @@ season's play has ended and its reviews are decided, a director makes its awards
 | Anyone's prize | a director, and those who'd lose one get time to object |
 
 The 100 ratings are counted for each incident, so a lead could approve a wider fault that's split into
-several. Whatever it changes, it takes a director to annul a match over a player's objection.
+several. But a match that a player has objected over always waits for a director to overrule them.
 
 A *prize* is the number of a tier, and 1 is the best. With `"prize_tiers":[1,3,10]`, first place has
 prize 1, second and third have prize 2, and the rest of the top ten have prize 3. Dropping to a lower
@@ -130,7 +130,7 @@ A new `ADMIN_PASSWORD` alone changes nothing, since each `ADMIN_NAME` is only us
    changed or removed.
 4. Go through the seasons and the incidents, since what the thief's accounts did stays done. Their
    approvals lapse with their roles, but their confirmations and rulings don't, so reject any undecided
-   incident that has one.
+   incident that has one. An objection that they overruled on its own notice stays overruled.
 
 ## Routes
 An account can do nothing until it has a role. *Staff* are support, engineers and approvers.
@@ -170,9 +170,9 @@ An error is `{"error": code, "message": …}`.
 A season holds up to 500,000 matches and 50,000 players. At that size an effect takes about a second,
 and an annulment two to three, during which other writes wait. They also wait for an approval, and for
 an annulment that's refused, so watch the effect's `obstacle` instead of retrying. And they wait
-for an award, which takes about 1.5 s if 400,000 requests were granted without being grouped. An effect's
-`left_over` isn't paged. With 13,000 of the longest objections it takes under 2 s, and an approval's
-body of 1 MiB has room for over 20,000 ids.
+for an award, which takes about 1.5 s if 400,000 requests were granted without being grouped.
+An effect's `left_over` isn't paged. With 13,000 of the longest objections it takes under 2 s, and an
+approval's body of 1 MiB has room for over 20,000 ids.
 
 ## What's proved, and what isn't
 The proofs assume that the server library and its store work as documented, and go by the machine's
@@ -192,7 +192,8 @@ engineer named, is only tested, unless the next list says otherwise.
 - An annulment needs its latest approval to be for exactly the prize moves that it makes. The approver
   was and still is senior enough, and isn't the account that confirmed the incident.
 - Everyone whom an annulment drops to a lower tier, or out of the prizes, has a notice of that loss
-  whose deadline has passed, and none from that incident that's still open. Every objection to its incident has been overruled.
+  whose deadline has passed, and none from that incident that's still open. Every objection to its
+  incident has been overruled.
 - If one of those players objected to another incident that shares a match, a director has overruled
   that too: either there or, once it was left over, on a notice that this incident gave them.
 - Anyone else's objection to such an incident has been overruled in one of those ways too, or else it's

@@ -75,14 +75,36 @@ fn report(game: TestClient, matches: List<Match>, season_id: Str = "s1") -> Repl
   game.post("/seasons/{season_id}/matches", json.object().put("matches", matches).finish())
 }
 
-// Leaves Ann first at 1531, in gold and with the only prize, and Cy second at 1516. Returns the
-// game.
-fn start_season(id: Str = "s1") -> TestClient {
-  game = member("{id}-game", :game)
-  expect log_in("root").put("/seasons/{id}", json.encode(samples.terms)).status() == 201
-  matches = [played(0, "ann", "bo"), played(1, "ann", "ed"), played(2, "cy", "di")]
-  expect report(game, matches, id).int_at("added") == 3
-  game
+// The people of a season: the game, support, an engineer, a director and the player who leads it.
+data Cast { game: TestClient, sam: TestClient, eve: TestClient, dee: TestClient, ann: TestClient }
+
+// A season's terms, and the matches that it begins with.
+data Fixture { terms: Season, matches: List<Match> }
+
+// Starts the season "s1", which is the one that other helpers assume.
+fn start_season(fixture: Fixture) -> Cast {
+  cast = Cast {
+    game: member("game", :game),
+    sam: member("sam", :support),
+    eve: member("eve", :engineer),
+    dee: member("dee", :approver(:director)),
+    ann: member("ann", :player("ann")),
+  }
+
+  cast.add_season("s1", fixture)
+  cast
+}
+
+fn Cast.add_season(self, id: Str, fixture: Fixture) {
+  expect log_in("root").put("/seasons/{id}", json.encode(fixture.terms)).status() == 201
+  expect report(@game, fixture.matches, id).int_at("added") == fixture.matches.size
+}
+
+// Ann is first at 1531, in gold and with the only prize, and Cy is second at 1516. Without m0 she
+// drops to silver, and without m1 too she loses her prize to Cy.
+const firm_lead = Fixture {
+  terms: samples.terms,
+  matches: [played(0, "ann", "bo"), played(1, "ann", "ed"), played(2, "cy", "di")],
 }
 
 fn rating_of(client: TestClient, player: Str) -> Int {
@@ -91,7 +113,7 @@ fn rating_of(client: TestClient, player: Str) -> Int {
 
 test "reported matches make the standings, best first" {
   with_server(() => {
-    game = start_season()
+    Cast { game, .. } = start_season(firm_lead)
     top = game.get("/seasons/s1/standings?limit=1")
     expect top.json_at("items.0")
       == `{"player":"ann","place":1,"rating":1531,"wins":2,"division":"gold",`
@@ -112,12 +134,12 @@ test "reported matches make the standings, best first" {
 
 test "a batch is saved whole or not at all, and may be sent again" {
   with_server(() => {
-    game = start_season()
+    Cast { game, ann, .. } = start_season(firm_lead)
     expect report(game, [played(3, "ann", "cy"), played(0, "bo", "ann")]).text_at("error")
       == "id_taken"
     expect report(game, [played(0, "ann", "bo")]).int_at("repeated") == 1
     expect report(game, [played(3, "ann", "cy")], "unknown").status() == 404
-    expect report(member("ann", :player("ann")), [played(3, "ann", "cy")]).status() == 403
+    expect report(ann, [played(3, "ann", "cy")]).status() == 403
 
     sound = json.object().put("matches", [played(3, "ann", "cy")]).finish()
     for unsound in [sound.replace(`"cy"`, `"ann"`), sound.replace("00:04:00", "00:03:00")] {
@@ -135,8 +157,8 @@ fn ask(player: TestClient, match_id: Str, season_id: Str = "s1") -> Reply {
 
 test "a player asks once about a match of their own, and only they and staff see that" {
   with_server(() => {
-    game = start_season()
-    (ann, bo) = (member("ann", :player("ann")), member("bo", :player("bo")))
+    Cast { game, sam, ann, .. } = start_season(firm_lead)
+    bo = member("bo", :player("bo"))
     expect ask(bo, "m0").status() == 201
     expect ask(bo, "m0").text_at("error") == "already_requested"
     expect ask(bo, "m1").text_at("error") == "not_your_match"
@@ -144,7 +166,7 @@ test "a player asks once about a match of their own, and only they and staff see
     expect ask(game, "m0").status() == 403
 
     expect bo.get("/requests").text_at("items.0.reason") == "bo lagged"
-    expect member("sam", :support).get("/requests").text_at("items.0.reason") == "bo lagged"
+    expect sam.get("/requests").text_at("items.0.reason") == "bo lagged"
     expect ann.get("/requests").int_at("items.size") == 0
     expect game.get("/requests").status() == 403
   })
@@ -152,8 +174,9 @@ test "a player asks once about a match of their own, and only they and staff see
 
 test "once the admin has removed an account's role, only the admin gives it one again" {
   with_server(() => {
-    (game, admin, stolen) = (start_season(), log_in("root"), sign_up("stolen"))
-    _ = ask(member("ann", :player("ann")), "m0")
+    Cast { game, ann, .. } = start_season(firm_lead)
+    (admin, stolen) = (log_in("root"), sign_up("stolen"))
+    _ = ask(ann, "m0")
     expect grant(game, stolen.id, :player("ann")).status() == 200
     expect admin.delete("/members/{stolen.id}/role").status() == 204
     if each(false, true) {
@@ -318,8 +341,10 @@ fn request_status(player: TestClient) -> Text { player.get("/requests").text_at(
 
 test "support groups requests by incident, and may regroup one that was declined" {
   with_server(() => {
-    _ = (start_season(), start_season("s2"))
-    (sam, bo) = (member("sam", :support), member("bo", :player("bo")))
+    cast = start_season(firm_lead)
+    Cast { sam, .. } = cast
+    cast.add_season("s2", firm_lead)
+    bo = member("bo", :player("bo"))
     (asked, first) = (ask(bo, "m0"), open_incident(sam))
     expect sam.get("/requests?status=waiting").int_at("items.size") == 1
     expect group(bo, first, [asked]).status() == 403
@@ -346,9 +371,8 @@ fn confirm(engineer: TestClient, incident: Str, fault: Fault, matches: List<Text
 
 test "an engineer can only confirm matches that overlapped the fault" {
   with_server(() => {
-    _ = start_season()
-    (sam, eve, di) =
-      (member("sam", :support), member("eve", :engineer), member("di", :player("di")))
+    Cast { sam, eve, .. } = start_season(firm_lead)
+    di = member("di", :player("di"))
     (incident, fault) = (open_incident(sam), samples.fault(1, 1))
     _ = group(sam, incident, [ask(di, "m2")])
     found = eve.get("/seasons/s1/matches?server=eu&began={fault.began}&ended={fault.ended}")
@@ -367,8 +391,7 @@ test "an engineer can only confirm matches that overlapped the fault" {
 
 test "the effect shows every rating, division and prize that would change" {
   with_server(() => {
-    _ = start_season()
-    (sam, eve) = (member("sam", :support), member("eve", :engineer))
+    Cast { sam, eve, .. } = start_season(firm_lead)
     incident = open_incident(sam)
     expect sam.get("{incident}/effect").text_at("error") == "unconfirmed"
 
@@ -385,12 +408,11 @@ test "the effect shows every rating, division and prize that would change" {
   })
 }
 
-// Starts a season, and confirms an incident over its first matches. Without m0 Ann drops to silver,
-// and without m1 too she loses her prize to Cy.
-fn confirmed_incident(matches: List<Text>) -> Text {
-  _ = start_season()
-  incident = open_incident(member("sam", :support))
-  expect confirm(member("eve", :engineer), incident, samples.fault(0, 1), matches).status() == 200
+// Opens an incident, confirms these matches for it, and returns its path. The fault overlaps m0 to
+// m5, as `samples.played` makes them.
+fn Cast.confirm_over(self, matches: List<Text>, season_id: Str = "s1") -> Text {
+  incident = open_incident(@sam, season_id)
+  expect confirm(@eve, incident, samples.fault(0, 5), matches).status() == 200
   incident
 }
 
@@ -406,10 +428,12 @@ fn obstacle(staff: TestClient, incident: Str) -> Text {
 
 test "an approver has to be senior enough, and to have seen the prize moves" {
   with_server(() => {
-    incident = confirmed_incident(["m0", "m1"])
-    (mo, dee) = (member("mo", :approver(:manager)), member("dee", :approver(:director)))
+    cast = start_season(firm_lead)
+    Cast { sam, dee, .. } = cast
+    incident = cast.confirm_over(["m0", "m1"])
+    mo = member("mo", :approver(:manager))
     expect obstacle(mo, incident) == "unapproved"
-    expect approve(log_in("sam"), incident).text_at("error") == "not_allowed"
+    expect approve(sam, incident).text_at("error") == "not_allowed"
     expect approve(mo, incident).text_at("error") == "too_junior"
     expect dee.post("{incident}/approvals", `{"prizes":[]}`).text_at("error") == "prizes_differ"
     expect approve(dee, incident).json_at("approvals.0.prizes")
@@ -440,9 +464,11 @@ fn rule_on(approver: TestClient, notice: Str, verdict: Str) -> Reply {
 
 test "an approval gives notice to those who'd lose a prize, who may object until the deadline" {
   with_server(() => {
-    incident = confirmed_incident(["m0", "m1"])
-    (ann, cy) = (member("ann", :player("ann")), member("cy", :player("cy")))
-    _ = approve(member("dee", :approver(:director)), incident)
+    cast = start_season(firm_lead)
+    Cast { dee, ann, .. } = cast
+    incident = cast.confirm_over(["m0", "m1"])
+    cy = member("cy", :player("cy"))
+    _ = approve(dee, incident)
     expect ann.get("/notices").json_at("items.0.loss") == `{"player":"ann","before":1,"after":null}`
     expect ann.get("/notices?incident=other").int_at("items.size") == 0
     expect cy.get("/notices").int_at("items.size") == 0
@@ -456,15 +482,14 @@ test "an approval gives notice to those who'd lose a prize, who may object until
 
 test "a director rules once on an objection, and upholding it rejects the incident" {
   with_server(() => {
-    incident = confirmed_incident(["m0", "m1"])
-    (ann, dee) = (member("ann", :player("ann")), member("dee", :approver(:director)))
-    _ = approve(dee, incident)
-    notice = latest_notice(ann)
+    cast = start_season(firm_lead)
+    Cast { game, dee, ann, .. } = cast
+    Case { incident, notice } = cast.set_up(["m0", "m1"])
     expect rule_on(dee, notice, "overruled").text_at("error") == "no_objection"
     expect object(ann, notice).status() == 200
     expect dee.get("/notices").text_at("items.0.objection.statement") == "ann won fairly"
 
-    for_game = log_in("s1-game").get("/notices")
+    for_game = game.get("/notices")
     expect for_game.int_at("items.size") == 1 and not for_game.contains("objection")
 
     (verdict, status) = each(("upheld", "rejected"), ("overruled", "confirmed"))
@@ -479,8 +504,10 @@ fn annul(staff: TestClient, incident: Str) -> Reply { staff.post("{incident}/ann
 
 test "an approved annulment does what was shown, once, and grants the requests" {
   with_server(() => {
-    incident = confirmed_incident(["m0"])
-    (sam, bo) = (log_in("sam"), member("bo", :player("bo")))
+    cast = start_season(firm_lead)
+    Cast { game, sam, ann, .. } = cast
+    incident = cast.confirm_over(["m0"])
+    bo = member("bo", :player("bo"))
     _ = ask(bo, "m0")
     shown = sam.get("{incident}/effect").json_at("changes")
     expect annul(sam, incident).text_at("error") == "unapproved"
@@ -495,18 +522,19 @@ test "an approved annulment does what was shown, once, and grants the requests" 
     expect sam.get("{incident}/effect").json_at("changes") == shown
     expect request_status(bo) == "granted"
     expect annul(sam, incident).text_at("error") == "closed"
-    expect ask(member("ann", :player("ann")), "m0").text_at("error") == "already_annulled"
+    expect ask(ann, "m0").text_at("error") == "already_annulled"
 
     // The game's retry doesn't bring the match back.
-    expect report(log_in("s1-game"), [played(0, "ann", "bo")]).int_at("repeated") == 1
+    expect report(game, [played(0, "ann", "bo")]).int_at("repeated") == 1
     expect rating_of(sam, "ann") == 1516
   })
 }
 
 test "a prize isn't lost until the deadline has passed and any objection is overruled" {
   with_server(() => {
-    incident = confirmed_incident(["m0", "m1"])
-    (ann, dee) = (member("ann", :player("ann")), member("dee", :approver(:director)))
+    cast = start_season(firm_lead)
+    Cast { dee, ann, .. } = cast
+    incident = cast.confirm_over(["m0", "m1"])
     _ = approve(dee, incident)
     wait(48h - 1m)
     expect annul(dee, incident).text_at("error") == "objection_period"
@@ -521,72 +549,57 @@ test "a prize isn't lost until the deadline has passed and any objection is over
   })
 }
 
-// Confirms and approves another incident over the matches that would cost Ann her prize.
-fn approved_twin(director: TestClient) -> Text {
-  twin = open_incident(log_in("sam"))
-  expect confirm(log_in("eve"), twin, samples.fault(0, 1), ["m0", "m1"]).status() == 200
-  expect approve(director, twin).status() == 200
-  twin
-}
-
 test "a second incident over the same matches doesn't get round an objection to the first" {
   with_server(() => {
-    first = confirmed_incident(["m0", "m1"])
-    (ann, dee) = (member("ann", :player("ann")), member("dee", :approver(:director)))
-    _ = approve(dee, first)
-    notice = latest_notice(ann)
-    expect object(ann, notice).status() == 200
-    second = approved_twin(dee)
+    cast = start_season(firm_lead)
+    Cast { dee, ann, .. } = cast
+    first = cast.set_up(["m0", "m1"])
+    expect object(ann, first.notice).status() == 200
+    second = cast.set_up(["m0", "m1"])
     wait(48h)
 
     answer = each("none", "upheld", "rejected", "overruled")
     if answer == "rejected" {
-      expect reject(dee, first).status() == 200
+      expect reject(dee, first.incident).status() == 200
     } else if answer != "none" {
-      expect rule_on(dee, notice, answer).status() == 200
+      expect rule_on(dee, first.notice, answer).status() == 200
     }
 
     (status, winner) = if answer == "overruled" { (200, "cy") } else { (409, "ann") }
-    expect annul(dee, second).status() == status
+    expect annul(dee, second.incident).status() == status
     expect ann.get("/seasons/s1/standings").text_at("items.0.player") == winner
   })
 }
 
-// Ann leads with 1531. Without m1, or without m2, Abe takes her prize. Returns Ann and a director.
-fn start_close_season(terms: Season = samples.terms) -> (TestClient, TestClient) {
-  _ = (member("sam", :support), member("eve", :engineer))
-  expect log_in("root").put("/seasons/s1", json.encode(terms)).status() == 201
-  matches = [played(1, "ann", "bob"), played(2, "ann", "cy"), played(3, "abe", "eli")]
-  expect report(member("game", :game), matches).int_at("added") == 3
-  (member("ann", :player("ann")), member("dee", :approver(:director)))
+// Ann leads with 1531. Without m1, or without m2, Abe takes her prize.
+const narrow_lead = Fixture {
+  terms: samples.terms,
+  matches: [played(1, "ann", "bob"), played(2, "ann", "cy"), played(3, "abe", "eli")],
 }
 
 // The paths of an approved incident, and of the notice that it gave Ann.
 data Case { incident: Text, notice: Text }
 
-fn open_and_confirm(matches: List<Text>) -> Text {
-  incident = open_incident(log_in("sam"))
-  expect confirm(log_in("eve"), incident, samples.fault(1, 3), matches).status() == 200
-  incident
+// Opens, confirms and approves an incident that would cost Ann her prize.
+fn Cast.set_up(self, matches: List<Text>) -> Case {
+  incident = @confirm_over(matches)
+  expect approve(@dee, incident).status() == 200
+  Case { incident, notice: latest_notice(@ann) }
 }
 
-fn set_up(director: TestClient, matches: List<Text>) -> Case {
-  incident = open_and_confirm(matches)
-  expect approve(director, incident).status() == 200
-  Case { incident, notice: latest_notice(director) }
-}
-
-fn set_up_and_uphold(ann: TestClient, director: TestClient) -> Case {
-  first = set_up(director, ["m1"])
-  expect object(ann, first.notice).status() == 200
-  expect rule_on(director, first.notice, "upheld").status() == 200
+// Sets up an incident over m1, to which Ann objects and is upheld.
+fn Cast.set_up_and_uphold(self) -> Case {
+  first = @set_up(["m1"])
+  expect object(@ann, first.notice).status() == 200
+  expect rule_on(@dee, first.notice, "upheld").status() == 200
   first
 }
 
 test "an objection that's left over blocks a later incident over its match" {
   with_server(() => {
-    (ann, dee) = start_close_season()
-    a = set_up(dee, ["m1"])
+    cast = start_season(narrow_lead)
+    Cast { dee, ann, .. } = cast
+    a = cast.set_up(["m1"])
     _ = object(ann, a.notice)
     closed = if each(true, false) {
       rule_on(dee, a.notice, "upheld")
@@ -597,7 +610,7 @@ test "an objection that's left over blocks a later incident over its match" {
     expect closed.status() == 200
 
     wait(each(0s, 1m, 24h * 20))
-    b = set_up(dee, ["m1"])
+    b = cast.set_up(["m1"])
     wait(48h)
     refused = annul(dee, b.incident)
     expect refused.status() == 409 and refused.text_at("error") == "objection_elsewhere"
@@ -607,8 +620,9 @@ test "an objection that's left over blocks a later incident over its match" {
 
 test "an objection is answered under its own incident, or once that's rejected, under another" {
   with_server(() => {
-    (ann, dee) = start_close_season()
-    (a, b) = (set_up(dee, ["m1"]), set_up(dee, ["m1"]))
+    cast = start_season(narrow_lead)
+    Cast { dee, ann, .. } = cast
+    (a, b) = (cast.set_up(["m1"]), cast.set_up(["m1"]))
     _ = object(ann, a.notice)
     wait(48h)
     expect rule_on(dee, b.notice, "overruled").text_at("error") == "no_objection"
@@ -624,9 +638,10 @@ test "an objection is answered under its own incident, or once that's rejected, 
 
 test "a director may overrule what's left over once the new notice's deadline has passed" {
   with_server(() => {
-    (ann, dee) = start_close_season()
-    _ = set_up_and_uphold(ann, dee)
-    b = set_up(dee, ["m1"])
+    cast = start_season(narrow_lead)
+    Cast { dee, ann, .. } = cast
+    _ = cast.set_up_and_uphold()
+    b = cast.set_up(["m1"])
     wait(48h - 1m)
     early = rule_on(dee, b.notice, each("overruled", "upheld"))
     expect early.status() == 409 and early.text_at("error") == "objection_period"
@@ -652,16 +667,17 @@ test "a director may overrule what's left over once the new notice's deadline ha
 
 test "a notice shows its player and staff what's left over, and its own ruling" {
   with_server(() => {
-    (ann, dee) = start_close_season()
-    a = set_up_and_uphold(ann, dee)
-    b = set_up(dee, ["m1"])
+    cast = start_season(narrow_lead)
+    Cast { game, sam, eve, dee, ann } = cast
+    a = cast.set_up_and_uphold()
+    b = cast.set_up(["m1"])
     wait(48h)
     expect dee.get("/notices").int_at("items.1.left_over.size") == 1
     ruled = rule_on(dee, b.notice, "overruled")
     expect ruled.text_at("ruling.verdict") == "overruled" and not ruled.contains(`"objection"`)
 
     director_id = dee.get(b.incident).text_at("approvals.0.signed.member")
-    for reader in [ann, dee, log_in("sam"), log_in("eve")] {
+    for reader in [ann, dee, sam, eve] {
       listed = reader.get("/notices")
       expect listed.text_at("items.0.ruling.verdict") == "upheld"
       expect listed.json_at("items.0.left_over") == "[]"
@@ -674,7 +690,7 @@ test "a notice shows its player and staff what's left over, and its own ruling" 
       expect not listed.json_at("items.1").contains(`"objection"`)
     }
 
-    for_game = log_in("game").get("/notices")
+    for_game = game.get("/notices")
     expect for_game.int_at("items.size") == 2
     for secret in ["left_over", "ruling", "won fairly", "upheld", "overruled"] {
       expect not for_game.contains(secret)
@@ -684,14 +700,15 @@ test "a notice shows its player and staff what's left over, and its own ruling" 
 
 test "overruling what's left over holds for that incident alone" {
   with_server(() => {
-    (ann, dee) = start_close_season()
-    _ = set_up_and_uphold(ann, dee)
-    b = set_up(dee, ["m1"])
+    cast = start_season(narrow_lead)
+    Cast { dee, ann, .. } = cast
+    _ = cast.set_up_and_uphold()
+    b = cast.set_up(["m1"])
     wait(48h)
     expect rule_on(dee, b.notice, "overruled").status() == 200
     expect reject(dee, b.incident).status() == 200
 
-    c = set_up(dee, ["m1", "m2"])
+    c = cast.set_up(["m1", "m2"])
     wait(48h)
     expect annul(dee, c.incident).text_at("error") == "objection_elsewhere"
     expect rule_on(dee, c.notice, "upheld").status() == 200
@@ -701,9 +718,10 @@ test "overruling what's left over holds for that incident alone" {
 
 test "one ruling answers a notice's own objection and what's left over" {
   with_server(() => {
-    (ann, dee) = start_close_season()
-    _ = set_up_and_uphold(ann, dee)
-    b = set_up(dee, ["m1"])
+    cast = start_season(narrow_lead)
+    Cast { dee, ann, .. } = cast
+    _ = cast.set_up_and_uphold()
+    b = cast.set_up(["m1"])
     expect object(ann, b.notice).status() == 200
     expect rule_on(dee, b.notice, "overruled").status() == 200
     expect annul(dee, b.incident).text_at("error") == "objection_period"
@@ -714,8 +732,9 @@ test "one ruling answers a notice's own objection and what's left over" {
 
 test "a ruling doesn't answer an objection that's only left over later, whatever the clock says" {
   with_server(() => {
-    (ann, dee) = start_close_season()
-    (a, b) = (set_up(dee, ["m1"]), set_up(dee, ["m1"]))
+    cast = start_season(narrow_lead)
+    Cast { dee, ann, .. } = cast
+    (a, b) = (cast.set_up(["m1"]), cast.set_up(["m1"]))
     for notice in [a.notice, b.notice] { expect object(ann, notice).status() == 200 }
     expect rule_on(dee, b.notice, "overruled").status() == 200
     move_clock(each(0s, -1h))
@@ -724,7 +743,7 @@ test "a ruling doesn't answer an objection that's only left over later, whatever
     expect annul(dee, b.incident).text_at("error") == "objection_elsewhere"
     expect rule_on(dee, b.notice, "overruled").text_at("error") == "already_ruled"
 
-    c = set_up(dee, ["m1"])
+    c = cast.set_up(["m1"])
     wait(48h)
     expect rule_on(dee, c.notice, "overruled").status() == 200
     expect annul(dee, c.incident).status() == 200
@@ -733,9 +752,10 @@ test "a ruling doesn't answer an objection that's only left over later, whatever
 
 test "a notice with a ruling takes no objection, even if the clock is set back" {
   with_server(() => {
-    (ann, dee) = start_close_season()
-    _ = set_up_and_uphold(ann, dee)
-    b = set_up(dee, ["m1"])
+    cast = start_season(narrow_lead)
+    Cast { dee, ann, .. } = cast
+    _ = cast.set_up_and_uphold()
+    b = cast.set_up(["m1"])
     wait(48h)
     expect rule_on(dee, b.notice, "overruled").status() == 200
     move_clock(-1h)
@@ -745,14 +765,16 @@ test "a notice with a ruling takes no objection, even if the clock is set back" 
 
 test "a ruling on what's left over still holds when the incident gives a new notice" {
   with_server(() => {
-    (ann, dee) = start_close_season(Season { ..samples.terms, prize_places: 2 })
-    _ = set_up_and_uphold(ann, dee)
-    b = set_up(dee, ["m1"])
+    terms = Season { ..narrow_lead.terms, prize_places: 2 }
+    cast = start_season(Fixture { ..narrow_lead, terms })
+    Cast { game, dee, ann, .. } = cast
+    _ = cast.set_up_and_uphold()
+    b = cast.set_up(["m1"])
     wait(48h)
     expect rule_on(dee, b.notice, "overruled").status() == 200
 
     // Ann would now fall out of the prizes, and not just to second.
-    _ = report(log_in("game"), [played(4, "al", "flo")])
+    _ = report(game, [played(4, "al", "flo")])
     expect approve(dee, b.incident).status() == 200 and latest_notice(ann) != b.notice
     expect annul(dee, b.incident).text_at("error") == "objection_period"
     wait(48h)
@@ -762,9 +784,10 @@ test "a ruling on what's left over still holds when the incident gives a new not
 
 test "when rulings on what's left over race an annulment, one stands, and it decides the prize" {
   with_server(() => {
-    (ann, dee) = start_close_season()
-    _ = set_up_and_uphold(ann, dee)
-    b = set_up(dee, ["m1"])
+    cast = start_season(narrow_lead)
+    Cast { dee, ann, .. } = cast
+    _ = cast.set_up_and_uphold()
+    b = cast.set_up(["m1"])
     wait(48h)
     statuses = simulate(only: [], () => tasks.map_index(3, task => match task {
       0 => rule_on(dee, b.notice, "upheld").status()
@@ -779,9 +802,10 @@ test "when rulings on what's left over race an annulment, one stands, and it dec
 
 test "an objection that's left over doesn't touch an incident over other matches" {
   with_server(() => {
-    (ann, dee) = start_close_season()
-    _ = set_up_and_uphold(ann, dee)
-    b = set_up(dee, ["m2"])
+    cast = start_season(narrow_lead)
+    Cast { dee, ann, .. } = cast
+    _ = cast.set_up_and_uphold()
+    b = cast.set_up(["m2"])
     expect ann.get("/notices").json_at("items.1.left_over") == "[]"
     wait(48h)
     expect rule_on(dee, b.notice, "overruled").text_at("error") == "no_objection"
@@ -789,16 +813,20 @@ test "an objection that's left over doesn't touch an incident over other matches
   })
 }
 
-const no_divisions = Season { ..samples.terms, divisions: [] }
+// With no divisions, a lead may approve whatever moves no prize.
+const narrow_lead_undivided = Fixture {
+  ..narrow_lead,
+  terms: Season { ..samples.terms, divisions: [] },
+}
 
-// After this, annulling m1 only changes ratings.
-fn ann_wins_again() {
-  expect report(log_in("game"), [played(4, "ann", "dan")]).status() == 200
+// After this, annulling m1 of `narrow_lead_undivided` only changes ratings.
+fn Cast.ann_wins_again(self) {
+  expect report(@game, [played(4, "ann", "dan")]).status() == 200
 }
 
 // And after this, it takes Ann's prize again.
-fn abe_wins_again() {
-  expect report(log_in("game"), [played(5, "abe", "fay")]).status() == 200
+fn Cast.abe_wins_again(self) {
+  expect report(@game, [played(5, "abe", "fay")]).status() == 200
 }
 
 fn ids_of(notices: [Text]) -> List<Text> { notices.map(path => "{path.trim_prefix("/notices/")}") }
@@ -811,10 +839,11 @@ fn approve_over(approver: TestClient, incident: Str, notices: [Text]) -> Reply {
 
 test "an upheld objection takes a director's answer, even if the annulment costs no prize" {
   with_server(() => {
-    (ann, dee) = start_close_season(no_divisions)
-    a = set_up_and_uphold(ann, dee)
-    ann_wins_again()
-    b = open_and_confirm(["m1"])
+    cast = start_season(narrow_lead_undivided)
+    Cast { dee, ann, .. } = cast
+    a = cast.set_up_and_uphold()
+    cast.ann_wins_again()
+    b = cast.confirm_over(["m1"])
     shown = dee.get("{b}/effect")
     expect shown.json_at("changes.prizes") == "[]" and shown.text_at("needs") == "director"
     expect shown.int_at("left_over.size") == 1
@@ -843,19 +872,20 @@ test "an upheld objection takes a director's answer, even if the annulment costs
 
 // Ann's objection to the first incident awaits its ruling. A lead has approved the second, which is
 // over the same match and costs her nothing.
-fn approve_past_objection(ann: TestClient, director: TestClient) -> (Case, Text) {
-  first = set_up(director, ["m1"])
-  expect object(ann, first.notice).status() == 200
-  ann_wins_again()
-  second = open_and_confirm(["m1"])
+fn Cast.approve_past_objection(self) -> (Case, Text) {
+  first = @set_up(["m1"])
+  expect object(@ann, first.notice).status() == 200
+  @ann_wins_again()
+  second = @confirm_over(["m1"])
   expect approve(member("lee", :approver(:lead)), second).status() == 200
   (first, second)
 }
 
 test "an objection that awaits its ruling blocks an incident that costs its player nothing" {
   with_server(() => {
-    (ann, dee) = start_close_season(no_divisions)
-    (a, b) = approve_past_objection(ann, dee)
+    cast = start_season(narrow_lead_undivided)
+    Cast { dee, .. } = cast
+    (a, b) = cast.approve_past_objection()
     expect conflict(annul(dee, b)) == "objection_elsewhere"
     expect dee.get("{b}/effect").json_at("left_over") == "[]"
     expect rule_on(dee, a.notice, "overruled").status() == 200
@@ -865,13 +895,14 @@ test "an objection that awaits its ruling blocks an incident that costs its play
 
 test "an approval has to name what's left over, and only answers it while it costs nothing" {
   with_server(() => {
-    (ann, dee) = start_close_season(no_divisions)
-    (a, b) = approve_past_objection(ann, dee)
+    cast = start_season(narrow_lead_undivided)
+    Cast { dee, ann, .. } = cast
+    (a, b) = cast.approve_past_objection()
     expect rule_on(dee, a.notice, "upheld").status() == 200
     expect conflict(annul(dee, b)) == "left_over_changed" and rating_of(ann, "ann") == 1546
     expect approve_over(dee, b, [a.notice]).status() == 200
 
-    abe_wins_again()
+    cast.abe_wins_again()
     expect obstacle(dee, b) == "prizes_changed"
     expect dee.get("{b}/effect").json_at("left_over") == "[]"
     expect approve(dee, b).status() == 200 and latest_notice(ann) != a.notice
@@ -884,15 +915,16 @@ test "an approval has to name what's left over, and only answers it while it cos
 
 test "an approval names each left-over objection once, in any order, and lapses with its director" {
   with_server(() => {
-    (ann, dee) = start_close_season(no_divisions)
-    (a, b) = (set_up(dee, ["m1"]), set_up(dee, ["m1"]))
+    cast = start_season(narrow_lead_undivided)
+    Cast { dee, ann, .. } = cast
+    (a, b) = (cast.set_up(["m1"]), cast.set_up(["m1"]))
     for earlier in [a, b] {
       expect object(ann, earlier.notice).status() == 200
       expect reject(dee, earlier.incident).status() == 200
     }
 
-    ann_wins_again()
-    (c, don) = (open_and_confirm(["m1"]), sign_up("don"))
+    cast.ann_wins_again()
+    (c, don) = (cast.confirm_over(["m1"]), sign_up("don"))
     expect grant(log_in("root"), don.id, :approver(:director)).status() == 200
     listed = dee.get("{c}/effect").json_at("left_over")
     expect listed.count("won fairly") == 2 and not listed.contains("ruling")
@@ -910,8 +942,9 @@ test "an approval names each left-over objection once, in any order, and lapses 
 
 test "when rulings race a lead's annulment of the same match, it only follows an overruling" {
   with_server(() => {
-    (ann, dee) = start_close_season(no_divisions)
-    (a, b) = approve_past_objection(ann, dee)
+    cast = start_season(narrow_lead_undivided)
+    Cast { dee, ann, .. } = cast
+    (a, b) = cast.approve_past_objection()
     statuses = simulate(only: [], () => tasks.map_index(3, task => match task {
       0 => rule_on(dee, a.notice, "upheld").status()
       1 => rule_on(dee, a.notice, "overruled").status()
@@ -925,10 +958,11 @@ test "when rulings race a lead's annulment of the same match, it only follows an
 
 test "a lead may still annul another match than the one that was objected over" {
   with_server(() => {
-    (ann, dee) = start_close_season(no_divisions)
-    _ = set_up_and_uphold(ann, dee)
-    ann_wins_again()
-    b = open_and_confirm(["m2"])
+    cast = start_season(narrow_lead_undivided)
+    Cast { dee, .. } = cast
+    _ = cast.set_up_and_uphold()
+    cast.ann_wins_again()
+    b = cast.confirm_over(["m2"])
     expect dee.get("{b}/effect").json_at("left_over") == "[]"
     expect approve(member("lee", :approver(:lead)), b).status() == 200
     expect annul(dee, b).status() == 200
@@ -937,13 +971,14 @@ test "a lead may still annul another match than the one that was objected over" 
 
 test "a loss that comes back after its notice has run out gets a new one, with the full time" {
   with_server(() => {
-    (ann, dee) = start_close_season(no_divisions)
-    a = set_up(dee, ["m1"])
-    ann_wins_again()
+    cast = start_season(narrow_lead_undivided)
+    Cast { dee, ann, .. } = cast
+    a = cast.set_up(["m1"])
+    cast.ann_wins_again()
     expect approve(member("mo", :approver(:manager)), a.incident).json_at("approvals.1.prizes")
       == "[]"
     wait(48h)
-    abe_wins_again()
+    cast.abe_wins_again()
     expect approve(dee, a.incident).status() == 200
     listed = ann.get("/notices")
     expect listed.int_at("items.size") == 2
@@ -963,17 +998,18 @@ test "a loss that comes back after its notice has run out gets a new one, with t
 
 test "a loss that comes back in time, or that no approval was without, keeps its one notice" {
   with_server(() => {
-    (ann, dee) = start_close_season(no_divisions)
-    a = set_up(dee, ["m1"])
+    cast = start_season(narrow_lead_undivided)
+    Cast { dee, ann, .. } = cast
+    a = cast.set_up(["m1"])
     first = ann.get("/notices").body
-    ann_wins_again()
+    cast.ann_wins_again()
     is_approved_between = each(true, false)
     if is_approved_between {
       expect approve(member("mo", :approver(:manager)), a.incident).status() == 200
     }
 
     wait(48h - 1m)
-    abe_wins_again()
+    cast.abe_wins_again()
     expect approve(dee, a.incident).status() == if is_approved_between { 200 } else { 409 }
     expect ann.get("/notices").body == first
     expect conflict(annul(dee, a.incident)) == "objection_period"
@@ -984,8 +1020,9 @@ test "a loss that comes back in time, or that no approval was without, keeps its
 
 test "new matches void an approval only if they change who gains or loses a prize" {
   with_server(() => {
-    incident = confirmed_incident(["m0", "m1"])
-    (game, dee) = (log_in("s1-game"), member("dee", :approver(:director)))
+    cast = start_season(firm_lead)
+    Cast { game, dee, .. } = cast
+    incident = cast.confirm_over(["m0", "m1"])
     _ = approve(dee, incident)
     wait(48h)
     _ = report(game, [played(3, "flo", "gus", :draw)])
@@ -1002,8 +1039,9 @@ test "new matches void an approval only if they change who gains or loses a priz
 
 test "a player whom new matches put in line to lose a prize gets the full time to object" {
   with_server(() => {
-    incident = confirmed_incident(["m0"])
-    (game, dee) = (log_in("s1-game"), member("dee", :approver(:director)))
+    cast = start_season(firm_lead)
+    Cast { game, dee, .. } = cast
+    incident = cast.confirm_over(["m0"])
     expect approve(dee, incident).json_at("approvals.0.prizes") == "[]"
     wait(48h)
     _ = report(game, [played(3, "cy", "di")])
@@ -1017,10 +1055,11 @@ test "a player whom new matches put in line to lose a prize gets the full time t
 
 test "a lead's approval lapses when new matches bring a division into it" {
   with_server(() => {
-    (game, lee) = (start_season(), member("lee", :approver(:lead)))
+    cast = start_season(firm_lead)
+    Cast { game, .. } = cast
+    lee = member("lee", :approver(:lead))
     _ = report(game, [played(3, "bo", "di")])
-    incident = open_incident(member("sam", :support))
-    _ = confirm(member("eve", :engineer), incident, samples.fault(3, 3), ["m3"])
+    incident = cast.confirm_over(["m3"])
     expect approve(lee, incident).status() == 200
 
     _ = report(game, [played(4, "bo", "ed"), played(5, "bo", "ed")])
@@ -1032,13 +1071,13 @@ test "a lead's approval lapses when new matches bring a division into it" {
 
 test "a promoted engineer can't approve their own findings, and a demotion voids an approval" {
   with_server(() => {
-    _ = start_season()
-    (admin, sam, eve, mo) = (log_in("root"), member("sam", :support), sign_up("eve"), sign_up("mo"))
+    Cast { sam, .. } = start_season(firm_lead)
+    (admin, erin, mo) = (log_in("root"), sign_up("erin"), sign_up("mo"))
     incident = open_incident(sam)
-    _ = grant(admin, eve.id, :engineer)
-    _ = confirm(eve.client, incident, samples.fault(0, 0), ["m0"])
-    for promoted in [eve, mo] { _ = grant(admin, promoted.id, :approver(:manager)) }
-    expect approve(eve.client, incident).text_at("error") == "own_confirmation"
+    _ = grant(admin, erin.id, :engineer)
+    _ = confirm(erin.client, incident, samples.fault(0, 0), ["m0"])
+    for promoted in [erin, mo] { _ = grant(admin, promoted.id, :approver(:manager)) }
+    expect approve(erin.client, incident).text_at("error") == "own_confirmation"
     expect approve(mo.client, incident).status() == 200
 
     _ = grant(admin, mo.id, :approver(:lead))
@@ -1048,8 +1087,9 @@ test "a promoted engineer can't approve their own findings, and a demotion voids
 
 test "when a match races two annulments, just the approved prize moves can happen, once" {
   with_server(() => {
-    incident = confirmed_incident(["m0"])
-    (game, dee) = (log_in("s1-game"), member("dee", :approver(:director)))
+    cast = start_season(firm_lead)
+    Cast { game, dee, .. } = cast
+    incident = cast.confirm_over(["m0"])
     _ = approve(dee, incident)
     statuses = simulate(only: [], () => tasks.map_index(3, task => {
       if task == 1 {
@@ -1074,10 +1114,9 @@ test "when a match races two annulments, just the approved prize moves can happe
 
 test "when opposite rulings race an annulment, one stands, and an upheld objection saves the prize" {
   with_server(() => {
-    incident = confirmed_incident(["m0", "m1"])
-    (ann, dee) = (member("ann", :player("ann")), member("dee", :approver(:director)))
-    _ = approve(dee, incident)
-    notice = latest_notice(ann)
+    cast = start_season(firm_lead)
+    Cast { dee, ann, .. } = cast
+    Case { incident, notice } = cast.set_up(["m0", "m1"])
     _ = object(ann, notice)
     wait(48h)
     statuses = simulate(only: [], () => tasks.map_index(3, task => match task {
@@ -1099,8 +1138,9 @@ test "when opposite rulings race an annulment, one stands, and an upheld objecti
 
 test "whatever fails, an annulment is saved whole or not at all" {
   with_server(() => {
-    incident = confirmed_incident(["m0"])
-    dee = member("dee", :approver(:director))
+    cast = start_season(firm_lead)
+    Cast { dee, .. } = cast
+    incident = cast.confirm_over(["m0"])
     _ = approve(dee, incident)
     reply = simulate(() => annul(dee, incident))
 
@@ -1112,42 +1152,23 @@ test "whatever fails, an annulment is saved whole or not at all" {
   })
 }
 
-const tiered = Season {
-  divisions: [Division { name: "all", from: 0 }],
-  prize_places: 3,
-  prize_tiers: [1, 3],
-  objection_hours: 48,
-}
+const one_division: List<Division> = [Division { name: "all", from: 0 }]
 
-data Team { game: TestClient, sam: TestClient, eve: TestClient, dee: TestClient }
-
-// Leaves Ann and Dan at 1531, Abe at 1516 and Cy at 1485, in that order.
-fn play_five_matches(game: TestClient, season_id: Str, terms: Season) {
-  expect log_in("root").put("/seasons/{season_id}", json.encode(terms)).status() == 201
-  pairs = [("ann", "bob"), ("ann", "cy"), ("abe", "eli"), ("dan", "fay"), ("dan", "eli")]
-  matches = List.filled_by(5, at => played(at + 1, pairs[at].0, pairs[at].1))
-  expect report(game, matches, season_id).int_at("added") == 5
-}
-
-fn start_tiered_season() -> Team {
-  team = hire_team()
-  play_five_matches(team.game, "s1", tiered)
-  team
-}
-
-fn hire_team() -> Team {
-  Team {
-    game: member("game", :game),
-    sam: member("sam", :support),
-    eve: member("eve", :engineer),
-    dee: member("dee", :approver(:director)),
-  }
-}
-
-fn Team.confirm_over(self, match_id: Str, season_id: Str = "s1") -> Text {
-  incident = open_incident(@sam, season_id)
-  expect confirm(@eve, incident, samples.fault(1, 5), [match_id]).status() == 200
-  incident
+// Ann and Dan are at 1531, Abe at 1516 and Cy at 1485, in that order. Dan and Abe share a tier.
+const tiered = Fixture {
+  terms: Season {
+    divisions: one_division,
+    prize_places: 3,
+    prize_tiers: [1, 3],
+    objection_hours: 48,
+  },
+  matches: [
+    played(1, "ann", "bob"),
+    played(2, "ann", "cy"),
+    played(3, "abe", "eli"),
+    played(4, "dan", "fay"),
+    played(5, "dan", "eli"),
+  ],
 }
 
 // Writes each item's player and prize, as in "ann 1, cy null".
@@ -1161,7 +1182,7 @@ fn prizes_in(reply: Reply, list: Str) -> Text {
 
 test "tiers have to be positive, rise strictly and end at the last prize place" {
   with_server(() => {
-    (admin, terms) = (log_in("root"), json.encode(tiered))
+    (admin, terms) = (log_in("root"), json.encode(tiered.terms))
     for unsound in ["[]", "[0,3]", "[-1,3]", "[1,1,3]", "[3,1]", "[2,1,3]", "[1,2]", "[1,4]"] {
       expect admin.put("/seasons/s1", terms.replace("[1,3]", unsound)).status() == 400
     }
@@ -1178,11 +1199,12 @@ test "tiers have to be positive, rise strictly and end at the last prize place" 
 
 test "moving within a tier is no prize move, though it is in a season without tiers" {
   with_server(() => {
-    (team, lee) = (start_tiered_season(), member("lee", :approver(:lead)))
+    cast = start_season(tiered)
+    lee = member("lee", :approver(:lead))
     top = "/seasons/s1/standings?limit=4"
     expect prizes_in(lee.get(top), "items") == "ann 1, dan 2, abe 2, cy null"
 
-    incident = team.confirm_over("m5")
+    incident = cast.confirm_over(["m5"])
     shown = lee.get("{incident}/effect")
     expect shown.json_at("changes.prizes") == "[]" and shown.text_at("needs") == "lead"
     expect lee.post("{incident}/approvals", `{"prizes":[]}`).status() == 200
@@ -1191,9 +1213,9 @@ test "moving within a tier is no prize move, though it is in a season without ti
     expect prizes_in(lee.get(top), "items") == "ann 1, abe 2, dan 2, cy null"
     expect prizes_in(lee.get("/seasons/s1/awards"), "awards") == "ann 1, abe 2, dan 2"
 
-    play_five_matches(team.game, "s2", Season { ..tiered, prize_tiers: none })
+    cast.add_season("s2", Fixture { ..tiered, terms: Season { ..tiered.terms, prize_tiers: none } })
     expect prizes_in(lee.get(top.replace("s1", "s2")), "items") == "ann 1, dan 2, abe 3, cy null"
-    by_place = lee.get("{team.confirm_over("m5", "s2")}/effect")
+    by_place = lee.get("{cast.confirm_over(["m5"], "s2")}/effect")
     expect by_place.text_at("needs") == "director"
     expect by_place.json_at("changes.prizes")
       == `[{"player":"abe","before":3,"after":2},{"player":"dan","before":2,"after":3}]`
@@ -1202,8 +1224,9 @@ test "moving within a tier is no prize move, though it is in a season without ti
 
 test "a lower tier is a loss, whose approval stands until a match changes someone's tier" {
   with_server(() => {
-    team = start_tiered_season()
-    (dee, incident) = (team.dee, team.confirm_over("m1"))
+    cast = start_season(tiered)
+    Cast { game, dee, .. } = cast
+    incident = cast.confirm_over(["m1"])
     expect approve(dee, incident).json_at("approvals.0.prizes")
       == `[{"player":"ann","before":1,"after":2},{"player":"dan","before":2,"after":1}]`
 
@@ -1212,10 +1235,10 @@ test "a lower tier is a loss, whose approval stands until a match changes someon
     expect notices.json_at("items.0.loss") == `{"player":"ann","before":1,"after":2}`
 
     // Ann would now end up second, and not third.
-    _ = report(team.game, [played(6, "abe", "cy", :draw)])
+    _ = report(game, [played(6, "abe", "cy", :draw)])
     expect obstacle(dee, incident) == "objection_period"
 
-    _ = report(team.game, [played(7, "fay", "ann")])
+    _ = report(game, [played(7, "fay", "ann")])
     expect obstacle(dee, incident) == "prizes_changed"
     expect dee.get("{incident}/effect").json_at("changes.prizes")
       == `[{"player":"ann","before":2,"after":null},{"player":"fay","before":null,"after":2}]`
@@ -1244,8 +1267,9 @@ fn wait_until(moment: Moment) {
 
 test "a closing ends one season's play for good, though the game may still repeat a report" {
   with_server(() => {
-    Team { game, sam, dee, .. } = start_tiered_season()
-    play_five_matches(game, "s2", tiered)
+    cast = start_season(tiered)
+    Cast { game, sam, dee, .. } = cast
+    cast.add_season("s2", tiered)
     expect sam.get("/seasons").text_at("items.0.status") == "open"
     expect sam.get("/seasons").json_at("items.0.requests_until") == "null"
     expect close(sam).status() == 403 and close(game, "unknown").status() == 404
@@ -1274,9 +1298,10 @@ test "a closing ends one season's play for good, though the game may still repea
 
 test "players may ask until a closed season's deadline, and reviews go on after it" {
   with_server(() => {
-    team = start_tiered_season()
+    cast = start_season(tiered)
+    Cast { sam, dee, ann, .. } = cast
     (bob, cy) = (member("bob", :player("bob")), member("cy", :player("cy")))
-    deadline = requests_until(close(team.dee))
+    deadline = requests_until(close(dee))
     wait_until(deadline - 1s)
     asked = ask(bob, "m1")
     expect asked.status() == 201
@@ -1284,20 +1309,20 @@ test "players may ask until a closed season's deadline, and reviews go on after 
     wait_until(deadline)
     expect conflict(ask(cy, "m2")) == "too_late" and conflict(ask(bob, "m1")) == "too_late"
 
-    incident = team.confirm_over("m1")
-    expect group(team.sam, incident, [asked]).status() == 200
-    expect approve(team.dee, incident).status() == 200
-    expect object(member("ann", :player("ann")), latest_notice(team.dee)).status() == 200
-    expect rule_on(team.dee, latest_notice(team.dee), "overruled").status() == 200
-    expect conflict(annul(team.sam, incident)) == "objection_period"
+    incident = cast.confirm_over(["m1"])
+    expect group(sam, incident, [asked]).status() == 200
+    expect approve(dee, incident).status() == 200
+    expect object(ann, latest_notice(dee)).status() == 200
+    expect rule_on(dee, latest_notice(dee), "overruled").status() == 200
+    expect conflict(annul(sam, incident)) == "objection_period"
     wait(48h)
-    expect annul(team.sam, incident).status() == 200 and request_status(bob) == "granted"
+    expect annul(sam, incident).status() == 200 and request_status(bob) == "granted"
   })
 }
 
 test "when a report races two closings, one closes the season, and the report counts whole or not" {
   with_server(() => {
-    Team { game, dee, .. } = start_tiered_season()
+    Cast { game, dee, .. } = start_season(tiered)
     statuses = simulate(only: [], () => tasks.map_index(3, task => match task {
       0 => close(game).status()
       1 => close(dee).status()
@@ -1324,25 +1349,25 @@ const as_played: List<(Text, Int)> = [("ann", 1), ("dan", 2), ("abe", 2)]
 const without_m1: List<(Text, Int)> = [("ann", 2), ("dan", 1), ("abe", 2)]
 
 // Staff are shown the obstacle, and it's the answer to an award, whether or not its list is right.
-fn expect_obstacle(team: Team, code: Str) {
-  for staff in [team.sam, team.eve, team.dee] { expect awards_obstacle(staff) == code }
-  for prizes in [as_played, without_m1] { expect conflict(award(team.dee, prizes)) == code }
+fn expect_obstacle(cast: Cast, code: Str) {
+  for staff in [cast.sam, cast.eve, cast.dee] { expect awards_obstacle(staff) == code }
+  for prizes in [as_played, without_m1] { expect conflict(award(cast.dee, prizes)) == code }
 }
 
 test "staff alone are shown the first thing that's in the way of the awards" {
   with_server(() => {
-    team = start_tiered_season()
-    Team { game, sam, .. } = team
+    cast = start_season(tiered)
+    Cast { game, sam, .. } = cast
     (bob, cy) = (member("bob", :player("bob")), member("cy", :player("cy")))
-    expect_obstacle(team, "season_open")
+    expect_obstacle(cast, "season_open")
     deadline = requests_until(close(game))
-    expect_obstacle(team, "request_period")
+    expect_obstacle(cast, "request_period")
     asked = ask(bob, "m1")
     expect asked.status() == 201 and awards_obstacle(sam) == "request_period"
 
     wait_until(deadline)
     expect conflict(ask(cy, "m2")) == "too_late"
-    expect_obstacle(team, "requests_waiting")
+    expect_obstacle(cast, "requests_waiting")
     for outsider in [bob, game] {
       expect outsider.get("/seasons/s1/awards").body
         == `{"status":"closed","awards":[{"player":"ann","prize":1},`
@@ -1352,7 +1377,7 @@ test "staff alone are shown the first thing that's in the way of the awards" {
     incident = open_incident(sam)
     expect awards_obstacle(sam) == "incidents_undecided"
     expect group(sam, incident, [asked]).status() == 200
-    expect_obstacle(team, "incidents_undecided")
+    expect_obstacle(cast, "incidents_undecided")
     expect reject(sam, incident).status() == 200
     expect awards_obstacle(sam) == "null"
     expect sam.get("/seasons/unknown/awards").status() == 404
@@ -1361,29 +1386,30 @@ test "staff alone are shown the first thing that's in the way of the awards" {
 
 test "a request that nobody grouped is no obstacle once its match is annulled" {
   with_server(() => {
-    team = start_tiered_season()
+    cast = start_season(tiered)
+    Cast { game, sam, dee, .. } = cast
     expect ask(member("eli", :player("eli")), "m5").status() == 201
     has_fay_asked = each(false, true)
     if has_fay_asked {
       expect ask(member("fay", :player("fay")), "m4").status() == 201
     }
 
-    wait_until(requests_until(close(team.game)))
-    incident = team.confirm_over("m5")
-    expect approve(team.dee, incident).status() == 200
-    expect awards_obstacle(team.sam) == "incidents_undecided"
-    expect annul(team.sam, incident).status() == 200
-    expect awards_obstacle(team.sam) == if has_fay_asked { "requests_waiting" } else { "null" }
+    wait_until(requests_until(close(game)))
+    incident = cast.confirm_over(["m5"])
+    expect approve(dee, incident).status() == 200
+    expect awards_obstacle(sam) == "incidents_undecided"
+    expect annul(sam, incident).status() == 200
+    expect awards_obstacle(sam) == if has_fay_asked { "requests_waiting" } else { "null" }
   })
 }
 
 test "a director repeats the awards as they are now, and then the season is final" {
   with_server(() => {
-    team = start_tiered_season()
-    Team { game, sam, dee, .. } = team
+    cast = start_season(tiered)
+    Cast { game, sam, dee, .. } = cast
     wait_until(requests_until(close(game)))
     expect prizes_in(dee.get("/seasons/s1/awards"), "awards") == "ann 1, dan 2, abe 2"
-    incident = team.confirm_over("m1")
+    incident = cast.confirm_over(["m1"])
     director_id = approve(dee, incident).text_at("approvals.0.signed.member")
     wait(48h)
     expect annul(sam, incident).status() == 200
@@ -1418,7 +1444,7 @@ test "a director repeats the awards as they are now, and then the season is fina
 
 test "awards differ if a winner is missing, extra or named twice" {
   with_server(() => {
-    Team { game, dee, .. } = start_tiered_season()
+    Cast { game, dee, .. } = start_season(tiered)
     wait_until(requests_until(close(game)))
     expect conflict(award(dee, [])) == "awards_differ"
     expect conflict(award(dee, as_played[..2])) == "awards_differ"
@@ -1433,11 +1459,11 @@ test "awards differ if a winner is missing, extra or named twice" {
 
 test "the game and directors close a season, and only directors make its awards final" {
   with_server(() => {
-    Team { game, sam, eve, dee } = start_tiered_season()
-    team = [
+    Cast { game, sam, eve, dee, ann } = start_season(tiered)
+    everyone = [
       log_in("root"),
       sign_up("stranger").client,
-      member("ann", :player("ann")),
+      ann,
       member("lee", :approver(:lead)),
       member("mo", :approver(:manager)),
       game,
@@ -1445,16 +1471,16 @@ test "the game and directors close a season, and only directors make its awards 
       eve,
       dee,
     ]
-    expect admitted(team, it => close(it)) == ["game", "dee"]
+    expect admitted(everyone, it => close(it)) == ["game", "dee"]
     wait(48h)
-    expect_only(team, ["dee"], it => award(it, as_played))
+    expect_only(everyone, ["dee"], it => award(it, as_played))
   })
 }
 
 test "a season that nobody played in ends with no awards" {
   with_server(() => {
     dee = member("dee", :approver(:director))
-    _ = log_in("root").put("/seasons/s1", json.encode(tiered))
+    _ = log_in("root").put("/seasons/s1", json.encode(tiered.terms))
     wait_until(requests_until(close(dee)))
     expect award(dee, []).text_at("status") == "final"
   })
@@ -1463,7 +1489,7 @@ test "a season that nobody played in ends with no awards" {
 test "a thousand winners with the longest ids can be awarded" {
   with_server(() => {
     (game, dee) = (member("game", :game), member("dee", :approver(:director)))
-    terms = Season { ..tiered, prize_places: 1_000, prize_tiers: [500, 1_000] }
+    terms = Season { ..tiered.terms, prize_places: 1_000, prize_tiers: [500, 1_000] }
     _ = log_in("root").put("/seasons/s1", json.encode(terms))
     ids = List.filled_by(1_000, n => n.zero_pad(64))
     _ = report(game, List.filled_by(500, n => played(n, ids[n], ids[n + 500])))
@@ -1474,7 +1500,7 @@ test "a thousand winners with the longest ids can be awarded" {
 
 test "when two awards race a new incident, either the season is final or the incident is open" {
   with_server(() => {
-    Team { game, sam, dee, .. } = start_tiered_season()
+    Cast { game, sam, dee, .. } = start_season(tiered)
     wait_until(requests_until(close(game)))
     statuses = simulate(only: [], () => tasks.map_index(3, task => {
       if task == 1 {
@@ -1492,10 +1518,11 @@ test "when two awards race a new incident, either the season is final or the inc
 
 test "when an award races an annulment, it can't be for the prizes from before" {
   with_server(() => {
-    team = start_tiered_season()
-    (dee, incident) = (team.dee, team.confirm_over("m1"))
+    cast = start_season(tiered)
+    Cast { game, dee, .. } = cast
+    incident = cast.confirm_over(["m1"])
     _ = approve(dee, incident)
-    wait_until(requests_until(close(team.game)))
+    wait_until(requests_until(close(game)))
     statuses = simulate(only: [], () => tasks.map_index(3, task => match task {
       0 => award(dee, as_played).status()
       1 => annul(dee, incident).status()
@@ -1509,8 +1536,9 @@ test "when an award races an annulment, it can't be for the prizes from before" 
 
 test "another season's incident and request don't stop the awards, and lists tell them apart" {
   with_server(() => {
-    Team { game, sam, dee, .. } = start_tiered_season()
-    play_five_matches(game, "s10", tiered)
+    cast = start_season(tiered)
+    Cast { game, sam, dee, .. } = cast
+    cast.add_season("s10", tiered)
     (bob, cy) = (member("bob", :player("bob")), member("cy", :player("cy")))
     wait_until(requests_until(close(game)))
     _ = reject(sam, open_incident(sam))
@@ -1530,10 +1558,11 @@ test "another season's incident and request don't stop the awards, and lists tel
 
 test "incidents are found by status, and undecided ones are those that are open or confirmed" {
   with_server(() => {
-    team = start_tiered_season()
-    (sam, annulled) = (team.sam, team.confirm_over("m5"))
-    _ = (approve(team.dee, annulled), annul(sam, annulled))
-    _ = (open_incident(sam), reject(sam, open_incident(sam)), team.confirm_over("m1"))
+    cast = start_season(tiered)
+    Cast { sam, dee, .. } = cast
+    annulled = cast.confirm_over(["m5"])
+    _ = (approve(dee, annulled), annul(sam, annulled))
+    _ = (open_incident(sam), reject(sam, open_incident(sam)), cast.confirm_over(["m1"]))
     for status in ["open", "confirmed", "annulled", "rejected"] {
       found = sam.get("/incidents?status={status}")
       expect found.int_at("items.size") == 1 and found.text_at("items.0.status") == status
@@ -1556,26 +1585,18 @@ fn twenty_minutes(id: Str, server: Str, from: Int, player: Str, opponent: Str) -
   Match { id, server, began, ended, player, opponent, outcome: :win }
 }
 
-const prizeless = Season {
-  divisions: [Division { name: "all", from: 0 }],
-  prize_places: 0,
-  objection_hours: 48,
-}
-
 // It overlaps m1 and m2.
 const lag = Fault { server: "eu", began: at_ten(12), ended: at_ten(15) }
 
-fn start_lagged_season() -> Team {
-  team = hire_team()
-  expect log_in("root").put("/seasons/s1", json.encode(prizeless)).status() == 201
-  matches = [
+// It has no prizes, and its matches are on two servers.
+const lagged = Fixture {
+  terms: Season { divisions: one_division, prize_places: 0, objection_hours: 48 },
+  matches: [
     twenty_minutes("m1", "eu", 0, "ann", "bob"),
     twenty_minutes("m2", "eu", 10, "cy", "dan"),
     twenty_minutes("m3", "us", 0, "eli", "fay"),
     twenty_minutes("m4", "eu", 60, "bob", "cy"),
-  ]
-  expect report(team.game, matches).int_at("added") == 4
-  team
+  ],
 }
 
 fn search_lag(client: TestClient, paging: Str = "") -> Reply {
@@ -1617,8 +1638,9 @@ fn expect_found(staff: TestClient, about_m1: Str, about_m2: Str) {
 
 test "a match shows the requests about it, from their filing to the season's end" {
   with_server(() => {
-    Team { game, sam, eve, dee } = start_lagged_season()
-    (ann, bob) = (member("ann", :player("ann")), member("bob", :player("bob")))
+    cast = start_season(lagged)
+    Cast { game, sam, eve, dee, ann } = cast
+    bob = member("bob", :player("bob"))
     expect_found(sam, "[]", "[]")
     expect requests_of(ann, "m1") == "[]"
 
@@ -1645,8 +1667,7 @@ test "a match shows the requests about it, from their filing to the season's end
     expect_found(sam, granted, declined)
     expect requests_of(sam, "m4") == listing([bobs_second])
 
-    expect log_in("root").put("/seasons/s2", json.encode(prizeless)).status() == 201
-    expect report(game, [twenty_minutes("m1", "eu", 0, "ann", "bob")], "s2").status() == 200
+    cast.add_season("s2", Fixture { ..lagged, matches: [lagged.matches[0]] })
     expect requests_of(sam, "m1", "s2") == "[]"
     anns_second = ask(ann, "m1", "s2")
     expect requests_of(sam, "m1", "s2") == listing([anns_second])
@@ -1668,8 +1689,8 @@ test "a match shows the requests about it, from their filing to the season's end
 
 test "a match shows staff both requests, a player just their own, and the game none" {
   with_server(() => {
-    Team { game, sam, eve, dee } = start_lagged_season()
-    (ann, bob) = (member("ann", :player("ann")), member("bob", :player("bob")))
+    Cast { game, sam, eve, dee, ann } = start_season(lagged)
+    bob = member("bob", :player("bob"))
     bobs = ask(bob, "m1")
     expect requests_of(ann, "m1") == "[]"
 
@@ -1689,7 +1710,7 @@ test "a match shows staff both requests, a player just their own, and the game n
 
 test "a request that's granted by another incident, or regrouped, shows as it does in the list" {
   with_server(() => {
-    Team { sam, eve, dee, .. } = start_lagged_season()
+    Cast { sam, eve, dee, .. } = start_season(lagged)
     (asked, incident) = (ask(member("bob", :player("bob")), "m1"), open_incident(sam))
     _ = (confirm(eve, incident, lag, ["m1"]), approve(dee, incident), annul(sam, incident))
     expect_found(sam, listing([asked], "granted"), "[]")
@@ -1717,17 +1738,18 @@ fn expect_status(bob: TestClient, asked: Reply, status: Str, incident: Str) {
 
 test "a request isn't declined while another undecided incident has confirmed its match" {
   with_server(() => {
-    (ann, dee) = start_close_season(no_divisions)
-    (sam, bob) = (log_in("sam"), member("bob", :player("bob")))
+    cast = start_season(narrow_lead_undivided)
+    Cast { sam, dee, ann, .. } = cast
+    bob = member("bob", :player("bob"))
     (asked, _) = (ask(bob, "m1"), ask(ann, "m1"))
-    (a, b) = (open_and_confirm(["m1"]), open_and_confirm(["m2"]))
+    (a, b) = (cast.confirm_over(["m1"]), cast.confirm_over(["m2"]))
     expect group(sam, b, [asked]).status() == 200
     expect_status(bob, asked, "in_review", b)
     expect request_status(ann) == "waiting"
 
     expect reject(sam, a).status() == 200
     expect_status(bob, asked, "declined", b)
-    c = open_and_confirm(["m1"])
+    c = cast.confirm_over(["m1"])
     if each(false, true) {
       expect reject(sam, b).status() == 200
       kill()
@@ -1745,19 +1767,20 @@ test "a request isn't declined while another undecided incident has confirmed it
 
 test "an incident of another season, or one that's unconfirmed, keeps no request in review" {
   with_server(() => {
-    team = start_tiered_season()
-    play_five_matches(team.game, "s2", tiered)
-    (bob, own) = (member("bob", :player("bob")), team.confirm_over("m2"))
+    cast = start_season(tiered)
+    Cast { sam, .. } = cast
+    cast.add_season("s2", tiered)
+    (bob, own) = (member("bob", :player("bob")), cast.confirm_over(["m2"]))
     asked = ask(bob, "m1")
-    _ = (group(team.sam, own, [asked]), open_incident(team.sam), team.confirm_over("m1", "s2"))
+    _ = (group(sam, own, [asked]), open_incident(sam), cast.confirm_over(["m1"], "s2"))
     expect_status(bob, asked, "declined", own)
   })
 }
 
 test "a search that races a request and an annulment shows the match as it was at one moment" {
   with_server(() => {
-    Team { sam, eve, dee, .. } = start_lagged_season()
-    (ann, bob) = (member("ann", :player("ann")), member("bob", :player("bob")))
+    Cast { sam, eve, dee, ann, .. } = start_season(lagged)
+    bob = member("bob", :player("bob"))
     (bobs, incident) = (ask(bob, "m1"), open_incident(sam))
     _ = (confirm(eve, incident, lag, ["m1"]), approve(dee, incident))
     replies = simulate(only: [], () => tasks.map_index(3, task => match task {
@@ -1777,81 +1800,74 @@ test "a search that races a request and an annulment shows the match as it was a
 
 // Everyone else is refused first, since a step may only work once. Then the first who's named sends
 // it.
-fn expect_only(team: [TestClient], allowed: [Str], send: fn(TestClient) -> Reply) {
-  for client in team {
+fn expect_only(everyone: [TestClient], allowed: [Str], send: fn(TestClient) -> Reply) {
+  for client in everyone {
     if not allowed.has(client.name) { expect send(client).text_at("error") == "not_allowed" }
   }
 
-  for client in team {
+  for client in everyone {
     if client.name == allowed[0] { expect send(client).status() is 200 | 201 }
   }
 }
 
 test "each step of a review refuses every role but its own, even the admin" {
   with_server(() => {
-    (sam, ann) = (member("sam", :support), member("ann", :player("ann")))
-    team = [
-      start_season(),
-      log_in("root"),
-      sam,
-      ann,
-      member("eve", :engineer),
-      member("dee", :approver(:director)),
-    ]
+    Cast { game, sam, eve, dee, ann } = start_season(firm_lead)
+    everyone = [game, log_in("root"), sam, ann, eve, dee]
     (incident, asked) = (open_incident(sam), ask(ann, "m0"))
-    expect_only(team, ["s1-game"], it => report(it, [played(3, "flo", "gus", :draw)]))
-    expect_only(team, ["ann"], it => ask(it, "m1"))
-    expect_only(team, ["sam"], it => it.post("/incidents", `{"season":"s1","summary":"Lag"}`))
-    expect_only(team, ["sam"], it => group(it, incident, [asked]))
-    expect_only(team, ["eve"], it => confirm(it, incident, samples.fault(0, 1), ["m0", "m1"]))
+    expect_only(everyone, ["game"], it => report(it, [played(3, "flo", "gus", :draw)]))
+    expect_only(everyone, ["ann"], it => ask(it, "m1"))
+    expect_only(everyone, ["sam"], it => it.post("/incidents", `{"season":"s1","summary":"Lag"}`))
+    expect_only(everyone, ["sam"], it => group(it, incident, [asked]))
+    expect_only(everyone, ["eve"], it => confirm(it, incident, samples.fault(0, 1), ["m0", "m1"]))
     for path in ["/incidents", "{incident}", "{incident}/effect"] {
-      expect_only(team, ["eve", "sam", "dee"], it => it.get(path))
+      expect_only(everyone, ["eve", "sam", "dee"], it => it.get(path))
     }
 
     agreed = `{"prizes":` + sam.get("{incident}/effect").json_at("changes.prizes") + "}"
-    expect_only(team, ["dee"], it => it.post("{incident}/approvals", agreed))
-    expect_only(team, ["ann"], it => object(it, latest_notice(ann)))
-    expect_only(team, ["dee"], it => rule_on(it, latest_notice(ann), "overruled"))
+    expect_only(everyone, ["dee"], it => it.post("{incident}/approvals", agreed))
+    expect_only(everyone, ["ann"], it => object(it, latest_notice(ann)))
+    expect_only(everyone, ["dee"], it => rule_on(it, latest_notice(ann), "overruled"))
     wait(48h)
-    expect_only(team, ["sam", "dee"], it => annul(it, incident))
-    expect_only(team, ["dee", "s1-game"], it => close(it))
+    expect_only(everyone, ["sam", "dee"], it => annul(it, incident))
+    expect_only(everyone, ["dee", "game"], it => close(it))
   })
 }
 
 // The names of those who aren't refused for their role.
-fn admitted(team: [TestClient], send: fn(TestClient) -> Reply) -> List<Text> {
-  team.filter(client => send(client).status() != 403).map(client => client.name)
+fn admitted(everyone: [TestClient], send: fn(TestClient) -> Reply) -> List<Text> {
+  everyone.filter(client => send(client).status() != 403).map(client => client.name)
 }
 
 test "each read, and closing an incident, is open to just the roles that README.md gives" {
   with_server(() => {
-    (game, sam) = (start_season(), member("sam", :support))
-    team = [
+    Cast { game, sam, eve, ann, .. } = start_season(firm_lead)
+    everyone = [
       log_in("root"),
       sign_up("stranger").client,
       game,
-      member("ann", :player("ann")),
+      ann,
       sam,
-      member("eve", :engineer),
+      eve,
       member("lee", :approver(:lead)),
     ]
     staff: List<Text> = ["sam", "eve", "lee"]
-    with_roles: List<Text> = ["s1-game", "ann", "sam", "eve", "lee"]
+    with_roles: List<Text> = ["game", "ann", "sam", "eve", "lee"]
     for path in ["", "/s1/standings", "/s1/standings/ann", "/s1/matches/m0", "/s1/awards"] {
-      expect admitted(team, it => it.get("/seasons{path}")) == with_roles
+      expect admitted(everyone, it => it.get("/seasons{path}")) == with_roles
     }
 
     (incident, fault) = (open_incident(sam), samples.fault(0, 0))
     overlapping = "/seasons/s1/matches?server=eu&began={fault.began}&ended={fault.ended}"
     for path in ["/incidents", "{incident}", "{incident}/effect", "{overlapping}"] {
-      expect admitted(team, it => it.get(path)) == staff
+      expect admitted(everyone, it => it.get(path)) == staff
     }
 
-    expect admitted(team, it => it.get("/members")) == ["root"]
-    expect admitted(team, it => it.get("/notices")) == with_roles
-    expect admitted(team, it => it.get("/requests")) == ["ann", "sam", "eve", "lee"]
-    expect admitted(team, it => annul(it, incident)) == ["sam", "lee"]
-    expect admitted(team, it => reject(it, open_incident(sam))) == staff
+    expect admitted(everyone, it => it.get("/members")) == ["root"]
+    expect admitted(everyone, it => it.get("/notices")) == with_roles
+    expect admitted(everyone, it => it.get("/requests")) == ["ann", "sam", "eve", "lee"]
+    expect admitted(everyone, it => annul(it, incident)) == ["sam", "lee"]
+    expect admitted(everyone, it => reject(it, open_incident(sam))) == staff
   })
 }
 
@@ -1943,10 +1959,10 @@ test "no sequence of requests breaks a rule" (seed: request_search.Seed) {
 test "no other player can tell that Ann has asked or objected" {
   set_time_limit(5m)
   two_worlds.run(with_server, worlds => {
-    incident = confirmed_incident(["m0", "m1"])
-    (ann, bo) = (member("ann", :player("ann")), member("bo", :player("bo")))
-    _ = approve(member("dee", :approver(:director)), incident)
-    notice = latest_notice(ann)
+    cast = start_season(firm_lead)
+    Cast { ann, .. } = cast
+    Case { incident, notice } = cast.set_up(["m0", "m1"])
+    bo = member("bo", :player("bo"))
     _ = worlds.secretly(owner: ann, outsiders: [bo, anonymous()], () => {
       _ = ask(ann, "m0")
       object(ann, notice)
@@ -1957,11 +1973,10 @@ test "no other player can tell that Ann has asked or objected" {
 test "the game can't tell who has asked or objected, or been overruled" {
   set_time_limit(5m)
   two_worlds.run(with_server, worlds => {
-    incident = confirmed_incident(["m0", "m1"])
-    (ann, dee) = (member("ann", :player("ann")), member("dee", :approver(:director)))
-    (sam, outsiders) = (log_in("sam"), [log_in("s1-game"), sign_up("stranger").client])
-    _ = approve(dee, incident)
-    notice = latest_notice(ann)
+    cast = start_season(firm_lead)
+    Cast { game, sam, dee, ann, .. } = cast
+    Case { incident, notice } = cast.set_up(["m0", "m1"])
+    outsiders = [game, sign_up("stranger").client]
     _ = worlds.secretly(owner: ann, outsiders: outsiders, () => {
       expect group(sam, incident, [ask(ann, "m0")]).status() == 200
       expect object(ann, notice).status() == 200
@@ -1973,9 +1988,10 @@ test "the game can't tell who has asked or objected, or been overruled" {
 test "the game and other players can't tell that an objection is left over, or was answered" {
   set_time_limit(5m)
   two_worlds.run(with_server, worlds => {
-    (ann, dee) = start_close_season()
-    (a, b) = (set_up(dee, ["m1"]), set_up(dee, ["m1"]))
-    outsiders = [log_in("game"), member("abe", :player("abe"))]
+    cast = start_season(narrow_lead)
+    Cast { game, dee, ann, .. } = cast
+    (a, b) = (cast.set_up(["m1"]), cast.set_up(["m1"]))
+    outsiders = [game, member("abe", :player("abe"))]
     _ = worlds.secretly(owner: ann, outsiders: outsiders, () => object(ann, a.notice))
     expect reject(dee, a.incident).status() == 200
     wait(48h)
@@ -1985,10 +2001,12 @@ test "the game and other players can't tell that an objection is left over, or w
 
 test "an account that's no longer Ann's can't reach her records, even by repeating a write" {
   with_server(() => {
-    incident = confirmed_incident(["m0", "m1"])
+    cast = start_season(firm_lead)
+    Cast { dee, .. } = cast
+    incident = cast.confirm_over(["m0", "m1"])
     (admin, former) = (log_in("root"), sign_up("former"))
     _ = grant(admin, former.id, :player("ann"))
-    _ = approve(member("dee", :approver(:director)), incident)
+    _ = approve(dee, incident)
     (notice, repeating) =
       (latest_notice(former.client), former.client.with_header("idempotency-key", "asked-once"))
     for _ in 0..2 {

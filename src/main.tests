@@ -19,6 +19,23 @@ fn with_server(scene: fn()) {
   scenarios.run(main, settings: ["ADMIN_NAME=root", "ADMIN_PASSWORD=root password"], scene)
 }
 
+fn kill_and_restart() {
+  kill()
+  start([])
+}
+
+// The code of a 403.
+fn forbidden(reply: Reply) -> Text {
+  expect reply.status() == 403
+  reply.text_at("error")
+}
+
+// The code of a 409.
+fn conflict(reply: Reply) -> Text {
+  expect reply.status() == 409
+  reply.text_at("error")
+}
+
 fn send_login(path: Str, name: Str) -> Reply {
   anonymous().post(path, "name={name}&password={name}+password", :form)
 }
@@ -43,8 +60,7 @@ test "the admin gives out roles, and the game only links new accounts to players
     expect grant(admin, "nobody", :game).status() == 404
     expect grant(admin, game.id, :game).status() == 200
 
-    kill()
-    start([])
+    kill_and_restart()
     expect grant(game.client, ann.id, :approver(:director)).status() == 403
     expect grant(game.client, ann.id, :player("ann")).status() == 200
     expect grant(game.client, ann.id, :player("bo")).status() == 403
@@ -135,8 +151,7 @@ test "reported matches make the standings, best first" {
 test "a batch is saved whole or not at all, and may be sent again" {
   with_server(() => {
     Cast { game, ann, .. } = start_season(firm_lead)
-    expect report(game, [played(3, "ann", "cy"), played(0, "bo", "ann")]).text_at("error")
-      == "id_taken"
+    expect conflict(report(game, [played(3, "ann", "cy"), played(0, "bo", "ann")])) == "id_taken"
     expect report(game, [played(0, "ann", "bo")]).int_at("repeated") == 1
     expect report(game, [played(3, "ann", "cy")], "unknown").status() == 404
     expect report(ann, [played(3, "ann", "cy")]).status() == 403
@@ -160,8 +175,8 @@ test "a player asks once about a match of their own, and only they and staff see
     Cast { game, sam, ann, .. } = start_season(firm_lead)
     bo = member("bo", :player("bo"))
     expect ask(bo, "m0").status() == 201
-    expect ask(bo, "m0").text_at("error") == "already_requested"
-    expect ask(bo, "m1").text_at("error") == "not_your_match"
+    expect conflict(ask(bo, "m0")) == "already_requested"
+    expect forbidden(ask(bo, "m1")) == "not_your_match"
     expect ask(bo, "m9").status() == 404
     expect ask(game, "m0").status() == 403
 
@@ -179,13 +194,9 @@ test "once the admin has removed an account's role, only the admin gives it one 
     _ = ask(ann, "m0")
     expect grant(game, stolen.id, :player("ann")).status() == 200
     expect admin.delete("/members/{stolen.id}/role").status() == 204
-    if each(false, true) {
-      kill()
-      start([])
-    }
+    if each(false, true) { kill_and_restart() }
 
-    refused = grant(game, stolen.id, :player("ann"))
-    expect refused.status() == 403 and refused.text_at("error") == "not_allowed"
+    expect forbidden(grant(game, stolen.id, :player("ann"))) == "not_allowed"
     expect stolen.client.get("/requests").status() == 403
 
     expect grant(admin, stolen.id, :player("ann")).status() == 200
@@ -217,8 +228,8 @@ test "whether the game links an account before or after the admin's removal, it 
 test "the game can't link the admin's own account" {
   with_server(() => {
     (game, admin) = (member("game", :game), log_in("root"))
-    refused = grant(game, admin.get("/members").text_at("items.0.id"), :player("ann"))
-    expect refused.status() == 403 and refused.text_at("error") == "not_allowed"
+    expect forbidden(grant(game, admin.get("/members").text_at("items.0.id"), :player("ann")))
+      == "not_allowed"
     expect admin.get("/requests").status() == 403
     expect grant(game, sign_up("ann").id, :player("ann")).status() == 200
     expect grant(game, "nobody", :player("ann")).status() == 404
@@ -241,8 +252,7 @@ test "a later admin shuts an earlier one out for good, and not the other way rou
     (game, root) = (member("game", :game), restart_with_admin("root"))
     root2 = restart_with_admin("root2")
     expect grant(root.client, root.id, :approver(:director)).status() == 200
-    refused = remove_role(root, root2)
-    expect refused.status() == 403 and refused.text_at("error") == "not_allowed"
+    expect forbidden(remove_role(root, root2)) == "not_allowed"
     before = root2.client.get("/members")
     for at, is_admin in [true, false, true] {
       expect before.json_at("items.{at}.admin") == "{is_admin}"
@@ -348,7 +358,7 @@ test "support groups requests by incident, and may regroup one that was declined
     (asked, first) = (ask(bo, "m0"), open_incident(sam))
     expect sam.get("/requests?status=waiting").int_at("items.size") == 1
     expect group(bo, first, [asked]).status() == 403
-    expect group(sam, open_incident(sam, "s2"), [asked]).text_at("error") == "other_season"
+    expect conflict(group(sam, open_incident(sam, "s2"), [asked])) == "other_season"
 
     grouped = group(sam, first, [asked])
     expect grouped.int_at("requests") == 1 and request_status(bo) == "in_review"
@@ -357,7 +367,7 @@ test "support groups requests by incident, and may regroup one that was declined
     expect sam.get("/requests?incident=other").int_at("items.size") == 0
 
     expect reject(sam, first).text_at("status") == "rejected" and request_status(bo) == "declined"
-    expect group(sam, first, [asked]).text_at("error") == "closed"
+    expect conflict(group(sam, first, [asked])) == "closed"
     expect group(sam, open_incident(sam), [asked]).status() == 200
     expect request_status(bo) == "in_review" and sam.get(first).int_at("requests") == 0
     expect sam.get("/incidents").int_at("items.size") == 3 and bo.get(first).status() == 403
@@ -379,12 +389,12 @@ test "an engineer can only confirm matches that overlapped the fault" {
     expect found.int_at("items.size") == 1 and found.text_at("items.0.played.id") == "m1"
 
     expect confirm(sam, incident, fault, ["m1"]).status() == 403
-    expect confirm(eve, incident, fault, ["m1", "m0"]).text_at("error") == "no_overlap"
-    expect confirm(eve, incident, fault, ["m2"]).text_at("error") == "no_overlap"
+    expect conflict(confirm(eve, incident, fault, ["m1", "m0"])) == "no_overlap"
+    expect conflict(confirm(eve, incident, fault, ["m2"])) == "no_overlap"
     expect confirm(eve, incident, Fault { ..fault, server: "us" }, ["m1"]).status() == 409
-    expect confirm(eve, incident, fault, ["m9"]).text_at("error") == "unknown_match"
+    expect conflict(confirm(eve, incident, fault, ["m9"])) == "unknown_match"
     expect confirm(eve, incident, fault, ["m1", "m1"]).json_at("confirmation.matches") == `["m1"]`
-    expect confirm(eve, incident, fault, ["m1"]).text_at("error") == "already_confirmed"
+    expect conflict(confirm(eve, incident, fault, ["m1"])) == "already_confirmed"
     expect request_status(di) == "declined"
   })
 }
@@ -393,7 +403,7 @@ test "the effect shows every rating, division and prize that would change" {
   with_server(() => {
     Cast { sam, eve, .. } = start_season(firm_lead)
     incident = open_incident(sam)
-    expect sam.get("{incident}/effect").text_at("error") == "unconfirmed"
+    expect conflict(sam.get("{incident}/effect")) == "unconfirmed"
 
     // Ed wasn't in this match, but went on to lose to its winner.
     _ = confirm(eve, incident, samples.fault(0, 0), ["m0"])
@@ -433,13 +443,13 @@ test "an approver has to be senior enough, and to have seen the prize moves" {
     incident = cast.confirm_over(["m0", "m1"])
     mo = member("mo", :approver(:manager))
     expect obstacle(mo, incident) == "unapproved"
-    expect approve(sam, incident).text_at("error") == "not_allowed"
-    expect approve(mo, incident).text_at("error") == "too_junior"
-    expect dee.post("{incident}/approvals", `{"prizes":[]}`).text_at("error") == "prizes_differ"
+    expect forbidden(approve(sam, incident)) == "not_allowed"
+    expect forbidden(approve(mo, incident)) == "too_junior"
+    expect conflict(dee.post("{incident}/approvals", `{"prizes":[]}`)) == "prizes_differ"
     expect approve(dee, incident).json_at("approvals.0.prizes")
       == `[{"player":"ann","before":1,"after":null},{"player":"cy","before":null,"after":1}]`
 
-    expect approve(dee, incident).text_at("error") == "already_approved"
+    expect conflict(approve(dee, incident)) == "already_approved"
     expect reject(mo, incident).status() == 403 and reject(dee, incident).status() == 200
   })
 }
@@ -485,7 +495,7 @@ test "a director rules once on an objection, and upholding it rejects the incide
     cast = start_season(firm_lead)
     Cast { game, dee, ann, .. } = cast
     Case { incident, notice } = cast.set_up(["m0", "m1"])
-    expect rule_on(dee, notice, "overruled").text_at("error") == "no_objection"
+    expect conflict(rule_on(dee, notice, "overruled")) == "no_objection"
     expect object(ann, notice).status() == 200
     expect dee.get("/notices").text_at("items.0.objection.statement") == "ann won fairly"
 
@@ -510,19 +520,18 @@ test "an approved annulment does what was shown, once, and grants the requests" 
     bo = member("bo", :player("bo"))
     _ = ask(bo, "m0")
     shown = sam.get("{incident}/effect").json_at("changes")
-    expect annul(sam, incident).text_at("error") == "unapproved"
+    expect conflict(annul(sam, incident)) == "unapproved"
     _ = approve(member("mo", :approver(:manager)), incident)
     expect annul(bo, incident).status() == 403
     expect annul(sam, incident).text_at("status") == "annulled"
 
-    kill()
-    start([])
+    kill_and_restart()
     expect rating_of(sam, "ann") == 1516 and rating_of(sam, "ed") == 1484
     expect sam.get("/seasons/s1/standings/bo").status() == 404
     expect sam.get("{incident}/effect").json_at("changes") == shown
     expect request_status(bo) == "granted"
-    expect annul(sam, incident).text_at("error") == "closed"
-    expect ask(ann, "m0").text_at("error") == "already_annulled"
+    expect conflict(annul(sam, incident)) == "closed"
+    expect conflict(ask(ann, "m0")) == "already_annulled"
 
     // The game's retry doesn't bring the match back.
     expect report(game, [played(0, "ann", "bo")]).int_at("repeated") == 1
@@ -537,10 +546,10 @@ test "a prize isn't lost until the deadline has passed and any objection is over
     incident = cast.confirm_over(["m0", "m1"])
     _ = approve(dee, incident)
     wait(48h - 1m)
-    expect annul(dee, incident).text_at("error") == "objection_period"
+    expect conflict(annul(dee, incident)) == "objection_period"
     _ = object(ann, latest_notice(ann))
     wait(2m)
-    expect annul(dee, incident).text_at("error") == "objection_unanswered"
+    expect conflict(annul(dee, incident)) == "objection_unanswered"
 
     (verdict, status, winner) = each(("overruled", 200, "cy"), ("upheld", 409, "ann"))
     _ = rule_on(dee, latest_notice(ann), verdict)
@@ -612,8 +621,7 @@ test "an objection that's left over blocks a later incident over its match" {
     wait(each(0s, 1m, 24h * 20))
     b = cast.set_up(["m1"])
     wait(48h)
-    refused = annul(dee, b.incident)
-    expect refused.status() == 409 and refused.text_at("error") == "objection_elsewhere"
+    expect conflict(annul(dee, b.incident)) == "objection_elsewhere"
     expect obstacle(dee, b.incident) == "objection_elsewhere" and rating_of(ann, "ann") == 1531
   })
 }
@@ -625,12 +633,12 @@ test "an objection is answered under its own incident, or once that's rejected, 
     (a, b) = (cast.set_up(["m1"]), cast.set_up(["m1"]))
     _ = object(ann, a.notice)
     wait(48h)
-    expect rule_on(dee, b.notice, "overruled").text_at("error") == "no_objection"
+    expect conflict(rule_on(dee, b.notice, "overruled")) == "no_objection"
     expect ann.get("/notices").json_at("items.1.left_over") == "[]"
     expect reject(dee, a.incident).status() == 200
     expect ann.get("/notices").text_at("items.1.left_over.0.statement") == "ann won fairly"
     expect not ann.get("/notices").contains("ruling")
-    expect annul(dee, b.incident).text_at("error") == "objection_elsewhere"
+    expect conflict(annul(dee, b.incident)) == "objection_elsewhere"
     expect rule_on(dee, b.notice, "overruled").status() == 200
     expect annul(dee, b.incident).status() == 200
   })
@@ -643,16 +651,14 @@ test "a director may overrule what's left over once the new notice's deadline ha
     _ = cast.set_up_and_uphold()
     b = cast.set_up(["m1"])
     wait(48h - 1m)
-    early = rule_on(dee, b.notice, each("overruled", "upheld"))
-    expect early.status() == 409 and early.text_at("error") == "objection_period"
+    expect conflict(rule_on(dee, b.notice, each("overruled", "upheld"))) == "objection_period"
 
     wait(1m)
     expect rule_on(member("mo", :approver(:manager)), b.notice, "overruled").status() == 403
     expect rule_on(dee, b.notice, "overruled").status() == 200
-    expect rule_on(dee, b.notice, "upheld").text_at("error") == "already_ruled"
+    expect conflict(rule_on(dee, b.notice, "upheld")) == "already_ruled"
 
-    kill()
-    start([])
+    kill_and_restart()
     expect annul(dee, b.incident).status() == 200
     standings = ann.get("/seasons/s1/standings")
     expect standings.int_at("items.size") == 4
@@ -710,7 +716,7 @@ test "overruling what's left over holds for that incident alone" {
 
     c = cast.set_up(["m1", "m2"])
     wait(48h)
-    expect annul(dee, c.incident).text_at("error") == "objection_elsewhere"
+    expect conflict(annul(dee, c.incident)) == "objection_elsewhere"
     expect rule_on(dee, c.notice, "upheld").status() == 200
     expect dee.get(c.incident).text_at("status") == "rejected" and rating_of(ann, "ann") == 1531
   })
@@ -724,7 +730,7 @@ test "one ruling answers a notice's own objection and what's left over" {
     b = cast.set_up(["m1"])
     expect object(ann, b.notice).status() == 200
     expect rule_on(dee, b.notice, "overruled").status() == 200
-    expect annul(dee, b.incident).text_at("error") == "objection_period"
+    expect conflict(annul(dee, b.incident)) == "objection_period"
     wait(48h)
     expect annul(dee, b.incident).status() == 200
   })
@@ -740,8 +746,8 @@ test "a ruling doesn't answer an objection that's only left over later, whatever
     move_clock(each(0s, -1h))
     expect rule_on(dee, a.notice, "upheld").status() == 200
     wait(50h)
-    expect annul(dee, b.incident).text_at("error") == "objection_elsewhere"
-    expect rule_on(dee, b.notice, "overruled").text_at("error") == "already_ruled"
+    expect conflict(annul(dee, b.incident)) == "objection_elsewhere"
+    expect conflict(rule_on(dee, b.notice, "overruled")) == "already_ruled"
 
     c = cast.set_up(["m1"])
     wait(48h)
@@ -759,7 +765,7 @@ test "a notice with a ruling takes no objection, even if the clock is set back" 
     wait(48h)
     expect rule_on(dee, b.notice, "overruled").status() == 200
     move_clock(-1h)
-    expect object(ann, b.notice).text_at("error") == "too_late"
+    expect conflict(object(ann, b.notice)) == "too_late"
   })
 }
 
@@ -776,10 +782,27 @@ test "a ruling on what's left over still holds when the incident gives a new not
     // Ann would now fall out of the prizes, and not just to second.
     _ = report(game, [played(4, "al", "flo")])
     expect approve(dee, b.incident).status() == 200 and latest_notice(ann) != b.notice
-    expect annul(dee, b.incident).text_at("error") == "objection_period"
+    expect conflict(annul(dee, b.incident)) == "objection_period"
     wait(48h)
     expect annul(dee, b.incident).status() == 200
   })
+}
+
+// The ruling that stood, and whether the annulment went through.
+data Raced { verdict: Text, is_annulled: Bool }
+
+// The director upholds, overrules and annuls at once. Just one ruling may stand, and the annulment
+// may only follow an overruling.
+fn Cast.race_rulings_and_annulment(self, notice: Str, incident: Str) -> Raced {
+  statuses = simulate(only: [], () => tasks.map_index(3, task => match task {
+    0 => rule_on(@dee, notice, "upheld").status()
+    1 => rule_on(@dee, notice, "overruled").status()
+    else => annul(@dee, incident).status()
+  }))
+
+  expect statuses is [200, 409, 409] | [409, 200, 200 | 409]
+  verdict = if statuses[0] == 200 { "upheld" } else { "overruled" }
+  Raced { verdict, is_annulled: statuses[2] == 200 }
 }
 
 test "when rulings on what's left over race an annulment, one stands, and it decides the prize" {
@@ -789,14 +812,8 @@ test "when rulings on what's left over race an annulment, one stands, and it dec
     _ = cast.set_up_and_uphold()
     b = cast.set_up(["m1"])
     wait(48h)
-    statuses = simulate(only: [], () => tasks.map_index(3, task => match task {
-      0 => rule_on(dee, b.notice, "upheld").status()
-      1 => rule_on(dee, b.notice, "overruled").status()
-      else => annul(dee, b.incident).status()
-    }))
-
-    expect statuses is [200, 409, 409] | [409, 200, 200 | 409]
-    expect rating_of(ann, "ann") == if statuses[2] == 200 { 1516 } else { 1531 }
+    raced = cast.race_rulings_and_annulment(b.notice, b.incident)
+    expect rating_of(ann, "ann") == if raced.is_annulled { 1516 } else { 1531 }
   })
 }
 
@@ -808,7 +825,7 @@ test "an objection that's left over doesn't touch an incident over other matches
     b = cast.set_up(["m2"])
     expect ann.get("/notices").json_at("items.1.left_over") == "[]"
     wait(48h)
-    expect rule_on(dee, b.notice, "overruled").text_at("error") == "no_objection"
+    expect conflict(rule_on(dee, b.notice, "overruled")) == "no_objection"
     expect annul(dee, b.incident).status() == 200
   })
 }
@@ -852,16 +869,14 @@ test "an upheld objection takes a director's answer, even if the annulment costs
     expect shown.text_at("left_over.0.statement") == "ann won fairly"
     expect shown.text_at("left_over.0.ruling.verdict") == "upheld"
 
-    too_junior = approve(member("mo", :approver(:manager)), b)
-    expect too_junior.status() == 403 and too_junior.text_at("error") == "too_junior"
+    expect forbidden(approve(member("mo", :approver(:manager)), b)) == "too_junior"
     expect conflict(dee.post("{b}/approvals", `{"prizes":[]}`)) == "left_over_differs"
     expect approve_over(dee, b, [a.notice]).status() == 200
     expect dee.get("{b}/effect").json_at("left_over") == shown.json_at("left_over")
     expect dee.get("/notices").int_at("items.size") == 1
     expect annul(dee, b).status() == 200
 
-    kill()
-    start([])
+    kill_and_restart()
     expect dee.get(b).json_at("approvals.0.left_over") == json.encode(ids_of([a.notice]))
     expect ann.get("/notices").text_at("items.0.ruling.verdict") == "upheld"
     expect rating_of(ann, "ann") == 1531 and rating_of(ann, "abe") == 1516
@@ -945,14 +960,8 @@ test "when rulings race a lead's annulment of the same match, it only follows an
     cast = start_season(narrow_lead_undivided)
     Cast { dee, ann, .. } = cast
     (a, b) = cast.approve_past_objection()
-    statuses = simulate(only: [], () => tasks.map_index(3, task => match task {
-      0 => rule_on(dee, a.notice, "upheld").status()
-      1 => rule_on(dee, a.notice, "overruled").status()
-      else => annul(dee, b).status()
-    }))
-
-    expect statuses is [200, 409, 409] | [409, 200, 200 | 409]
-    expect rating_of(ann, "ann") == if statuses[2] == 200 { 1531 } else { 1546 }
+    raced = cast.race_rulings_and_annulment(a.notice, b)
+    expect rating_of(ann, "ann") == if raced.is_annulled { 1531 } else { 1546 }
   })
 }
 
@@ -1031,7 +1040,7 @@ test "new matches void an approval only if they change who gains or loses a priz
     // Flo would now gain the prize in Cy's place. Ann's loss is the same, so there's no new wait.
     _ = report(game, [played(4, "flo", "gus"), played(5, "flo", "di")])
     _ = report(game, [played(6, "flo", "gus", :draw)])
-    expect annul(dee, incident).text_at("error") == "prizes_changed"
+    expect conflict(annul(dee, incident)) == "prizes_changed"
     expect approve(dee, incident).text_at("approvals.1.prizes.1.player") == "flo"
     expect annul(dee, incident).status() == 200
   })
@@ -1045,9 +1054,9 @@ test "a player whom new matches put in line to lose a prize gets the full time t
     expect approve(dee, incident).json_at("approvals.0.prizes") == "[]"
     wait(48h)
     _ = report(game, [played(3, "cy", "di")])
-    expect annul(dee, incident).text_at("error") == "prizes_changed"
+    expect conflict(annul(dee, incident)) == "prizes_changed"
     _ = approve(dee, incident)
-    expect annul(dee, incident).text_at("error") == "objection_period"
+    expect conflict(annul(dee, incident)) == "objection_period"
     wait(48h)
     expect annul(dee, incident).status() == 200
   })
@@ -1063,7 +1072,7 @@ test "a lead's approval lapses when new matches bring a division into it" {
     expect approve(lee, incident).status() == 200
 
     _ = report(game, [played(4, "bo", "ed"), played(5, "bo", "ed")])
-    expect annul(lee, incident).text_at("error") == "effect_widened"
+    expect conflict(annul(lee, incident)) == "effect_widened"
     _ = approve(member("mo", :approver(:manager)), incident)
     expect annul(lee, incident).status() == 200
   })
@@ -1077,11 +1086,11 @@ test "a promoted engineer can't approve their own findings, and a demotion voids
     _ = grant(admin, erin.id, :engineer)
     _ = confirm(erin.client, incident, samples.fault(0, 0), ["m0"])
     for promoted in [erin, mo] { _ = grant(admin, promoted.id, :approver(:manager)) }
-    expect approve(erin.client, incident).text_at("error") == "own_confirmation"
+    expect forbidden(approve(erin.client, incident)) == "own_confirmation"
     expect approve(mo.client, incident).status() == 200
 
     _ = grant(admin, mo.id, :approver(:lead))
-    expect annul(sam, incident).text_at("error") == "approver_demoted"
+    expect conflict(annul(sam, incident)) == "approver_demoted"
   })
 }
 
@@ -1119,20 +1128,10 @@ test "when opposite rulings race an annulment, one stands, and an upheld objecti
     Case { incident, notice } = cast.set_up(["m0", "m1"])
     _ = object(ann, notice)
     wait(48h)
-    statuses = simulate(only: [], () => tasks.map_index(3, task => match task {
-      0 => rule_on(dee, notice, "upheld").status()
-      1 => rule_on(dee, notice, "overruled").status()
-      else => annul(dee, incident).status()
-    }))
-
-    if ann.get("/notices").text_at("items.0.objection.ruling.verdict") == "upheld" {
-      expect statuses == [200, 409, 409]
-    } else {
-      expect statuses is [409, 200, 200 | 409]
-    }
-
+    raced = cast.race_rulings_and_annulment(notice, incident)
+    expect ann.get("/notices").text_at("items.0.objection.ruling.verdict") == raced.verdict
     winner = ann.get("/seasons/s1/standings").text_at("items.0.player")
-    expect winner == if statuses[2] == 200 { "cy" } else { "ann" }
+    expect winner == if raced.is_annulled { "cy" } else { "ann" }
   })
 }
 
@@ -1249,12 +1248,6 @@ fn close(client: TestClient, season_id: Str = "s1") -> Reply {
   client.post("/seasons/{season_id}/closing", "")
 }
 
-// The code of a 409.
-fn conflict(reply: Reply) -> Text {
-  expect reply.status() == 409
-  reply.text_at("error")
-}
-
 fn requests_until(closed: Reply) -> Moment {
   time.parse(closed.text_at("requests_until")) else panic("a closed season shows its deadline")
 }
@@ -1277,10 +1270,7 @@ test "a closing ends one season's play for good, though the game may still repea
     (earliest, closed, latest) = (Clock.now(), close(game), Clock.now())
     expect closed.status() == 200 and closed.text_at("status") == "closed"
     expect earliest.ms() <= (requests_until(closed) - 48h).ms() <= latest.ms()
-    if each(false, true) {
-      kill()
-      start([])
-    }
+    if each(false, true) { kill_and_restart() }
 
     expect conflict(close(dee)) == "season_closed"
     expect sam.get("/seasons").json_at("items.0") == closed.body
@@ -1424,8 +1414,7 @@ test "a director repeats the awards as they are now, and then the season is fina
     expect time.parse(awarded.text_at("awarded.at")) is some(at)
       and earliest.ms() <= at.ms() <= latest.ms()
 
-    kill()
-    start([])
+    kill_and_restart()
     (bob, cy) = (member("bob", :player("bob")), member("cy", :player("cy")))
     move_clock(each(0s, -50h))
     expect bob.get("/seasons").json_at("items.0") == awarded.body
@@ -1674,8 +1663,7 @@ test "a match shows the requests about it, from their filing to the season's end
     expect requests_of(sam, "m1") == granted
 
     closed = close(game)
-    kill()
-    start([])
+    kill_and_restart()
     expect search_lag(sam).body == annulled.body and search_lag(bob).status() == 403
 
     baseless = open_incident(sam)
@@ -1752,8 +1740,7 @@ test "a request isn't declined while another undecided incident has confirmed it
     c = cast.confirm_over(["m1"])
     if each(false, true) {
       expect reject(sam, b).status() == 200
-      kill()
-      start([])
+      kill_and_restart()
     }
 
     expect_status(bob, asked, "in_review", b)
@@ -1802,7 +1789,7 @@ test "a search that races a request and an annulment shows the match as it was a
 // it.
 fn expect_only(everyone: [TestClient], allowed: [Str], send: fn(TestClient) -> Reply) {
   for client in everyone {
-    if not allowed.has(client.name) { expect send(client).text_at("error") == "not_allowed" }
+    if not allowed.has(client.name) { expect forbidden(send(client)) == "not_allowed" }
   }
 
   for client in everyone {
@@ -2020,7 +2007,7 @@ test "an account that's no longer Ann's can't reach her records, even by repeati
       expect admin.delete("/members/{former.id}/role").status() == 204
     }
 
-    expect ask(repeating, "m0").text_at("error") == "already_done"
+    expect conflict(ask(repeating, "m0")) == "already_done"
     expect ask(former.client, "m1").status() == 403
     expect object(former.client, notice).status() == if is_relinked { 404 } else { 403 }
     for list in ["/requests", "/notices"] {

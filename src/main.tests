@@ -4,53 +4,26 @@ import tasks
 import time
 import server/access_test { Customer }
 import server/request_search
-import server/scenarios { Reply, TestClient, anonymous, as_user, kill, move_clock, start, wait }
+import server/scenarios { Reply, TestClient, anonymous, as_user, move_clock, start, wait }
 import server/two_worlds
-import ./awards { Award }
 import ./incident { Fault }
-import ./ladder { Match }
-import ./role { Role }
 import ./samples { played }
-import ./season { Division, PrizeCount, Season }
+import ./season { Season }
+import ./scenes/fixtures {
+  Case, Cast, Fixture, as_played, firm_lead, lag, lagged, narrow_lead, narrow_lead_undivided,
+  start_season, tiered, without_m1,
+}
+import ./scenes/steps {
+  Account, annul, approve, ask, award, close, confirm, conflict, forbidden, grant, group,
+  kill_and_restart, latest_notice, log_in, member, object, obstacle, open_incident, prizes_in,
+  rating_of, reject, report, request_status, requests_until, rule_on, send_login, sign_up,
+  wait_until,
+}
 
 with scenarios
 
 fn with_server(scene: fn()) {
   scenarios.run(main, settings: ["ADMIN_NAME=root", "ADMIN_PASSWORD=root password"], scene)
-}
-
-fn kill_and_restart() {
-  kill()
-  start([])
-}
-
-// The code of a 403.
-fn forbidden(reply: Reply) -> Text {
-  expect reply.status() == 403
-  reply.text_at("error")
-}
-
-// The code of a 409.
-fn conflict(reply: Reply) -> Text {
-  expect reply.status() == 409
-  reply.text_at("error")
-}
-
-fn send_login(path: Str, name: Str) -> Reply {
-  anonymous().post(path, "name={name}&password={name}+password", :form)
-}
-
-fn log_in(name: Str) -> TestClient { as_user(name).with_login(send_login("/login", name)) }
-
-data Account { id: Text, client: TestClient }
-
-fn sign_up(name: Str) -> Account {
-  joined = send_login("/join", name)
-  Account { id: joined.text_at("id"), client: as_user(name).with_login(joined) }
-}
-
-fn grant(granter: TestClient, id: Str, granted: Role) -> Reply {
-  granter.put("/members/{id}/role", json.object().put("role", granted).finish())
 }
 
 test "the admin gives out roles, and the game only links new accounts to players" {
@@ -79,52 +52,6 @@ test "the admin can see who has which role" {
     expect admin.get("/members?from={first.text_at("next")}").text_at("items.0.role") == "support"
     expect sam.get("/members").status() == 403
   })
-}
-
-fn member(name: Str, held: Role) -> TestClient {
-  account = sign_up(name)
-  expect grant(log_in("root"), account.id, held).status() == 200
-  account.client
-}
-
-fn report(game: TestClient, matches: List<Match>, season_id: Str = "s1") -> Reply {
-  game.post("/seasons/{season_id}/matches", json.object().put("matches", matches).finish())
-}
-
-// The people of a season: the game, support, an engineer, a director and the player who leads it.
-data Cast { game: TestClient, sam: TestClient, eve: TestClient, dee: TestClient, ann: TestClient }
-
-// A season's terms, and the matches that it begins with.
-data Fixture { terms: Season, matches: List<Match> }
-
-// Starts the season "s1", which is the one that other helpers assume.
-fn start_season(fixture: Fixture) -> Cast {
-  cast = Cast {
-    game: member("game", :game),
-    sam: member("sam", :support),
-    eve: member("eve", :engineer),
-    dee: member("dee", :approver(:director)),
-    ann: member("ann", :player("ann")),
-  }
-
-  cast.add_season("s1", fixture)
-  cast
-}
-
-fn Cast.add_season(self, id: Str, fixture: Fixture) {
-  expect log_in("root").put("/seasons/{id}", json.encode(fixture.terms)).status() == 201
-  expect report(@game, fixture.matches, id).int_at("added") == fixture.matches.size
-}
-
-// Ann is first at 1531, in gold and with the only prize, and Cy is second at 1516. Without m0 she
-// drops to silver, and without m1 too she loses her prize to Cy.
-const firm_lead = Fixture {
-  terms: samples.terms,
-  matches: [played(0, "ann", "bo"), played(1, "ann", "ed"), played(2, "cy", "di")],
-}
-
-fn rating_of(client: TestClient, player: Str) -> Int {
-  client.get("/seasons/s1/standings/{player}").int_at("rating")
 }
 
 test "reported matches make the standings, best first" {
@@ -163,11 +90,6 @@ test "a batch is saved whole or not at all, and may be sent again" {
 
     expect rating_of(game, "ann") == 1531
   })
-}
-
-fn ask(player: TestClient, match_id: Str, season_id: Str = "s1") -> Reply {
-  body = json.object().put("season", season_id).put("match_id", match_id)
-  player.post("/requests", body.put("reason", "{player.name} lagged").finish())
 }
 
 test "a player asks once about a match of their own, and only they and staff see that" {
@@ -332,23 +254,6 @@ test "an admin who removes their own role is still an admin" {
   })
 }
 
-// Returns the incident's path.
-fn open_incident(support: TestClient, season_id: Str = "s1") -> Text {
-  body = json.object().put("season", season_id).put("summary", "Packet loss").finish()
-  "/incidents/{support.post("/incidents", body).text_at("id")}"
-}
-
-fn group(support: TestClient, incident: Str, asked: [Reply]) -> Reply {
-  ids = asked.map(reply => reply.text_at("id"))
-  support.post("{incident}/requests", json.object().put("requests", ids).finish())
-}
-
-fn reject(staff: TestClient, incident: Str) -> Reply {
-  staff.post("{incident}/rejection", `{"reason":"The server was sound"}`)
-}
-
-fn request_status(player: TestClient) -> Text { player.get("/requests").text_at("items.0.status") }
-
 test "support groups requests by incident, and may regroup one that was declined" {
   with_server(() => {
     cast = start_season(firm_lead)
@@ -372,11 +277,6 @@ test "support groups requests by incident, and may regroup one that was declined
     expect request_status(bo) == "in_review" and sam.get(first).int_at("requests") == 0
     expect sam.get("/incidents").int_at("items.size") == 3 and bo.get(first).status() == 403
   })
-}
-
-fn confirm(engineer: TestClient, incident: Str, fault: Fault, matches: List<Text>) -> Reply {
-  body = json.object().put("fault", fault).put("matches", matches).finish()
-  engineer.post("{incident}/confirmation", body)
 }
 
 test "an engineer can only confirm matches that overlapped the fault" {
@@ -418,24 +318,6 @@ test "the effect shows every rating, division and prize that would change" {
   })
 }
 
-// Opens an incident, confirms these matches for it, and returns its path. The fault overlaps m0 to
-// m5, as `samples.played` makes them.
-fn Cast.confirm_over(self, matches: List<Text>, season_id: Str = "s1") -> Text {
-  incident = open_incident(@sam, season_id)
-  expect confirm(@eve, incident, samples.fault(0, 5), matches).status() == 200
-  incident
-}
-
-// Reads the effect, and agrees to its prize moves.
-fn approve(approver: TestClient, incident: Str) -> Reply {
-  prizes = approver.get("{incident}/effect").json_at("changes.prizes")
-  approver.post("{incident}/approvals", `{"prizes":` + prizes + "}")
-}
-
-fn obstacle(staff: TestClient, incident: Str) -> Text {
-  staff.get("{incident}/effect").text_at("obstacle")
-}
-
 test "an approver has to be senior enough, and to have seen the prize moves" {
   with_server(() => {
     cast = start_season(firm_lead)
@@ -452,24 +334,6 @@ test "an approver has to be senior enough, and to have seen the prize moves" {
     expect conflict(approve(dee, incident)) == "already_approved"
     expect reject(mo, incident).status() == 403 and reject(dee, incident).status() == 200
   })
-}
-
-// Returns the path of the player's latest notice.
-fn latest_notice(player: TestClient) -> Text {
-  listed = player.get("/notices")
-  "/notices/{listed.text_at("items.{listed.int_at("items.size") - 1}.id")}"
-}
-
-fn object(player: TestClient, notice: Str) -> Reply {
-  player.post(
-    "{notice}/objection",
-    json.object().put("statement", "{player.name} won fairly").finish(),
-  )
-}
-
-fn rule_on(approver: TestClient, notice: Str, verdict: Str) -> Reply {
-  body = json.object().put("verdict", verdict).put("reason", "I read the logs").finish()
-  approver.post("{notice}/ruling", body)
 }
 
 test "an approval gives notice to those who'd lose a prize, who may object until the deadline" {
@@ -509,8 +373,6 @@ test "a director rules once on an objection, and upholding it rejects the incide
     expect ann.get("/notices").text_at("items.0.objection.ruling.verdict") == verdict
   })
 }
-
-fn annul(staff: TestClient, incident: Str) -> Reply { staff.post("{incident}/annulment", "") }
 
 test "an approved annulment does what was shown, once, and grants the requests" {
   with_server(() => {
@@ -578,30 +440,6 @@ test "a second incident over the same matches doesn't get round an objection to 
     expect annul(dee, second.incident).status() == status
     expect ann.get("/seasons/s1/standings").text_at("items.0.player") == winner
   })
-}
-
-// Ann leads with 1531. Without m1, or without m2, Abe takes her prize.
-const narrow_lead = Fixture {
-  terms: samples.terms,
-  matches: [played(1, "ann", "bob"), played(2, "ann", "cy"), played(3, "abe", "eli")],
-}
-
-// The paths of an approved incident, and of the notice that it gave Ann.
-data Case { incident: Text, notice: Text }
-
-// Opens, confirms and approves an incident that would cost Ann her prize.
-fn Cast.set_up(self, matches: List<Text>) -> Case {
-  incident = @confirm_over(matches)
-  expect approve(@dee, incident).status() == 200
-  Case { incident, notice: latest_notice(@ann) }
-}
-
-// Sets up an incident over m1, to which Ann objects and is upheld.
-fn Cast.set_up_and_uphold(self) -> Case {
-  first = @set_up(["m1"])
-  expect object(@ann, first.notice).status() == 200
-  expect rule_on(@dee, first.notice, "upheld").status() == 200
-  first
 }
 
 test "an objection that's left over blocks a later incident over its match" {
@@ -788,23 +626,6 @@ test "a ruling on what's left over still holds when the incident gives a new not
   })
 }
 
-// The ruling that stood, and whether the annulment went through.
-data Raced { verdict: Text, is_annulled: Bool }
-
-// The director upholds, overrules and annuls at once. Just one ruling may stand, and the annulment
-// may only follow an overruling.
-fn Cast.race_rulings_and_annulment(self, notice: Str, incident: Str) -> Raced {
-  statuses = simulate(only: [], () => tasks.map_index(3, task => match task {
-    0 => rule_on(@dee, notice, "upheld").status()
-    1 => rule_on(@dee, notice, "overruled").status()
-    else => annul(@dee, incident).status()
-  }))
-
-  expect statuses is [200, 409, 409] | [409, 200, 200 | 409]
-  verdict = if statuses[0] == 200 { "upheld" } else { "overruled" }
-  Raced { verdict, is_annulled: statuses[2] == 200 }
-}
-
 test "when rulings on what's left over race an annulment, one stands, and it decides the prize" {
   with_server(() => {
     cast = start_season(narrow_lead)
@@ -828,22 +649,6 @@ test "an objection that's left over doesn't touch an incident over other matches
     expect conflict(rule_on(dee, b.notice, "overruled")) == "no_objection"
     expect annul(dee, b.incident).status() == 200
   })
-}
-
-// With no divisions, a lead may approve whatever moves no prize.
-const narrow_lead_undivided = Fixture {
-  ..narrow_lead,
-  terms: Season { ..samples.terms, divisions: [] },
-}
-
-// After this, annulling m1 of `narrow_lead_undivided` only changes ratings.
-fn Cast.ann_wins_again(self) {
-  expect report(@game, [played(4, "ann", "dan")]).status() == 200
-}
-
-// And after this, it takes Ann's prize again.
-fn Cast.abe_wins_again(self) {
-  expect report(@game, [played(5, "abe", "fay")]).status() == 200
 }
 
 fn ids_of(notices: [Text]) -> List<Text> { notices.map(path => "{path.trim_prefix("/notices/")}") }
@@ -1151,34 +956,6 @@ test "whatever fails, an annulment is saved whole or not at all" {
   })
 }
 
-const one_division: List<Division> = [Division { name: "all", from: 0 }]
-
-// Ann and Dan are at 1531, Abe at 1516 and Cy at 1485, in that order. Dan and Abe share a tier.
-const tiered = Fixture {
-  terms: Season {
-    divisions: one_division,
-    prize_places: 3,
-    prize_tiers: [1, 3],
-    objection_hours: 48,
-  },
-  matches: [
-    played(1, "ann", "bob"),
-    played(2, "ann", "cy"),
-    played(3, "abe", "eli"),
-    played(4, "dan", "fay"),
-    played(5, "dan", "eli"),
-  ],
-}
-
-// Writes each item's player and prize, as in "ann 1, cy null".
-fn prizes_in(reply: Reply, list: Str) -> Text {
-  List
-    .filled_by(reply.int_at("{list}.size"), at => {
-      "{reply.text_at("{list}.{at}.player")} {reply.json_at("{list}.{at}.prize")}"
-    })
-    .join(", ")
-}
-
 test "tiers have to be positive, rise strictly and end at the last prize place" {
   with_server(() => {
     (admin, terms) = (log_in("root"), json.encode(tiered.terms))
@@ -1242,20 +1019,6 @@ test "a lower tier is a loss, whose approval stands until a match changes someon
     expect dee.get("{incident}/effect").json_at("changes.prizes")
       == `[{"player":"ann","before":2,"after":null},{"player":"fay","before":null,"after":2}]`
   })
-}
-
-fn close(client: TestClient, season_id: Str = "s1") -> Reply {
-  client.post("/seasons/{season_id}/closing", "")
-}
-
-fn requests_until(closed: Reply) -> Moment {
-  time.parse(closed.text_at("requests_until")) else panic("a closed season shows its deadline")
-}
-
-// The server's times are in whole milliseconds.
-fn wait_until(moment: Moment) {
-  wait(1ms * (moment.ms() - Clock.now().ms()))
-  expect Clock.now().ms() == moment.ms()
 }
 
 test "a closing ends one season's play for good, though the game may still repeat a report" {
@@ -1328,15 +1091,6 @@ test "when a report races two closings, one closes the season, and the report co
 fn awards_obstacle(staff: TestClient) -> Text {
   staff.get("/seasons/s1/awards").json_at("obstacle").trim_chars("\"")
 }
-
-fn award(client: TestClient, prizes: [(Text, Int)], season_id: Str = "s1") -> Reply {
-  listed = prizes.map(((player, prize)) => Award { player, prize })
-  client.post("/seasons/{season_id}/awards", json.object().put("awards", listed).finish())
-}
-
-// The awards after the five matches, and once m1 is annulled.
-const as_played: List<(Text, Int)> = [("ann", 1), ("dan", 2), ("abe", 2)]
-const without_m1: List<(Text, Int)> = [("ann", 2), ("dan", 1), ("abe", 2)]
 
 // Staff are shown the obstacle, and it's the answer to an award, whether or not its list is right.
 fn expect_obstacle(cast: Cast, code: Str) {
@@ -1564,28 +1318,6 @@ test "incidents are found by status, and undecided ones are those that are open 
     expect sam.get("/incidents?season=s1").int_at("items.size") == 4
     expect sam.get("/incidents?status=closed").status() == 400
   })
-}
-
-// Minutes are counted from 10:00.
-fn at_ten(minutes: Int) -> Moment { samples.minute(600 + minutes) }
-
-fn twenty_minutes(id: Str, server: Str, from: Int, player: Str, opponent: Str) -> Match {
-  (began, ended) = (at_ten(from), at_ten(from + 20))
-  Match { id, server, began, ended, player, opponent, outcome: :win }
-}
-
-// It overlaps m1 and m2.
-const lag = Fault { server: "eu", began: at_ten(12), ended: at_ten(15) }
-
-// It has no prizes, and its matches are on two servers.
-const lagged = Fixture {
-  terms: Season { divisions: one_division, prize_places: 0, objection_hours: 48 },
-  matches: [
-    twenty_minutes("m1", "eu", 0, "ann", "bob"),
-    twenty_minutes("m2", "eu", 10, "cy", "dan"),
-    twenty_minutes("m3", "us", 0, "eli", "fay"),
-    twenty_minutes("m4", "eu", 60, "bob", "cy"),
-  ],
 }
 
 fn search_lag(client: TestClient, paging: Str = "") -> Reply {

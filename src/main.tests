@@ -4,8 +4,7 @@ import tasks
 import time
 import server/access_test { Customer }
 import server/request_search
-import server/scenarios { Reply, TestClient, anonymous, as_user, move_clock, start, wait }
-import server/two_worlds
+import server/scenarios { Reply, TestClient, move_clock, wait }
 import ./incident { Fault }
 import ./samples { played }
 import ./season { Season }
@@ -14,44 +13,15 @@ import ./scenes/fixtures {
   start_season, tiered, without_m1,
 }
 import ./scenes/steps {
-  Account, annul, approve, ask, award, close, confirm, conflict, forbidden, grant, group,
-  kill_and_restart, latest_notice, log_in, member, object, obstacle, open_incident, prizes_in,
-  rating_of, reject, report, request_status, requests_until, rule_on, send_login, sign_up,
-  wait_until,
+  annul, approve, ask, award, close, confirm, conflict, forbidden, grant, group, kill_and_restart,
+  latest_notice, log_in, member, object, obstacle, open_incident, prizes_in, rating_of, reject,
+  report, request_status, requests_until, rule_on, sign_up, wait_until,
 }
 
 with scenarios
 
-fn with_server(scene: fn()) {
+pub fn with_server(scene: fn()) {
   scenarios.run(main, settings: ["ADMIN_NAME=root", "ADMIN_PASSWORD=root password"], scene)
-}
-
-test "the admin gives out roles, and the game only links new accounts to players" {
-  with_server(() => {
-    (admin, game, ann) = (log_in("root"), sign_up("game"), sign_up("ann"))
-    expect grant(ann.client, ann.id, :player("ann")).status() == 403
-    expect grant(admin, "nobody", :game).status() == 404
-    expect grant(admin, game.id, :game).status() == 200
-
-    kill_and_restart()
-    expect grant(game.client, ann.id, :approver(:director)).status() == 403
-    expect grant(game.client, ann.id, :player("ann")).status() == 200
-    expect grant(game.client, ann.id, :player("bo")).status() == 403
-    expect game.client.delete("/members/{ann.id}/role").status() == 403
-
-    expect admin.delete("/members/{game.id}/role").status() == 204
-    expect grant(game.client, sign_up("bo").id, :player("bo")).status() == 403
-  })
-}
-
-test "the admin can see who has which role" {
-  with_server(() => {
-    (admin, sam) = (log_in("root"), member("sam", :support))
-    first = admin.get("/members?limit=1")
-    expect first.text_at("items.0.name") == "root"
-    expect admin.get("/members?from={first.text_at("next")}").text_at("items.0.role") == "support"
-    expect sam.get("/members").status() == 403
-  })
 }
 
 test "reported matches make the standings, best first" {
@@ -106,151 +76,6 @@ test "a player asks once about a match of their own, and only they and staff see
     expect sam.get("/requests").text_at("items.0.reason") == "bo lagged"
     expect ann.get("/requests").int_at("items.size") == 0
     expect game.get("/requests").status() == 403
-  })
-}
-
-test "once the admin has removed an account's role, only the admin gives it one again" {
-  with_server(() => {
-    Cast { game, ann, .. } = start_season(firm_lead)
-    (admin, stolen) = (log_in("root"), sign_up("stolen"))
-    _ = ask(ann, "m0")
-    expect grant(game, stolen.id, :player("ann")).status() == 200
-    expect admin.delete("/members/{stolen.id}/role").status() == 204
-    if each(false, true) { kill_and_restart() }
-
-    expect forbidden(grant(game, stolen.id, :player("ann"))) == "not_allowed"
-    expect stolen.client.get("/requests").status() == 403
-
-    expect grant(admin, stolen.id, :player("ann")).status() == 200
-    expect stolen.client.get("/requests").text_at("items.0.reason") == "ann lagged"
-  })
-}
-
-test "whether the game links an account before or after the admin's removal, it has no role" {
-  with_server(() => {
-    (game, admin, stolen) = (member("game", :game), log_in("root"), sign_up("stolen"))
-    if each(false, true) {
-      expect grant(game, stolen.id, :player("ann")).status() == 200
-    }
-
-    statuses = simulate(only: [], () => tasks.map_index(3, task => {
-      if task == 1 {
-        admin.delete("/members/{stolen.id}/role").status()
-      } else {
-        grant(game, stolen.id, :player("ann")).status()
-      }
-    }))
-
-    expect statuses is [200, 204, 403] | [403, 204, 200 | 403]
-    expect grant(game, stolen.id, :player("ann")).status() == 403
-    expect stolen.client.get("/requests").status() == 403
-  })
-}
-
-test "the game can't link the admin's own account" {
-  with_server(() => {
-    (game, admin) = (member("game", :game), log_in("root"))
-    expect forbidden(grant(game, admin.get("/members").text_at("items.0.id"), :player("ann")))
-      == "not_allowed"
-    expect admin.get("/requests").status() == 403
-    expect grant(game, sign_up("ann").id, :player("ann")).status() == 200
-    expect grant(game, "nobody", :player("ann")).status() == 404
-  })
-}
-
-// Restarts the server with that name as ADMIN_NAME, and logs in with it.
-fn restart_with_admin(name: Str) -> Account {
-  start(["ADMIN_NAME={name}", "ADMIN_PASSWORD={name} password"])
-  entered = send_login("/login", name)
-  Account { id: entered.text_at("id"), client: as_user(name).with_login(entered) }
-}
-
-fn remove_role(admin: Account, member: Account) -> Reply {
-  admin.client.delete("/members/{member.id}/role")
-}
-
-test "a later admin shuts an earlier one out for good, and not the other way round" {
-  with_server(() => {
-    (game, root) = (member("game", :game), restart_with_admin("root"))
-    root2 = restart_with_admin("root2")
-    expect grant(root.client, root.id, :approver(:director)).status() == 200
-    expect forbidden(remove_role(root, root2)) == "not_allowed"
-    before = root2.client.get("/members")
-    for at, is_admin in [true, false, true] {
-      expect before.json_at("items.{at}.admin") == "{is_admin}"
-    }
-
-    expect remove_role(root2, root).status() == 204
-    tokens = [
-      root.client,
-      if each(false, true) { restart_with_admin("root").client } else { log_in("root") },
-    ]
-    for stolen in tokens {
-      expect stolen.get("/members").status() == 403 and stolen.get("/incidents").status() == 403
-      expect grant(stolen, root.id, :approver(:director)).status() == 403
-      expect stolen.put("/seasons/s1", json.encode(samples.terms)).status() == 403
-      expect stolen.delete("/members/{root2.id}/role").status() == 403
-    }
-
-    expect grant(game, root.id, :player("ann")).status() == 403
-    after = root2.client.get("/members")
-    expect after.json_at("items.0") == `{"id":"` + root.id + `","name":"root","admin":false}`
-    expect after.json_at("items.2.admin") == "true"
-  })
-}
-
-test "each admin may remove any who came before, however often the server has restarted" {
-  with_server(() => {
-    (first, second) = (restart_with_admin("root"), restart_with_admin("root2"))
-    _ = (restart_with_admin("root"), restart_with_admin("root2"))
-    third = restart_with_admin("root3")
-    expect remove_role(first, second).status() == 403 and remove_role(second, third).status() == 403
-    expect remove_role(third, second).status() == 204 and remove_role(first, third).status() == 403
-    expect remove_role(second, first).status() == 403 and remove_role(third, first).status() == 204
-
-    // They may still be given an ordinary role.
-    expect grant(third.client, first.id, :support).status() == 200
-    expect first.client.get("/incidents").status() == 200
-    expect first.client.get("/members").status() == 403
-  })
-}
-
-test "a new password, or a name that someone has taken, adds no admin" {
-  with_server(() => {
-    start(["ADMIN_NAME=root", "ADMIN_PASSWORD=another password"])
-    expect anonymous().post("/login", "name=root&password=another+password", :form).status() == 401
-    expect log_in("root").get("/members").status() == 200
-
-    _ = sign_up("taken")
-    expect restart_with_admin("taken").client.get("/members").status() == 403
-  })
-}
-
-test "an admin whose writes race their removal, or are repeated after it, keeps nothing" {
-  with_server(() => {
-    (root, root2) = (restart_with_admin("root"), restart_with_admin("root2"))
-    repeating = root.client.with_header("idempotency-key", "granted-once")
-    statuses = simulate(only: [], () => tasks.map_index(3, task => match task {
-      0 => grant(repeating, root.id, :approver(:director)).status()
-      1 => remove_role(root2, root).status()
-      else => remove_role(root, root2).status()
-    }))
-
-    expect statuses is [200 | 403, 204, 403]
-    expect grant(repeating, root.id, :approver(:director)).status()
-      == if statuses[0] == 200 { 409 } else { 403 }
-    expect root.client.get("/incidents").status() == 403
-    expect root.client.get("/members").status() == 403
-  })
-}
-
-test "an admin who removes their own role is still an admin" {
-  with_server(() => {
-    root = restart_with_admin(each("root", "root2"))
-    expect grant(root.client, root.id, :support).status() == 200
-    expect remove_role(root, root).status() == 204
-    expect root.client.get("/incidents").status() == 403
-    expect grant(root.client, root.id, :support).status() == 200
   })
 }
 
@@ -1200,26 +1025,6 @@ test "awards differ if a winner is missing, extra or named twice" {
   })
 }
 
-test "the game and directors close a season, and only directors make its awards final" {
-  with_server(() => {
-    Cast { game, sam, eve, dee, ann } = start_season(tiered)
-    everyone = [
-      log_in("root"),
-      sign_up("stranger").client,
-      ann,
-      member("lee", :approver(:lead)),
-      member("mo", :approver(:manager)),
-      game,
-      sam,
-      eve,
-      dee,
-    ]
-    expect admitted(everyone, it => close(it)) == ["game", "dee"]
-    wait(48h)
-    expect_only(everyone, ["dee"], it => award(it, as_played))
-  })
-}
-
 test "a season that nobody played in ends with no awards" {
   with_server(() => {
     dee = member("dee", :approver(:director))
@@ -1517,79 +1322,6 @@ test "a search that races a request and an annulment shows the match as it was a
   })
 }
 
-// Everyone else is refused first, since a step may only work once. Then the first who's named sends
-// it.
-fn expect_only(everyone: [TestClient], allowed: [Str], send: fn(TestClient) -> Reply) {
-  for client in everyone {
-    if not allowed.has(client.name) { expect forbidden(send(client)) == "not_allowed" }
-  }
-
-  for client in everyone {
-    if client.name == allowed[0] { expect send(client).status() is 200 | 201 }
-  }
-}
-
-test "each step of a review refuses every role but its own, even the admin" {
-  with_server(() => {
-    Cast { game, sam, eve, dee, ann } = start_season(firm_lead)
-    everyone = [game, log_in("root"), sam, ann, eve, dee]
-    (incident, asked) = (open_incident(sam), ask(ann, "m0"))
-    expect_only(everyone, ["game"], it => report(it, [played(3, "flo", "gus", :draw)]))
-    expect_only(everyone, ["ann"], it => ask(it, "m1"))
-    expect_only(everyone, ["sam"], it => it.post("/incidents", `{"season":"s1","summary":"Lag"}`))
-    expect_only(everyone, ["sam"], it => group(it, incident, [asked]))
-    expect_only(everyone, ["eve"], it => confirm(it, incident, samples.fault(0, 1), ["m0", "m1"]))
-    for path in ["/incidents", "{incident}", "{incident}/effect"] {
-      expect_only(everyone, ["eve", "sam", "dee"], it => it.get(path))
-    }
-
-    agreed = `{"prizes":` + sam.get("{incident}/effect").json_at("changes.prizes") + "}"
-    expect_only(everyone, ["dee"], it => it.post("{incident}/approvals", agreed))
-    expect_only(everyone, ["ann"], it => object(it, latest_notice(ann)))
-    expect_only(everyone, ["dee"], it => rule_on(it, latest_notice(ann), "overruled"))
-    wait(48h)
-    expect_only(everyone, ["sam", "dee"], it => annul(it, incident))
-    expect_only(everyone, ["dee", "game"], it => close(it))
-  })
-}
-
-// The names of those who aren't refused for their role.
-fn admitted(everyone: [TestClient], send: fn(TestClient) -> Reply) -> List<Text> {
-  everyone.filter(client => send(client).status() != 403).map(client => client.name)
-}
-
-test "each read, and closing an incident, is open to just the roles that README.md gives" {
-  with_server(() => {
-    Cast { game, sam, eve, ann, .. } = start_season(firm_lead)
-    everyone = [
-      log_in("root"),
-      sign_up("stranger").client,
-      game,
-      ann,
-      sam,
-      eve,
-      member("lee", :approver(:lead)),
-    ]
-    staff: List<Text> = ["sam", "eve", "lee"]
-    with_roles: List<Text> = ["game", "ann", "sam", "eve", "lee"]
-    for path in ["", "/s1/standings", "/s1/standings/ann", "/s1/matches/m0", "/s1/awards"] {
-      expect admitted(everyone, it => it.get("/seasons{path}")) == with_roles
-    }
-
-    (incident, fault) = (open_incident(sam), samples.fault(0, 0))
-    overlapping = "/seasons/s1/matches?server=eu&began={fault.began}&ended={fault.ended}"
-    for path in ["/incidents", "{incident}", "{incident}/effect", "{overlapping}"] {
-      expect admitted(everyone, it => it.get(path)) == staff
-    }
-
-    expect admitted(everyone, it => it.get("/members")) == ["root"]
-    expect admitted(everyone, it => it.get("/notices")) == with_roles
-    expect admitted(everyone, it => it.get("/requests")) == ["ann", "sam", "eve", "lee"]
-    expect admitted(everyone, it => annul(it, incident)) == ["sam", "lee"]
-    expect admitted(everyone, it => reject(it, open_incident(sam))) == staff
-  })
-}
-
 // A customer is a player, whose season has an incident at each stage. The next two tests find every
 // route by themselves, and start from these requests.
 fn set_up_customer(name: Str) -> Customer {
@@ -1673,82 +1405,4 @@ test "each route keeps players apart, and out of the staff's work" {
 test "no sequence of requests breaks a rule" (seed: request_search.Seed) {
   set_time_limit(5m)
   request_search.run(with_server, seed, set_up_customer)
-}
-
-test "no other player can tell that Ann has asked or objected" {
-  set_time_limit(5m)
-  two_worlds.run(with_server, worlds => {
-    cast = start_season(firm_lead)
-    Cast { ann, .. } = cast
-    Case { incident, notice } = cast.set_up(["m0", "m1"])
-    bo = member("bo", :player("bo"))
-    _ = worlds.secretly(owner: ann, outsiders: [bo, anonymous()], () => {
-      _ = ask(ann, "m0")
-      object(ann, notice)
-    })
-  })
-}
-
-test "the game can't tell who has asked or objected, or been overruled" {
-  set_time_limit(5m)
-  two_worlds.run(with_server, worlds => {
-    cast = start_season(firm_lead)
-    Cast { game, sam, dee, ann, .. } = cast
-    Case { incident, notice } = cast.set_up(["m0", "m1"])
-    outsiders = [game, sign_up("stranger").client]
-    _ = worlds.secretly(owner: ann, outsiders: outsiders, () => {
-      expect group(sam, incident, [ask(ann, "m0")]).status() == 200
-      expect object(ann, notice).status() == 200
-      rule_on(dee, notice, "overruled")
-    })
-  })
-}
-
-test "the game and other players can't tell that an objection is left over, or was answered" {
-  set_time_limit(5m)
-  two_worlds.run(with_server, worlds => {
-    cast = start_season(narrow_lead)
-    Cast { game, dee, ann, .. } = cast
-    (a, b) = (cast.set_up(["m1"]), cast.set_up(["m1"]))
-    outsiders = [game, member("abe", :player("abe"))]
-    _ = worlds.secretly(owner: ann, outsiders: outsiders, () => object(ann, a.notice))
-    expect reject(dee, a.incident).status() == 200
-    wait(48h)
-    _ = worlds.secretly(owner: ann, outsiders: outsiders, () => rule_on(dee, b.notice, "overruled"))
-  })
-}
-
-test "an account that's no longer Ann's can't reach her records, even by repeating a write" {
-  with_server(() => {
-    cast = start_season(firm_lead)
-    Cast { dee, .. } = cast
-    incident = cast.confirm_over(["m0", "m1"])
-    (admin, former) = (log_in("root"), sign_up("former"))
-    _ = grant(admin, former.id, :player("ann"))
-    _ = approve(dee, incident)
-    (notice, repeating) =
-      (latest_notice(former.client), former.client.with_header("idempotency-key", "asked-once"))
-    for _ in 0..2 {
-      expect ask(repeating, "m0").text_at("reason") == "former lagged"
-    }
-
-    is_relinked = each(false, true)
-    if is_relinked {
-      expect grant(admin, former.id, :player("cy")).status() == 200
-    } else {
-      expect admin.delete("/members/{former.id}/role").status() == 204
-    }
-
-    expect conflict(ask(repeating, "m0")) == "already_done"
-    expect ask(former.client, "m1").status() == 403
-    expect object(former.client, notice).status() == if is_relinked { 404 } else { 403 }
-    for list in ["/requests", "/notices"] {
-      listed = former.client.get(list)
-      if is_relinked {
-        expect listed.json_at("items") == "[]"
-      } else {
-        expect listed.status() == 403
-      }
-    }
-  })
 }

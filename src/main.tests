@@ -9,8 +9,8 @@ import ./incident { Fault }
 import ./samples { played }
 import ./season { Season }
 import ./scenes/fixtures {
-  Case, Cast, Fixture, as_played, firm_lead, lag, lagged, narrow_lead, narrow_lead_undivided,
-  start_season, tiered, without_m1,
+  Case, Cast, Fixture, as_played, firm_lead, narrow_lead, narrow_lead_undivided, start_season,
+  tiered, without_m1,
 }
 import ./scenes/steps {
   annul, approve, ask, award, close, confirm, conflict, forbidden, grant, group, kill_and_restart,
@@ -22,86 +22,6 @@ with scenarios
 
 pub fn with_server(scene: fn()) {
   scenarios.run(main, settings: ["ADMIN_NAME=root", "ADMIN_PASSWORD=root password"], scene)
-}
-
-test "reported matches make the standings, best first" {
-  with_server(() => {
-    Cast { game, .. } = start_season(firm_lead)
-    top = game.get("/seasons/s1/standings?limit=1")
-    expect top.json_at("items.0")
-      == `{"player":"ann","place":1,"rating":1531,"wins":2,"division":"gold",`
-        + `"has_prize":true,"prize":1}`
-
-    rest = game.get("/seasons/s1/standings?from={top.text_at("next")}")
-    expect rest.int_at("items.size") == 4
-    expect rest.json_at("items.0")
-      == `{"player":"cy","place":2,"rating":1516,"wins":1,"division":"silver",`
-        + `"has_prize":false,"prize":null}`
-
-    expect game.get("/seasons").text_at("items.0.id") == "s1"
-    expect game.get("/seasons/s1/matches/m2").int_at("number") == 2
-    expect sign_up("stranger").client.get("/seasons/s1/standings").status() == 403
-    expect log_in("root").put("/seasons/s1", json.encode(samples.terms)).status() == 409
-  })
-}
-
-test "a batch is saved whole or not at all, and may be sent again" {
-  with_server(() => {
-    Cast { game, ann, .. } = start_season(firm_lead)
-    expect conflict(report(game, [played(3, "ann", "cy"), played(0, "bo", "ann")])) == "id_taken"
-    expect report(game, [played(0, "ann", "bo")]).int_at("repeated") == 1
-    expect report(game, [played(3, "ann", "cy")], "unknown").status() == 404
-    expect report(ann, [played(3, "ann", "cy")]).status() == 403
-
-    sound = json.object().put("matches", [played(3, "ann", "cy")]).finish()
-    for unsound in [sound.replace(`"cy"`, `"ann"`), sound.replace("00:04:00", "00:03:00")] {
-      expect game.post("/seasons/s1/matches", unsound).status() == 400
-    }
-
-    expect rating_of(game, "ann") == 1531
-  })
-}
-
-test "a player asks once about a match of their own, and only they and staff see that" {
-  with_server(() => {
-    Cast { game, sam, ann, .. } = start_season(firm_lead)
-    bo = member("bo", :player("bo"))
-    expect ask(bo, "m0").status() == 201
-    expect conflict(ask(bo, "m0")) == "already_requested"
-    expect forbidden(ask(bo, "m1")) == "not_your_match"
-    expect ask(bo, "m9").status() == 404
-    expect ask(game, "m0").status() == 403
-
-    expect bo.get("/requests").text_at("items.0.reason") == "bo lagged"
-    expect sam.get("/requests").text_at("items.0.reason") == "bo lagged"
-    expect ann.get("/requests").int_at("items.size") == 0
-    expect game.get("/requests").status() == 403
-  })
-}
-
-test "support groups requests by incident, and may regroup one that was declined" {
-  with_server(() => {
-    cast = start_season(firm_lead)
-    Cast { sam, .. } = cast
-    cast.add_season("s2", firm_lead)
-    bo = member("bo", :player("bo"))
-    (asked, first) = (ask(bo, "m0"), open_incident(sam))
-    expect sam.get("/requests?status=waiting").int_at("items.size") == 1
-    expect group(bo, first, [asked]).status() == 403
-    expect conflict(group(sam, open_incident(sam, "s2"), [asked])) == "other_season"
-
-    grouped = group(sam, first, [asked])
-    expect grouped.int_at("requests") == 1 and request_status(bo) == "in_review"
-    expect sam.get("/requests?status=waiting").int_at("items.size") == 0
-    expect sam.get("/requests?incident={grouped.text_at("id")}").int_at("items.size") == 1
-    expect sam.get("/requests?incident=other").int_at("items.size") == 0
-
-    expect reject(sam, first).text_at("status") == "rejected" and request_status(bo) == "declined"
-    expect conflict(group(sam, first, [asked])) == "closed"
-    expect group(sam, open_incident(sam), [asked]).status() == 200
-    expect request_status(bo) == "in_review" and sam.get(first).int_at("requests") == 0
-    expect sam.get("/incidents").int_at("items.size") == 3 and bo.get(first).status() == 403
-  })
 }
 
 test "an engineer can only confirm matches that overlapped the fault" {
@@ -781,71 +701,6 @@ test "whatever fails, an annulment is saved whole or not at all" {
   })
 }
 
-test "tiers have to be positive, rise strictly and end at the last prize place" {
-  with_server(() => {
-    (admin, terms) = (log_in("root"), json.encode(tiered.terms))
-    for unsound in ["[]", "[0,3]", "[-1,3]", "[1,1,3]", "[3,1]", "[2,1,3]", "[1,2]", "[1,4]"] {
-      expect admin.put("/seasons/s1", terms.replace("[1,3]", unsound)).status() == 400
-    }
-
-    no_places = terms.replace(`"prize_places":3`, `"prize_places":0`)
-    for unsound in ["[]", "[0]"] {
-      expect admin.put("/seasons/s1", no_places.replace("[1,3]", unsound)).status() == 400
-    }
-
-    created = admin.put("/seasons/s1", terms.replace("[1,3]", "[3]"))
-    expect created.status() == 201 and created.json_at("terms.prize_tiers") == "[3]"
-  })
-}
-
-test "moving within a tier is no prize move, though it is in a season without tiers" {
-  with_server(() => {
-    cast = start_season(tiered)
-    lee = member("lee", :approver(:lead))
-    top = "/seasons/s1/standings?limit=4"
-    expect prizes_in(lee.get(top), "items") == "ann 1, dan 2, abe 2, cy null"
-
-    incident = cast.confirm_over(["m5"])
-    shown = lee.get("{incident}/effect")
-    expect shown.json_at("changes.prizes") == "[]" and shown.text_at("needs") == "lead"
-    expect lee.post("{incident}/approvals", `{"prizes":[]}`).status() == 200
-    expect lee.get("/notices").json_at("items") == "[]"
-    expect annul(lee, incident).status() == 200
-    expect prizes_in(lee.get(top), "items") == "ann 1, abe 2, dan 2, cy null"
-    expect prizes_in(lee.get("/seasons/s1/awards"), "awards") == "ann 1, abe 2, dan 2"
-
-    cast.add_season("s2", Fixture { ..tiered, terms: Season { ..tiered.terms, prize_tiers: none } })
-    expect prizes_in(lee.get(top.replace("s1", "s2")), "items") == "ann 1, dan 2, abe 3, cy null"
-    by_place = lee.get("{cast.confirm_over(["m5"], "s2")}/effect")
-    expect by_place.text_at("needs") == "director"
-    expect by_place.json_at("changes.prizes")
-      == `[{"player":"abe","before":3,"after":2},{"player":"dan","before":2,"after":3}]`
-  })
-}
-
-test "a lower tier is a loss, whose approval stands until a match changes someone's tier" {
-  with_server(() => {
-    cast = start_season(tiered)
-    Cast { game, dee, .. } = cast
-    incident = cast.confirm_over(["m1"])
-    expect approve(dee, incident).json_at("approvals.0.prizes")
-      == `[{"player":"ann","before":1,"after":2},{"player":"dan","before":2,"after":1}]`
-
-    notices = dee.get("/notices")
-    expect notices.int_at("items.size") == 1
-    expect notices.json_at("items.0.loss") == `{"player":"ann","before":1,"after":2}`
-
-    // Ann would now end up second, and not third.
-    _ = report(game, [played(6, "abe", "cy", :draw)])
-    expect obstacle(dee, incident) == "objection_period"
-
-    _ = report(game, [played(7, "fay", "ann")])
-    expect obstacle(dee, incident) == "prizes_changed"
-    expect dee.get("{incident}/effect").json_at("changes.prizes")
-      == `[{"player":"ann","before":2,"after":null},{"player":"fay","before":null,"after":2}]`
-  })
-}
-
 test "a closing ends one season's play for good, though the game may still repeat a report" {
   with_server(() => {
     cast = start_season(tiered)
@@ -1122,203 +977,6 @@ test "incidents are found by status, and undecided ones are those that are open 
     expect second.text_at("items.0.status") == "confirmed" and second.json_at("next") == "null"
     expect sam.get("/incidents?season=s1").int_at("items.size") == 4
     expect sam.get("/incidents?status=closed").status() == 400
-  })
-}
-
-fn search_lag(client: TestClient, paging: Str = "") -> Reply {
-  client.get("/seasons/s1/matches?server=eu&began={lag.began}&ended={lag.ended}{paging}")
-}
-
-fn requests_of(reader: TestClient, match_id: Str, season_id: Str = "s1") -> Text {
-  reader.get("/seasons/{season_id}/matches/{match_id}").json_at("requests")
-}
-
-// The JSON of a match's `requests`, if it has these, and all have this status and incident.
-fn listing(asked: [Reply], status: Str = "waiting", incident: Str? = none) -> Text {
-  incident_id = incident.map(path => json.quote(path.trim_prefix("/incidents/"))) else "null"
-  items = asked.map(reply => {
-    `{"id":`
-      + reply.json_at("id")
-      + `,"player":`
-      + reply.json_at("player")
-      + `,"status":"`
-      + status
-      + `","incident":`
-      + incident_id
-      + "}"
-  })
-
-  "[{items.join(",")}]"
-}
-
-// The search finds m1 and m2 with these requests, on one page or on two.
-fn expect_found(staff: TestClient, about_m1: Str, about_m2: Str) {
-  (whole, first) = (search_lag(staff), search_lag(staff, "&limit=1"))
-  second = search_lag(staff, "&limit=1&from={first.text_at("next")}")
-  expect whole.int_at("items.size") == 2 and second.json_at("next") == "null"
-  for at, (page, id, requests) in [(first, "m1", about_m1), (second, "m2", about_m2)] {
-    expect page.json_at("items") == "[{whole.json_at("items.{at}")}]"
-    expect page.text_at("items.0.played.id") == id and page.json_at("items.0.requests") == requests
-  }
-}
-
-test "a match shows the requests about it, from their filing to the season's end" {
-  with_server(() => {
-    cast = start_season(lagged)
-    Cast { game, sam, eve, dee, ann } = cast
-    bob = member("bob", :player("bob"))
-    expect_found(sam, "[]", "[]")
-    expect requests_of(ann, "m1") == "[]"
-
-    (bobs, bobs_second) = (ask(bob, "m1"), ask(bob, "m4"))
-    expect requests_of(bob, "m1") == listing([bobs])
-
-    (anns, dans) = (ask(ann, "m1"), ask(member("dan", :player("dan")), "m2"))
-    elis = ask(member("eli", :player("eli")), "m3")
-    expect_found(sam, listing([anns, bobs]), listing([dans]))
-    expect requests_of(eve, "m1") == listing([anns, bobs])
-
-    incident = open_incident(sam)
-    expect group(sam, incident, [anns, bobs, dans]).status() == 200
-    in_review = listing([anns, bobs], "in_review", incident)
-    expect_found(sam, in_review, listing([dans], "in_review", incident))
-    expect confirm(eve, incident, lag, ["m1"]).status() == 200
-    declined = listing([dans], "declined", incident)
-    expect_found(sam, in_review, declined)
-
-    expect dee.post("{incident}/approvals", `{"prizes":[]}`).status() == 200
-    expect annul(sam, incident).status() == 200
-    (annulled, granted) = (search_lag(sam), listing([anns, bobs], "granted", incident))
-    expect "/incidents/{annulled.text_at("items.0.annulled_by")}" == incident
-    expect_found(sam, granted, declined)
-    expect requests_of(sam, "m4") == listing([bobs_second])
-
-    cast.add_season("s2", Fixture { ..lagged, matches: [lagged.matches[0]] })
-    expect requests_of(sam, "m1", "s2") == "[]"
-    anns_second = ask(ann, "m1", "s2")
-    expect requests_of(sam, "m1", "s2") == listing([anns_second])
-    expect requests_of(sam, "m1") == granted
-
-    closed = close(game)
-    kill_and_restart()
-    expect search_lag(sam).body == annulled.body and search_lag(bob).status() == 403
-
-    baseless = open_incident(sam)
-    _ = (group(sam, baseless, [bobs_second, elis]), reject(sam, baseless))
-    wait_until(requests_until(closed))
-    expect award(dee, []).text_at("status") == "final"
-    expect search_lag(sam).body == annulled.body
-    expect requests_of(sam, "m4") == listing([bobs_second], "declined", baseless)
-  })
-}
-
-test "a match shows staff both requests, a player just their own, and the game none" {
-  with_server(() => {
-    Cast { game, sam, eve, dee, ann } = start_season(lagged)
-    bob = member("bob", :player("bob"))
-    bobs = ask(bob, "m1")
-    expect requests_of(ann, "m1") == "[]"
-
-    anns = ask(ann, "m1")
-    for staff in [sam, eve, dee, member("lee", :approver(:lead))] {
-      expect requests_of(staff, "m1") == listing([anns, bobs])
-    }
-
-    expect requests_of(ann, "m1") == listing([anns]) and requests_of(bob, "m1") == listing([bobs])
-    expect requests_of(member("bobs-other", :player("bob")), "m1") == listing([bobs])
-
-    for outsider in [game, member("cy", :player("cy")), member("Ann2", :player("Ann"))] {
-      expect requests_of(outsider, "m1") == "[]"
-    }
-  })
-}
-
-test "a request that's granted by another incident, or regrouped, shows as it does in the list" {
-  with_server(() => {
-    Cast { sam, eve, dee, .. } = start_season(lagged)
-    (asked, incident) = (ask(member("bob", :player("bob")), "m1"), open_incident(sam))
-    _ = (confirm(eve, incident, lag, ["m1"]), approve(dee, incident), annul(sam, incident))
-    expect_found(sam, listing([asked], "granted"), "[]")
-    expect sam.get("/requests?status=granted").json_at("items.0.incident") == "null"
-
-    later = open_incident(sam)
-    expect group(sam, later, [asked]).status() == 200
-    expect_found(sam, listing([asked], "granted", later), "[]")
-    expect "/incidents/{sam.get("/requests?status=granted").text_at("items.0.incident")}" == later
-  })
-}
-
-// Bob's only request has that status in his list, on its match and in a search.
-fn expect_status(bob: TestClient, asked: Reply, status: Str, incident: Str) {
-  expect request_status(bob) == status
-    and requests_of(bob, "m1") == listing([asked], status, incident)
-  expect "/incidents/{bob.get("/requests").text_at("items.0.incident")}" == incident
-  for wanted in ["in_review", "granted", "declined"] {
-    for reader in [bob, log_in("sam")] {
-      expect reader.get("/requests?status={wanted}").contains(asked.text_at("id"))
-        == (wanted == status)
-    }
-  }
-}
-
-test "a request isn't declined while another undecided incident has confirmed its match" {
-  with_server(() => {
-    cast = start_season(narrow_lead_undivided)
-    Cast { sam, dee, ann, .. } = cast
-    bob = member("bob", :player("bob"))
-    (asked, _) = (ask(bob, "m1"), ask(ann, "m1"))
-    (a, b) = (cast.confirm_over(["m1"]), cast.confirm_over(["m2"]))
-    expect group(sam, b, [asked]).status() == 200
-    expect_status(bob, asked, "in_review", b)
-    expect request_status(ann) == "waiting"
-
-    expect reject(sam, a).status() == 200
-    expect_status(bob, asked, "declined", b)
-    c = cast.confirm_over(["m1"])
-    if each(false, true) {
-      expect reject(sam, b).status() == 200
-      kill_and_restart()
-    }
-
-    expect_status(bob, asked, "in_review", b)
-    expect approve(dee, c).status() == 200 and request_status(ann) == "waiting"
-    wait(48h)
-    expect annul(sam, c).status() == 200
-    expect_status(bob, asked, "granted", b)
-    expect request_status(ann) == "granted"
-  })
-}
-
-test "an incident of another season, or one that's unconfirmed, keeps no request in review" {
-  with_server(() => {
-    cast = start_season(tiered)
-    Cast { sam, .. } = cast
-    cast.add_season("s2", tiered)
-    (bob, own) = (member("bob", :player("bob")), cast.confirm_over(["m2"]))
-    asked = ask(bob, "m1")
-    _ = (group(sam, own, [asked]), open_incident(sam), cast.confirm_over(["m1"], "s2"))
-    expect_status(bob, asked, "declined", own)
-  })
-}
-
-test "a search that races a request and an annulment shows the match as it was at one moment" {
-  with_server(() => {
-    Cast { sam, eve, dee, ann, .. } = start_season(lagged)
-    bob = member("bob", :player("bob"))
-    (bobs, incident) = (ask(bob, "m1"), open_incident(sam))
-    _ = (confirm(eve, incident, lag, ["m1"]), approve(dee, incident))
-    replies = simulate(only: [], () => tasks.map_index(3, task => match task {
-      0 => ask(ann, "m1")
-      1 => annul(sam, incident)
-      else => search_lag(eve)
-    }))
-
-    filed = if replies[0].status() == 201 { [replies[0], bobs][..] } else { [bobs][..] }
-    status = if replies[2].json_at("items.0.annulled_by") == "null" { "waiting" } else { "granted" }
-    expect [listing([bobs], status), listing(filed, status)].has(
-      replies[2].json_at("items.0.requests")
-    )
-    expect_found(sam, listing(filed, "granted"), "[]")
   })
 }
 

@@ -7,6 +7,16 @@ import ./steps { ask, forbidden, grant, kill_and_restart, log_in, member, sign_u
 
 with scenarios
 
+test "logging out ends just that login, for good" {
+  with_server(() => {
+    _ = member("bob", :player("bob"))
+    (first, second) = (log_in("bob"), log_in("bob"))
+    expect first.post("/logout", "").status() == 204
+    if each(false, true) { kill_and_restart() }
+    expect first.get("/requests").status() == 401 and second.get("/requests").status() == 200
+  })
+}
+
 test "the admin gives out roles, and the game only links new accounts to players" {
   with_server(() => {
     (admin, game, ann) = (log_in("root"), sign_up("game"), sign_up("ann"))

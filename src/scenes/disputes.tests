@@ -8,8 +8,8 @@ import ./fixtures {
   Case, Cast, Fixture, firm_lead, narrow_lead, narrow_lead_undivided, start_season,
 }
 import ./steps {
-  annul, approve, conflict, forbidden, grant, kill_and_restart, latest_notice, log_in, member,
-  object, obstacle, rating_of, reject, report, rule_on, sign_up,
+  annul, approve, conflict, fields_of, forbidden, grant, kill_and_restart, latest_notice, log_in,
+  member, object, obstacle, rating_of, reject, report, rule_on, sign_up,
 }
 
 with scenarios
@@ -355,6 +355,55 @@ test "an approval names each left-over objection once, in any order, and lapses 
     expect conflict(approve_over(dee, c, [a.notice, b.notice])) == "already_approved"
     expect grant(log_in("root"), don.id, :approver(:manager)).status() == 200
     expect conflict(annul(dee, c)) == "approver_demoted"
+  })
+}
+
+test "a left-over objection names its player in an effect, but not on a notice" {
+  with_server(() => {
+    cast = start_season(narrow_lead_undivided)
+    Cast { dee, .. } = cast
+    _ = cast.set_up_and_uphold()
+    b = cast.set_up(["m1"])
+    listed = dee.get("/notices")
+    expect listed.int_at("items.1.left_over.size") == 1
+    expect fields_of(listed, "items.1.left_over.0") == "notice, statement, ruling"
+
+    cast.ann_wins_again()
+    shown = dee.get("{b.incident}/effect")
+    expect shown.int_at("left_over.size") == 1
+    expect fields_of(shown, "left_over.0") == "notice, player, statement, ruling"
+  })
+}
+
+test "an approval's prize moves are checked before what's left over" {
+  with_server(() => {
+    cast = start_season(narrow_lead_undivided)
+    _ = cast.set_up_and_uphold()
+    b = cast.set_up(["m1"])
+    cast.ann_wins_again()
+    old_loss = `{"prizes":[{"player":"ann","before":1,"after":null}]}`
+    expect conflict(cast.dee.post("{b.incident}/approvals", old_loss)) == "prizes_differ"
+  })
+}
+
+test "an approval still stands once a ruling has overruled the objection that it names" {
+  with_server(() => {
+    cast = start_season(narrow_lead_undivided)
+    Cast { dee, .. } = cast
+    a = cast.set_up_and_uphold()
+    b = cast.set_up(["m1"])
+    cast.ann_wins_again()
+    expect approve_over(dee, b.incident, [a.notice]).status() == 200
+    wait(48h)
+    ruled = rule_on(dee, b.notice, "overruled")
+    expect ruled.status() == 200 and fields_of(ruled, "ruling") == "signed, verdict, reason"
+
+    shown = dee.get("{b.incident}/effect")
+    expect shown.json_at("left_over") == "[]" and shown.text_at("needs") == "lead"
+    expect shown.json_at("obstacle") == "null"
+    expect conflict(dee.post("{b.incident}/approvals", `{"prizes":[]}`)) == "already_approved"
+    annulled = annul(dee, b.incident)
+    expect annulled.status() == 200 and fields_of(annulled, "closed") == "signed"
   })
 }
 

@@ -4,7 +4,7 @@ import server/scenarios { wait }
 import ../incident { Fault }
 import ../main { with_server }
 import ../samples { played }
-import ./fixtures { Cast, firm_lead, start_season, tiered }
+import ./fixtures { Cast, firm_lead, narrow_lead_undivided, start_season, tiered }
 import ./steps {
   annul, approve, ask, confirm, conflict, forbidden, grant, group, kill_and_restart, log_in, member,
   obstacle, open_incident, rating_of, reject, report, request_status, sign_up,
@@ -112,6 +112,25 @@ test "new matches void an approval only if they change who gains or loses a priz
     expect conflict(annul(dee, incident)) == "prizes_changed"
     expect approve(dee, incident).text_at("approvals.1.prizes.1.player") == "flo"
     expect annul(dee, incident).status() == 200
+  })
+}
+
+test "an incident whose match another has annulled needs a new approval, and changes nothing" {
+  with_server(() => {
+    cast = start_season(narrow_lead_undivided)
+    Cast { sam, .. } = cast
+    (a, b) = (cast.set_up(["m1"]), cast.set_up(["m1"]))
+    wait(48h)
+    expect annul(sam, a.incident).status() == 200
+    expect sam.get("{b.incident}/effect").body
+      == `{"needs":"lead","obstacle":"prizes_changed",`
+        + `"changes":{"prizes":[],"divisions":[],"ratings":[]},"left_over":[]}`
+
+    standings = sam.get("/seasons/s1/standings").body
+    expect approve(member("lee", :approver(:lead)), b.incident).status() == 200
+    expect annul(sam, b.incident).status() == 200
+    expect sam.get("/seasons/s1/standings").body == standings
+    expect "/incidents/{sam.get("/seasons/s1/matches/m1").text_at("annulled_by")}" == a.incident
   })
 }
 

@@ -5,6 +5,7 @@ import ../samples { played }
 import ./fixtures { Case, Cast, firm_lead, narrow_lead_undivided, start_season }
 import ./steps {
   annul, approve, conflict, latest_notice, member, object, prizes_in, rating_of, report, rule_on,
+  send_login,
 }
 
 with scenarios
@@ -44,6 +45,18 @@ test "a director rules once on an objection, and upholding it rejects the incide
     expect rule_on(dee, notice, verdict).text_at("incident_status") == status
     expect rule_on(dee, notice, "upheld").status() == 409 and object(ann, notice).status() == 409
     expect ann.get("/notices").text_at("items.0.objection.ruling.verdict") == verdict
+  })
+}
+
+test "an upheld objection rejects its incident in the director's name, with the ruling's reason" {
+  with_server(() => {
+    cast = start_season(narrow_lead_undivided)
+    a = cast.set_up_and_uphold()
+    shown = cast.sam.get(a.incident)
+    expect shown.text_at("status") == "rejected"
+    expect shown.text_at("closed.reason") == "I read the logs"
+    expect shown.text_at("closed.signed.member") == send_login("/login", "dee").text_at("id")
+    expect conflict(cast.sam.get("{a.incident}/effect")) == "closed"
   })
 }
 

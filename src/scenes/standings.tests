@@ -1,6 +1,7 @@
 // Reports of matches, the standings that they make, and prize tiers.
 import json
 import server/scenarios
+import ../ladder { Match }
 import ../main { with_server }
 import ../samples { played }
 import ../season { Season }
@@ -29,6 +30,24 @@ test "reported matches make the standings, best first" {
     expect game.get("/seasons/s1/matches/m2").int_at("number") == 2
     expect sign_up("stranger").client.get("/seasons/s1/standings").status() == 403
     expect log_in("root").put("/seasons/s1", json.encode(samples.terms)).status() == 409
+  })
+}
+
+test "matches are rated in the order of their reports, whatever their times say" {
+  with_server(() => {
+    at_one = Match { ..played(60, "ann", "bob"), id: "m1" }
+    at_midnight = Match { ..played(0, "ann", "cy", :loss), id: "m2" }
+    Cast { game, .. } = start_season(Fixture { terms: samples.terms, matches: [at_one] })
+    expect report(game, [at_midnight]).int_at("added") == 1
+    expect game.get("/seasons/s1/matches/m1").int_at("number") == 0
+    expect game.get("/seasons/s1/matches/m2").int_at("number") == 1
+
+    standings = game.get("/seasons/s1/standings")
+    expect standings.int_at("items.size") == 3
+    for at, (player, rating) in [("cy", 1517), ("ann", 1499), ("bob", 1484)] {
+      expect standings.text_at("items.{at}.player") == player
+      expect standings.int_at("items.{at}.rating") == rating
+    }
   })
 }
 

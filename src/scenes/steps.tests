@@ -22,6 +22,11 @@ pub fn conflict(reply: Reply) -> Text {
   reply.text_at("error")
 }
 
+// The names in the object at that path, as in "signed, reason".
+pub fn fields_of(reply: Reply, path: Str) -> Text {
+  json.decode<Map<Text, json.RawJson>>(reply.json_at(path)).keys().join(", ")
+}
+
 // ---- Restarts and time
 
 pub fn kill_and_restart() {

@@ -1,12 +1,12 @@
 // Who may do what. Handlers ask here, and don't test the caller's role themselves.
 import error
-import server/members { Member }
 import server/private_rows { Private }
 import server/saved_state { Tx }
+import ./admins
 import ./incident { Signature }
 import ./names { PlayerId, Remark }
 import ./role { Action, Role, Seniority, may }
-import ./state { State, admin_role }
+import ./state { State }
 
 pub fn permit(state: State, member: Str, action: Action) {
   claim succeeds == state.allows(member, action)
@@ -23,16 +23,23 @@ pub fn signature(tx: Tx) -> Signature { Signature { member: tx.user_id, at: tx.n
 
 // The game knows who its players are, so it may say which of them a new account belongs to.
 pub fn permit_grant(state: State, tx: Tx, member: Str, granted: Role) {
-  if tx.role >= admin_role { return }
+  if admins.caller_is_admin(tx) { return }
   permit(state, tx.user_id, :link_player)
-  is_admin = tx.members.get(member) is some(account) and account.role >= admin_role
+  is_admin = tx.members.get(member) is some(account) and admins.is_admin(account)
   is_new = not (state.roles.has(member) or state.revoked.has(member) or is_admin)
   if granted is not :player(_) or not is_new { fail not_allowed() }
 }
 
+// What an account loses when an admin removes its role.
+pub type Removal = role_only | role_and_rank
+
 // Only a later admin may end an admin's rights, so a stolen account can't shut out its replacement.
-pub fn permit_dismissal(tx: Tx, admin: Member) {
-  if admin.role >= tx.role { fail not_allowed() }
+// An admin who removes their own role keeps their rank.
+pub fn permit_removal(tx: Tx, member: Str) -> Removal {
+  account = error.found(tx.members.get(member))
+  if member == tx.user_id or not admins.is_admin(account) { return :role_only }
+  if not admins.caller_outranks(tx, account) { fail not_allowed() }
+  :role_and_rank
 }
 
 // A caller who has a role.

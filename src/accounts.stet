@@ -5,9 +5,10 @@ import server/http { Anyone, NoLimit, Request, Response, SignedIn, Staff }
 import server/members
 import server/verbs { Verbs }
 import ./access
-import ./paging { Page, PageSize, Wanted }
+import ./admins
+import ./paging { Page, Wanted }
 import ./role { Role }
-import ./state { admin_role, database }
+import ./state { database }
 
 pub fn add_routes(edit router: http.Router<Text>) {
   router.write("POST /logout", log_out)
@@ -43,7 +44,7 @@ fn list(_: Staff<Text>, wanted: Wanted) -> Page<MemberView> {
     id: it.id,
     name: it.name,
     role: state.roles.get(it.id),
-    admin: it.role >= admin_role,
+    admin: admins.is_admin(it),
   })
 
   Page { items, next: page.next }
@@ -63,10 +64,8 @@ fn grant_role(caller: SignedIn<Text>, request: Request, id: Str, grant: Grant) -
 
 fn revoke_role(admin: Staff<Text>, request: Request, id: Str) -> Response {
   database.write(request, admin, (state, tx) => {
-    removed = error.found(tx.members.get(id))
-    if removed.role >= admin_role and id != tx.user_id {
-      access.permit_dismissal(tx, removed)
-      members.set_role(edit tx, id, 0, members.as_staff(admin), database)
+    if access.permit_removal(tx, id) is :role_and_rank {
+      members.set_role(edit tx, id, admins.no_rank, members.as_staff(admin), database)
     }
 
     state.roles.remove(id)
@@ -74,14 +73,4 @@ fn revoke_role(admin: Staff<Text>, request: Request, id: Str) -> Response {
     tx.withhold_stored_responses(id)
     http.empty(204)
   })
-}
-
-// The role for an admin who's added now. Nobody can remove the latest admin, so it only ever rises.
-pub fn next_admin_role(everyone: members.Members, page_size: PageSize = 1_000) -> Int {
-  var level = admin_role, from = ""
-  loop {
-    page = everyone.list(from, page_size)
-    for account in page.items { level = max(level, account.role + 1) }
-    from = page.next else return level
-  }
 }

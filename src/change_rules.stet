@@ -2,6 +2,7 @@
 // One that looks at an incident for each of its matches or notices uses `read`, since `get` would
 // copy its whole record every time.
 import server/saved_state { Tx }
+import ./admins { lowest_rank }
 import ./awards
 import ./closing { Closing }
 import ./disputes
@@ -11,7 +12,7 @@ import ./notice { Notice }
 import ./objections
 import ./readiness
 import ./role { Action }
-import ./state { MatchRequest, State, admin_role }
+import ./state { MatchRequest, State }
 
 // Nobody signs in another's name, or for another time.
 fn is_genuine(signed: Signature, tx: Tx) -> Bool {
@@ -22,13 +23,16 @@ fn acts_as_player(state: State, tx: Tx, player: Str) -> Bool {
   state.roles.get(tx.user_id) is some(:player(id)) and id == player
 }
 
+// These two read the ranks themselves, so that a slip in admins.stet can't change the rules too.
+fn is_by_admin(tx: Tx) -> Bool { tx.role >= lowest_rank }
+
 fn is_admin(tx: Tx, id: Str) -> Bool {
-  tx.members.get(id) is some(account) and account.role >= admin_role
+  tx.members.get(id) is some(account) and account.role >= lowest_rank
 }
 
 pub fn roles_are_granted_properly(before: State, after: State, tx: Tx) -> Bool {
   after.roles.all_changes(before.roles, (id, was, now) => {
-    if tx.role >= admin_role { return true }
+    if is_by_admin(tx) { return true }
     was is none
       and now is some(:player(_))
       and before.allows(tx.user_id, :link_player)
@@ -40,11 +44,11 @@ pub fn roles_are_granted_properly(before: State, after: State, tx: Tx) -> Bool {
 pub fn removals_are_remembered(before: State, after: State, tx: Tx) -> Bool {
   after.roles.all_changes(before.roles, (id, _, now) => now is not none or after.revoked.has(id))
     and after.revoked.all_changes(before.revoked, (_, _, now) => {
-      now is not none and tx.role >= admin_role
+      now is not none and is_by_admin(tx)
     })
 }
 
-// Whatever an admin may do goes by their role in server/members, and not by `State.roles`.
+// Whatever an admin may do goes by their rank, and not by `State.roles`.
 pub fn removals_end_admins(before: State, after: State, tx: Tx) -> Bool {
   after.revoked.all_changes(before.revoked, (id, _, _) => id == tx.user_id or not is_admin(tx, id))
 }
@@ -54,7 +58,7 @@ pub fn terms_are_fixed(before: State, after: State) -> Bool {
 }
 
 pub fn admin_creates_seasons(before: State, after: State, tx: Tx) -> Bool {
-  after.seasons.all_changes(before.seasons, (_, was, _) => was is not none or tx.role >= admin_role)
+  after.seasons.all_changes(before.seasons, (_, was, _) => was is not none or is_by_admin(tx))
 }
 
 // A made-up match could move a prize with no review at all.

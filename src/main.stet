@@ -41,17 +41,18 @@ import server/private_rows
 import server/saved_state
 import ./access
 import ./accounts
+import ./admins
 import ./incident_routes
 import ./notice_routes
 import ./request_routes
 import ./season_routes
-import ./state { admin_role, database }
+import ./state { database }
 
 // This is the only way to what a player wrote, so its claims cover every route.
 claim never uses private_rows.read_as except [access.Viewer.read]
 
 // No account that exists is ever made an admin, so one who's removed stays out.
-claim before members.set_role(_, _, level, _, _) { level < admin_role }
+claim before members.set_role(_, _, rank, _, _) { rank < admins.lowest_rank }
 
 fn add_routes(edit router: http.Router<Text>) {
   accounts.add_routes(edit router)
@@ -72,15 +73,15 @@ fn main() {
   port = settings.port("PORT") else 8080
   http_config = http.Config {
     max_body: 65_536,
-    staff_role: admin_role,
+    staff_role: admins.lowest_rank,
     logged_params: ["id"],  // The log shows each write's :id, so it mustn't be a secret.
   }
 
   // Check the settings first, since opening the data may upgrade it, and that can't be undone.
   http_config.validate(host)
   with saved_state.Store = database.open() {
-    level = accounts.next_admin_role(database.members())
-    members.add_admin_from_env("ADMIN_NAME", "ADMIN_PASSWORD", database, role: level)
+    rank = admins.next_rank(database.members())
+    members.add_admin_from_env("ADMIN_NAME", "ADMIN_PASSWORD", database, role: rank)
     cores.each(config.core_count(port), _ => {
       http.serve(
         host,

@@ -14,10 +14,6 @@ import ./notice { Notice }
 import ./role { Action, Role, may }
 import ./season { Season }
 
-// The first admin's role in server/members. Each later admin has a higher one, and so outranks
-// those before them. Every other role is in `State.roles`.
-pub const admin_role = 1
-
 // A player's request to have one of their matches thrown out.
 pub data MatchRequest {
   season: SeasonId,

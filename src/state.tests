@@ -1,6 +1,7 @@
 // These tests break each rule that `State.rules` checks, on purpose. The routes never do, so
 // nothing else would notice if a rule were weakened or removed.
 import server/members
+import ./admins { lowest_rank, no_rank }
 import ./effect { PrizeMove }
 import ./incident { Approval, Confirmation, Ending, Signature }
 import ./notice { Objection, Ruling, Verdict }
@@ -28,8 +29,8 @@ fn sample_state() -> State {
 
 // Returns the first rule that's broken if `member` makes this edit. The admin is "root".
 fn broken_rule(before: State, member: Str, make_edit: fn(edit State) fails error.Error) -> Text? {
-  level = if member == "root" { admin_role } else { 0 }
-  var after = copy before, tx = saved_state.fake_tx(member, minute(100), level)
+  rank = if member == "root" { lowest_rank } else { no_rank }
+  var after = copy before, tx = saved_state.fake_tx(member, minute(100), rank)
   make_edit(edit after)
   saved_state.run_rules(before, after, edit tx)
   tx.broken_rule.map(broken => "{broken}")
@@ -60,7 +61,7 @@ test "the game can't link an admin" {
   before = sample_state()
   var after = copy before, tx = saved_state.fake_tx("game", minute(100))
   id = members.add_account(edit tx, "root", members.no_password(), database).to_member().id
-  members.set_role(edit tx, id, admin_role, members.allowed_by_app(), database)
+  members.set_role(edit tx, id, lowest_rank, members.allowed_by_app(), database)
   after.roles.put(id, :player("ann"))
   saved_state.run_rules(before, after, edit tx)
   expect tx.broken_rule.map(broken => "{broken}")
@@ -69,9 +70,9 @@ test "the game can't link an admin" {
 
 test "a removal can't leave another admin their rights" {
   before = sample_state()
-  var after = copy before, tx = saved_state.fake_tx("root2", minute(100), admin_role + 1)
+  var after = copy before, tx = saved_state.fake_tx("root2", minute(100), lowest_rank + 1)
   id = members.add_account(edit tx, "root", members.no_password(), database).to_member().id
-  members.set_role(edit tx, id, admin_role, members.allowed_by_app(), database)
+  members.set_role(edit tx, id, lowest_rank, members.allowed_by_app(), database)
   after.revoked.put(id, minute(100))
   saved_state.run_rules(before, after, edit tx)
   expect tx.broken_rule.map(broken => "{broken}")

@@ -8,11 +8,12 @@ import ./closing { Closing }
 import ./disputes
 import ./effect { PrizeMove, loses_prize }
 import ./incident { Signature }
+import ./match_request { MatchRequest }
 import ./notice { Notice }
 import ./objections
 import ./readiness
 import ./role { Action }
-import ./state { MatchRequest, State }
+import ./state { State }
 
 // Nobody signs in another's name, or for another time.
 fn is_genuine(signed: Signature, tx: Tx) -> Bool {

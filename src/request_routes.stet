@@ -6,10 +6,11 @@ import server/private_rows { Private }
 import server/verbs { Verbs }
 import ./access { Viewer }
 import ./ladder { Entry }
+import ./match_request { MatchRequest }
 import ./names { MatchId, Remark, SeasonId }
 import ./paging { Page, PageSize }
 import ./request_status { Status, status_of }
-import ./state { MatchRequest, State, database }
+import ./state { State, database }
 
 pub fn add_routes(edit router: http.Router<Text>) {
   router.write("POST /requests", create)

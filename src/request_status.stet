@@ -1,6 +1,7 @@
 // What has become of a player's request.
 import ./ladder { Entry }
-import ./state { MatchRequest, State }
+import ./match_request { MatchRequest }
+import ./state { State }
 
 pub type Status = waiting | in_review | granted | declined
 

@@ -7,10 +7,11 @@ import ./disputes
 import ./effect { Effect, PrizeMove, loses_prize }
 import ./incident { Approval, Confirmation, Fault, Incident, Signature }
 import ./ladder { Ladder }
+import ./match_request { MatchRequest }
 import ./names { MatchId, Remark, SeasonId }
 import ./objections
 import ./readiness
-import ./state { MatchRequest, State }
+import ./state { State }
 
 pub fn open(edit state: State, signed: Signature, id: Str, season: SeasonId, summary: Remark) {
   access.permit(state, signed.member, :group_requests)

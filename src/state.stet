@@ -1,7 +1,6 @@
 // The stored data, and the rules that it follows. Rows are kept in memory, and each change is
 // synced to a log on disk before its response is sent.
 import error
-import server/private_rows { Private }
 import server/saved_state { Tx }
 import server/store
 import ./change_rules
@@ -9,20 +8,10 @@ import ./closing { Closing }
 import ./effect { Effect }
 import ./incident { Incident }
 import ./ladder { Ladder }
-import ./names { PlayerId, Remark, SeasonId }
+import ./match_request { MatchRequest }
 import ./notice { Notice }
 import ./role { Action, Role, may }
 import ./season { Season }
-
-// A player's request to have one of their matches thrown out.
-pub data MatchRequest {
-  season: SeasonId,
-  match_number: Int,
-  player: PlayerId,
-  filed: Moment,
-  reason: Private<Remark>,
-  incident: Text? = none,
-}
 
 pub data RequestIndexes {
   player: store.Index<Text>,

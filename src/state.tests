@@ -1,9 +1,12 @@
 // These tests break each rule that `State.rules` checks, on purpose. The routes never do, so
 // nothing else would notice if a rule were weakened or removed.
 import server/members
+import server/private_rows { Private }
 import ./admins { lowest_rank, no_rank }
 import ./effect { PrizeMove }
 import ./incident { Approval, Confirmation, Ending, Signature }
+import ./match_request { MatchRequest }
+import ./names { Remark }
 import ./notice { Objection, Ruling, Verdict }
 import ./objections
 import ./review

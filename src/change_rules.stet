@@ -188,14 +188,14 @@ pub fn incidents_are_kept(before: State, after: State, tx: Tx) -> Bool {
   })
 }
 
-pub fn staff_close(before: State, after: State, tx: Tx) -> Bool {
+pub fn staff_end_incidents(before: State, after: State, tx: Tx) -> Bool {
   after.incidents.all_changes(before.incidents, (_, _, now) => {
-    closed = now else return true
-    match closed.ending {
+    ended = now else return true
+    match ended.ending {
       none => true
       some(:annulled(signed)) => is_genuine(signed, tx) and before.allows(tx.user_id, :annul)
       some(:rejected(signed, _)) => {
-        needed: Action = if closed.approvals.last() is some(latest) {
+        needed: Action = if ended.approvals.last() is some(latest) {
           :approve(latest.seniority)
         } else {
           :reject

@@ -33,6 +33,7 @@ pub data Approval is Json {
   left_over: List<Text> = [],
 }
 
+// Callers see this as `closed`, but in the code a *closing* is only ever a season's.
 pub type Ending = annulled(Signature) | rejected(signed: Signature, reason: Remark)
 
 pub data Incident {

@@ -70,11 +70,11 @@ data IncidentView is Json {
   requests: Int,
   confirmation: ConfirmationView?,
   approvals: List<Approval>,
-  closed: Closing?,
+  closed: EndingView?,
 }
 
 data ConfirmationView { signed: Signature, fault: Fault, matches: List<MatchId> }
-data Closing { signed: Signature, reason: Text? }
+data EndingView { signed: Signature, reason: Text? }
 
 fn view(state: State, id: Str) -> IncidentView {
   found = error.found(state.incidents.get(id))
@@ -92,8 +92,8 @@ fn view(state: State, id: Str) -> IncidentView {
     }),
     approvals: found.approvals,
     closed: match found.ending {
-      some(:annulled(signed)) => Closing { signed, reason: none }
-      some(:rejected(signed, reason)) => Closing { signed, reason }
+      some(:annulled(signed)) => EndingView { signed, reason: none }
+      some(:rejected(signed, reason)) => EndingView { signed, reason }
       none => none
     },
   }

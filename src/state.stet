@@ -258,11 +258,11 @@ pub State is saved_state.Stored {
     )
     proved require kept_reports
 
-    kept_season_ends = tx.keeps_rule(
+    kept_closings = tx.keeps_rule(
       "the game or a director closes a season, for good, and leaves the full time to ask",
       change_rules.closings_are_kept(before, after, tx),
     )
-    proved require kept_season_ends
+    proved require kept_closings
 
     kept_awards = tx.keeps_rule(
       "a director makes the awards final, once nothing is in their way",
@@ -330,11 +330,11 @@ pub State is saved_state.Stored {
     )
     proved require kept_incidents
 
-    kept_closings = tx.keeps_rule(
+    kept_ending_roles = tx.keeps_rule(
       "whoever closes an incident has the role to",
-      change_rules.staff_close(before, after, tx),
+      change_rules.staff_end_incidents(before, after, tx),
     )
-    proved require kept_closings
+    proved require kept_ending_roles
 
     kept_notices = tx.keeps_rule(
       "a notice gives the full time to object, and keeps its objection",
@@ -342,11 +342,11 @@ pub State is saved_state.Stored {
     )
     proved require kept_notices
 
-    kept_warnings = tx.keeps_rule(
+    kept_open_notices = tx.keeps_rule(
       "an approval that adds a loss leaves its player time to object",
       change_rules.new_losses_have_open_notices(before, after, tx),
     )
-    proved require kept_warnings
+    proved require kept_open_notices
 
     kept_objections = tx.keeps_rule(
       "only its player objects to a notice, in time and once",

@@ -1,4 +1,4 @@
-// The rules that every change to the store has to pass. Those that run start from the changed rows.
+// The conditions of `State.rules`, in the same order. Those that run start from the changed rows.
 // One that looks at an incident for each of its matches or notices uses `read`, since `get` would
 // copy its whole record every time.
 import server/saved_state { Tx }
@@ -31,6 +31,8 @@ fn is_admin(tx: Tx, id: Str) -> Bool {
   tx.members.get(id) is some(account) and account.role >= lowest_rank
 }
 
+// ---- Roles and admins
+
 pub fn roles_are_granted_properly(before: State, after: State, tx: Tx) -> Bool {
   after.roles.all_changes(before.roles, (id, was, now) => {
     if is_by_admin(tx) { return true }
@@ -54,6 +56,8 @@ pub fn removals_end_admins(before: State, after: State, tx: Tx) -> Bool {
   after.revoked.all_changes(before.revoked, (id, _, _) => id == tx.user_id or not is_admin(tx, id))
 }
 
+// ---- Seasons and matches
+
 pub fn terms_are_fixed(before: State, after: State) -> Bool {
   after.seasons.all_old_rows(before.seasons, _ => false)
 }
@@ -69,53 +73,14 @@ pub fn game_reports_matches(before: State, after: State, tx: Tx) -> Bool {
   })
 }
 
-pub fn closings_are_kept(before: State, after: State, tx: Tx) -> Bool {
-  after.closings.all_changes(before.closings, (id, was, now) => match (was, now) {
-    (_, none) => false
-    (none, some(added)) => is_genuine(added.signed, tx)
-      and before.roles.get(tx.user_id) is some(:game | :approver(:director))
-      and before.seasons.get(id) is some(terms)
-      and added.requests_until == tx.now + 1h * terms.objection_hours
-    (some(earlier), some(later)) => earlier.awarded is none
-      and later == Closing { ..earlier, awarded: later.awarded }
-  })
-}
-
-pub fn directors_award(before: State, after: State, tx: Tx) -> Bool {
-  after.closings.all_changes(before.closings, (id, _, now) => {
-    signed = now?.awarded else return true
-    is_genuine(signed, tx)
-      and before.roles.get(tx.user_id) is some(:approver(:director))
-      and awards.obstacle(before, id, tx.now) is none
-  })
-}
-
-pub fn awards_end_reviews(before: State, after: State) -> Bool {
-  after.incidents.all_changes(before.incidents, (_, was, now) => {
-    (none, some(added)) = (was, now) else return true
-    not after.is_final(added.season)
-  })
-}
-
-pub fn final_standings_are_fixed(before: State, after: State) -> Bool {
-  after.ladder.standings.all_changes(
-    before.ladder.standings,
-    ((season, _), _, _) => not after.is_final(season),
-  )
-}
-
-pub fn closing_ends_play(before: State, after: State) -> Bool {
-  after.ladder.history.all_changes(before.ladder.history, ((season, _), was, _) => {
-    was is not none or not after.closings.has(season)
-  })
-}
-
 pub fn history_is_kept(before: State, after: State) -> Bool {
   after.ladder.history.all_changes(before.ladder.history, (_, was, now) => {
     earlier = was else return true
     now is some(later) and earlier.annulled_by is none and later.played == earlier.played
   })
 }
+
+// ---- Requests
 
 pub fn requests_are_kept(before: State, after: State, tx: Tx) -> Bool {
   after.requests.all_changes(before.requests, (_, was, now) => match (was, now) {
@@ -147,6 +112,8 @@ pub fn requests_are_in_time(before: State, after: State, tx: Tx) -> Bool {
     tx.now < closed.requests_until and closed.awarded is none
   })
 }
+
+// ---- Incidents
 
 pub fn endings_are_final(before: State, after: State) -> Bool {
   after.incidents.all_old_rows(before.incidents, was => was.ending is none)
@@ -206,6 +173,8 @@ pub fn staff_end_incidents(before: State, after: State, tx: Tx) -> Bool {
     }
   })
 }
+
+// ---- Notices, objections and rulings
 
 pub fn notices_are_honored(before: State, after: State, tx: Tx) -> Bool {
   after.notices.all_changes(before.notices, (_, was, now) => match (was, now) {
@@ -273,6 +242,8 @@ pub fn directors_rule(before: State, after: State, tx: Tx) -> Bool {
   })
 }
 
+// ---- Annulments
+
 pub fn annuls_only_confirmed(before: State, after: State) -> Bool {
   after.ladder.history.all_changes(before.ladder.history, ((season, number), _, now) => {
     id = now?.annulled_by else return true
@@ -337,4 +308,47 @@ pub spec fn effects_are_true(before: State, after: State) -> Bool {
         and recorded.is_change(terms, cause.season, before.ladder, after.ladder)
     }
   }
+}
+
+// ---- The end of a season
+
+pub fn closings_are_kept(before: State, after: State, tx: Tx) -> Bool {
+  after.closings.all_changes(before.closings, (id, was, now) => match (was, now) {
+    (_, none) => false
+    (none, some(added)) => is_genuine(added.signed, tx)
+      and before.roles.get(tx.user_id) is some(:game | :approver(:director))
+      and before.seasons.get(id) is some(terms)
+      and added.requests_until == tx.now + 1h * terms.objection_hours
+    (some(earlier), some(later)) => earlier.awarded is none
+      and later == Closing { ..earlier, awarded: later.awarded }
+  })
+}
+
+pub fn directors_award(before: State, after: State, tx: Tx) -> Bool {
+  after.closings.all_changes(before.closings, (id, _, now) => {
+    signed = now?.awarded else return true
+    is_genuine(signed, tx)
+      and before.roles.get(tx.user_id) is some(:approver(:director))
+      and awards.obstacle(before, id, tx.now) is none
+  })
+}
+
+pub fn awards_end_reviews(before: State, after: State) -> Bool {
+  after.incidents.all_changes(before.incidents, (_, was, now) => {
+    (none, some(added)) = (was, now) else return true
+    not after.is_final(added.season)
+  })
+}
+
+pub fn closing_ends_play(before: State, after: State) -> Bool {
+  after.ladder.history.all_changes(before.ladder.history, ((season, _), was, _) => {
+    was is not none or not after.closings.has(season)
+  })
+}
+
+pub fn final_standings_are_fixed(before: State, after: State) -> Bool {
+  after.ladder.standings.all_changes(
+    before.ladder.standings,
+    ((season, _), _, _) => not after.is_final(season),
+  )
 }

@@ -236,7 +236,7 @@ pub fn directors_rule(before: State, after: State, tx: Tx) -> Bool {
     is_rejected = after.incidents.get(given.incident)?.ending is some(:rejected(_, _))
     is_genuine(added.signed, tx)
       and before.roles.get(tx.user_id) is some(:approver(:director))
-      and added.left_over == disputes.left_over(before, given.incident, given.loss.player)
+      and added.left_over == disputes.left_over_of_player(before, given.incident, given.loss.player)
       and (given.objection is not none or (given.deadline <= tx.now and added.left_over.size > 0))
       and (added.verdict is :overruled or is_rejected)
   })

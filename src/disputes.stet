@@ -1,26 +1,78 @@
-// An objection follows its matches into every other incident that confirms one of them. It's *left
-// over* if its own incident was rejected and it wasn't overruled, so it can't be answered there.
+// An objection follows its matches into every other incident that confirms one of them.
+// - It's *contested* until it's overruled on its own notice.
+// - It's *left over* if it's contested and its own incident was rejected, so that it can only be
+//   answered under another.
+// - It's *outstanding* for an incident until a ruling has overruled it: on its own notice or, if
+//   it's left over, under that incident.
+//
+// Each is known by its notice's id.
 import ./effect { PrizeMove, loses_prize }
 import ./incident { Incident }
 import ./state { State }
 
-// The ids of the player's notices whose objections are left over for that incident.
-pub fn left_over(state: State, incident_id: Str, player: Str) -> List<Text> {
+// ---- One player's objections, for a notice and its ruling
+
+// The player's objections that are left over for that incident, even if it has answered them. A
+// list calls this for every notice, so it starts from the player, and doesn't visit each incident.
+pub fn left_over_of_player(state: State, incident_id: Str, player: Str) -> List<Text> {
   claim every key: Text {
     result.has(key) == is_left_over(state, key, incident_id, player)
   }
 
-  contested(state, player).filter(key => {
+  contested_by(state, player).filter(key => {
     cause = incident_of(state, key)
     cause != incident_id and is_rejected(state, cause) and share_a_match(state, incident_id, cause)
   })
 }
 
-// The ids of the notices whose objections about that incident's matches no ruling has overruled.
-pub fn unanswered(state: State, incident_id: Str) -> List<Text> {
+fn contested_by(state: State, player: Str) -> List<Text> {
+  claim every key: Text {
+    result.has(key)
+      == (state.notices.row(key) is some(it) and it.loss.player == player and it.is_contested())
+  }
+
+  state.notices.all_with_key(it => it.contested_by, player).keys()
+}
+
+// ---- Everyone's objections, for an approval and an annulment
+
+// The objections to other incidents that are outstanding for this one, by who has to answer them.
+// `for_approver` has those that are left over and whose players would lose no prize, oldest first.
+// They get no notice that a director could rule on. Callers see that list as `left_over`.
+pub data Elsewhere { for_approver: List<Text>, awaits_ruling: Bool }
+
+// `moves` are the prize moves that the annulment would make.
+pub fn elsewhere(state: State, incident_id: Str, moves: [PrizeMove]) -> Elsewhere {
   claim if state.incidents.row(incident_id) is some(cause) {
     every key: Text {
-      result.has(key) == is_unanswered(state, incident_id, cause, key)
+      result.for_approver.has(key)
+        == (is_elsewhere(state, incident_id, cause, key) and is_for_approver(state, moves, key))
+    }
+  }
+
+  claim if state.incidents.row(incident_id) is some(cause) {
+    result.awaits_ruling == any key: Text {
+      is_elsewhere(state, incident_id, cause, key) and not result.for_approver.has(key)
+    }
+  }
+
+  losers = Set.of(moves.filter(loses_prize).map(move => move.player))
+  outstanding = outstanding_elsewhere(state, incident_id)
+  for_approver = outstanding
+    .filter(key => {
+      is_rejected(state, incident_of(state, key)) and not losers.has(player_of(state, key))
+    })
+    .sorted()
+
+  listed = Set.of(for_approver)
+  Elsewhere { for_approver, awaits_ruling: outstanding.any(key => not listed.has(key)) }
+}
+
+// This starts from the incidents, so that their matches are compared once, and not for each player.
+fn outstanding_elsewhere(state: State, incident_id: Str) -> List<Text> {
+  claim if state.incidents.row(incident_id) is some(cause) {
+    every key: Text {
+      result.has(key) == is_elsewhere(state, incident_id, cause, key)
     }
   }
 
@@ -30,45 +82,29 @@ pub fn unanswered(state: State, incident_id: Str) -> List<Text> {
   others = state.incidents.all_with_key(it => it.season, season).keys()
   prove every key: Text {
     if state.incidents.row(incident_id) is some(cause)
-        and is_unanswered(state, incident_id, cause, key) {
+        and is_elsewhere(state, incident_id, cause, key) {
       any other_id in others { state.notices.row(key)?.incident == other_id }
     }
   }
 
-  others.flat_map(other_id => unanswered_from(state, incident_id, other_id))
+  others.flat_map(other_id => outstanding_in(state, incident_id, other_id))
 }
 
-// Those of them that `other_id` gave.
-fn unanswered_from(state: State, incident_id: Str, other_id: Str) -> List<Text> {
+// Those of them that were made to `other_id`.
+fn outstanding_in(state: State, incident_id: Str, other_id: Str) -> List<Text> {
   claim if state.incidents.row(incident_id) is some(cause) {
     every key: Text {
       result.has(key)
         == (state.notices.row(key)?.incident == other_id
-          and is_unanswered(state, incident_id, cause, key))
+          and is_elsewhere(state, incident_id, cause, key))
     }
   }
 
+  if other_id == incident_id { return [] }
   keys = state.notices.all_with_key(it => it.contested_in, other_id).keys()
   if keys.is_empty() or not share_a_match(state, incident_id, other_id) { return [] }
   if not is_rejected(state, other_id) { return keys }
   keys.filter(key => not is_answered(state, incident_id, player_of(state, key), key))
-}
-
-// The unanswered ones that are left over, and whose players lose nothing by these prize moves. They
-// get no notice that a director could rule on, so the approval has to answer them. Oldest first.
-pub fn left_to_approver(state: State, incident_id: Str, moves: [PrizeMove]) -> List<Text> {
-  claim if state.incidents.row(incident_id) is some(cause) {
-    every key: Text {
-      result.has(key) == is_left_to_approver(state, incident_id, cause, moves, key)
-    }
-  }
-
-  losers = Set.of(moves.filter(loses_prize).map(move => move.player))
-  unanswered(state, incident_id)
-    .filter(key => {
-      is_rejected(state, incident_of(state, key)) and not losers.has(player_of(state, key))
-    })
-    .sorted()
 }
 
 fn is_answered(state: State, incident_id: Str, player: Str, key: Str) -> Bool {
@@ -77,15 +113,7 @@ fn is_answered(state: State, incident_id: Str, player: Str, key: Str) -> Bool {
   state.notices_to(player).any(given => given.incident == incident_id and given.overrules(key))
 }
 
-// The ids of the player's notices that have an objection which isn't overruled there.
-fn contested(state: State, player: Str) -> List<Text> {
-  claim every key: Text {
-    result.has(key)
-      == (state.notices.row(key) is some(it) and it.loss.player == player and it.is_contested())
-  }
-
-  state.notices.all_with_key(it => it.contested_by, player).keys()
-}
+// ---- Lookups
 
 fn incident_of(state: State, key: Str) -> Text {
   state.notices.read(key, given => given.incident) else panic("an index only lists stored rows")
@@ -106,6 +134,8 @@ fn share_a_match(state: State, id: Str, other_id: Str) -> Bool {
   }) == true
 }
 
+// ---- Terms for claims
+
 pub spec fn is_left_over(state: State, key: Text, incident_id: Text, player: Text) -> Bool {
   state.notices.row(key) is some(given)
     and given.loss.player == player
@@ -120,7 +150,7 @@ pub spec fn is_left_over(state: State, key: Text, incident_id: Text, player: Tex
 
 // The notice `key` has an objection about one of `cause`'s matches, and no ruling has overruled it:
 // under its own incident or, if that was rejected, under this one.
-pub spec fn is_unanswered(state: State, id: Text, cause: Incident, key: Text) -> Bool {
+pub spec fn is_outstanding(state: State, id: Text, cause: Incident, key: Text) -> Bool {
   state.notices.row(key) is some(given)
     and given.objection is not none
     and given.ruling?.verdict != :overruled
@@ -133,15 +163,13 @@ pub spec fn is_unanswered(state: State, id: Text, cause: Incident, key: Text) ->
       and is_overruled_under(state, id, given.loss.player, key))
 }
 
-pub spec fn is_left_to_approver(
-  state: State,
-  id: Text,
-  cause: Incident,
-  moves: [PrizeMove],
-  key: Text,
-) -> Bool {
-  is_unanswered(state, id, cause, key)
-    and state.notices.row(key) is some(given)
+spec fn is_elsewhere(state: State, id: Text, cause: Incident, key: Text) -> Bool {
+  is_outstanding(state, id, cause, key) and state.notices.row(key)?.incident != id
+}
+
+// The notice's incident was rejected, and its player would lose no prize by these moves.
+pub spec fn is_for_approver(state: State, moves: [PrizeMove], key: Text) -> Bool {
+  state.notices.row(key) is some(given)
     and state.incidents.row(given.incident)?.ending is some(:rejected(_, _))
     and every move in moves { move.player != given.loss.player or not loses_prize(move) }
 }
@@ -149,7 +177,7 @@ pub spec fn is_left_to_approver(
 // A ruling has overruled each objection that the player has made about any of `cause`'s matches.
 pub spec fn is_heard(state: State, id: Text, cause: Incident, player: Text) -> Bool {
   every key: Text {
-    if state.notices.row(key)?.loss.player == player { not is_unanswered(state, id, cause, key) }
+    if state.notices.row(key)?.loss.player == player { not is_outstanding(state, id, cause, key) }
   }
 }
 

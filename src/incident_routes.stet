@@ -4,7 +4,6 @@ import json { Json }
 import server/http { Request, Response, SignedIn }
 import server/verbs { Verbs }
 import ./access { Viewer, signature }
-import ./disputes
 import ./effect { Effect, PrizeMove }
 import ./incident { Approval, Fault, Incident, Signature, Status }
 import ./names { MatchId, Remark, SeasonId }
@@ -164,12 +163,12 @@ fn show_effect(caller: SignedIn<Text>, request: Request, id: Str) -> EffectView 
     }
 
     changes = review.preview(state, state.undecided(id))
-    left_over = disputes.left_to_approver(state, id, changes.prizes)
+    assessed = readiness.assess(state, id, changes, now)
     EffectView {
-      needs: readiness.needs(changes, left_over),
-      obstacle: readiness.obstacle(state, id, changes, now),
+      needs: assessed.needs,
+      obstacle: assessed.obstacle,
       changes,
-      left_over: left_over_view(state, access.viewer(state, caller.id), left_over),
+      left_over: left_over_view(state, access.viewer(state, caller.id), assessed.for_approver),
     }
   })
 }

@@ -82,7 +82,7 @@ fn objection_view(viewer: Viewer, given: Notice) -> ObjectionView? {
 
 fn left_over_view(state: State, viewer: Viewer, given: Notice) -> List<LeftOverView>? {
   if not viewer.may_read(given.loss.player) { return none }
-  ids = disputes.left_over(state, given.incident, given.loss.player)
+  ids = disputes.left_over_of_player(state, given.incident, given.loss.player)
   state.notices.get_all(ids).filter_map(((notice, other)) => {
     shown = try objection_view(viewer, other)
     LeftOverView { notice, statement: shown.statement, ruling: shown.ruling }

@@ -138,7 +138,8 @@ pub fn rule_on(edit state: State, signed: Signature, id: Str, verdict: Verdict, 
       and was.ruling is none
       and (was.objection is not none
         or (was.deadline <= signed.at
-          and not disputes.left_over(old state, was.incident, was.loss.player).is_empty())))
+          and not disputes.left_over_of_player(old state, was.incident, was.loss.player)
+            .is_empty())))
 
   claim if succeeds {
     state.notices.row(id)?.ruling is some(saved)
@@ -152,7 +153,7 @@ pub fn rule_on(edit state: State, signed: Signature, id: Str, verdict: Verdict, 
     fail error.conflict("That notice has a ruling.", code: "already_ruled")
   }
 
-  left_over = disputes.left_over(state, given.incident, given.loss.player)
+  left_over = disputes.left_over_of_player(state, given.incident, given.loss.player)
   if given.objection is none {
     if left_over.is_empty() {
       fail error.conflict("That player hasn't objected.", code: "no_objection")

@@ -1,7 +1,7 @@
 // Whether an annulment may take effect now, and if not, what it's waiting for.
 import error
 import json { Json }
-import ./disputes
+import ./disputes { Elsewhere }
 import ./effect { Effect, Move, PrizeMove, loses_prize }
 import ./incident { Incident }
 import ./ladder { Ladder }
@@ -25,9 +25,9 @@ pub Obstacle is Json
 
 pub fn Obstacle.refusal(self) -> error.Error { error.conflict("{@message}", code: "{self}") }
 
-// `left_over` has the objections that the approval has to overrule, which only a director may do.
-pub fn needs(changes: Effect, left_over: [Text]) -> Seniority {
-  if left_over.is_empty() { changes.needs() } else { :director }
+// Only a director may overrule the objections that are `for_approver`.
+pub fn needs(changes: Effect, for_approver: [Text]) -> Seniority {
+  if for_approver.is_empty() { changes.needs() } else { :director }
 }
 
 // Only the latest approval counts. `changes` is what the annulment would do now.
@@ -35,13 +35,13 @@ pub fn approval_obstacle(
   state: State,
   under_review: Incident,
   changes: Effect,
-  left_over: [Text],
+  for_approver: [Text],
 ) -> Obstacle? {
   approval = under_review.approvals.last() else return :unapproved
   if approval.prizes != changes.prizes { return :prizes_changed }
   overruled = Set.of(approval.left_over)
-  if not left_over.all(key => overruled.has(key)) { return :left_over_changed }
-  needed = needs(changes, left_over)
+  if not for_approver.all(key => overruled.has(key)) { return :left_over_changed }
+  needed = needs(changes, for_approver)
   if approval.seniority.level < needed.level { return :effect_widened }
   if not state.allows(approval.signed.member, :approve(needed)) { return :approver_demoted }
   none
@@ -54,6 +54,21 @@ fn notice_obstacle(notices: [Notice], moves: [PrizeMove], now: Moment) -> Obstac
   open = Set.of(notices.filter(given => given.is_open(now)).map(given => given.loss))
   has_had_time = moves.all(move => not loses_prize(move) or (told.has(move) and not open.has(move)))
   if has_had_time { none } else { :objection_period }
+}
+
+// Whose approval an annulment needs, the objections that it has to name, and the first obstacle.
+pub data Assessment { needs: Seniority, for_approver: List<Text>, obstacle: Obstacle? }
+
+pub fn assess(state: State, id: Str, changes: Effect, now: Moment) -> Assessment {
+  Elsewhere { for_approver, awaits_ruling } = disputes.elsewhere(state, id, changes.prizes)
+  first = approval_obstacle(state, state.incident(id), changes, for_approver)
+    else notice_obstacle(state.notices_of(id), changes.prizes, now)
+
+  Assessment {
+    needs: needs(changes, for_approver),
+    for_approver,
+    obstacle: if first is none and awaits_ruling { :objection_elsewhere } else { first },
+  }
 }
 
 pub fn obstacle(state: State, id: Str, changes: Effect, now: Moment) -> Obstacle? {
@@ -103,7 +118,7 @@ pub fn obstacle(state: State, id: Str, changes: Effect, now: Moment) -> Obstacle
   // by naming their notice in the approval, once the incident that they objected to was rejected.
   claim if result is none and state.incidents.row(id) is some(cleared) {
     every key: Text {
-      if disputes.is_unanswered(state, id, cleared, key) {
+      if disputes.is_outstanding(state, id, cleared, key) {
         state.notices.row(key) is some(given)
           and state.incidents.row(given.incident)?.ending is some(:rejected(_, _))
           and cleared.approvals.last() is some(approval)
@@ -127,8 +142,8 @@ pub fn obstacle(state: State, id: Str, changes: Effect, now: Moment) -> Obstacle
             and state.notices_of(id).all(given => given.loss != move or given.deadline <= now))
       )
       and (every key: Text {
-        if disputes.is_unanswered(state, id, cleared, key) {
-          disputes.is_left_to_approver(state, id, cleared, changes.prizes, key)
+        if disputes.is_outstanding(state, id, cleared, key) {
+          disputes.is_for_approver(state, changes.prizes, key)
             and approval.left_over.has(key)
             and approval.seniority is :director
             and state.allows(approval.signed.member, :approve(:director))
@@ -137,14 +152,7 @@ pub fn obstacle(state: State, id: Str, changes: Effect, now: Moment) -> Obstacle
     result is none
   }
 
-  left_over = disputes.left_to_approver(state, id, changes.prizes)
-  waiting = approval_obstacle(state, state.incident(id), changes, left_over)
-    else notice_obstacle(state.notices_of(id), changes.prizes, now)
-
-  if waiting is not none { return waiting }
-  overruled = Set.of(left_over)
-  is_disputed = disputes.unanswered(state, id).any(key => not overruled.has(key))
-  if is_disputed { :objection_elsewhere } else { none }
+  assess(state, id, changes, now).obstacle
 }
 
 // What the rules add up to for one player, in terms of the standings and not of an effect's lists.

@@ -126,8 +126,8 @@ pub fn approve(edit state: State, edit tx: Tx, id: Str, agreed: [PrizeMove], ove
   }
 
   changes = preview(state, approved)
-  left_over = disputes.left_to_approver(state, id, changes.prizes)
-  needed = readiness.needs(changes, left_over)
+  for_approver = disputes.elsewhere(state, id, changes.prizes).for_approver
+  needed = readiness.needs(changes, for_approver)
   if not state.allows(signed.member, :approve(needed)) {
     fail error.forbidden("This needs a {needed}'s approval.", code: "too_junior")
   }
@@ -136,19 +136,25 @@ pub fn approve(edit state: State, edit tx: Tx, id: Str, agreed: [PrizeMove], ove
     fail error.conflict("Those aren't the prize moves that it would make.", code: "prizes_differ")
   }
 
-  if overruled.sorted() != left_over {
+  if overruled.sorted() != for_approver {
     fail error.conflict(
       "Those aren't the objections that are left over.",
       code: "left_over_differs",
     )
   }
 
-  if readiness.approval_obstacle(state, approved, changes, left_over) is none {
+  if readiness.approval_obstacle(state, approved, changes, for_approver) is none {
     fail error.conflict("Its approval still stands.", code: "already_approved")
   }
 
   earlier: List<PrizeMove> = approved.approvals.last()?.prizes else []
-  approved.approvals.push(Approval { signed, seniority, prizes: changes.prizes, left_over })
+  approved.approvals.push(Approval {
+    signed,
+    seniority,
+    prizes: changes.prizes,
+    left_over: for_approver,
+  })
+
   state.incidents.put(id, approved)
   objections.give_notice(edit state, edit tx, id, earlier, changes.prizes)
 }

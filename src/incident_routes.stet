@@ -3,11 +3,11 @@ import error
 import json { Json }
 import server/http { Request, Response, SignedIn }
 import server/verbs { Verbs }
-import ./access { Viewer, signature }
+import ./access { signature }
 import ./effect { Effect, PrizeMove }
 import ./incident { Approval, Fault, Incident, Signature, Status }
+import ./left_over_view { LeftOverView, Named }
 import ./names { MatchId, Remark, SeasonId }
-import ./notice { Ruling }
 import ./paging { Page, PageSize }
 import ./readiness { Obstacle }
 import ./review
@@ -139,19 +139,10 @@ data EffectView {
   needs: Seniority,
   obstacle: Obstacle?,
   changes: Effect,
-  left_over: List<LeftOverView>,
+  left_over: List<LeftOverView<Named>>,
 }
 
 EffectView is Json { writes_null = true }
-
-data LeftOverView is Json { notice: Text, player: Text, statement: Remark, ruling: Ruling? }
-
-fn left_over_view(state: State, viewer: Viewer, ids: [Text]) -> List<LeftOverView> {
-  state.notices.get_all(ids).filter_map(((notice, given)) => {
-    statement = try viewer.read(try given.objection?.statement)
-    LeftOverView { notice, player: given.loss.player, statement, ruling: given.ruling }
-  })
-}
 
 // Shows what the annulment would do now, or what it did.
 fn show_effect(caller: SignedIn<Text>, request: Request, id: Str) -> EffectView {
@@ -164,12 +155,12 @@ fn show_effect(caller: SignedIn<Text>, request: Request, id: Str) -> EffectView 
 
     changes = review.preview(state, state.undecided(id))
     assessed = readiness.assess(state, id, changes, now)
-    EffectView {
-      needs: assessed.needs,
-      obstacle: assessed.obstacle,
-      changes,
-      left_over: left_over_view(state, access.viewer(state, caller.id), assessed.for_approver),
-    }
+    viewer = access.viewer(state, caller.id)
+    left_over = left_over_view.list(state, viewer, assessed.for_approver, given => Named {
+      player: given.loss.player,
+    })
+
+    EffectView { needs: assessed.needs, obstacle: assessed.obstacle, changes, left_over }
   })
 }
 

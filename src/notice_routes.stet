@@ -8,6 +8,7 @@ import ./access { Viewer }
 import ./disputes
 import ./effect { PrizeMove }
 import ./incident { Status }
+import ./left_over_view { LeftOverView, Unnamed }
 import ./names { Remark }
 import ./notice { Notice, Ruling, Verdict }
 import ./objections
@@ -30,11 +31,10 @@ data NoticeView is Json {
   deadline: Moment,
   objection: ObjectionView?,
   ruling: Ruling?,
-  left_over: List<LeftOverView>?,
+  left_over: List<LeftOverView<Unnamed>>?,
 }
 
 data ObjectionView { at: Moment, statement: Remark, ruling: Ruling? }
-data LeftOverView { notice: Text, statement: Remark, ruling: Ruling? }
 
 fn view(state: State, viewer: Viewer, id: Str, given: Notice) -> NoticeView {
   // Nothing is shown as a player's objection but the words that they saved as one.
@@ -62,7 +62,7 @@ fn view(state: State, viewer: Viewer, id: Str, given: Notice) -> NoticeView {
     deadline: given.deadline,
     objection: objection_view(viewer, given),
     ruling: if viewer.may_read(given.loss.player) { given.ruling } else { none },
-    left_over: left_over_view(state, viewer, given),
+    left_over: left_over_on(state, viewer, given),
   }
 }
 
@@ -80,13 +80,10 @@ fn objection_view(viewer: Viewer, given: Notice) -> ObjectionView? {
   ObjectionView { at: objection.at, statement, ruling: given.ruling }
 }
 
-fn left_over_view(state: State, viewer: Viewer, given: Notice) -> List<LeftOverView>? {
+fn left_over_on(state: State, viewer: Viewer, given: Notice) -> List<LeftOverView<Unnamed>>? {
   if not viewer.may_read(given.loss.player) { return none }
   ids = disputes.left_over_of_player(state, given.incident, given.loss.player)
-  state.notices.get_all(ids).filter_map(((notice, other)) => {
-    shown = try objection_view(viewer, other)
-    LeftOverView { notice, statement: shown.statement, ruling: shown.ruling }
-  })
+  left_over_view.list(state, viewer, ids, _ => Unnamed {})
 }
 
 data Search is http.Query {

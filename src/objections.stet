@@ -10,9 +10,7 @@ import ./names { Remark }
 import ./notice { Notice, Objection, Ruling, Verdict }
 import ./state { State }
 
-// `earlier` are the prize moves of the approval before this one. A player who has already had
-// notice of just this loss keeps their deadline, unless that approval lacked it and their time has
-// run out.
+// `earlier` are the prize moves of the approval before this one.
 pub fn give_notice(
   edit state: State,
   edit tx: Tx,
@@ -33,10 +31,7 @@ pub fn give_notice(
   }
 
   deadline = tx.now + 1h * state.terms(state.undecided(incident).season).objection_hours
-  kept = Set.of(earlier)
-  standing =
-    state.notices_of(incident).filter(given => kept.has(given.loss) or given.is_open(tx.now))
-  told = Set.of(standing.map(given => given.loss))
+  covered = covered_losses(state.notices_of(incident), earlier, tx.now)
   for at, loss in moves {
     invariant every move in moves[..at] { not loses_prize(move) or is_told(state, incident, move) }
     invariant every move in moves[..at] {
@@ -48,17 +43,27 @@ pub fn give_notice(
       if was is none { now?.objection is none and now?.ruling is none } else { identical(now, was) }
     }
 
-    if not loses_prize(loss) or told.has(loss) { continue }
+    if not loses_prize(loss) or covered.has(loss) { continue }
     state.notices.insert(tx.new_id(), Notice { incident, loss, issued: tx.now, deadline })
   }
 }
 
+// The losses that need no new notice. A player who has already had notice of just this loss keeps
+// their deadline, unless the earlier approval lacked it and their time has run out.
+fn covered_losses(notices: [Notice], earlier: [PrizeMove], now: Moment) -> Set<PrizeMove> {
+  approved = Set.of(earlier)
+  still_valid = notices.filter(given => approved.has(given.loss) or given.is_open(now))
+  Set.of(still_valid.map(given => given.loss))
+}
+
+// The incident has given a notice of that loss, however long ago.
 pub spec fn is_told(state: State, incident: Text, loss: PrizeMove) -> Bool {
   any id: Text {
     state.notices.row(id) is some(given) and given.incident == incident and given.loss == loss
   }
 }
 
+// One of those notices is still open.
 pub spec fn has_time(state: State, incident: Text, loss: PrizeMove, now: Moment) -> Bool {
   any id: Text {
     state.notices.row(id) is some(given)

@@ -1,7 +1,8 @@
 // A service that reviews requests to annul ranked matches after a server fault. review.stet and
 // objections.stet have the steps of a review, disputes.stet follows an objection into other
-// incidents, season_end.stet has the steps that end a season, state.stet has the data, and
-// role.stet says who may do what.
+// incidents, and season_end.stet has the steps that end a season. state.stet has the data, and
+// state_rules.stet has `State.rules`. role.stet says who may do what, and admins.stet who's an
+// admin.
 //
 // What must never happen, and what stops it:
 // - A rating differs from a fresh replay. `Ladder.is_fresh` is proved of every route.

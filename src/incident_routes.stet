@@ -6,7 +6,7 @@ import server/verbs { Verbs }
 import ./access { signature }
 import ./effect { Effect, PrizeMove }
 import ./incident { Approval, Fault, Incident, Signature, Status }
-import ./left_over_view { LeftOverView, Named }
+import ./left_over_view
 import ./names { MatchId, Remark, SeasonId }
 import ./paging { Page, PageSize }
 import ./readiness { Obstacle }
@@ -139,7 +139,7 @@ data EffectView {
   needs: Seniority,
   obstacle: Obstacle?,
   changes: Effect,
-  left_over: List<LeftOverView<Named>>,
+  left_over: List<left_over_view.InEffect>,
 }
 
 EffectView is Json { writes_null = true }
@@ -156,10 +156,7 @@ fn show_effect(caller: SignedIn<Text>, request: Request, id: Str) -> EffectView 
     changes = review.preview(state, state.undecided(id))
     assessed = readiness.assess(state, id, changes, now)
     viewer = access.viewer(state, caller.id)
-    left_over = left_over_view.list(state, viewer, assessed.for_approver, given => Named {
-      player: given.loss.player,
-    })
-
+    left_over = left_over_view.in_effect(state, viewer, assessed.for_approver)
     EffectView { needs: assessed.needs, obstacle: assessed.obstacle, changes, left_over }
   })
 }

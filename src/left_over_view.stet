@@ -1,28 +1,29 @@
 // How left-over objections are shown. An effect names each one's player, and a notice doesn't,
 // since all of its own are from its player.
-import format { Flat }
 import json { Json }
 import ./access { Viewer }
 import ./names { Remark }
 import ./notice { Notice, Ruling }
 import ./state { State }
 
-// An optional `player` would take room even as none, and so end a long page of notices sooner.
-pub data LeftOverView<Who> { notice: Text, who: Flat<Who>, statement: Remark, ruling: Ruling? }
-pub LeftOverView<Who: Json> is Json
+// These stay two records, since the store ends a page by its items' size in memory. A `player` that
+// was left out of the JSON would still end a long page of notices sooner.
+pub data OnNotice is Json { notice: Text, statement: Remark, ruling: Ruling? }
+pub data InEffect is Json { notice: Text, player: Text, statement: Remark, ruling: Ruling? }
 
-pub data Named is Json { player: Text }
-pub data Unnamed is Json {}
+pub fn on_notice(state: State, viewer: Viewer, ids: [Text]) -> List<OnNotice> {
+  state.notices.get_all(ids).filter_map(((id, given)) => show(viewer, id, given))
+}
 
-// The objections to these notices that the viewer may read.
-pub fn list<Who: Owned>(
-  state: State,
-  viewer: Viewer,
-  ids: [Text],
-  who: pure fn(Notice) -> Who,
-) -> List<LeftOverView<Who>> {
-  state.notices.get_all(ids).filter_map(((notice, given)) => {
-    statement = try viewer.read(try given.objection?.statement)
-    LeftOverView { notice, who: Flat(who(given)), statement, ruling: given.ruling }
+pub fn in_effect(state: State, viewer: Viewer, ids: [Text]) -> List<InEffect> {
+  state.notices.get_all(ids).filter_map(((id, given)) => {
+    OnNotice { notice, statement, ruling } = try show(viewer, id, given)
+    InEffect { notice, player: given.loss.player, statement, ruling }
   })
+}
+
+// Returns none unless the notice has an objection that the viewer may read.
+fn show(viewer: Viewer, id: Str, given: Notice) -> OnNotice? {
+  statement = try viewer.read(try given.objection?.statement)
+  OnNotice { notice: id, statement, ruling: given.ruling }
 }

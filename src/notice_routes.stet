@@ -8,7 +8,7 @@ import ./access { Viewer }
 import ./disputes
 import ./effect { PrizeMove }
 import ./incident { Status }
-import ./left_over_view { LeftOverView, Unnamed }
+import ./left_over_view
 import ./names { Remark }
 import ./notice { Notice, Ruling, Verdict }
 import ./objections
@@ -31,7 +31,7 @@ data NoticeView is Json {
   deadline: Moment,
   objection: ObjectionView?,
   ruling: Ruling?,
-  left_over: List<LeftOverView<Unnamed>>?,
+  left_over: List<left_over_view.OnNotice>?,
 }
 
 data ObjectionView { at: Moment, statement: Remark, ruling: Ruling? }
@@ -80,10 +80,10 @@ fn objection_view(viewer: Viewer, given: Notice) -> ObjectionView? {
   ObjectionView { at: objection.at, statement, ruling: given.ruling }
 }
 
-fn left_over_on(state: State, viewer: Viewer, given: Notice) -> List<LeftOverView<Unnamed>>? {
+fn left_over_on(state: State, viewer: Viewer, given: Notice) -> List<left_over_view.OnNotice>? {
   if not viewer.may_read(given.loss.player) { return none }
   ids = disputes.left_over_of_player(state, given.incident, given.loss.player)
-  left_over_view.list(state, viewer, ids, _ => Unnamed {})
+  left_over_view.on_notice(state, viewer, ids)
 }
 
 data Search is http.Query {
